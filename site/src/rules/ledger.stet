@@ -1,0 +1,143 @@
+// One neighbor's noise account: what each minute has cost, and who is to blame for it.
+import ./clock { period }
+import ./machines { Machine, PerMachine, machine_count }
+import ./sound { Energy }
+
+// What a meter reports for one minute.
+pub type Reading = heard(Energy) | unknown
+
+// What the console thinks each source contributed to one minute.
+pub data Mix { machines: PerMachine<Energy>, street: Energy }
+
+pub fn Mix.total(self) -> Int { @machines.sum() + @street }
+
+// One minute of the account. Whatever part of a reading isn't blamed on a machine is the street's.
+pub type Entry {
+  pub readonly reading: Reading,
+  pub readonly charge: Energy,
+  pub readonly blame: PerMachine<Energy>,
+}
+  claim match @reading {
+    :heard(energy) => @charge == energy and @blame.sum() <= energy
+    :unknown => @blame.sum() == 0
+  }
+
+pub type Ledger {
+  pub readonly limit: Energy,
+  pub readonly entries: List<Entry>,
+  pub readonly used: Int,
+}
+  // What has been used is a sum of energy.
+  claim @used == @entries.sum(entry => entry.charge)
+  // A minute that nobody measured never saves any allowance.
+  claim every entry in @entries { entry.reading != :unknown or entry.charge >= @limit }
+
+// `limit` is the energy that the average minute may have.
+pub fn Ledger.new(limit: Energy) -> Ledger {
+  claim result.limit == limit and result.entries.is_empty()
+
+  Ledger { limit, entries: [], used: 0 }
+}
+
+// All the energy that the period may have.
+pub fn Ledger.allowance(self) -> Int { @limit * period }
+
+// Adds a minute. A gap in the record stays marked as one, and is charged as the loudest of the
+// limit, the average so far and the console's own estimate.
+pub fn Ledger.record(edit self, reading: Reading, estimate: Mix) {
+  spec minutes = old @entries.size
+  claim @limit == old @limit
+  claim @entries.size == minutes + 1 and @entries[..minutes] == old @entries
+  claim @entries[minutes].reading == reading
+  claim if reading == :unknown {
+    @entries[minutes].charge >= min(estimate.total(), sound.max_energy)
+  }
+
+  // The harm: a broken meter never makes the neighbor's average look better.
+  claim if reading == :unknown { @used * minutes >= (old @used) * (minutes + 1) }
+
+  entry = match reading {
+    :heard(energy) => Entry { reading, charge: energy, blame: split(energy, estimate) }
+    :unknown => Entry { reading, charge: @stand_in(estimate), blame: [0; machine_count] }
+  }
+
+  @used += entry.charge
+  @entries.push(entry)
+}
+
+fn Ledger.stand_in(self, estimate: Mix) -> Energy {
+  average = if @entries.is_empty() { 0 } else { @used.ceil_div(@entries.size) }
+  max(max(@limit, average), min(estimate.total(), sound.max_energy))
+}
+
+// Divides a reading in the estimate's proportions, and returns the machines' parts.
+fn split(energy: Energy, estimate: Mix) -> PerMachine<Energy> {
+  claim result.sum() <= energy
+
+  // The harm: a machine that was silent gets no blame.
+  claim every i in 0..machine_count { estimate.machines[i] > 0 or result[i] == 0 }
+
+  var parts: PerMachine<Energy> = [0; machine_count]
+  total = estimate.total()
+  if total == 0 { return parts }
+  for i in 0..machine_count {
+    invariant parts[..i].sum() * total <= energy * estimate.machines[..i].sum()
+
+    parts[i] = Int(i128(energy) * estimate.machines[i] / total)
+  }
+
+  parts
+}
+
+// Who has used the allowance so far.
+pub data Shares {
+  machines: PerMachine<Int> = [0; machine_count],
+  street: Int = 0,
+  unknown: Int = 0,
+}
+
+pub fn Shares.total(self) -> Int { @machines.sum() + @street + @unknown }
+
+pub fn Shares.of(self, machine: Machine) -> Int { @machines[Int(machine)] }
+
+pub fn Shares.add(edit self, entry: Entry) {
+  claim @machines.sum() + @street + @unknown
+    == old @machines.sum() + old @street + old @unknown + entry.charge
+
+  for i in 0..machine_count { @machines[i] += entry.blame[i] }
+  match entry.reading {
+    :heard(energy) => @street += energy - entry.blame.sum()
+    :unknown => @unknown += entry.charge
+  }
+}
+
+pub fn Ledger.shares(self) -> Shares {
+  claim result.machines.sum() + result.street + result.unknown == @used
+
+  var shares = Shares {}
+  for minute, entry in @entries {
+    invariant shares.machines.sum() + shares.street + shares.unknown
+      == @entries[..minute].sum(done => done.charge)
+
+    shares.add(entry)
+  }
+
+  shares
+}
+
+pub fn Ledger.unknown_minutes(self) -> Int { @entries.count(entry => entry.reading == :unknown) }
+
+// Each run of unknown minutes, as its first minute and the one after its last.
+pub fn Ledger.gaps(self) -> List<(Int, Int)> {
+  var gaps = List<(Int, Int)>()
+  for minute, entry in @entries {
+    if entry.reading != :unknown { continue }
+    if gaps.last() is some((from, until)) and until == minute {
+      gaps[gaps.size - 1] = (from, minute + 1)
+    } else {
+      gaps.push((minute, minute + 1))
+    }
+  }
+
+  gaps
+}
