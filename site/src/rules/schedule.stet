@@ -1,0 +1,90 @@
+// Where each machine is due to work, and when. The console knows all of this in advance.
+import math { tau }
+import ./clock { Minute, at }
+import ./ground { Point, point }
+import ./machines { Machine }
+
+// A spell of work. A breaker or a drill has a spot, and a truck drives laps of the haul road.
+pub data Stint { from: Minute, until: Minute, spot: Point? }
+
+// Times are written as on a timesheet, so 1130 is half past eleven.
+fn stint(from: Int, until: Int, spot: Point?) -> Stint {
+  Stint {
+    from: at(from / 100, minutes: from % 100),
+    until: at(until / 100, minutes: until % 100),
+    spot,
+  }
+}
+
+const timetable: List<List<Stint>> = Machine.all.map(machine => match machine {
+  :breaker_1 => [
+    stint(800, 1130, point(70, 38)),
+    stint(1140, 1500, point(124, 44)),
+    stint(1510, 1800, point(94, 37)),
+  ]
+  :breaker_2 => [stint(830, 1230, point(52, 62)), stint(1240, 1730, point(110, 78))]
+  :breaker_3 => [stint(1020, 1400, point(124, 72)), stint(1410, 1800, point(50, 45))]
+  :drill_1 => [stint(800, 1300, point(106, 36)), stint(1310, 1800, point(128, 58))]
+  :drill_2 => [stint(815, 1300, point(92, 78)), stint(1310, 1800, point(60, 34))]
+  :drill_3 => [stint(900, 1330, point(47, 35)), stint(1340, 1700, point(76, 79))]
+  :truck_1 => [stint(800, 1800, none)]
+  :truck_2 => [stint(930, 1700, none)]
+})
+
+pub fn stints(machine: Machine) -> [Stint] { timetable[Int(machine)] }
+
+pub fn is_due(machine: Machine, minute: Int) -> Bool {
+  stints(machine).any(it => it.from <= minute < it.until)
+}
+
+pub fn next_stint(machine: Machine, minute: Int) -> Stint? {
+  stints(machine).first_where(it => it.from > minute)
+}
+
+pub fn Stint.minutes_left(self, now: Int) -> Size { max(@until - max(@from, now), 0) }
+
+pub fn minutes_left(machine: Machine, now: Int) -> Size {
+  stints(machine).sum(it => it.minutes_left(now))
+}
+
+// The haul road is an ellipse.
+pub const haul_middle = point(88, 58)
+pub const haul_radii = point(25, 10)
+const lap_minutes = 24
+
+// The trucks keep half a lap apart.
+fn on_haul_road(truck: Machine, minute: Int) -> Point {
+  angle = tau * (F64(minute % lap_minutes) / F64(lap_minutes) + F64(Int(truck) % 2) / 2.0)
+  haul_middle + point(haul_radii.x * angle.cos(), haul_radii.y * angle.sin())
+}
+
+// Between two stints, a machine crawls from one spot to the next.
+pub fn place(machine: Machine, minute: Int) -> Point {
+  latest = stints(machine).last_where(it => it.from <= minute) else stints(machine)[0]
+  spot = latest.spot else return on_haul_road(machine, minute)
+  if minute <= latest.until { return spot }
+  next = next_stint(machine, minute) else return spot
+  spot
+    + ((next.spot else spot) - spot) * (F64(minute - latest.until) / F64(next.from - latest.until))
+}
+
+// The time that a machine will spend working in one place.
+pub data Visit { place: Point, minutes: Int }
+
+// All the work that a machine has left. A truck's minutes are gathered by their place in the lap.
+pub fn visits_left(machine: Machine, now: Int) -> List<Visit> {
+  var visits = List<Visit>()
+  for it in stints(machine) {
+    minutes = it.minutes_left(now)
+    first = it.until - minutes
+    lap = if it.spot is none { lap_minutes } else { 1 }
+    for step in 0..min(lap, minutes) {
+      visits.push(Visit {
+        place: place(machine, first + step),
+        minutes: (minutes - step).ceil_div(lap),
+      })
+    }
+  }
+
+  visits
+}

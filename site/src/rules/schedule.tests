@@ -1,0 +1,36 @@
+import ./clock { period }
+
+test "a breaker works at its spot, and is silent while it crawls to the next" {
+  expect is_due(:breaker_1, at(11, minutes: 29)) and not is_due(:breaker_1, at(11, minutes: 30))
+  expect place(:breaker_1, at(11, minutes: 29)) == point(70, 38)
+  expect place(:breaker_1, at(11, minutes: 35)) == point(97, 41)
+  expect is_due(:breaker_1, at(11, minutes: 40))
+  expect place(:breaker_1, at(11, minutes: 40)) == point(124, 44)
+}
+
+test "a machine waits at its first spot, and stays at its last" {
+  expect place(:breaker_2, 0) == point(52, 62) and not is_due(:breaker_2, 0)
+  expect place(:breaker_2, period) == point(110, 78)
+}
+
+test "the trucks are on opposite sides of the haul road" {
+  expect place(:truck_1, 0) == point(113, 58)
+  expect (place(:truck_2, 0) - point(63, 58)).length() < 0.001
+}
+
+test "the visits that are left match a walk through every minute" {
+  machine = Machine.all[each(0..8)]
+  now = each(0, 1, 125, 210, 215, 530, 599, 600)
+  var expected = List<Visit>()
+  for minute in now..period {
+    if not is_due(machine, minute) { continue }
+    here = place(machine, minute)
+    match expected.find_where(visit => visit.place == here) {
+      some(index) => expected[index].minutes += 1
+      none => expected.push(Visit { place: here, minutes: 1 })
+    }
+  }
+
+  expect visits_left(machine, now) == expected
+  expect minutes_left(machine, now) == expected.sum(visit => visit.minutes)
+}
