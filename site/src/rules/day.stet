@@ -1,0 +1,109 @@
+// One period on the site, a minute at a time.
+import ./clock { Minute, period }
+import ./estimate { Estimate, explain }
+import ./ground { Neighbor, neighbor_count }
+import ./ledger { Ledger }
+import ./machines { Machine, MachineSet, all_machines }
+import ./schedule
+import ./screens { Layout, Wall, first_layout, screen_count, walls_of }
+import ./world { Observation, World }
+
+// Moving a screen takes a crew away from its work, which loses this many dollars of production.
+pub const move_cost = 120
+
+// All that the officer decides.
+pub data Orders { running: MachineSet, layout: Layout }
+
+pub const first_orders = Orders { running: all_machines, layout: first_layout }
+
+pub type Day {
+  pub readonly world: World,
+  pub readonly minute: Minute,
+  pub readonly estimate: Estimate,
+  pub readonly ledgers: List<Ledger>,
+  // Where the screens stood in the latest minute.
+  pub readonly layout: Layout,
+  pub readonly lost_to_pauses: Int,
+  pub readonly screens_moved: Int,
+}
+  // No minute is left out of any neighbor's account, even if the meter missed it.
+  claim @ledgers.size == neighbor_count
+  claim every ledger in @ledgers { ledger.entries.size == @minute }
+  claim every i, ledger in @ledgers { ledger.limit == Neighbor.all[i].limit_energy() }
+
+pub fn Day.new(seed: Int) -> Day {
+  Day {
+    world: World(seed),
+    minute: 0,
+    estimate: Estimate(),
+    ledgers: Neighbor.all.map(neighbor => Ledger(neighbor.limit_energy())),
+    layout: first_layout,
+    lost_to_pauses: 0,
+    screens_moved: 0,
+  }
+}
+
+pub fn Day.is_over(self) -> Bool { @minute == period }
+
+pub fn Day.ledger(self, neighbor: Neighbor) -> read Ledger { @ledgers[Int(neighbor)] }
+
+pub fn Day.lost(self) -> Int { @lost_to_pauses + @screens_moved * move_cost }
+
+// How many screens would have to be moved. Until the clock goes on, trying a layout is free.
+pub fn Day.moves_to(self, layout: Layout) -> Size {
+  var moves = 0
+  for i in 0..screen_count {
+    if layout[i] != @layout[i] { moves += 1 }
+  }
+
+  moves
+}
+
+// Works one minute under these orders.
+pub fn Day.advance(edit self, orders: Orders) {
+  claim @minute == min(old @minute + 1, period)
+
+  if @is_over() { return }
+  @screens_moved += @moves_to(orders.layout)
+  @layout = orders.layout
+  @lost_to_pauses += idle_cost(orders.running, @minute)
+
+  walls = walls_of(orders.layout)
+  seen = @world.observe(@minute, orders.running, walls)
+  @estimate.age()
+  for i in 0..neighbor_count {
+    take_reading(edit @ledgers[i], edit @estimate, Neighbor.all[i], seen, walls)
+  }
+
+  @minute += 1
+}
+
+// A paused machine loses nothing while it wasn't due to work.
+fn idle_cost(running: MachineSet, minute: Minute) -> Int {
+  Machine.all
+    .filter(machine => not running.has(machine) and schedule.is_due(machine, minute))
+    .sum(machine => machine.earnings)
+}
+
+fn take_reading(
+  edit ledger: Ledger,
+  edit estimate: Estimate,
+  neighbor: Neighbor,
+  seen: Observation,
+  walls: [Wall],
+) {
+  claim ledger.limit == old ledger.limit and ledger.entries.size == old ledger.entries.size + 1
+  claim ledger.entries[old ledger.entries.size].reading == seen.readings[Int(neighbor)]
+
+  // A gap never persuades the console that a machine is quieter than it thought.
+  claim if seen.readings[Int(neighbor)] == :unknown { identical(estimate, old estimate) }
+
+  expected = estimate.expected(neighbor, ledger.entries.size, seen.duties, walls)
+  match seen.readings[Int(neighbor)] {
+    :heard(energy) => {
+      estimate.learn(neighbor, expected, energy)
+      ledger.record(:heard(energy), explain(expected, energy))
+    }
+    :unknown => ledger.record(:unknown, expected)
+  }
+}

@@ -1,0 +1,59 @@
+import ./clock { at }
+import ./machines { no_machines, set_of }
+import ./screens { Screen }
+
+fn work_until(edit day: Day, minute: Minute, orders: Orders) {
+  while day.minute < minute { day.advance(orders) }
+}
+
+test "a pause loses production only while the machine was due to work" {
+  var day = Day(1)
+
+  // Breaker 2 is due from 08:30, and earns $7 a minute.
+  work_until(edit day, at(9), Orders { ..first_orders, running: all_machines.toggled(:breaker_2) })
+  expect day.lost() == 210
+}
+
+test "each screen that's moved is paid for once" {
+  var day = Day(1), orders = first_orders
+  orders.layout[0].turn = 15
+  orders.layout[2] = Screen { x: 90, y: 40, turn: 0 }
+  expect day.moves_to(orders.layout) == 2 and day.lost() == 0
+  work_until(edit day, 5, orders)
+  expect day.moves_to(orders.layout) == 0 and day.lost() == 240
+}
+
+test "with every machine paused, the street gets all the blame" {
+  var day = Day(1)
+  work_until(edit day, 30, Orders { ..first_orders, running: no_machines })
+  for ledger in day.ledgers { expect ledger.shares().street == ledger.used }
+}
+
+test "nothing happens after the period's end" {
+  var day = Day(1)
+  work_until(edit day, period, first_orders)
+  before = copy day
+  day.advance(Orders { ..first_orders, running: set_of([:truck_1]) })
+  expect day == before
+}
+
+test "each machine's share is within a few points of what it really caused" {
+  var day = Day(each(1..=3))
+  work_until(edit day, period, first_orders)
+  for neighbor in Neighbor.all {
+    ledger = day.ledger(neighbor)
+    shares = ledger.shares()
+    for machine in Machine.all {
+      var caused = 0.0
+      for minute, entry in ledger.entries {
+        if entry.reading == :unknown { continue }
+        duty = day.world.observe(minute, all_machines, []).duties[Int(machine)]
+        reach =
+          screens.reach(schedule.place(machine, minute), neighbor.meter, walls_of(first_layout))
+        caused += F64(10).pow(day.world.true_power(machine) / 10.0) * duty * reach
+      }
+
+      expect (F64(shares.of(machine)) - caused).abs() < 0.03 * F64(ledger.used)
+    }
+  }
+}
