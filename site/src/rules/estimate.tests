@@ -11,8 +11,8 @@ const lone_breaker = Mix {
 test "a loud reading raises the machine that was running, and no other" {
   var estimate = Estimate()
   estimate.learn(:alder, lone_breaker, sound.energy_at(78.0))
-  expect estimate.power(:breaker_1).is_near(114.0, 0.2) and estimate.doubt(:breaker_1) < 0.6
-  expect estimate.power(:breaker_2) == 111.0 and estimate.doubt(:breaker_2) == 2.5
+  expect estimate.power(:breaker_1).is_near(110.0, 0.2) and estimate.doubt(:breaker_1) < 0.6
+  expect estimate.power(:breaker_2) == 107.0 and estimate.doubt(:breaker_2) == 2.5
 }
 
 test "a siren hardly moves a settled estimate, and is blamed on the street" {
@@ -20,7 +20,7 @@ test "a siren hardly moves a settled estimate, and is blamed on the street" {
   for _ in 0..5 { estimate.learn(:alder, lone_breaker, lone_breaker.total()) }
   siren = sound.energy_at(85.0)
   estimate.learn(:alder, lone_breaker, siren)
-  expect estimate.power(:breaker_1).is_near(111.0, 0.01)
+  expect estimate.power(:breaker_1).is_near(107.0, 0.01)
   expect explain(lone_breaker, siren).street > siren * 8 / 10
   expect explain(lone_breaker, lone_breaker.total()) == lone_breaker
 }

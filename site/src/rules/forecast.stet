@@ -16,9 +16,6 @@ import ./traffic
 const machine_caution = 0.2
 const street_caution = 1.0
 
-// This many minutes' allowance is held back until the very end, for surprises.
-const reserve_minutes = 6
-
 // The sound energy that a machine has still to give off in one place.
 pub data Source { machine: Machine, place: Point, energy: F64 }
 
@@ -46,10 +43,9 @@ pub fn arriving(sources: [Source], neighbor: Neighbor, walls: [Wall]) -> PerMach
 
 fn rounded_up(energy: F64) -> Size { energy.ceil().to_int_clamped(0, sound.max_energy * period) }
 
-fn unavoidable(estimate: Estimate, neighbor: Neighbor, now: Minute) -> Size {
+fn from_street(estimate: Estimate, neighbor: Neighbor, now: Minute) -> Size {
   offset = estimate.street_offset(neighbor) + street_caution
-  street = traffic.usual_energy_left(neighbor, now) * sound.ratio(offset)
-  rounded_up(street) + neighbor.limit_energy() * min(period - now, reserve_minutes)
+  rounded_up(traffic.usual_energy_left(neighbor, now) * sound.ratio(offset))
 }
 
 // The forecast if the screens stand in this layout from now on.
@@ -66,7 +62,7 @@ pub fn forecast_for(day: Day, layout: Layout) -> Forecast {
     outlooks.push(Outlook {
       limit: ledger.limit,
       used: ledger.used,
-      unavoidable: unavoidable(day.estimate, Neighbor.all[i], day.minute),
+      street: from_street(day.estimate, Neighbor.all[i], day.minute),
       machines: arriving(sources, Neighbor.all[i], walls),
     })
   }
@@ -87,7 +83,7 @@ pub fn used_by(day: Day, orders: Orders, neighbor: Neighbor, later: Minute) -> I
 
 fn still_to_come(day: Day, orders: Orders, neighbor: Neighbor, from: Minute) -> Int {
   sources = sources_left(day.estimate, from).filter(source => orders.running.has(source.machine))
-  unavoidable(day.estimate, neighbor, from)
+  from_street(day.estimate, neighbor, from)
     + arriving(sources, neighbor, walls_of(orders.layout)).sum()
 }
 

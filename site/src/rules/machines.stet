@@ -3,9 +3,9 @@
 // `rated` is the sound power in decibels that the maker's plate gives, which may be wrong. `duty`
 // is the part of a working minute for which the machine usually makes noise.
 pub table Kind | rated: F64 | duty: F64 {
-  breaker      | 111.0      | 0.55
-  drill        | 106.0      | 0.7
-  truck        | 102.0      | 0.85
+  breaker      | 107.0      | 0.55
+  drill        | 102.0      | 0.7
+  truck        | 98.0       | 0.85
 }
 
 // `earnings` is the production of one working minute, in dollars.

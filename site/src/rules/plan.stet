@@ -7,8 +7,8 @@ import ./sound { Energy }
 pub data Outlook {
   limit: Energy,
   used: Size,
-  // What will come whatever the officer does.
-  unavoidable: Size,
+  // What the traffic will add, whatever the officer does.
+  street: Size,
   // What each machine will add if it keeps to its schedule.
   machines: PerMachine<Size>,
 }
@@ -16,15 +16,17 @@ pub data Outlook {
 // `production` is what each machine has still to earn.
 pub data Forecast { outlooks: List<Outlook>, production: PerMachine<Size> }
 
-// The rule, as the claims state it. A total of at most `limit * period` is an average of at most
-// `limit`. It's kept apart from the code below, so that one slip can't change both.
+// These spec functions state the rule for the claims. They're kept apart from the code below, so
+// that one slip can't change both.
+pub spec fn total_with(outlook: Outlook, running: MachineSet) -> Int {
+  outlook.used
+    + outlook.street
+    + Machine.all.sum(m => if running.has(m) { outlook.machines[Int(m)] } else { 0 })
+}
+
+// A total of at most `limit * period` is an average of at most `limit`.
 pub spec fn keeps_limits(forecast: Forecast, running: MachineSet) -> Bool {
-  every outlook in forecast.outlooks {
-    outlook.used
-        + outlook.unavoidable
-        + Machine.all.sum(m => if running.has(m) { outlook.machines[Int(m)] } else { 0 })
-      <= outlook.limit * period
-  }
+  every outlook in forecast.outlooks { total_with(outlook, running) <= outlook.limit * period }
 }
 
 pub spec fn production_lost(forecast: Forecast, running: MachineSet) -> Int {
@@ -33,7 +35,9 @@ pub spec fn production_lost(forecast: Forecast, running: MachineSet) -> Int {
 
 // The energy that the whole period will have had, if just these machines run from now on.
 pub fn Outlook.projected(self, running: MachineSet) -> Int {
-  @used + @unavoidable + sum_over(running, @machines)
+  claim result == total_with(self, running)
+
+  @used + @street + sum_over(running, @machines)
 }
 
 pub fn Outlook.allowance(self) -> Int { @limit * period }
@@ -61,35 +65,64 @@ fn sum_over(set: MachineSet, amounts: PerMachine<Size>) -> Int {
   total
 }
 
-// The set that loses the least production while keeping every limit, if there is one.
-pub fn Forecast.best_set(self) -> MachineSet? {
+// A set that only just fits would be over again at the next loud minute. So the console recommends
+// one that leaves this many minutes' allowance to spare, which is 2%, or about 0.1 dB.
+const spare_minutes = 12
+
+pub spec fn leaves_margin(forecast: Forecast, running: MachineSet) -> Bool {
+  every outlook in forecast.outlooks {
+    total_with(outlook, running) * 100 <= outlook.limit * period * 98
+  }
+}
+
+// The cheapest set that leaves a margin, or failing that, the cheapest that keeps the limits at
+// all.
+pub fn Forecast.recommended_set(self) -> MachineSet? {
   claim if result is some(best) { keeps_limits(self, best) }
+  claim every other: MachineSet { not keeps_limits(self, other) or result is not none }
   claim every other: MachineSet {
-    not keeps_limits(self, other)
-      or (result is some(best) and production_lost(self, best) <= production_lost(self, other))
+    not leaves_margin(self, other)
+      or (result is some(best)
+        and leaves_margin(self, best)
+        and production_lost(self, best) <= production_lost(self, other))
   }
 
   // The harm: nothing is recommended once a neighbor has had more than a whole period's noise.
   claim if @outlooks.any(outlook => outlook.used > outlook.limit * period) { result is none }
 
+  if @best_set(spare_minutes) is some(best) { best } else { @best_set(0) }
+}
+
+// Whether every neighbor is left with this many minutes' allowance.
+fn Forecast.leaves(self, spare: u8, running: MachineSet) -> Bool {
+  @outlooks.all(outlook => outlook.projected(running) <= outlook.limit * (period - Int(spare)))
+}
+
+fn Forecast.best_set(self, spare: u8) -> MachineSet? {
+  claim if result is some(best) { @leaves(spare, best) }
+  claim every other: MachineSet {
+    not @leaves(spare, other)
+      or (result is some(best) and production_lost(self, best) <= production_lost(self, other))
+  }
+
   // A set comes after all of its subsets, and wins a tie, so no machine is paused for nothing.
   var best: MachineSet? = none, least = Int.max_value()
   for bits in 0..256 {
     invariant if best is some(found) {
-      keeps_limits(self, found) and least == production_lost(self, found)
+      @leaves(spare, found) and least == production_lost(self, found)
     } else {
       least == Int.max_value()
     }
 
     invariant every other: MachineSet {
       other.bits >= bits
-        or not keeps_limits(self, other)
+        or not @leaves(spare, other)
         or (best is not none and least <= production_lost(self, other))
     }
 
     running = MachineSet { bits: u8(bits) }
     loss = @loss(running)
-    if loss <= least and @is_within(running) { (best, least) = (running, loss) }
+    if loss <= least and @leaves(spare, running) { (best, least) = (running, loss) }
   }
 
   best

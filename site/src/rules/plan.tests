@@ -2,19 +2,28 @@ import ./machines { all_machines, no_machines, set_of }
 
 // A limit of 1 makes the allowance 600.
 fn outlook(used: Size, machines: PerMachine<Size>) -> Outlook {
-  Outlook { limit: 1, used, unavoidable: 100, machines }
+  Outlook { limit: 1, used, street: 100, machines }
 }
 
 const production: PerMachine<Size> = [90, 70, 50, 0, 0, 0, 0, 0]
 
 fn paused_by_best(outlooks: List<Outlook>) -> List<Machine>? {
-  best = try Forecast { outlooks, production }.best_set()
+  best = try Forecast { outlooks, production }.recommended_set()
   Machine.all.filter(machine => not best.has(machine))
 }
 
-test "everything runs if it lands exactly on the limit, and not if it's one unit over" {
-  expect paused_by_best([outlook(200, [100, 100, 100, 0, 0, 0, 0, 0])]) == some([])
-  expect paused_by_best([outlook(201, [100, 100, 100, 0, 0, 0, 0, 0])]) == some([:breaker_3])
+test "a plan is within if it lands exactly on the limit, and not if it's one unit over" {
+  expect outlook(200, [100, 100, 100, 0, 0, 0, 0, 0]).is_within(all_machines)
+  expect not outlook(201, [100, 100, 100, 0, 0, 0, 0, 0]).is_within(all_machines)
+}
+
+test "everything is recommended to run only if that leaves 2% to spare" {
+  expect paused_by_best([outlook(188, [100, 100, 100, 0, 0, 0, 0, 0])]) == some([])
+  expect paused_by_best([outlook(189, [100, 100, 100, 0, 0, 0, 0, 0])]) == some([:breaker_3])
+}
+
+test "the margin is given up when no set can leave it" {
+  expect paused_by_best([outlook(490, [6, 4, 1, 0, 0, 0, 0, 0])]) == some([:breaker_3])
 }
 
 test "the loudest machine stays on when pausing a quieter one costs less" {
@@ -22,8 +31,8 @@ test "the loudest machine stays on when pausing a quieter one costs less" {
 }
 
 test "one pause that helps two neighbors beats the cheapest pause for each" {
-  north = outlook(300, [150, 150, 0, 0, 0, 0, 0, 0])
-  south = outlook(300, [150, 0, 150, 0, 0, 0, 0, 0])
+  north = outlook(288, [150, 150, 0, 0, 0, 0, 0, 0])
+  south = outlook(288, [150, 0, 150, 0, 0, 0, 0, 0])
   expect paused_by_best([north, south]) == some([:breaker_1])
 }
 

@@ -1,0 +1,105 @@
+// Looks for good places for the screens. This only proposes layouts, and may miss the best one.
+// Whether a layout keeps the limits is decided in advice.stet.
+import ./advice
+import ./day { Day }
+import ./ground { Neighbor, Point, point }
+import ./machines { Machine, all_machines }
+import ./schedule { haul_middle, haul_radii }
+import ./screens { Layout, Screen, screen_at, screen_count }
+
+// These are in meters.
+const standoff = 5.0
+const earshot = 60.0
+const clearance = 3.0
+
+const screen_indexes: List<Int> = List.filled_by(screen_count, i => i)
+
+// The given layout, and then layouts that each move one more screen to where it helps most.
+pub fn proposals(day: Day, start: Layout) -> List<Layout> {
+  spots = work_spots(day.minute)
+  places = places_to_try(spots)
+  var layouts: List<Layout> = [start], latest = start
+  for _ in 0..screen_count {
+    earlier = screen_indexes.filter(i => latest[i] != start[i])
+    latest = best_move(day, latest, screen_indexes.filter(i => not earlier.has(i)), places)
+
+    // With the new screen's help, one that was placed earlier may do more good somewhere else.
+    for i in earlier { latest = best_move(day, latest, [i], places) }
+    layouts.push(latest)
+  }
+
+  layouts
+}
+
+// The best layout in which one of the movable screens is at one of the places.
+fn best_move(day: Day, layout: Layout, movable: [Int], places: [Screen]) -> Layout {
+  var tries = List<Layout>()
+  for i in movable {
+    for place in places {
+      if screen_indexes.any(other => other != i and are_touching(place, layout[other])) { continue }
+      var moved = layout
+      moved[i] = place
+      if place != day.layout[i] { tries.push(moved) }
+    }
+  }
+
+  tries.min_by(moved => score(day, moved)) else layout
+}
+
+// Lower is better. Production is lost a whole machine at a time, so many layouts tie, and then the
+// one that most relieves the hardest-pressed neighbors wins.
+fn score(day: Day, layout: Layout) -> (Int, Int) {
+  choice = advice.choice_with(day, layout) else return (Int.max_value(), 0)
+  var pressure = 0.0
+  for outlook in choice.forecast.outlooks {
+    pressure += (F64(outlook.projected(all_machines)) / F64(outlook.allowance())).powi(4)
+  }
+
+  (choice.loss, (pressure * 1e6).to_int_clamped())
+}
+
+// Everywhere that a breaker or a drill has still to work.
+fn work_spots(now: Int) -> List<Point> {
+  Machine.all.flat_map(
+    machine => schedule.stints(machine).filter(it => it.until > now).filter_map(it => it.spot)
+  )
+}
+
+// A screen can stand beside a spot, facing a neighbor, or on the fence in front of a meter.
+fn places_to_try(spots: [Point]) -> List<Screen> {
+  var places = List<Screen>()
+  for neighbor in Neighbor.all {
+    fence = screen_at(neighbor.meter, 0.0)
+    places.push(screen_at(neighbor.meter, (neighbor.meter - fence.middle()).degrees() + 90.0))
+    for spot in spots {
+      path = neighbor.meter - spot
+      if path.length() > earshot { continue }
+      places.push(screen_at(spot + path * (standoff / path.length()), path.degrees() + 90.0))
+    }
+  }
+
+  places.filter(place => not is_in_the_way(place, spots))
+}
+
+fn is_in_the_way(screen: Screen, spots: [Point]) -> Bool {
+  posts(screen).any(post => is_on_haul_road(post) or spots.any(spot => is_near(spot, post)))
+}
+
+fn is_on_haul_road(post: Point) -> Bool {
+  offset = post - haul_middle
+  point(offset.x / (haul_radii.x + clearance), offset.y / (haul_radii.y + clearance)).length() < 1.0
+}
+
+fn are_touching(a: Screen, b: Screen) -> Bool {
+  if (a.middle() - b.middle()).length() > screens.screen_length + clearance { return false }
+  others = posts(b)
+  posts(a).any(post => others.any(other => is_near(post, other)))
+}
+
+fn is_near(a: Point, b: Point) -> Bool { (a - b).length() < clearance }
+
+// Points along a screen, close enough together to stand for all of it.
+fn posts(screen: Screen) -> List<Point> {
+  wall = screen.wall()
+  List.filled_by(5, i => wall.start + wall.span * (F64(i) / 4.0))
+}
