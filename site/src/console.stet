@@ -1,0 +1,56 @@
+// What the page knows, and all that the officer can do to it.
+import ./rules/clock { at }
+import ./rules/day { Day, first_orders }
+import ./rules/machines { Machine }
+
+// The officer arrives when the meters already have something to say.
+const arrival = at(9, minutes: 30)
+
+pub table Speed | label: Str | minutes_a_second: F64 {
+  slow          | "Slow"     | 2.0
+  normal        | "Normal"   | 6.0
+  fast          | "Fast"     | 20.0
+}
+
+pub var day = morning(1)
+pub var orders = first_orders
+pub var is_running = false
+pub var speed = Speed.normal
+
+fn morning(number: Int) -> Day {
+  var fresh = Day(number)
+  while fresh.minute < arrival { fresh.advance(first_orders) }
+  fresh
+}
+
+task run_clock {
+  run while @is_running
+
+  var last_frame = await Window.next_frame(), minutes_due = 0.0
+  loop {
+    now = await Window.next_frame()
+
+    // A hidden tab gets no frames, and the day waits for it.
+    minutes_due += min(now - last_frame, 250.0) / 1000.0 * @speed.minutes_a_second
+    last_frame = now
+    while minutes_due >= 1.0 and @is_running {
+      minutes_due -= 1.0
+      work_a_minute()
+    }
+  }
+}
+
+fn work_a_minute() {
+  @day.advance(@orders)
+  if @day.is_over() { @is_running = false }
+}
+
+pub fn toggle_clock() { @is_running = not @is_running and not @day.is_over() }
+
+pub fn set_speed(chosen: Speed) { @speed = chosen }
+
+pub fn skip_half_an_hour() {
+  for _ in 0..30 { work_a_minute() }
+}
+
+pub fn toggle_machine(machine: Machine) { @orders.running = @orders.running.toggled(machine) }

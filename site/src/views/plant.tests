@@ -1,0 +1,22 @@
+import test_tabs { css, open_tab }
+
+with test_tabs
+
+test "a machine on the map pauses and restarts, by pointer or by key" {
+  tab = open_tab("/")
+  expect tab.texts(css(".machine.working")) == ["B1", "B2", "D1", "D2", "D3", "T1", "T2"]
+  tab.click("Pause Drill 1")
+  tab.press_in("Pause Truck 1", "enter")
+  expect tab.texts(css(".machine.working")) == ["B1", "B2", "D2", "D3", "T2"]
+  tab.press_in("Restart Drill 1", "space")
+  expect tab.count(css(".machine .paused")) == 1
+}
+
+test "the map follows the timetable" {
+  tab = open_tab("/")
+  expect tab.texts(css(".next-spot"))
+    == ["B1 11:40", "B2 12:40", "from 10:20", "D1 13:10", "D2 13:10", "D3 13:40"]
+  expect (tab.attribute("Pause Breaker 1", "style") else "").contains("70px 38px")
+  for _ in 0..5 { tab.click("+30 min") }
+  expect (tab.attribute("Pause Breaker 1", "style") else "").contains("124px 44px")
+}

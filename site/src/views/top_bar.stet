@@ -1,0 +1,40 @@
+// The title, the clock and its controls.
+import icons { Icon }
+import ../console { Speed }
+import ../rules/clock { period, time_text }
+
+pub view TopBar() {
+  <header>
+    <h1><Icon name={icons.audio_lines}/>"The Site's Noise Allowance"</h1>
+    <div class="period">
+      <strong role="timer" aria-label="Site time">{time_text(console.day.minute)}</strong>
+      <div class="track">
+        <div style.width="{F64(console.day.minute) * 100.0 / F64(period)}%"></div>
+      </div>
+      <span class="faint">"ends {time_text(period)}"</span>
+    </div>
+    <ClockControls/>
+  </header>
+}
+
+view ClockControls() {
+  live is_over = console.day.is_over()
+
+  <div class="controls">
+    <button class="primary run" disabled={@is_over} on.click={console.toggle_clock()}>
+      if console.is_running {
+        <Icon name={icons.pause}/>"Stop clock"
+      } else {
+        <Icon name={icons.play}/>"Run clock"
+      }
+    </button>
+    <button disabled={@is_over} on.click={console.skip_half_an_hour()}>"+30 min"</button>
+    <div class="segmented" role="group" aria-label="Speed">
+      for speed in Speed.all {
+        <button aria-pressed={speed == console.speed} on.click={console.set_speed(speed)}>
+          {speed.label}
+        </button>
+      }
+    </div>
+  </div>
+}
