@@ -2,6 +2,7 @@
 import ../console
 import ../rules/ground { Neighbor, district }
 import ../rules/machines { Machine }
+import ./noise_layer { NoiseKey, NoiseLayer }
 import ./plant { MachineMarker, NextSpot }
 import ./scenery
 
@@ -9,12 +10,14 @@ pub view SiteMap() {
   <section class="map" aria-label="Site map">
     <svg viewBox="0 0 {district.width()} {district.height()}" role="group" aria-label="The site">
       <scenery.Ground/>
+      <NoiseLayer/>
       <scenery.Traffic is_moving={console.is_running}/>
       <scenery.Landmarks/>
       for neighbor in Neighbor.all { <Building neighbor={neighbor}/> }
       for machine in Machine.all { <NextSpot machine={machine}/> }
       for machine in Machine.all { <MachineMarker machine={machine}/> }
     </svg>
+    <footer><NoiseKey/></footer>
   </section>
 }
 
