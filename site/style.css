@@ -19,7 +19,7 @@
   --screen: #6ff0ff;
 }
 
-body { background: var(--page); color: var(--text); font-variant-numeric: tabular-nums }
+html, body { background: var(--page); color: var(--text); font-variant-numeric: tabular-nums }
 
 /* Each source has one color, which is the same on the map, the bars and the charts. */
 .tone-breaker_1 { --tone: #ff8a5c }

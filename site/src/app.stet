@@ -1,8 +1,9 @@
+import ./dragging
 import ./views/site_map { SiteMap }
 import ./views/top_bar { TopBar }
 
 view Page() {
-  <div class="console dark">
+  <div class="console dark" on.keydown.escape={dragging.cancel()}>
     <TopBar/>
     <main>
       <div class="site-column">

@@ -2,6 +2,7 @@
 import ./rules/clock { at }
 import ./rules/day { Day, first_orders }
 import ./rules/machines { Machine }
+import ./rules/screens { Screen }
 
 // The officer arrives when the meters already have something to say.
 const arrival = at(9, minutes: 30)
@@ -53,4 +54,14 @@ pub fn skip_half_an_hour() {
   for _ in 0..30 { work_a_minute() }
 }
 
-pub fn toggle_machine(machine: Machine) { @orders.running = @orders.running.toggled(machine) }
+pub fn toggle_machine(machine: Machine) {
+  if not @day.is_over() { @orders.running = @orders.running.toggled(machine) }
+}
+
+// The clock stops, so that trying a screen in several places is paid for as one move.
+pub fn move_screen(index: Int, screen: Screen) {
+  @is_running = false
+  if not @day.is_over() { @orders.layout[index] = screen }
+}
+
+pub fn put_screens_back() { @orders.layout = @day.layout }

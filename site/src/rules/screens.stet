@@ -18,7 +18,7 @@ pub const first_layout: Layout = [
   Screen { x: 47, y: 76, turn: 90 },
 ]
 
-pub fn screen_name(index: Int) -> Text { "Screen {Char(u8('A' + index))}" }
+pub fn letter(index: Int) -> Text { "{Char(u8('A' + index))}" }
 
 // The nearest screen to this one that's wholly inside the site.
 pub fn screen_at(middle: Point, degrees: F64) -> Screen {

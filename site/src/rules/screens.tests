@@ -40,4 +40,4 @@ test "a screen stays inside the site wherever it's dropped" (x: i16, y: i16, deg
 }
 
 expect screen_at(point(80.4, 50.6), -45.0) == Screen { x: 80, y: 51, turn: 135 }
-expect screen_name(2) == "Screen C"
+expect letter(2) == "C"

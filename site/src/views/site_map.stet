@@ -3,12 +3,20 @@ import ../console
 import ../rules/ground { Neighbor, district }
 import ../rules/machines { Machine }
 import ./noise_layer { NoiseKey, NoiseLayer }
+import ../dragging
+import ../rules/screens { screen_count }
+import ./screen_markers { PendingMoves, ScreenMarker }
 import ./plant { MachineMarker, NextSpot }
 import ./scenery
 
 pub view SiteMap() {
   <section class="map" aria-label="Site map">
-    <svg viewBox="0 0 {district.width()} {district.height()}" role="group" aria-label="The site">
+    <svg
+      viewBox="0 0 {district.width()} {district.height()}"
+      role="group"
+      aria-label="The site"
+      on.pointermove={dragging.follow(event)}
+    >
       <scenery.Ground/>
       <NoiseLayer/>
       <scenery.Traffic is_moving={console.is_running}/>
@@ -16,8 +24,9 @@ pub view SiteMap() {
       for neighbor in Neighbor.all { <Building neighbor={neighbor}/> }
       for machine in Machine.all { <NextSpot machine={machine}/> }
       for machine in Machine.all { <MachineMarker machine={machine}/> }
+      for index in 0..screen_count { <ScreenMarker index={index}/> }
     </svg>
-    <footer><NoiseKey/></footer>
+    <footer><NoiseKey/><PendingMoves/></footer>
   </section>
 }
 

@@ -1,0 +1,70 @@
+import test_tabs { BrowserTab, css, open_tab, role, wait }
+
+with test_tabs
+
+const a_at_first = "translate(70 33) rotate(0)"
+
+fn point_on_map(tab: BrowserTab, x: F64, y: F64) { tab.point_at(role(:group, "The site"), x, y) }
+
+fn place_of(tab: BrowserTab, screen: Str) -> Text {
+  tab.attribute(screen, "transform") else panic("the screen has no place")
+}
+
+fn start_drag(tab: BrowserTab, from: (F64, F64), to: (F64, F64)) {
+  point_on_map(tab, from.0, from.1)
+  tab.pointer_down()
+  point_on_map(tab, to.0, to.1)
+}
+
+test "a screen follows the pointer from where it was gripped, until it's let go" {
+  tab = open_tab("/")
+  start_drag(tab, (67, 33), (97, 43))
+  tab.pointer_up()
+  point_on_map(tab, 120, 70)
+  expect place_of(tab, "Screen A") == "translate(100 43) rotate(0)"
+  expect tab.is_visible("Moving 1 screen will cost $120.")
+  tab.click("Put back")
+  expect place_of(tab, "Screen A") == a_at_first and tab.count(css(".was")) == 0
+}
+
+test "the knob turns a screen about its middle" {
+  tab = open_tab("/")
+  start_drag(tab, (77, 33), (80, 43))
+  tab.pointer_up()
+  expect place_of(tab, "Screen A") == "translate(70 33) rotate(45)"
+}
+
+test "a screen stops at the fence, and comes back with the pointer" {
+  tab = open_tab("/")
+  start_drag(tab, (70, 33), (170, 5))
+  expect place_of(tab, "Screen A") == "translate(130 27) rotate(0)"
+  point_on_map(tab, 90, 40)
+  expect place_of(tab, "Screen A") == "translate(90 40) rotate(0)"
+}
+
+test "Escape abandons a drag" {
+  tab = open_tab("/")
+  start_drag(tab, (70, 33), (100, 43))
+  tab.press("escape")
+  point_on_map(tab, 110, 50)
+  tab.pointer_up()
+  expect place_of(tab, "Screen A") == a_at_first
+}
+
+test "a touch that the browser takes over leaves the screen where it was" {
+  tab = open_tab("/")
+  tab.finger_down(css(".panel-grip", text: "A"), 30, 10)
+  tab.finger_move(css(".panel-grip", text: "A"), 90, 40)
+  expect place_of(tab, "Screen A") != a_at_first
+  tab.cancel_touch()
+  expect place_of(tab, "Screen A") == a_at_first
+}
+
+test "the keys move and turn a screen, and stop the clock" {
+  tab = open_tab("/")
+  tab.click("Run clock")
+  for key in ["right", "shift+down", "r", "r", "shift+r"] { tab.press_in("Screen A", key) }
+  expect place_of(tab, "Screen A") == "translate(71 38) rotate(15)"
+  wait(1s)
+  expect tab.is_visible("Run clock") and tab.is_visible("09:30")
+}

@@ -1,0 +1,74 @@
+// The screens on the map, which can be dragged, turned and nudged with the keys.
+import ../console
+import ../dragging
+import ../rules/day { move_cost }
+import ../rules/ground { point }
+import ../rules/screens { Screen, screen_at, screen_length }
+
+const half = screen_length / 2.0
+
+fn placement(screen: Screen) -> Text { "translate({screen.x} {screen.y}) rotate({screen.turn})" }
+
+pub view ScreenMarker(index: Int) {
+  live screen = console.orders.layout[index]
+
+  if @screen != console.day.layout[index] {
+    <path class="was" d="M {-half} 0 H {half}" transform={placement(console.day.layout[index])}/>
+  }
+  <g
+    class="screen"
+    class.held={dragging.is_holding(index)}
+    transform={placement(@screen)}
+    role="application"
+    tabindex="0"
+    aria-label="Screen {screens.letter(index)}"
+    aria-description="Arrow keys move it, and R turns it."
+    on.keydown={nudge(index, event)}
+    on.pointerup={dragging.drop(event)}
+    on.pointercancel={dragging.cancel()}
+  >
+    <g class="panel-grip" on.pointerdown={dragging.grab(index, :middle, event)} on.pointermove={}>
+      <rect class="reach" x={-half} y="-2" width={screen_length} height="4" rx="1"/>
+      <rect class="board" x={-half} y="-0.6" width={screen_length} height="1.2" rx="0.3"/>
+      <circle class="board" r="1.6"/>
+      <text y="0.72" transform="rotate({-@screen.turn})">{screens.letter(index)}</text>
+    </g>
+    <g class="turn-grip" on.pointerdown={dragging.grab(index, :end, event)} on.pointermove={}>
+      <circle class="reach" cx={half} r="2.2"/>
+      <circle class="knob" cx={half} r="1"/>
+    </g>
+  </g>
+}
+
+fn nudge(index: Int, event: KeyEvent) {
+  if event.ctrl or event.meta or event.alt { return }
+  (east, south, turn) = match event.key {
+    "ArrowLeft" => (-1, 0, 0)
+    "ArrowRight" => (1, 0, 0)
+    "ArrowUp" => (0, -1, 0)
+    "ArrowDown" => (0, 1, 0)
+    "r" => (0, 0, 15)
+    "R" => (0, 0, -15)
+    else => return
+  }
+
+  event.prevent_default()
+  screen = console.orders.layout[index]
+  step = point(F64(east), F64(south)) * (if event.shift { 5.0 } else { 1.0 })
+  console.move_screen(index, screen_at(screen.middle() + step, F64(screen.turn + turn)))
+}
+
+pub view PendingMoves() {
+  live moves = console.day.moves_to(console.orders.layout)
+
+  <p class="pending">
+    if @moves == 0 {
+      <span class="faint">
+        "Drag a screen, turn it by its knob, or press a machine to pause it."
+      </span>
+    } else {
+      <span>"Moving {@moves.with_noun("screen", "screens")} will cost ${@moves * move_cost}."</span>
+      <button class="small" on.click={console.put_screens_back()}>"Put back"</button>
+    }
+  </p>
+}
