@@ -13,7 +13,7 @@
   --line: #2a3342;
   --text: #e9edf3;
   --faint: #9aa6b8;
-  --accent: #ffc933;
+  --hi-vis: #ffc933;
   --good: #5ddb9a;
   --bad: #ff7a70;
   --screen: #6ff0ff;
@@ -39,4 +39,4 @@ html, body { background: var(--page); color: var(--text); font-variant-numeric: 
 .bad { color: var(--bad) }
 .faint { color: var(--faint) }
 
-button.primary { background: var(--accent); border-color: var(--accent); color: #191400; font-weight: 600 }
+button.primary { background: var(--hi-vis); border-color: var(--hi-vis); color: #191400; font-weight: 600 }

@@ -1,4 +1,5 @@
 import ./dragging
+import ./views/neighbor_cards { NeighborCards }
 import ./views/site_map { SiteMap }
 import ./views/top_bar { TopBar }
 
@@ -7,6 +8,7 @@ view Page() {
     <TopBar/>
     <main>
       <div class="site-column">
+        <NeighborCards/>
         <SiteMap/>
       </div>
       <div class="desk-column"></div>

@@ -1,6 +1,8 @@
 // What the page knows, and all that the officer can do to it.
 import ./rules/clock { at }
 import ./rules/day { Day, first_orders }
+import ./rules/forecast { forecast_for }
+import ./rules/ground { Neighbor }
 import ./rules/machines { Machine }
 import ./rules/screens { Screen }
 
@@ -17,6 +19,9 @@ pub var day = morning(1)
 pub var orders = first_orders
 pub var is_running = false
 pub var speed = Speed.normal
+pub var selected = Neighbor.birch
+
+pub live forecast = forecast_for(@day, @orders.layout)
 
 fn morning(number: Int) -> Day {
   var fresh = Day(number)
@@ -47,6 +52,8 @@ fn work_a_minute() {
 }
 
 pub fn toggle_clock() { @is_running = not @is_running and not @day.is_over() }
+
+pub fn select(neighbor: Neighbor) { @selected = neighbor }
 
 pub fn set_speed(chosen: Speed) { @speed = chosen }
 

@@ -125,6 +125,8 @@ pub fn Ledger.shares(self) -> Shares {
   shares
 }
 
+pub fn Ledger.latest(self) -> Reading { @entries.last()?.reading else :unknown }
+
 pub fn Ledger.unknown_minutes(self) -> Int { @entries.count(entry => entry.reading == :unknown) }
 
 // Each run of unknown minutes, as its first minute and the one after its last.

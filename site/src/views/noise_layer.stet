@@ -3,12 +3,14 @@ import ../console
 import ../rules/noise_map { NoiseMap }
 import ./paths
 
+// The bands are 3 dB apart, so each has twice the energy of the one before.
 table Band | level: F64 | color: Literal {
-  murmur   | 60.0       | "#232a63"
-  hum      | 65.0       | "#452f85"
-  din      | 70.0       | "#7d3590"
-  racket   | 75.0       | "#b84381"
-  roar     | 80.0       | "#e8666a"
+  murmur   | 65.0       | "#222a5e"
+  hum      | 68.0       | "#3c2f82"
+  clatter  | 71.0       | "#673493"
+  din      | 74.0       | "#97398f"
+  racket   | 77.0       | "#c6477d"
+  roar     | 80.0       | "#ee6a68"
 }
 
 pub view NoiseLayer() {

@@ -6,7 +6,7 @@
 .footings { stroke: #5a554a; stroke-width: 0.35; fill: #1a1917 }
 .playground { stroke: #3a5a50; stroke-width: 0.3; fill: #172823 }
 .tree { fill: #1f3d31; stroke: #2c5443; stroke-width: 0.3; opacity: 0.9 }
-.fence { stroke: var(--accent); stroke-width: 0.4; stroke-dasharray: 2 0.8; fill: none; opacity: 0.75 }
+.fence { stroke: var(--hi-vis); stroke-width: 0.4; stroke-dasharray: 2 0.8; fill: none; opacity: 0.75 }
 .street-name { fill: var(--faint); font-size: 2.1px; letter-spacing: 0.15px }
 
 .car { fill: #8792a4; animation: 6s linear infinite paused }

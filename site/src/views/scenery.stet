@@ -1,13 +1,6 @@
 // The parts of the map that never change. One unit is a meter.
-import ../rules/ground { Area, Neighbor, building_site, district }
+import ../rules/ground { Area, building_site, district }
 import ../rules/schedule { haul_middle, haul_radii }
-
-pub table footprint(neighbor: Neighbor) -> Area {
-  :alder  => Area { left: 54, top: 3, right: 110, bottom: 16 }
-  :school => Area { left: 152, top: 32, right: 173, bottom: 72 }
-  :mill   => Area { left: 76, top: 103, right: 132, bottom: 114 }
-  :birch  => Area { left: 3, top: 32, right: 21, bottom: 72 }
-}
 
 const trees = [
   (8, 10), (16, 6), (15, 18), (42, 9), (47, 17), (118, 8), (127, 15), (137, 7), (148, 17), (160, 9),

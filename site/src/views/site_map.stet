@@ -1,13 +1,14 @@
 // The site from above.
 import ../console
+import ../dragging
 import ../rules/ground { Neighbor, district }
 import ../rules/machines { Machine }
-import ./noise_layer { NoiseKey, NoiseLayer }
-import ../dragging
 import ../rules/screens { screen_count }
-import ./screen_markers { PendingMoves, ScreenMarker }
+import ./buildings { Building }
+import ./noise_layer { NoiseKey, NoiseLayer }
 import ./plant { MachineMarker, NextSpot }
 import ./scenery
+import ./screen_markers { PendingMoves, ScreenMarker }
 
 pub view SiteMap() {
   <section class="map" aria-label="Site map">
@@ -28,16 +29,4 @@ pub view SiteMap() {
     </svg>
     <footer><NoiseKey/><PendingMoves/></footer>
   </section>
-}
-
-view Building(neighbor: Neighbor) {
-  area = scenery.footprint(neighbor)
-
-  <g class="building">
-    <scenery.Block class="roof" area={area} rx="1"/>
-    <text class="name" x={(area.left + area.right) / 2.0} y={(area.top + area.bottom) / 2.0}>
-      {neighbor.label}
-    </text>
-    <circle class="meter" cx={neighbor.meter.x} cy={neighbor.meter.y} r="1.2"/>
-  </g>
 }

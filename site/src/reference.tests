@@ -1,0 +1,57 @@
+// Slow, plain sums for the page tests to compare the page with. They walk through every minute,
+// and share nothing with the forecast or the plan.
+import ./rules/clock { period }
+import ./rules/day { Day, Orders, first_orders }
+import ./rules/ground { Neighbor }
+import ./rules/machines { Machine }
+import ./rules/schedule
+import ./rules/screens
+import ./rules/traffic
+
+// The first day, with nothing done about the noise.
+pub fn untouched_day(minutes: Int) -> Day {
+  var day = Day(1)
+  for _ in 0..minutes { day.advance(first_orders) }
+  day
+}
+
+pub fn from_decibels(decibels: F64) -> F64 { F64(10).pow(decibels / 10.0) }
+
+pub fn allowance(neighbor: Neighbor) -> F64 { from_decibels(neighbor.limit) * 600.0 }
+
+// The energy that a neighbor has had, or is expected to have had, at the start of each minute.
+pub fn running_totals(day: Day, orders: Orders, neighbor: Neighbor) -> List<F64> {
+  var totals: List<F64> = [0.0]
+  for minute in 0..period {
+    energy = if minute < day.minute {
+      F64(day.ledger(neighbor).entries[minute].charge)
+    } else {
+      expected_in(minute, day, orders, neighbor)
+    }
+
+    totals.push(totals[minute] + energy)
+  }
+
+  totals
+}
+
+fn expected_in(minute: Int, day: Day, orders: Orders, neighbor: Neighbor) -> F64 {
+  street = neighbor.usual_street + day.estimate.street_offset(neighbor) + 1.0
+  var energy = from_decibels(street) * traffic.busyness(minute)
+  for machine in Machine.all {
+    if not orders.running.has(machine) or not schedule.is_due(machine, minute) { continue }
+    power = from_decibels(day.estimate.power(machine) + day.estimate.doubt(machine) + 0.2)
+    reach = screens.reach(
+      schedule.place(machine, minute),
+      neighbor.meter,
+      screens.walls_of(orders.layout),
+    )
+    energy += power * machine.kind.duty * reach
+  }
+
+  energy
+}
+
+pub fn projected_level(day: Day, orders: Orders, neighbor: Neighbor) -> F64 {
+  10.0 * (running_totals(day, orders, neighbor)[period] / 600.0).log10()
+}
