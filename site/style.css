@@ -40,3 +40,9 @@ html, body { background: var(--page); color: var(--text); font-variant-numeric: 
 .faint { color: var(--faint) }
 
 button.primary { background: var(--hi-vis); border-color: var(--hi-vis); color: #191400; font-weight: 600 }
+
+.tag-chip {
+  display: inline-block; min-width: 1.9rem; padding: 0 3px; border: 1px solid var(--tone); border-radius: 5px;
+  background: var(--tone); color: #0d1016; font-size: 0.78rem; font-weight: 700; line-height: 1.3rem; text-align: center;
+}
+.tag-chip.off { background: none; border: 1px dashed #5a667a; color: var(--faint); text-decoration: line-through; font-weight: 500 }

@@ -1,4 +1,5 @@
 import ./dragging
+import ./views/advice_panel { AdvicePanel }
 import ./views/neighbor_cards { NeighborCards }
 import ./views/site_map { SiteMap }
 import ./views/top_bar { TopBar }
@@ -11,7 +12,9 @@ view Page() {
         <NeighborCards/>
         <SiteMap/>
       </div>
-      <div class="desk-column"></div>
+      <div class="desk-column">
+        <AdvicePanel/>
+      </div>
     </main>
   </div>
 }

@@ -1,13 +1,16 @@
 // What the page knows, and all that the officer can do to it.
+import ./rules/advice
 import ./rules/clock { at }
-import ./rules/day { Day, first_orders }
+import ./rules/day { Day, Orders, first_orders }
 import ./rules/forecast { forecast_for }
 import ./rules/ground { Neighbor }
 import ./rules/machines { Machine }
-import ./rules/screens { Screen }
+import ./rules/placing
+import ./rules/screens { Layout, Screen }
 
 // The officer arrives when the meters already have something to say.
 const arrival = at(9, minutes: 30)
+const minutes_between_searches = 10
 
 pub table Speed | label: Str | minutes_a_second: F64 {
   slow          | "Slow"     | 2.0
@@ -21,7 +24,19 @@ pub var is_running = false
 pub var speed = Speed.normal
 pub var selected = Neighbor.birch
 
+// Searching for layouts is slow, so it's done only now and then. Whether they keep the limits is
+// worked out afresh after every change.
+var proposed: List<Layout> = placing.proposals(@day, @orders.layout)
+
 pub live forecast = forecast_for(@day, @orders.layout)
+pub live is_within = @forecast.is_within(@orders.running)
+pub live loss = advice.loss_of(@day, @orders, @forecast)
+
+// While the officer's own plan keeps the limits, only a cheaper one is worth offering.
+pub live choices = advice.choices(@day, [@orders.layout] + @proposed)
+  .filter(choice => not @is_within or choice.loss < @loss)
+
+pub live standing = advice.standing(@is_within, @loss, @choices)
 
 fn morning(number: Int) -> Day {
   var fresh = Day(number)
@@ -48,7 +63,17 @@ task run_clock {
 
 fn work_a_minute() {
   @day.advance(@orders)
+  if @day.minute % minutes_between_searches == 0 { search_layouts() }
   if @day.is_over() { @is_running = false }
+}
+
+fn search_layouts() { @proposed = placing.proposals(@day, @orders.layout) }
+
+action search_layouts_soon() {
+  restart if running
+
+  await sleep(250ms)
+  search_layouts()
 }
 
 pub fn toggle_clock() { @is_running = not @is_running and not @day.is_over() }
@@ -69,6 +94,12 @@ pub fn toggle_machine(machine: Machine) {
 pub fn move_screen(index: Int, screen: Screen) {
   @is_running = false
   if not @day.is_over() { @orders.layout[index] = screen }
+  search_layouts_soon()
 }
 
-pub fn put_screens_back() { @orders.layout = @day.layout }
+pub fn put_screens_back() { give(Orders { ..@orders, layout: @day.layout }) }
+
+pub fn give(chosen: Orders) {
+  @orders = chosen
+  search_layouts()
+}

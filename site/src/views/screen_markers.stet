@@ -4,6 +4,7 @@ import ../dragging
 import ../rules/day { move_cost }
 import ../rules/ground { point }
 import ../rules/screens { Screen, screen_at, screen_length }
+import ./advice_panel
 
 const half = screen_length / 2.0
 
@@ -56,6 +57,26 @@ fn nudge(index: Int, event: KeyEvent) {
   screen = console.orders.layout[index]
   step = point(F64(east), F64(south)) * (if event.shift { 5.0 } else { 1.0 })
   console.move_screen(index, screen_at(screen.middle() + step, F64(screen.turn + turn)))
+}
+
+// Where the screens would go, for the choice that the officer is looking at.
+pub view Preview() {
+  layout = advice_panel.previewed else return
+
+  for index, screen in layout key index {
+    if screen == console.orders.layout[index] { continue }
+    (from, to) = (console.orders.layout[index], screen)
+    <path class="route" d="M {from.x} {from.y} L {to.x} {to.y}"/>
+    <rect
+      class="ghost-screen"
+      x={-half}
+      y="-0.8"
+      width={screen_length}
+      height="1.6"
+      rx="0.4"
+      transform={placement(screen)}
+    />
+  }
 }
 
 pub view PendingMoves() {

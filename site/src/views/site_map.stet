@@ -8,7 +8,7 @@ import ./buildings { Building }
 import ./noise_layer { NoiseKey, NoiseLayer }
 import ./plant { MachineMarker, NextSpot }
 import ./scenery
-import ./screen_markers { PendingMoves, ScreenMarker }
+import ./screen_markers { PendingMoves, Preview, ScreenMarker }
 
 pub view SiteMap() {
   <section class="map" aria-label="Site map">
@@ -25,6 +25,7 @@ pub view SiteMap() {
       for neighbor in Neighbor.all { <Building neighbor={neighbor}/> }
       for machine in Machine.all { <NextSpot machine={machine}/> }
       for machine in Machine.all { <MachineMarker machine={machine}/> }
+      <Preview/>
       for index in 0..screen_count { <ScreenMarker index={index}/> }
     </svg>
     <footer><NoiseKey/><PendingMoves/></footer>

@@ -1,0 +1,26 @@
+.advice { --state: var(--bad); display: flex; flex-direction: column; gap: 6px }
+.advice.within { --state: var(--good) }
+.advice.could_save { --state: var(--hi-vis) }
+p { margin: 0 }
+
+header { display: flex; gap: 10px; align-items: center; margin-bottom: 4px }
+header :global(svg) { flex: none; width: 30px; height: 30px; color: var(--state) }
+.advice h2 { color: var(--state); font-size: 1.15rem }
+.legend { display: flex; justify-content: space-between; gap: 12px; font-size: 0.8rem }
+
+ul { display: grid; gap: 5px; margin: 0; padding: 0; list-style: none; outline: none }
+li {
+  display: grid; grid-template: "steps steps steps" "fleet loss action" / minmax(0, 1fr) auto 4.6rem;
+  align-items: center; gap: 1px 12px; margin: 0; padding: 5px 10px;
+  border: 1px solid transparent; border-radius: 8px; background: var(--raised);
+}
+.own { background: none; border-color: var(--line) }
+.own .steps { font-weight: 600 }
+.choice:hover { border-color: var(--screen) }
+.best { background: #ffc93314; border-color: #ffc93366 }
+.steps { grid-area: steps; font-size: 0.93rem; line-height: 1.3 }
+.fleet { grid-area: fleet; display: flex; flex-wrap: wrap; gap: 3px }
+.loss { grid-area: loss; font-size: 1.1rem }
+li > button, .mark { grid-area: action }
+.mark { font-weight: 600; text-align: center }
+.nothing { margin: auto; padding: 16px 0; max-width: 22rem; text-align: center }

@@ -1,0 +1,134 @@
+// Where the officer's plan stands, and the choices that would do better.
+import icons { Icon }
+import ../console
+import ../rules/advice { Choice }
+import ../rules/clock { period, time_text }
+import ../rules/figures { dollars, in_words }
+import ../rules/ground { Neighbor }
+import ../rules/machines { MachineSet, no_machines }
+import ../rules/screens { Layout }
+import ./wording
+
+// The position of the choice that has the pointer or the focus.
+var pointed_at: Int? = none
+
+pub live previewed: Layout? = console.choices.get(try @pointed_at)?.orders.layout
+
+fn names_over(running: MachineSet) -> List<Text> {
+  Neighbor.all
+    .filter(it => not console.forecast.outlooks[Int(it)].is_within(running))
+    .map(it => "{it.label}")
+}
+
+fn headline() -> Text {
+  match console.standing {
+    :within => "On course for every limit"
+    :could_save => "You could lose {dollars(console.loss - console.choices[0].loss)} less"
+    :over => match names_over(console.orders.running) {
+      [name] => "{name} is heading over its limit"
+      names => "{names.size} neighbors are heading over their limits"
+    }
+    :beyond_help => "Too late for {in_words(names_over(no_machines))}"
+  }
+}
+
+fn explanation() -> Text {
+  match console.standing {
+    :within | :could_save => "Your plan keeps every neighbor within their limit."
+    :over => "Apply a choice below, or try your own on the map."
+    :beyond_help =>
+      "Even a silent site is projected to end over the limit, so nothing is recommended."
+  }
+}
+
+pub view AdvicePanel() {
+  <section
+    class="panel advice {console.standing.name}"
+    aria-label="Advice"
+    on.pointerleave={@pointed_at = none}
+  >
+    <header role="status">
+      if console.is_within {
+        <Icon name={icons.circle_check}/>
+      } else {
+        <Icon name={icons.triangle_alert}/>
+      }
+      <div><h2>{headline()}</h2><p class="faint">{explanation()}</p></div>
+    </header>
+    <p class="legend faint">
+      <span>"What keeps running"</span><span>"Production lost, now to {time_text(period)}"</span>
+    </p>
+    <ul tabindex="-1">
+      <li class="own">
+        <p class="steps">"Your plan"</p>
+        <Fleet running={console.orders.running}/>
+        <strong class="loss">{dollars(console.loss)}</strong>
+        if console.is_within {
+          <span class="mark good">"Complies"</span>
+        } else {
+          <span class="mark bad">"Over"</span>
+        }
+      </li>
+      for i, choice in console.choices key i { <ChoiceRow index={i} choice={choice}/> }
+    </ul>
+    if console.choices.is_empty() { <NothingToOffer/> }
+  </section>
+}
+
+view ChoiceRow(index: Int, choice: Choice) {
+  live steps = wording.changes(console.orders, choice.orders, console.day.minute)
+
+  <li
+    class="choice"
+    class.best={index == 0}
+    on.pointerenter={@pointed_at = index}
+    on.pointerleave={@pointed_at = none}
+  >
+    <p class="steps">{@steps}</p>
+    <Fleet running={choice.orders.running}/>
+    <strong class="loss">{dollars(choice.loss)}</strong>
+    <button
+      class="small"
+      class.primary={index == 0}
+      aria-label="Apply choice {index + 1}"
+      aria-description={@steps}
+      on.focus={@pointed_at = index}
+      on.blur={@pointed_at = none}
+      on.click={
+        @pointed_at = none
+        console.give(choice.orders)
+      }
+    >
+      "Apply"
+    </button>
+  </li>
+}
+
+view Fleet(running: MachineSet) {
+  live machines = wording.machines_left(console.day.minute)
+  live names = in_words(wording.labels(@machines.filter(machine => running.has(machine))))
+
+  <p
+    class="fleet"
+    role="img"
+    aria-label={if @names.is_empty() { "Nothing runs" } else { "Running: {@names}" }}
+  >
+    for machine in @machines {
+      <span class="tag-chip tone-{machine.name}" class.off={not running.has(machine)}>
+        {machine.tag}
+      </span>
+    }
+  </p>
+}
+
+view NothingToOffer() {
+  <p class="nothing faint">
+    if not console.is_within {
+      "Pausing the loudest machines still keeps the excess small, and protects the other neighbors."
+    } else if console.loss == 0 {
+      "Every machine can work to the end of its shift."
+    } else {
+      "The console has found nothing cheaper for now. As the day goes on, there's often room to restart a machine."
+    }
+  </p>
+}

@@ -1,0 +1,89 @@
+import test_tabs { BrowserTab, css, open_tab, wait }
+import ../reference { projected_level, untouched_day }
+import ../rules/day { Orders, first_orders }
+
+with test_tabs
+
+fn headline_of(tab: BrowserTab) -> Text { tab.texts(css(".advice h2")).join("") }
+
+test "the choices come cheapest first, and each costs what its words add up to" {
+  tab = open_tab("/")
+  expect headline_of(tab) == "4 neighbors are heading over their limits"
+  expect tab.texts(css(".choice .steps")) == [
+    "Move screens A, B and C. Pause Breaker 3 and Drill 3.",
+    "Move screens B and C. Pause Breaker 2 and Breaker 3.",
+    "Move screen B. Pause Breaker 1 and Breaker 3.",
+    "Pause Breaker 1, Breaker 3 and Drill 3.",
+  ]
+
+  // From 09:30, these machines have this many minutes of work, at so many dollars each.
+  (b1, b2, b3, d3) = (490 * 9, 470 * 7, 450 * 5, 440 * 4)
+  expect tab.texts(css(".choice .loss"))
+    == [360 + b3 + d3, 240 + b2 + b3, 120 + b1 + b3, b1 + b3 + d3].map(dollars)
+  expect tab.texts(css(".best .tag-chip.off")) == ["B3", "D3"]
+}
+
+test "no set of pauses that's cheaper than the one offered leaves every neighbor 2% to spare" {
+  day = untouched_day(90)
+  minutes_left = [490, 470, 450, 500, 500, 440, 510, 450]
+  for bits in 0..256 {
+    orders = Orders { ..first_orders, running: MachineSet { bits: u8(bits) } }
+    paused = wording.machines_left(90).filter(machine => not orders.running.has(machine))
+    if paused.sum(machine => machine.earnings * minutes_left[Int(machine)]) >= 8420 { continue }
+    expect Neighbor.all.any(
+      it => projected_level(day, orders, it) > it.limit + 10.0 * F64(0.98).log10()
+    )
+  }
+
+  expect open_tab("/").texts(css(".choice .loss")).last() == "$8,420"
+}
+
+test "each choice brings every neighbor within their limit, for the price that it showed" {
+  tab = open_tab("/")
+  number = each(1..=4)
+  price = tab.texts(css(".choice .loss"))[number - 1]
+  tab.click("Apply choice {number}")
+  for i, average in tab.texts(css(".average")) {
+    expect (average.to_float() else panic("not a number")) <= Neighbor.all[i].limit
+  }
+
+  expect tab.texts(css(".own .loss")) == [price] and tab.texts(css(".own .mark")) == ["Complies"]
+  expect tab.count(css(".neighbor.over")) == 0
+}
+
+test "a wasteful plan is told what it could save, and one that's over is told who suffers" {
+  tab = open_tab("/")
+  tab.click("Apply choice 4")
+  expect headline_of(tab) == "You could lose $4,050 less"
+  tab.click("Apply choice 1")
+  expect headline_of(tab) == "On course for every limit" and tab.count(css(".choice")) == 0
+  tab.click("Restart Drill 3")
+  expect headline_of(tab) == "Birch House is heading over its limit"
+}
+
+test "pointing at a choice shows where its screens would go, and moves nothing" {
+  tab = open_tab("/")
+  tab.hover("Apply choice 2")
+  expect tab.count(css(".ghost-screen")) == 2 and tab.count(css(".was")) == 0
+  tab.hover("Apply choice 3")
+  ghost = tab.attribute(css(".ghost-screen"), "transform")
+  tab.click("Apply choice 3")
+  expect tab.attribute("Screen B", "transform") == ghost and tab.count(css(".ghost-screen")) == 0
+}
+
+test "a screen that's been tried somewhere is counted in every choice" {
+  tab = open_tab("/")
+  tab.press_in("Screen C", "down")
+  wait(1s)
+  expect tab.texts(css(".own .loss")) == ["$120"]
+  expect tab.texts(css(".choice .loss")).last() == "$8,540"
+}
+
+test "nothing is recommended once a limit can't be kept" {
+  tab = open_tab("/")
+
+  // Left alone, the school's allowance runs out at about 15:45, and the others' after 16:00.
+  for _ in 0..13 { tab.click("+30 min") }
+  expect headline_of(tab).starts_with("Too late for Linnet School")
+  expect tab.count(css(".choice")) == 0
+}
