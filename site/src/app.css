@@ -1,3 +1,5 @@
 .console { max-width: 1680px; margin: 0 auto; padding: 0 16px 24px; background: var(--page); color: var(--text) }
-main { display: grid; grid-template-columns: minmax(0, 1fr) 520px; gap: 12px; align-items: start }
+main { display: grid; grid-template-columns: minmax(0, 1fr) 520px; gap: 12px }
 .site-column, .desk-column { display: grid; gap: 12px; grid-template-columns: minmax(0, 1fr) }
+.site-column { align-content: start }
+.desk-column { grid-template-rows: minmax(26rem, 1fr) auto }

@@ -1,5 +1,7 @@
+import widgets/tooltips
 import ./dragging
 import ./views/advice_panel { AdvicePanel }
+import ./views/machine_table { MachineTable }
 import ./views/neighbor_cards { NeighborCards }
 import ./views/site_map { SiteMap }
 import ./views/top_bar { TopBar }
@@ -14,7 +16,9 @@ view Page() {
       </div>
       <div class="desk-column">
         <AdvicePanel/>
+        <MachineTable/>
       </div>
     </main>
+    <tooltips.Tooltips/>
   </div>
 }
