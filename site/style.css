@@ -46,3 +46,6 @@ button.primary { background: var(--hi-vis); border-color: var(--hi-vis); color: 
   background: var(--tone); color: #0d1016; font-size: 0.78rem; font-weight: 700; line-height: 1.3rem; text-align: center;
 }
 .tag-chip.off { background: none; border: 1px dashed #5a667a; color: var(--faint); text-decoration: line-through; font-weight: 500 }
+
+/* Toasts stay clear of the advice and the switches. */
+.toasts { --toasts-inset: auto auto 1.5rem 1.5rem }

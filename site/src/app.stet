@@ -1,3 +1,4 @@
+import widgets/toasts
 import widgets/tooltips
 import ./dragging
 import ./views/advice_panel { AdvicePanel }
@@ -19,6 +20,7 @@ view Page() {
         <MachineTable/>
       </div>
     </main>
+    <toasts.ToastList/>
     <tooltips.Tooltips/>
   </div>
 }

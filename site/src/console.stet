@@ -1,4 +1,5 @@
 // What the page knows, and all that the officer can do to it.
+import ./alerts
 import ./rules/advice
 import ./rules/clock { at }
 import ./rules/day { Day, Orders, first_orders }
@@ -54,17 +55,27 @@ task run_clock {
     // A hidden tab gets no frames, and the day waits for it.
     minutes_due += min(now - last_frame, 250.0) / 1000.0 * @speed.minutes_a_second
     last_frame = now
-    while minutes_due >= 1.0 and @is_running {
+    while minutes_due >= 1.0 {
       minutes_due -= 1.0
-      work_a_minute()
+      if not work_a_minute() { return }
     }
   }
 }
 
-fn work_a_minute() {
+// Returns false if the clock has had to stop.
+fn work_a_minute() -> Bool {
+  before = @standing
   @day.advance(@orders)
   if @day.minute % minutes_between_searches == 0 { search_layouts() }
-  if @day.is_over() { @is_running = false }
+  alerts.announce_gaps(@day)
+  needs_officer =
+    not @day.is_over() and @standing != before and alerts.announce(@standing, @day.minute)
+  if @day.is_over() or needs_officer {
+    @is_running = false
+    return false
+  }
+
+  true
 }
 
 fn search_layouts() { @proposed = placing.proposals(@day, @orders.layout) }
@@ -83,7 +94,9 @@ pub fn select(neighbor: Neighbor) { @selected = neighbor }
 pub fn set_speed(chosen: Speed) { @speed = chosen }
 
 pub fn skip_half_an_hour() {
-  for _ in 0..30 { work_a_minute() }
+  for _ in 0..30 {
+    if not work_a_minute() { return }
+  }
 }
 
 pub fn toggle_machine(machine: Machine) {

@@ -1,9 +1,9 @@
 // Slow, plain sums for the page tests to compare the page with. They walk through every minute,
 // and share nothing with the forecast or the plan.
-import ./rules/clock { period }
+import ./rules/clock { Minute, period }
 import ./rules/day { Day, Orders, first_orders }
 import ./rules/ground { Neighbor }
-import ./rules/machines { Machine }
+import ./rules/machines { Machine, no_machines }
 import ./rules/schedule
 import ./rules/screens
 import ./rules/traffic
@@ -54,4 +54,15 @@ fn expected_in(minute: Int, day: Day, orders: Orders, neighbor: Neighbor) -> F64
 
 pub fn projected_level(day: Day, orders: Orders, neighbor: Neighbor) -> F64 {
   10.0 * (running_totals(day, orders, neighbor)[period] / 600.0).log10()
+}
+
+// The first minute of the untouched day at which a silent site couldn't save everyone, and who.
+pub fn point_of_no_return() -> (Minute, Neighbor) {
+  var day = untouched_day(420)
+  silent = Orders { ..first_orders, running: no_machines }
+  loop {
+    lost = Neighbor.all.first_where(it => projected_level(day, silent, it) > it.limit)
+    if lost is some(neighbor) { return (day.minute, neighbor) }
+    day.advance(first_orders)
+  }
 }

@@ -1,5 +1,5 @@
 import test_tabs { BrowserTab, css, open_tab, wait }
-import ../reference { projected_level, untouched_day }
+import ../reference { point_of_no_return, projected_level, untouched_day }
 import ../rules/day { Orders, first_orders }
 
 with test_tabs
@@ -81,9 +81,7 @@ test "a screen that's been tried somewhere is counted in every choice" {
 
 test "nothing is recommended once a limit can't be kept" {
   tab = open_tab("/")
-
-  // Left alone, the school's allowance runs out at about 15:45, and the others' after 16:00.
   for _ in 0..13 { tab.click("+30 min") }
-  expect headline_of(tab).starts_with("Too late for Linnet School")
+  expect headline_of(tab) == "Too late for {point_of_no_return().1.label}"
   expect tab.count(css(".choice")) == 0
 }
