@@ -31,6 +31,7 @@ html, body { background: var(--page); color: var(--text); font-variant-numeric: 
 .tone-truck_1 { --tone: #7fd672 }
 .tone-truck_2 { --tone: #d3e58a }
 .tone-street { --tone: #6b778a }
+.tone-limit { --tone: var(--bad) }
 .tone-unknown { --tone: repeating-linear-gradient(135deg, #e9edf3 0 1.5px, #2a3342 1.5px 4px) }
 
 .panel { background: var(--panel); border: 1px solid var(--line); border-radius: 12px; padding: 14px 16px; min-width: 0 }
@@ -49,3 +50,7 @@ button.primary { background: var(--hi-vis); border-color: var(--hi-vis); color: 
 
 /* Toasts stay clear of the advice and the switches. */
 .toasts { --toasts-inset: auto auto 1.5rem 1.5rem }
+
+.chart-key { display: flex; flex-wrap: wrap; gap: 2px 12px; margin: 4px 0 0; padding: 0; list-style: none; color: var(--faint); font-size: 0.85rem }
+.chart-key li { display: flex; align-items: center; gap: 5px; margin: 0 }
+.chart-key li::before { content: ""; width: 10px; height: 10px; border-radius: 2px; background: var(--tone) }

@@ -3,3 +3,4 @@ main { display: grid; grid-template-columns: minmax(0, 1fr) 520px; gap: 12px }
 .site-column, .desk-column { display: grid; gap: 12px; grid-template-columns: minmax(0, 1fr) }
 .site-column { align-content: start }
 .desk-column { grid-template-rows: minmax(26rem, 1fr) auto }
+.charts { grid-column: 1 / -1; display: grid; grid-template-columns: repeat(auto-fit, minmax(min(100%, 26rem), 1fr)); gap: 12px }

@@ -2,7 +2,9 @@ import widgets/toasts
 import widgets/tooltips
 import ./dragging
 import ./views/advice_panel { AdvicePanel }
+import ./views/allowance_chart { AllowanceChart }
 import ./views/machine_table { MachineTable }
+import ./views/meter_chart { MeterChart }
 import ./views/neighbor_cards { NeighborCards }
 import ./views/site_map { SiteMap }
 import ./views/top_bar { TopBar }
@@ -19,6 +21,7 @@ view Page() {
         <AdvicePanel/>
         <MachineTable/>
       </div>
+      <div class="charts"><AllowanceChart/><MeterChart/></div>
     </main>
     <toasts.ToastList/>
     <tooltips.Tooltips/>
