@@ -1,11 +1,13 @@
 import widgets/toasts
 import widgets/tooltips
+import ./console
 import ./dragging
 import ./views/advice_panel { AdvicePanel }
 import ./views/allowance_chart { AllowanceChart }
 import ./views/machine_table { MachineTable }
 import ./views/meter_chart { MeterChart }
 import ./views/neighbor_cards { NeighborCards }
+import ./views/report { Report }
 import ./views/site_map { SiteMap }
 import ./views/top_bar { TopBar }
 
@@ -18,7 +20,7 @@ view Page() {
         <SiteMap/>
       </div>
       <div class="desk-column">
-        <AdvicePanel/>
+        if console.day.is_over() { <Report/> } else { <AdvicePanel/> }
         <MachineTable/>
       </div>
       <div class="charts"><AllowanceChart/><MeterChart/></div>

@@ -116,3 +116,9 @@ pub fn give(chosen: Orders) {
   @orders = chosen
   search_layouts()
 }
+
+pub fn start_day(number: Int) {
+  @is_running = false
+  @day = morning(number)
+  give(first_orders)
+}

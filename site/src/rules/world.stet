@@ -14,7 +14,7 @@ data Outage { neighbor: Neighbor, from: Int, until: Int }
 
 // The offsets are decibels above each machine's plate, and above an ordinary day's traffic.
 pub type World {
-  seed: Int,
+  pub readonly seed: Int,
   machine_offsets: PerMachine<F64>,
   street_offsets: List<F64>,
   outages: List<Outage>,

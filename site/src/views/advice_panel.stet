@@ -7,6 +7,7 @@ import ../rules/figures { dollars, in_words }
 import ../rules/ground { Neighbor }
 import ../rules/machines { MachineSet, no_machines }
 import ../rules/screens { Layout }
+import ./coming_up { ComingUp }
 import ./wording
 
 // The position of the choice that has the pointer or the focus.
@@ -71,7 +72,10 @@ pub view AdvicePanel() {
       </li>
       for i, choice in console.choices key i { <ChoiceRow index={i} choice={choice}/> }
     </ul>
-    if console.choices.is_empty() { <NothingToOffer/> }
+    if console.choices.is_empty() {
+      <NothingToOffer/>
+      <ComingUp/>
+    }
   </section>
 }
 

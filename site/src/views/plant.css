@@ -9,6 +9,7 @@
 .tool { stroke: #0d1016; stroke-width: 0.7; stroke-linejoin: round }
 .hole { fill: #0d1016; fill-opacity: 0.55; stroke: none }
 
+.tag { pointer-events: none }
 .tag rect { fill: #0d1016; stroke: var(--tone); stroke-width: 0.25 }
 .tag text { fill: var(--tone); font-size: 2.1px; font-weight: 700; text-anchor: middle }
 .paused circle { fill: white }

@@ -25,7 +25,7 @@ pub view MachineMarker(machine: Machine) {
     on.keydown.enter={console.toggle_machine(machine)}
     on.keydown.space.prevent={console.toggle_machine(machine)}
   >
-    <circle class="target" r="4.6"/>
+    <circle class="target" r="3.4"/>
     if @is_working { <circle class="pulse" r="7"/> }
     <g class="body" transform="rotate({@heading.to_fixed(0)})"><Body kind={machine.kind}/></g>
     <g class="tag" transform="translate(0 4.9)">

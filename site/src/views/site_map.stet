@@ -24,9 +24,9 @@ pub view SiteMap() {
       <scenery.Landmarks/>
       for neighbor in Neighbor.all { <Building neighbor={neighbor}/> }
       for machine in Machine.all { <NextSpot machine={machine}/> }
-      for machine in Machine.all { <MachineMarker machine={machine}/> }
       <Preview/>
       for index in 0..screen_count { <ScreenMarker index={index}/> }
+      for machine in Machine.all { <MachineMarker machine={machine}/> }
     </svg>
     <footer><NoiseKey/><PendingMoves/></footer>
   </section>

@@ -11,3 +11,4 @@ h1 :global(svg) { width: 30px; height: 30px; padding: 5px; border-radius: 7px; b
 .track div { height: 100%; background: var(--hi-vis) }
 .controls { display: flex; flex-wrap: wrap; align-items: center; gap: 8px }
 .run { min-width: 7.6rem }
+.lost { margin: 0; min-width: 8.6rem; white-space: nowrap }

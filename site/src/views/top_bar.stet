@@ -2,6 +2,7 @@
 import icons { Icon }
 import ../console { Speed }
 import ../rules/clock { period, time_text }
+import ../rules/figures { dollars }
 
 pub view TopBar() {
   <header>
@@ -11,8 +12,11 @@ pub view TopBar() {
       <div class="track">
         <div style.width="{F64(console.day.minute) * 100.0 / F64(period)}%"></div>
       </div>
-      <span class="faint">"ends {time_text(period)}"</span>
+      <span class="faint">"Day {console.day.world.seed} ends {time_text(period)}"</span>
     </div>
+    <p class="lost">
+      <span class="faint">"Lost so far "</span><strong>{dollars(console.day.lost())}</strong>
+    </p>
     <ClockControls/>
   </header>
 }
