@@ -1,4 +1,4 @@
-import test_tabs { open_tab, role, wait }
+import test_tabs { css, open_tab, role, wait }
 
 with test_tabs
 
@@ -16,4 +16,31 @@ test "the clock waits at 09:30 until it's run, and goes at the chosen speed" {
   tab.click("Run clock")
   wait(1100ms)
   expect tab.texts(role(:timer)) == ["09:38"]
+}
+
+test "a reload brings back the day, and a move that hasn't been paid for yet" {
+  tab = open_tab("/")
+  tab.click("Apply choice 2")
+  tab.click("+30 min")
+  tab.click("Pause Truck 1")
+  tab.press_in("Screen A", "right")
+  figures = css(".neighbor, .lost, .own, .pending, .machines td, [role=timer]")
+  before = tab.texts(figures)
+  tab.reload()
+  expect tab.texts(figures) == before and tab.is_visible("Moving 1 screen will cost $120.")
+  expect open_tab("/").texts(role(:timer)) == ["09:30"]
+}
+
+test "a saved day that makes no sense is replaced by the first" {
+  screens = `[{"x": 9000, "y": 40, "turn": 0}, {"x": 60, "y": 40, "turn": 0}, {"x": 90, "y": 40, "turn": 0}]`
+  off_site = `{"day": 5, "minute": 99, "changes": [{"minute": 95, "orders": {"running": {"bits": 9}, "layout": `
+    + screens
+    + `}}]}`
+  tab = open_tab("/")
+  tab.store(:tab, "diary", off_site.replace("9000", "110"), is_heard: false)
+  tab.reload()
+  expect tab.is_visible("Day 5 ends 18:00")
+  tab.store(:tab, "diary", each(off_site, `{"minute": 0}`, `{"minute": 601}`, "?"), is_heard: false)
+  tab.reload()
+  expect tab.texts(role(:timer)) == ["09:30"] and tab.is_visible("Day 1 ends 18:00")
 }

@@ -1,16 +1,16 @@
 // What the page knows, and all that the officer can do to it.
+import storage
 import ./alerts
 import ./rules/advice
-import ./rules/clock { at }
-import ./rules/day { Day, Orders, first_orders }
+import ./rules/day { Orders }
+import ./rules/diary { Diary }
 import ./rules/forecast { forecast_for }
 import ./rules/ground { Neighbor }
 import ./rules/machines { Machine }
 import ./rules/placing
+import ./rules/schedule
 import ./rules/screens { Layout, Screen }
 
-// The officer arrives when the meters already have something to say.
-const arrival = at(9, minutes: 30)
 const minutes_between_searches = 10
 
 pub table Speed | label: Str | minutes_a_second: F64 {
@@ -19,11 +19,16 @@ pub table Speed | label: Str | minutes_a_second: F64 {
   fast          | "Fast"     | 20.0
 }
 
-pub var day = morning(1)
-pub var orders = first_orders
+// Each tab has a day of its own, which outlasts a reload.
+live saved = storage.slot("diary", Diary {}, area: :tab)
+
+pub var day = @saved.value.replay()
+var changes = @saved.value.changes
 pub var is_running = false
 pub var speed = Speed.normal
 pub var selected = Neighbor.birch
+
+pub live orders = diary.orders_at(@changes, @day.minute)
 
 // Searching for layouts is slow, so it's done only now and then. Whether they keep the limits is
 // worked out afresh after every change.
@@ -39,10 +44,10 @@ pub live choices = advice.choices(@day, [@orders.layout] + @proposed)
 
 pub live standing = advice.standing(@is_within, @loss, @choices)
 
-fn morning(number: Int) -> Day {
-  var fresh = Day(number)
-  while fresh.minute < arrival { fresh.advance(first_orders) }
-  fresh
+task save {
+  restart on @day.minute, @day.world.seed, @changes
+
+  @saved.set(Diary { day: @day.world.seed, minute: @day.minute, changes: @changes })
 }
 
 task run_clock {
@@ -68,14 +73,9 @@ fn work_a_minute() -> Bool {
   @day.advance(@orders)
   if @day.minute % minutes_between_searches == 0 { search_layouts() }
   alerts.announce_gaps(@day)
-  needs_officer =
-    not @day.is_over() and @standing != before and alerts.announce(@standing, @day.minute)
-  if @day.is_over() or needs_officer {
-    @is_running = false
-    return false
-  }
-
-  true
+  must_stop = @day.is_over() or (@standing != before and alerts.announce(@standing, @day.minute))
+  if must_stop { @is_running = false }
+  not must_stop
 }
 
 fn search_layouts() { @proposed = placing.proposals(@day, @orders.layout) }
@@ -99,26 +99,36 @@ pub fn skip_half_an_hour() {
   }
 }
 
+fn set_orders(chosen: Orders) {
+  if not @day.is_over() { diary.note(edit @changes, @day.minute, chosen) }
+}
+
+pub fn give(chosen: Orders) {
+  set_orders(chosen)
+  search_layouts()
+}
+
+pub fn has_finished(machine: Machine) -> Bool { schedule.minutes_left(machine, @day.minute) == 0 }
+
 pub fn toggle_machine(machine: Machine) {
-  if not @day.is_over() { @orders.running = @orders.running.toggled(machine) }
+  if has_finished(machine) { return }
+  set_orders(Orders { ..@orders, running: @orders.running.toggled(machine) })
 }
 
 // The clock stops, so that trying a screen in several places is paid for as one move.
 pub fn move_screen(index: Int, screen: Screen) {
   @is_running = false
-  if not @day.is_over() { @orders.layout[index] = screen }
+  var moved = copy @orders
+  moved.layout[index] = screen
+  set_orders(moved)
   search_layouts_soon()
 }
 
 pub fn put_screens_back() { give(Orders { ..@orders, layout: @day.layout }) }
 
-pub fn give(chosen: Orders) {
-  @orders = chosen
-  search_layouts()
-}
-
 pub fn start_day(number: Int) {
   @is_running = false
-  @day = morning(number)
-  give(first_orders)
+  @day = Diary { day: number }.replay()
+  @changes = []
+  search_layouts()
 }

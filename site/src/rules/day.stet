@@ -1,4 +1,5 @@
 // One period on the site, a minute at a time.
+import json { Json }
 import ./clock { Minute, period }
 import ./estimate { Estimate, explain }
 import ./ground { Neighbor, neighbor_count }
@@ -13,6 +14,7 @@ pub const move_cost = 120
 
 // All that the officer decides.
 pub data Orders { running: MachineSet, layout: Layout }
+pub Orders is Json
 
 pub const first_orders = Orders { running: all_machines, layout: first_layout }
 

@@ -1,4 +1,5 @@
 // The site's eight machines, and sets of them.
+import json { Json }
 
 // `rated` is the sound power in decibels that the maker's plate gives, which may be wrong. `duty`
 // is the part of a working minute for which the machine usually makes noise.
@@ -33,6 +34,7 @@ pub fn per_machine<T: Copy + Owned>(value_of: fn(Machine) -> T) -> PerMachine<T>
 
 // Each machine has one bit, so counting through a byte visits every set.
 pub data MachineSet { bits: u8 }
+pub MachineSet is Json
 
 pub const all_machines = MachineSet { bits: 255 }
 pub const no_machines = MachineSet { bits: 0 }

@@ -1,4 +1,5 @@
 // The movable noise screens, and how sound gets from a machine to a listener past them.
+import json { Json }
 import math { tau }
 import ./ground { Point, building_site, point }
 import ./sound
@@ -7,6 +8,7 @@ pub const screen_length = 14.0
 
 // A screen's middle, and the degrees by which it's turned clockwise from lying east to west.
 pub data Screen { x: Int, y: Int, turn: Int }
+pub Screen is Json
 
 pub const screen_count = 3
 pub type Layout = [Screen; screen_count]

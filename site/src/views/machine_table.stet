@@ -109,7 +109,7 @@ view Switch(machine: Machine) {
     role="switch"
     aria-label="{machine.label} runs"
     checked={console.orders.running.has(machine)}
-    disabled={schedule.minutes_left(machine, console.day.minute) == 0}
+    disabled={console.has_finished(machine)}
     on.change={console.toggle_machine(machine)}
   />
 }

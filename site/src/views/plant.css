@@ -1,4 +1,5 @@
 .machine { cursor: pointer; outline: none }
+.machine[aria-disabled="true"] { pointer-events: none }
 .machine.moving { transition: translate 170ms linear }
 .target { fill: transparent; stroke-width: 0.35 }
 .machine:hover .target, .machine:focus-visible .target { fill: #ffffff22; stroke: white }

@@ -7,7 +7,7 @@ import ../rules/schedule
 
 pub view MachineMarker(machine: Machine) {
   live minute = console.day.minute
-  live is_paused = not console.orders.running.has(machine)
+  live is_paused = not console.orders.running.has(machine) and not console.has_finished(machine)
   live is_working = not @is_paused and schedule.is_due(machine, @minute)
   live is_parked = machine.kind == :truck and not @is_working
   live place = if @is_parked { parking(machine) } else { schedule.place(machine, @minute) }
@@ -21,6 +21,7 @@ pub view MachineMarker(machine: Machine) {
     role="button"
     tabindex="0"
     aria-label="{if @is_paused { "Restart" } else { "Pause" }} {machine.label}"
+    aria-disabled={console.has_finished(machine)}
     on.click={console.toggle_machine(machine)}
     on.keydown.enter={console.toggle_machine(machine)}
     on.keydown.space.prevent={console.toggle_machine(machine)}

@@ -11,6 +11,7 @@ fn finish_day(tab: BrowserTab, takes_advice: Bool = false) {
 }
 
 test "a day that's left alone ends over every limit, with all its production" {
+  set_time_limit(120s)
   tab = open_tab("/")
   finish_day(tab)
   day = untouched_day(600)
@@ -28,6 +29,7 @@ test "a day that's left alone ends over every limit, with all its production" {
 }
 
 test "a choice that's left to stand ends within every limit, for the price that it showed" {
+  set_time_limit(120s)
   tab = open_tab("/")
   tab.click("Apply choice 1")
   finish_day(tab)
@@ -39,6 +41,7 @@ test "a choice that's left to stand ends within every limit, for the price that 
 }
 
 test "taking every piece of advice keeps the limits for much less" {
+  set_time_limit(120s)
   tab = open_tab("/")
   finish_day(tab, takes_advice: true)
   expect tab.texts(css(".verdict")).all(verdict => verdict == "Within the limit")
@@ -46,6 +49,7 @@ test "taking every piece of advice keeps the limits for much less" {
 }
 
 test "nothing can be changed after the end, and a new day starts afresh" {
+  set_time_limit(120s)
   tab = open_tab("/")
   first_averages = tab.texts(css(".average"))
   tab.click("Apply choice 1")

@@ -1,0 +1,38 @@
+// All that it takes to live a day again. The simulation is repeatable, so only orders are kept.
+import json { Json }
+import ./clock { Minute, at }
+import ./day { Day, Orders, first_orders }
+import ./screens { screen_at }
+
+// The officer arrives when the meters already have something to say.
+const arrival = at(9, minutes: 30)
+
+pub data Change { minute: Minute, orders: Orders }
+pub Change is Json
+
+pub data Diary { day: Int = 1, minute: Minute = arrival, changes: List<Change> = [] }
+  where minute >= arrival and changes.all(change => is_on_site(change.orders))
+
+pub Diary is Json
+
+fn is_on_site(orders: Orders) -> Bool {
+  orders.layout.all(screen => screen == screen_at(screen.middle(), F64(screen.turn)))
+}
+
+pub fn orders_at(changes: [Change], minute: Minute) -> Orders {
+  changes.last_where(change => change.minute <= minute)?.orders else first_orders
+}
+
+// Orders that were changed again within the minute never took effect, so they aren't kept.
+pub fn note(edit changes: List<Change>, minute: Minute, orders: Orders) {
+  changes.retain(change => change.minute < minute)
+  changes.push(Change { minute, orders })
+}
+
+pub fn Diary.replay(self) -> Day {
+  claim result.minute == @minute
+
+  var day = Day(@day)
+  while day.minute < @minute { day.advance(orders_at(@changes, day.minute)) }
+  day
+}

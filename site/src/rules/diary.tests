@@ -1,0 +1,17 @@
+import ./ground { point }
+import ./machines { MachineSet }
+
+// Each step gives new orders, and then lets up to 7 minutes pass.
+test "a day that's replayed is the day that was lived" (steps: [(MachineSet, u8, u8); 4]) {
+  var day = Diary {}.replay(), changes = List<Change>(), orders = first_orders
+  for (running, place, wait) in steps {
+    orders.running = running
+    orders.layout[place % 3] = screen_at(point(F64(place), 50), F64(place))
+    note(edit changes, day.minute, orders)
+    for _ in 0..wait % 8 { day.advance(orders) }
+  }
+
+  saved = json.encode(Diary { minute: day.minute, changes })
+  diary = json.decode<Diary>(saved)
+  expect diary.replay() == day and orders_at(diary.changes, diary.minute) == orders
+}
