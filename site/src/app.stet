@@ -1,9 +1,10 @@
 import widgets/toasts
 import widgets/tooltips
 import ./console
-import ./dragging
+import ./keys
 import ./views/advice_panel { AdvicePanel }
 import ./views/allowance_chart { AllowanceChart }
+import ./views/help { Help }
 import ./views/machine_table { MachineTable }
 import ./views/meter_chart { MeterChart }
 import ./views/neighbor_cards { NeighborCards }
@@ -12,7 +13,7 @@ import ./views/site_map { SiteMap }
 import ./views/top_bar { TopBar }
 
 view Page() {
-  <div class="console dark" on.keydown.escape={dragging.cancel()}>
+  <div class="console dark" on.keydown={keys.press(event)}>
     <TopBar/>
     <main>
       <div class="site-column">
@@ -25,6 +26,7 @@ view Page() {
       </div>
       <div class="charts"><AllowanceChart/><MeterChart/></div>
     </main>
+    <Help/>
     <toasts.ToastList/>
     <tooltips.Tooltips/>
   </div>

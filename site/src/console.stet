@@ -89,6 +89,8 @@ action search_layouts_soon() {
 
 pub fn toggle_clock() { @is_running = not @is_running and not @day.is_over() }
 
+pub fn stop_clock() { @is_running = false }
+
 pub fn select(neighbor: Neighbor) { @selected = neighbor }
 
 pub fn set_speed(chosen: Speed) { @speed = chosen }

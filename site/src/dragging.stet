@@ -10,6 +10,8 @@ data Drag { index: Int, grip: Grip, pointer: Int, before: Screen, hand: Point }
 
 var drag: Drag? = none
 
+pub live is_active = @drag is not none
+
 pub fn is_holding(index: Int) -> Bool { @drag?.index == index }
 
 pub fn grab(index: Int, grip: Grip, event: PointerEvent) {

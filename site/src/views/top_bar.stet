@@ -3,10 +3,17 @@ import icons { Icon }
 import ../console { Speed }
 import ../rules/clock { period, time_text }
 import ../rules/figures { dollars }
+import ./help
 
 pub view TopBar() {
   <header>
-    <h1><Icon name={icons.audio_lines}/>"The Site's Noise Allowance"</h1>
+    <div class="title">
+      <Icon name={icons.audio_lines}/>
+      <div>
+        <h1>"The Site's Noise Allowance"</h1>
+        <p class="faint">"Keep four neighbors within their limits, and the site at work."</p>
+      </div>
+    </div>
     <div class="period">
       <strong role="timer" aria-label="Site time">{time_text(console.day.minute)}</strong>
       <div class="track">
@@ -40,5 +47,8 @@ view ClockControls() {
         </button>
       }
     </div>
+    <button class="icon" aria-label="How it works" data-tip="How it works" on.click={help.open()}>
+      <Icon name={icons.circle_question_mark}/>
+    </button>
   </div>
 }

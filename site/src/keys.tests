@@ -1,0 +1,24 @@
+import test_tabs { css, open_tab, role, wait }
+
+with test_tabs
+
+test "the day can be run from the keyboard" {
+  tab = open_tab("/")
+  for key in ["a", "a", "2", "n"] { tab.press(key) }
+  expect tab.texts(css(".advice h2")) == ["On course for every limit"]
+  expect tab.is_visible("What Linnet School's meter heard") and tab.texts(role(:timer)) == ["10:00"]
+  tab.press("c")
+  expect tab.is_visible("Stop clock")
+}
+
+test "the help stops the clock, and can start the day over" {
+  tab = open_tab("/")
+  for key in ["a", "n", "c", "?"] { tab.press(key) }
+  wait(1s)
+  expect tab.count(role(:dialog)) == 1
+  tab.press("escape")
+  expect tab.count(role(:dialog)) == 0 and tab.texts(role(:timer)) == ["10:00"]
+  tab.click("How it works")
+  tab.click("Start this day over")
+  expect tab.texts(role(:timer)) == ["09:30"] and tab.texts(css(".own .loss")) == ["$0"]
+}
