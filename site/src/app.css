@@ -4,3 +4,10 @@ main { display: grid; grid-template-columns: minmax(0, 1fr) 520px; gap: 12px }
 .site-column { align-content: start }
 .desk-column { grid-template-rows: minmax(26rem, 1fr) auto }
 .charts { grid-column: 1 / -1; display: grid; grid-template-columns: repeat(auto-fit, minmax(min(100%, 26rem), 1fr)); gap: 12px }
+
+@media (max-width: 1180px) {
+  main { grid-template-columns: minmax(0, 1fr) }
+  .desk-column { grid-template: none / repeat(auto-fit, minmax(min(100%, 30rem), 1fr)) }
+}
+
+@media (max-width: 720px) { .console { padding-inline: 8px } }

@@ -44,3 +44,11 @@ test "a saved day that makes no sense is replaced by the first" {
   tab.reload()
   expect tab.texts(role(:timer)) == ["09:30"] and tab.is_visible("Day 1 ends 18:00")
 }
+
+test "the page fits a phone, a tablet and a laptop, and no table is cut off" {
+  tab = open_tab("/")
+  tab.resize(each(375, 820, 1200), 800)
+  expect not tab.overflows_horizontally(css("html"))
+  (panel, switch) = (tab.bounding_box(css(".machines")), tab.bounding_box("Truck 2 runs"))
+  expect switch.x + switch.width <= panel.x + panel.width
+}

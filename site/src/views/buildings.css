@@ -9,3 +9,8 @@ text { text-anchor: middle }
 .meter { fill: var(--state); stroke: #0d1016; stroke-width: 0.5 }
 .meter-out .meter { fill: #0d1016; stroke: var(--hi-vis); stroke-dasharray: 0.7 0.5 }
 .meter-out .now { fill: var(--hi-vis); font-weight: 700 }
+
+@media (max-width: 720px) {
+  .sign { scale: 1.6 }
+  .sign.tall { scale: 1.9; rotate: -90deg }
+}

@@ -28,8 +28,10 @@ pub view Building(neighbor: Neighbor) {
   >
     <scenery.Block class="roof" area={area} rx="1"/>
     <g transform="translate({(area.left + area.right) / 2.0} {(area.top + area.bottom) / 2.0})">
-      <text class="name" y="-0.9">{neighbor.label}</text>
-      <text class="now" y="2.7">{reading_text(@reading)}</text>
+      <g class="sign" class.tall={area.height() > area.width()}>
+        <text class="name" y="-0.9">{neighbor.label}</text>
+        <text class="now" y="2.7">{reading_text(@reading)}</text>
+      </g>
     </g>
     <circle class="meter" cx={neighbor.meter.x} cy={neighbor.meter.y} r="1.3"/>
   </g>

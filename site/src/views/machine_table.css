@@ -1,4 +1,4 @@
-.machines { padding: 12px 10px 6px; --row-background: var(--panel) }
+.machines { padding: 12px 10px 6px; overflow: hidden; --row-background: var(--panel) }
 header { display: flex; flex-wrap: wrap; justify-content: space-between; align-items: baseline; gap: 0 12px; padding: 0 6px 4px }
 .others { margin: 0; font-size: 0.85rem }
 .machines :global(th), .machines :global(td) { height: auto; padding: 3px 6px; font-size: 0.92rem; background: var(--panel); border-color: var(--line) }
@@ -13,3 +13,12 @@ header { display: flex; flex-wrap: wrap; justify-content: space-between; align-i
 }
 input { vertical-align: middle }
 .note { margin: 5px 6px 2px; font-size: 0.8rem }
+
+/* A phone has room for each machine's tag, but not its name or its bar. */
+@media (max-width: 520px) {
+  .machines { padding-inline: 4px }
+  .machines :global(th), .machines :global(td) { padding-inline: 3px }
+  .label, .share::before, .machines :global(th svg) { display: none }
+  .share { width: auto }
+  .worn { display: block }
+}

@@ -73,10 +73,8 @@ view Name(machine: Machine) {
   live is_on = console.orders.running.has(machine)
 
   <span class="name" data-tip={activity(machine)}>
-    <span class="tag-chip tone-{machine.name}" class.off={not @is_on} aria-hidden="true">
-      {machine.tag}
-    </span>
-    {machine.label}
+    <span class="tag-chip tone-{machine.name}" class.off={not @is_on}>{machine.tag}</span>
+    <span class="label">{machine.label}</span>
   </span>
 }
 

@@ -1,6 +1,7 @@
 .cards { display: grid; grid-template-columns: repeat(4, minmax(0, 1fr)); gap: 12px }
 .neighbor {
   --state: var(--good);
+  container-type: inline-size;
   display: grid; grid-template-columns: minmax(0, 1fr); align-content: start; gap: 3px;
   padding: 10px 12px; text-align: start; cursor: pointer;
 }
@@ -8,8 +9,11 @@
 .neighbor:hover { background: var(--raised) }
 .neighbor[aria-pressed="true"] { border-color: var(--hi-vis); background: var(--raised) }
 .heading { display: flex; flex-wrap: wrap; justify-content: space-between; align-items: baseline; gap: 0 6px }
-.limit, .left, .unknown { font-size: 0.85rem }
-.average { font-size: 1.75rem; font-weight: 650; line-height: 1.1; color: var(--state) }
+
+/* The words shrink with the card, so that the four cards' lines stay level. */
+strong, .reading { font-size: min(1em, 8.7cqi) }
+.limit, .left, .unknown { font-size: min(0.85rem, 7.7cqi) }
+.average { font-size: min(1.75rem, 19cqi); font-weight: 650; line-height: 1.1; color: var(--state) }
 .verdict { color: var(--state); font-weight: 600; font-size: 0.9rem }
 
 .bar { position: relative; display: flex; height: 12px; margin: 3px 0; background: #0d1016; border-radius: 2px }

@@ -22,9 +22,14 @@
 
 .next-spot { pointer-events: none }
 .next-spot circle { fill: #0d101688; stroke: var(--tone); stroke-width: 0.35; stroke-dasharray: 0.8 0.55 }
-.next-spot text { fill: #e9edf3; font-size: 1.8px; text-anchor: middle; paint-order: stroke; stroke: #0d1016aa; stroke-width: 0.45 }
+.next-spot text { fill: #e9edf3; font-size: 2px; text-anchor: middle; paint-order: stroke; stroke: #0d1016aa; stroke-width: 0.45 }
 
 @media (prefers-reduced-motion: reduce) {
   .machine.moving { transition: none }
   .moving .pulse { animation: none }
+}
+
+@media (max-width: 720px) {
+  .machine { scale: 1.5 }
+  .next-spot text { display: none }
 }

@@ -14,3 +14,17 @@ h1 { margin: 0; font-size: 1.1rem; line-height: 1.25 }
 .controls { display: flex; flex-wrap: wrap; align-items: center; gap: 8px }
 .run { min-width: 7.6rem }
 .lost { margin: 0; min-width: 8.6rem; white-space: nowrap }
+
+@media (max-width: 1340px) { .title p { display: none } }
+
+/* On a phone, the title scrolls away and the clock stays. */
+@media (max-width: 720px) {
+  header { top: -48px; gap: 8px 12px }
+  .title { flex-basis: 100% }
+  .period { flex-basis: 9rem }
+  .period .faint { display: none }
+  .lost { min-width: 0 }
+  .controls { flex-basis: 100%; flex-wrap: nowrap; gap: 4px; font-size: 0.9rem }
+  .controls button { padding-inline: 6px; font-size: inherit }
+  .run { flex: 1; min-width: 0 }
+}
