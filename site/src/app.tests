@@ -32,6 +32,7 @@ test "a reload brings back the day, and a move that hasn't been paid for yet" {
 }
 
 test "a saved day that makes no sense is replaced by the first" {
+  set_time_limit(120s)
   screens = `[{"x": 9000, "y": 40, "turn": 0}, {"x": 60, "y": 40, "turn": 0}, {"x": 90, "y": 40, "turn": 0}]`
   off_site = `{"day": 5, "minute": 99, "changes": [{"minute": 95, "orders": {"running": {"bits": 9}, "layout": `
     + screens
@@ -51,4 +52,12 @@ test "the page fits a phone, a tablet and a laptop, and no table is cut off" {
   expect not tab.overflows_horizontally(css("html"))
   (panel, switch) = (tab.bounding_box(css(".machines")), tab.bounding_box("Truck 2 runs"))
   expect switch.x + switch.width <= panel.x + panel.width
+}
+
+test "clicking about at random never breaks the page" {
+  set_time_limit(120s)
+  tab = open_tab("/")
+  tab.set_frame_rate(4)
+  tab.run_random_steps(60)
+  expect tab.count(css(".neighbor")) == 4
 }

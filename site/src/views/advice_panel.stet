@@ -72,10 +72,8 @@ pub view AdvicePanel() {
       </li>
       for i, choice in console.choices key i { <ChoiceRow index={i} choice={choice}/> }
     </ul>
-    if console.choices.is_empty() {
-      <NothingToOffer/>
-      <ComingUp/>
-    }
+    if console.choices.is_empty() { <NothingToOffer/> }
+    if console.choices.size <= 1 { <ComingUp/> }
   </section>
 }
 

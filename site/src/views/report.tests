@@ -56,6 +56,7 @@ test "nothing can be changed after the end, and a new day starts afresh" {
   finish_day(tab)
   tab.press_in("Screen A", "up")
   expect tab.count(css(".was")) == 0 and tab.is_disabled("Run clock")
+  expect tab.is_visible("Work has ended for the day.")
   tab.click("Try this day again")
   expect tab.texts(role(:timer)) == ["09:30"] and tab.texts(css(".average")) == first_averages
   finish_day(tab)

@@ -83,7 +83,9 @@ pub view PendingMoves() {
   live moves = console.day.moves_to(console.orders.layout)
 
   <p class="pending">
-    if @moves == 0 {
+    if console.day.is_over() {
+      <span class="faint">"Work has ended for the day."</span>
+    } else if @moves == 0 {
       <span class="faint">
         "Drag a screen, turn it by its knob, or press a machine to pause it."
       </span>
