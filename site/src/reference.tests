@@ -1,4 +1,4 @@
-// Slow, plain sums for the page tests to compare the page with. They walk through every minute,
+// Slow, plain sums for the tests to compare the page with. They walk through every minute,
 // and share nothing with the forecast or the plan.
 import ./rules/clock { Minute, period }
 import ./rules/day { Day, Orders, first_orders }
@@ -8,9 +8,9 @@ import ./rules/schedule
 import ./rules/screens
 import ./rules/traffic
 
-// The first day, with nothing done about the noise.
-pub fn untouched_day(minutes: Int) -> Day {
-  var day = Day(1)
+// A day with nothing done about the noise.
+pub fn untouched_day(minutes: Int, seed: Int = 1) -> Day {
+  var day = Day(seed)
   for _ in 0..minutes { day.advance(first_orders) }
   day
 }

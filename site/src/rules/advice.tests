@@ -1,14 +1,9 @@
-import ./clock { Minute, at }
+import ../reference { untouched_day }
+import ./clock { at }
 import ./day { first_orders }
 import ./machines { no_machines }
 import ./placing
 import ./screens { first_layout }
-
-fn day_at(minute: Minute, seed: Int = 1) -> Day {
-  var day = Day(seed)
-  while day.minute < minute { day.advance(first_orders) }
-  day
-}
 
 fn offered_now(day: Day, layout: Layout) -> List<Choice> {
   choices(day, placing.proposals(day, layout))
@@ -24,26 +19,26 @@ fn standing_of(day: Day, orders: Orders) -> Standing {
 }
 
 test "moving screens saves production, and pausing alone is offered for comparison" {
-  day = day_at(at(9, minutes: 30))
+  day = untouched_day(at(9, minutes: 30))
   expect offered_now(day, first_layout).map(choice => day.moves_to(choice.orders.layout))
     == [3, 2, 1, 0]
 }
 
 test "a plan is over, or wasteful, or as good as the advice" {
-  day = day_at(at(9, minutes: 30))
+  day = untouched_day(at(9, minutes: 30))
   expect standing_of(day, first_orders) == :over
   expect standing_of(day, Orders { ..first_orders, running: no_machines }) == :could_save
   expect standing_of(day, offered_now(day, first_layout)[0].orders) == :within
 }
 
 test "nothing is offered once it's too late" {
-  day = day_at(at(17))
+  day = untouched_day(at(17))
   expect offered_now(day, first_layout).is_empty()
   expect standing_of(day, Orders { ..first_orders, running: no_machines }) == :beyond_help
 }
 
 test "a choice that's left to stand loses just what it said, and keeps every limit" {
-  var day = day_at(at(11), seed: each(1..=3))
+  var day = untouched_day(at(11), seed: each(1..=3))
   choice = offered_now(day, first_layout)[0]
   while not day.is_over() { day.advance(choice.orders) }
   expect day.lost() == choice.loss
@@ -51,7 +46,7 @@ test "a choice that's left to stand loses just what it said, and keeps every lim
 }
 
 test "an officer who takes the advice every half hour ends within every limit" {
-  var day = day_at(at(9, minutes: 30), seed: each(1..=12)), orders = first_orders
+  var day = untouched_day(at(9, minutes: 30), seed: each(1..=12)), orders = first_orders
   while not day.is_over() {
     if day.minute % 30 == 0 and standing_of(day, orders) != :within {
       orders = offered_now(day, orders.layout)[0].orders

@@ -1,18 +1,13 @@
+import ../reference { untouched_day }
 import ./clock { at }
 import ./day { first_orders }
 import ./machines { all_machines }
 import ./screens { Screen, first_layout }
 
-fn day_at(minute: Minute, seed: Int = 1) -> Day {
-  var day = Day(seed)
-  while day.minute < minute { day.advance(first_orders) }
-  day
-}
-
 test "a midday forecast is a little above how the day turns out" {
   seed = each(1..=4)
-  forecast = forecast_for(day_at(at(13), seed: seed), first_layout)
-  for i, ledger in day_at(period, seed: seed).ledgers {
+  forecast = forecast_for(untouched_day(at(13), seed: seed), first_layout)
+  for i, ledger in untouched_day(period, seed: seed).ledgers {
     caution =
       sound.level(F64(forecast.outlooks[i].projected(all_machines))) - sound.level(F64(ledger.used))
     expect 0.0 < caution < 0.8
@@ -20,7 +15,7 @@ test "a midday forecast is a little above how the day turns out" {
 }
 
 test "at the period's end, the projection is just what was used" {
-  day = day_at(period)
+  day = untouched_day(period)
   forecast = forecast_for(day, first_layout)
   expect forecast.outlooks.map(it => it.projected(all_machines)) == day.ledgers.map(it => it.used)
   expect forecast.production.sum() == 0
@@ -28,12 +23,12 @@ test "at the period's end, the projection is just what was used" {
 
 test "the production that's left follows the timetable" {
   // At 16:30, Breaker 2 has an hour left, and Drill 3 and Truck 2 have half an hour.
-  expect forecast_for(day_at(at(16, minutes: 30)), first_layout).production
+  expect forecast_for(untouched_day(at(16, minutes: 30)), first_layout).production
     == [810, 420, 450, 720, 540, 120, 270, 60]
 }
 
 test "a screen lowers the forecast for the neighbor behind it, and no other" {
-  day = day_at(at(16))
+  day = untouched_day(at(16))
   var layout = first_layout
   layout[1] = Screen { x: 133, y: 57, turn: 90 }
   (before, after) = (forecast_for(day, first_layout).outlooks, forecast_for(day, layout).outlooks)
@@ -43,7 +38,7 @@ test "a screen lowers the forecast for the neighbor behind it, and no other" {
 }
 
 test "the allowance runs out at the first minute that's projected to pass it" {
-  day = day_at(at(10))
+  day = untouched_day(at(10))
   forecast = forecast_for(day, first_layout)
   expect not forecast.is_within(all_machines)
   for neighbor in Neighbor.all {

@@ -1,9 +1,8 @@
-import ./day { first_orders }
+import ../reference { untouched_day }
 import ./screens { first_layout }
 
 test "each proposal moves one more screen, and none is in anything's way" {
-  var day = Day(1)
-  for _ in 0..each(0, 200, 400) { day.advance(first_orders) }
+  day = untouched_day(each(0, 200, 400))
   layouts = proposals(day, first_layout)
   expect layouts.map(layout => day.moves_to(layout)) == [0, 1, 2, 3]
   last = layouts[3]
