@@ -39,7 +39,7 @@ pub live is_within = @forecast.is_within(@orders.running)
 pub live loss = advice.loss_of(@day, @orders, @forecast)
 
 // While the officer's own plan keeps the limits, only a cheaper one is worth offering.
-pub live choices = advice.choices(@day, [@orders.layout] + @proposed)
+pub live choices = advice.choices(@day, [@orders.layout, @day.layout] + @proposed)
   .filter(choice => not @is_within or choice.loss < @loss)
 
 pub live standing = advice.standing(@is_within, @loss, @choices)

@@ -71,12 +71,15 @@ test "pointing at a choice shows where its screens would go, and moves nothing" 
   expect tab.attribute("Screen B", "transform") == ghost and tab.count(css(".ghost-screen")) == 0
 }
 
-test "a screen that's been tried somewhere is counted in every choice" {
+test "a screen that's been tried somewhere is paid for, unless the choice puts it back" {
   tab = open_tab("/")
   tab.press_in("Screen C", "down")
   wait(1s)
   expect tab.texts(css(".own .loss")) == ["$120"]
-  expect tab.texts(css(".choice .loss")).last() == "$8,540"
+  (steps, losses) =
+    (tab.texts(css(".choice .steps")).reversed(), tab.texts(css(".choice .loss")).reversed())
+  expect steps[0] == "Pause Breaker 1, Breaker 3 and Drill 3." and losses[0] == "$8,540"
+  expect steps[1] == "Move screen C. {steps[0]}" and losses[1] == "$8,420"
 }
 
 test "nothing is recommended once a limit can't be kept" {
