@@ -1,9 +1,9 @@
-// Slow, plain sums for the tests to compare the page with. They walk through every minute,
-// and share nothing with the forecast or the plan.
+// What the tests share, which is mostly slow, plain sums to compare the page with. Those walk
+// through every minute, and use none of the code in forecast.stet or plan.stet.
 import ./rules/clock { Minute, period }
 import ./rules/day { Day, Orders, first_orders }
 import ./rules/ground { Neighbor }
-import ./rules/machines { Machine, no_machines }
+import ./rules/machines { Machine, MachineSet, no_machines }
 import ./rules/schedule
 import ./rules/screens
 import ./rules/traffic
@@ -13,6 +13,12 @@ pub fn untouched_day(minutes: Int, seed: Int = 1) -> Day {
   var day = Day(seed)
   for _ in 0..minutes { day.advance(first_orders) }
   day
+}
+
+pub fn set_of(machines: [Machine]) -> MachineSet {
+  var set = no_machines
+  for machine in machines { set = set.toggled(machine) }
+  set
 }
 
 pub fn from_decibels(decibels: F64) -> F64 { F64(10).pow(decibels / 10.0) }

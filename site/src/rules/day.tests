@@ -1,5 +1,6 @@
+import ../reference { set_of }
 import ./clock { at }
-import ./machines { no_machines, set_of }
+import ./machines { no_machines }
 import ./screens { Screen }
 
 fn work_until(edit day: Day, minute: Minute, orders: Orders) {

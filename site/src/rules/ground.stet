@@ -20,11 +20,11 @@ pub const building_site = Area { left: 38, top: 26, right: 138, bottom: 86 }
 
 // `limit` is in decibels, and applies to the period's average of all that the meter hears.
 // `usual_street` is the level of the traffic there on an ordinary day.
-pub table Neighbor | label: Str      | use: Str     | limit: F64 | usual_street: F64 | meter: Point {
-  alder            | "Alder Court"   | "Apartments" | 70.0       | 56.0              | point(82, 18)
-  school           | "Linnet School" | "School"     | 69.0       | 57.0              | point(150, 52)
-  mill             | "Mill Lofts"    | "Apartments" | 72.0       | 65.0              | point(104, 101)
-  birch            | "Birch House"   | "Apartments" | 70.0       | 62.0              | point(23, 52)
+pub table Neighbor | label: Str      | limit: F64 | usual_street: F64 | meter: Point {
+  alder            | "Alder Court"   | 70.0       | 56.0              | point(82, 18)
+  school           | "Linnet School" | 69.0       | 57.0              | point(150, 52)
+  mill             | "Mill Lofts"    | 72.0       | 65.0              | point(104, 101)
+  birch            | "Birch House"   | 70.0       | 62.0              | point(23, 52)
 }
 
 pub const neighbor_count = 4

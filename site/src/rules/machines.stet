@@ -49,12 +49,6 @@ pub fn MachineSet.toggled(self, machine: Machine) -> MachineSet {
   MachineSet { bits: @bits ^ bit(machine) }
 }
 
-pub fn set_of(machines: [Machine]) -> MachineSet {
-  var bits: u8 = 0
-  for machine in machines { bits |= bit(machine) }
-  MachineSet { bits }
-}
-
 expect Machine.all.size == machine_count
-expect set_of(Machine.all) == all_machines
+expect Machine.all.all(machine => all_machines.has(machine) and not no_machines.has(machine))
 expect per_machine(machine => machine.earnings) == [9, 7, 5, 8, 6, 4, 3, 2]

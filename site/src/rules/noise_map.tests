@@ -1,4 +1,5 @@
-import ./machines { no_machines, set_of }
+import ../reference { set_of }
+import ./machines { no_machines }
 import ./screens { Screen, first_layout }
 
 // These are too far off to matter.

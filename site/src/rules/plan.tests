@@ -1,4 +1,5 @@
-import ./machines { all_machines, no_machines, set_of }
+import ../reference { set_of }
+import ./machines { all_machines, no_machines }
 
 // A limit of 1 makes the allowance 600.
 fn outlook(used: Size, machines: PerMachine<Size>) -> Outlook {

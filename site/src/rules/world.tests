@@ -1,5 +1,6 @@
+import ../reference { set_of }
 import ./clock { period }
-import ./machines { all_machines, no_machines, set_of }
+import ./machines { all_machines, no_machines }
 
 test "only a machine that's due and isn't paused makes noise" {
   seen = World(1).observe(at(8, minutes: 20), set_of([:breaker_1, :breaker_2, :truck_1]), [])

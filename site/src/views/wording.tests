@@ -1,6 +1,6 @@
+import ../reference { set_of }
 import ../rules/clock { at }
 import ../rules/day { first_orders }
-import ../rules/machines { set_of }
 
 test "a change of orders is put in words, leaving out machines whose day is done" {
   from = Orders { ..first_orders, running: set_of([:breaker_1, :drill_1, :drill_3]) }
