@@ -61,3 +61,10 @@ test "clicking about at random never breaks the page" {
   tab.run_random_steps(60)
   expect tab.count(css(".neighbor")) == 4
 }
+
+test "the day's progress bar is half full at 13:00" {
+  tab = open_tab("/")
+  for _ in 0..7 { tab.click("+30 min") }
+  filled = tab.bounding_box(css(".track div")).width / tab.bounding_box(css(".track")).width
+  expect tab.texts(role(:timer)) == ["13:00"] and filled.is_near(0.5, 0.01)
+}

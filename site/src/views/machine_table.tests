@@ -54,3 +54,11 @@ test "a switch pauses its own machine, however the table is sorted" {
   tab.click("Restart Drill 2")
   expect tab.is_checked("Drill 2 runs")
 }
+
+test "a share's bar is as long as its figure says" {
+  tab = open_tab("/")
+  entries = untouched_day(90).ledger(:birch).entries
+  share = 100.0 * F64(entries.sum(it => it.blame[1])) / F64(entries.sum(it => it.charge))
+  style = tab.attribute(css(".share.tone-breaker_2"), "style") else ""
+  expect style.contains("--share: {share.round_to(1)}%")
+}

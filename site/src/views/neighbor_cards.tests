@@ -29,7 +29,11 @@ test "pausing a machine and moving a screen change the projections at once" {
   levels = Neighbor.all.map(neighbor => projected_level(untouched_day(90), orders, neighbor))
   expect tab.texts(css(".average")) == levels.map(level => level.to_fixed(1))
   expect tab.texts(css(".verdict"))[0] == "Lasts until 18:00"
-  expect tab.count(css(".neighbor.over")) == Neighbor.all.count(it => levels[Int(it)] > it.limit)
+  over = Neighbor.all.filter(it => levels[Int(it)] > it.limit).map(it => "{it.label}")
+  expect tab.texts(css(".neighbor.over strong")) == over
+  expect tab.texts(css(".building.over .name")) == over
+  expect tab.count(css(".to-come.tone-breaker_1")) == 0
+  expect tab.count(css(".to-come.tone-breaker_2")) == 4
 }
 
 fn bar_width(tab: BrowserTab, part: Str) -> F64 {

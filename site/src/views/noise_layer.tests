@@ -14,3 +14,12 @@ test "each working machine has a hot spot, which goes when it's paused" {
   tab.click("Pause Drill 1")
   expect hot_spots(tab) == 6
 }
+
+test "the contours follow a screen while it's only being tried" {
+  tab = open_tab("/")
+  before = tab.attribute(css(".noise path:first-child"), "d")
+  tab.press_in("Screen A", "shift+right")
+  expect tab.attribute(css(".noise path:first-child"), "d") != before
+  tab.click("Put back")
+  expect tab.attribute(css(".noise path:first-child"), "d") == before
+}

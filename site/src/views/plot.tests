@@ -70,3 +70,11 @@ test "a recommended choice brings the projection under the limit's line" {
   expect tab.attribute(css(".allowance-chart .limit-line"), "d") == "M 0 40 H 600"
   expect lines_of(tab, ".projection")[0].all(at => at.y > 40.0)
 }
+
+test "a gap's hatching covers just its own minutes" {
+  tab = open_tab("/")
+  (chart, gap) =
+    (tab.bounding_box(css(".meter-chart .plot")), tab.bounding_box(css(".meter-chart .gap")))
+  expect ((gap.x - chart.x) * 600.0 / chart.width).is_near(71.0, 0.5)
+  expect (gap.width * 600.0 / chart.width).is_near(16.0, 0.5)
+}
