@@ -22,7 +22,7 @@ It's written in Stet, whose pages are experimental. It has been tried only in Ch
 
 ## The rules that it keeps
 
-**Noise is combined as energy.** Energies are whole numbers, which become decibels only to be shown.
+**Noise is combined as energy.** Sources and minutes are never added or averaged as decibels.
 - Proved: what a neighbor has used is the sum of their minutes' energy, the shares add up to exactly
   that, and a projection is that plus the street's and each running machine's forecast energy.
 - Only tested: converting to and from decibels, how sound spreads and is screened, and how near the

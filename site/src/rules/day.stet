@@ -7,6 +7,7 @@ import ./ledger { Ledger }
 import ./machines { Machine, MachineSet, all_machines }
 import ./schedule
 import ./screens { Layout, Wall, first_layout, screen_count, walls_of }
+import ./sound
 import ./world { Observation, World }
 
 // Moving a screen takes a crew away from its work, which loses this many dollars of production.
@@ -96,6 +97,13 @@ fn take_reading(
 ) {
   claim ledger.limit == old ledger.limit and ledger.entries.size == old ledger.entries.size + 1
   claim ledger.entries[old ledger.entries.size].reading == seen.readings[Int(neighbor)]
+
+  claim if seen.readings[Int(neighbor)] == :unknown {
+    minute = old ledger.entries.size
+    estimated = (old estimate).expected(neighbor, minute, seen.duties, walls)
+    ledger.entries[minute].charge
+      >= min(estimated.machines.sum() + estimated.street, sound.max_energy)
+  }
 
   // A gap never persuades the console that a machine is quieter than it thought.
   claim if seen.readings[Int(neighbor)] == :unknown { identical(estimate, old estimate) }
