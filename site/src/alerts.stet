@@ -14,6 +14,9 @@ table news(standing: Standing) -> Str? {
 
 // Tells of a new standing, and returns whether it's one that the clock should stop for.
 pub fn announce(standing: Standing, minute: Minute) -> Bool {
+  // Only a plan that needs nothing from the officer lets the clock run on.
+  claim result == (standing != :within)
+
   reason = news(standing) else return false
   kind = if standing == :could_save { toasts.Kind.info } else { toasts.Kind.warning }
   toasts.show("Stopped at {time_text(minute)}: {reason}.", kind: kind)

@@ -1,7 +1,56 @@
-import test_tabs { becomes_true, css, open_tab, role, wait }
-import ./reference { point_of_no_return }
+import test_tabs { BrowserTab, becomes_true, css, open_tab, role, wait }
+import ./reference { point_of_no_return, projected_level, untouched_day }
+import ./rules/advice
+import ./rules/placing
+import ./rules/screens { first_layout }
 
 with test_tabs
+
+fn open_day(number: Int) -> BrowserTab {
+  tab = open_tab("/")
+  tab.store(:tab, "diary", `{"day": ` + "{number}\}", is_heard: false)
+  tab.reload()
+  tab
+}
+
+// Goes on by half an hour, unless the clock stops first, and returns the time.
+fn skip(tab: BrowserTab) -> Text {
+  tab.click("+30 min")
+  tab.texts(role(:timer))[0]
+}
+
+test "the clock stops at the very minute when a plan that only just complies goes over" {
+  var day = untouched_day(90, seed: 2)
+  var orders = advice.choices(day, placing.proposals(day, first_layout))[0].orders
+  orders.running = orders.running.toggled(:drill_3).toggled(:truck_1)
+  while Neighbor.all.all(it => projected_level(day, orders, it) <= it.limit) { day.advance(orders) }
+  expect time_text(day.minute) == "09:33"
+
+  tab = open_day(2)
+  for label in ["Apply choice 1", "Restart Drill 3", "Pause Truck 1"] { tab.click(label) }
+  expect tab.texts(css(".advice h2")) == ["On course for every limit"]
+  tab.click(each("Run clock", "+30 min"))
+  wait(2s)
+  expect tab.texts(role(:timer)) == ["09:33"] and tab.is_visible("Run clock")
+  expect tab.is_visible("Stopped at 09:33: your plan now goes over a limit.")
+  expect tab.texts(css(".own .mark")) == ["Over"]
+
+  // It's over by too little to survive rounding, and is shown as over all the same.
+  over = Neighbor.all.filter(it => projected_level(day, orders, it) > it.limit)
+  expect over.all(it => projected_level(day, orders, it) < it.limit + 0.05)
+  expect tab.texts(css(".neighbor.over .average")) == over.map(it => (it.limit + 0.1).to_fixed(1))
+}
+
+test "the clock stops for a saving of just over $300, and not for one of just under" {
+  tab = open_day(19)
+  tab.click("Apply choice 1")
+  for _ in 0..6 { _ = skip(tab) }
+  expect skip(tab) == "12:40" and tab.texts(css(".advice h2")) == ["You could lose $310 less"]
+  expect skip(tab) == "12:47" and tab.texts(css(".advice h2")) == ["You could lose $303 less"]
+
+  // The saving is $299 at 12:51, and shrinks until the search at 13:00 finds a better one.
+  expect skip(tab) == "13:00" and tab.texts(css(".advice h2")) == ["You could lose $610 less"]
+}
 
 test "the clock stops when a cheaper choice turns up, and goes on if that's ignored" {
   tab = open_tab("/")

@@ -64,6 +64,11 @@ pub type Standing = within | could_save | over | beyond_help
 pub fn standing(is_within: Bool, loss: Int, offered: [Choice]) -> Standing {
   // The harm: a plan that breaks a limit is never called compliant.
   claim (result is :within | :could_save) == is_within
+  claim (result == :beyond_help) == (not is_within and offered.is_empty())
+
+  // The figure is written out, so that a change to the constant can't change the rule unnoticed.
+  claim (result == :could_save)
+    == (is_within and offered.size > 0 and loss - offered[0].loss >= 300)
 
   if offered.is_empty() {
     return if is_within { :within } else { :beyond_help }

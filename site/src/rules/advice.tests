@@ -31,6 +31,12 @@ test "a plan is over, or wasteful, or as good as the advice" {
   expect standing_of(day, offered_now(day, first_layout)[0].orders) == :within
 }
 
+test "a saving is worth stopping for from $300" {
+  offered = offered_now(untouched_day(at(9, minutes: 30)), first_layout)
+  expect standing(true, offered[0].loss + 299, offered) == :within
+  expect standing(true, offered[0].loss + 300, offered) == :could_save
+}
+
 test "nothing is offered once it's too late" {
   day = untouched_day(at(17))
   expect offered_now(day, first_layout).is_empty()
