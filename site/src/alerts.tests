@@ -68,6 +68,35 @@ test "the clock stops when a cheaper choice turns up, and goes on if that's igno
   expect tab.texts(role(:timer))[0] > stopped_at
 }
 
+test "a running clock stops at once if the officer's own order calls for it" {
+  (order, reason) = each(
+    ("Restart Drill 3", "your plan now goes over a limit"),
+    ("Pause Breaker 1", "there's a cheaper way to keep the limits"),
+  )
+  tab = open_tab("/")
+  tab.click("Apply choice 1")
+  tab.click("Run clock")
+  wait(1100ms)
+  tab.click(order)
+  wait(1s)
+  expect tab.texts(role(:timer)) == ["09:36"] and tab.is_visible("Run clock")
+  expect tab.is_visible("Stopped at 09:36: {reason}.")
+
+  // The officer has been told, so the clock can be run again.
+  tab.click("Run clock")
+  wait(1100ms)
+  expect tab.texts(role(:timer)) == ["09:42"] and tab.count(css(".toast")) == 1
+}
+
+test "a running clock goes on when an order brings the plan within the limits" {
+  tab = open_tab("/")
+  tab.click("Run clock")
+  wait(1100ms)
+  tab.click("Apply choice 1")
+  wait(1s)
+  expect tab.texts(role(:timer)) == ["09:42"] and tab.is_visible("Stop clock")
+}
+
 test "skipping ahead stops short at the minute when a limit is lost" {
   tab = open_tab("/")
   for _ in 0..13 { tab.click("+30 min") }

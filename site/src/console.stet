@@ -1,7 +1,7 @@
 // What the page knows, and all that the officer can do to it.
 import storage
 import ./alerts
-import ./rules/advice
+import ./rules/advice { Standing }
 import ./rules/day { Orders }
 import ./rules/diary { Diary }
 import ./rules/forecast { forecast_for }
@@ -53,9 +53,13 @@ task save {
 task run_clock {
   run while @is_running
 
+  var last_standing = @standing
   var last_frame = await Window.next_frame(), minutes_due = 0.0
   loop {
     now = await Window.next_frame()
+
+    // The officer's own orders may have changed the standing since the last frame.
+    if stop_for_news(last_standing) { return }
 
     // A hidden tab gets no frames, and the day waits for it.
     minutes_due += min(now - last_frame, 250.0) / 1000.0 * @speed.minutes_a_second
@@ -64,6 +68,8 @@ task run_clock {
       minutes_due -= 1.0
       if not work_a_minute() { return }
     }
+
+    last_standing = @standing
   }
 }
 
@@ -73,9 +79,14 @@ fn work_a_minute() -> Bool {
   @day.advance(@orders)
   if @day.minute % minutes_between_searches == 0 { search_layouts() }
   alerts.announce_gaps(@day)
+  not stop_for_news(before)
+}
+
+// Stops the clock if the day is over or a new standing needs the officer, and says whether it did.
+fn stop_for_news(before: Standing) -> Bool {
   must_stop = @day.is_over() or (@standing != before and alerts.announce(@standing, @day.minute))
   if must_stop { @is_running = false }
-  not must_stop
+  must_stop
 }
 
 fn search_layouts() { @proposed = placing.proposals(@day, @orders.layout) }
