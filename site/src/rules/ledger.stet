@@ -42,6 +42,20 @@ pub fn Ledger.new(limit: Energy) -> Ledger {
 // All the energy that the period may have.
 pub fn Ledger.allowance(self) -> Int { @limit * period }
 
+// These two state the rules for the claims, apart from the code that follows them.
+pub spec fn gap_charge(ledger: Ledger, estimate: Mix) -> Int {
+  minutes = ledger.entries.size
+  average = if minutes == 0 { 0 } else { (ledger.used + minutes - 1) / minutes }
+  estimated = min(estimate.machines.sum() + estimate.street, sound.max_energy)
+  max(ledger.limit, max(average, estimated))
+}
+
+// A machine's part of a reading is in proportion to its part of the estimate, rounded down.
+pub spec fn part_of(energy: Energy, estimate: Mix, machine: Int) -> Int {
+  whole = estimate.machines.sum() + estimate.street
+  if whole == 0 { 0 } else { energy * estimate.machines[machine] / whole }
+}
+
 // Adds a minute. A gap in the record stays marked as one, and is charged as the loudest of the
 // limit, the average so far and the console's own estimate.
 pub fn Ledger.record(edit self, reading: Reading, estimate: Mix) {
@@ -49,8 +63,10 @@ pub fn Ledger.record(edit self, reading: Reading, estimate: Mix) {
   claim @limit == old @limit
   claim @entries.size == minutes + 1 and @entries[..minutes] == old @entries
   claim @entries[minutes].reading == reading
-  claim if reading == :unknown {
-    @entries[minutes].charge >= min(estimate.total(), sound.max_energy)
+  claim if reading == :unknown { @entries[minutes].charge == gap_charge(old self, estimate) }
+
+  claim if reading is :heard(energy) {
+    every i in 0..machine_count { @entries[minutes].blame[i] == part_of(energy, estimate, i) }
   }
 
   // The harm: a broken meter never makes the neighbor's average look better.
@@ -73,6 +89,7 @@ fn Ledger.stand_in(self, estimate: Mix) -> Energy {
 // Divides a reading in the estimate's proportions, and returns the machines' parts.
 fn split(energy: Energy, estimate: Mix) -> PerMachine<Energy> {
   claim result.sum() <= energy
+  claim every i in 0..machine_count { result[i] == part_of(energy, estimate, i) }
 
   // The harm: a machine that was silent gets no blame.
   claim every i in 0..machine_count { estimate.machines[i] > 0 or result[i] == 0 }
@@ -100,9 +117,26 @@ pub fn Shares.total(self) -> Int { @machines.sum() + @street + @unknown }
 
 pub fn Shares.of(self, machine: Machine) -> Int { @machines[Int(machine)] }
 
+pub spec fn street_part(entry: Entry) -> Int {
+  match entry.reading {
+    :heard(energy) => energy - entry.blame.sum()
+    :unknown => 0
+  }
+}
+
+pub spec fn unknown_part(entry: Entry) -> Int {
+  if entry.reading == :unknown { entry.charge } else { 0 }
+}
+
 pub fn Shares.add(edit self, entry: Entry) {
   claim @machines.sum() + @street + @unknown
     == old @machines.sum() + old @street + old @unknown + entry.charge
+  claim every i in 0..machine_count { @machines[i] == old @machines[i] + entry.blame[i] }
+  claim @street == old @street + street_part(entry)
+  claim @unknown == old @unknown + unknown_part(entry)
+
+  // The harm: neither a machine nor the street is blamed for a minute that nobody measured.
+  claim if entry.reading == :unknown { @machines == old @machines and @street == old @street }
 
   for i in 0..machine_count { @machines[i] += entry.blame[i] }
   match entry.reading {
@@ -113,6 +147,16 @@ pub fn Shares.add(edit self, entry: Entry) {
 
 pub fn Ledger.shares(self) -> Shares {
   claim result.machines.sum() + result.street + result.unknown == @used
+  claim every machine: Machine {
+    result.of(machine) == @entries.sum(entry => entry.blame[Int(machine)])
+  }
+
+  claim result.street == @entries.sum(street_part)
+  claim result.unknown == @entries.sum(unknown_part)
+
+  // The harm: no share is negative, and the unknown one has at least the limit for each minute.
+  claim result.street >= 0 and every share in result.machines { share >= 0 }
+  claim result.unknown >= @limit * @entries.count(entry => entry.reading == :unknown)
 
   var shares = Shares {}
   for minute, entry in @entries {

@@ -40,6 +40,12 @@ test "gaps are listed as runs, and a silent minute isn't one" {
   expect ledger_of([]).gaps().is_empty()
 }
 
+test "a gap is never charged above the top of a meter's range" {
+  var ledger = Ledger(100)
+  ledger.record(:unknown, Mix { machines: [sound.max_energy; 8], street: sound.max_energy })
+  expect ledger.shares() == Shares { unknown: sound.max_energy }
+}
+
 test "the shares add up to what was used" (minutes: List<(Reading, Mix)>) {
   var ledger = Ledger(100)
   for (reading, estimate) in minutes { ledger.record(reading, estimate) }
