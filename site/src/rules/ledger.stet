@@ -169,12 +169,28 @@ pub fn Ledger.shares(self) -> Shares {
   shares
 }
 
-pub fn Ledger.latest(self) -> Reading { @entries.last()?.reading else :unknown }
+pub fn Ledger.latest(self) -> Reading {
+  // The harm: a meter that's out, or hasn't started, is never shown with an old or made-up reading.
+  claim if result is :heard(_) { @entries.size > 0 }
+  claim if @entries.size > 0 { result == @entries[@entries.size - 1].reading }
+
+  @entries.last()?.reading else :unknown
+}
 
 pub fn Ledger.unknown_minutes(self) -> Int { @entries.count(entry => entry.reading == :unknown) }
 
+pub spec fn covers(runs: [(Int, Int)], minute: Int) -> Bool {
+  any run in runs { run.0 <= minute < run.1 }
+}
+
 // Each run of unknown minutes, as its first minute and the one after its last.
 pub fn Ledger.gaps(self) -> List<(Int, Int)> {
+  claim every minute, entry in @entries { (entry.reading == :unknown) == covers(result, minute) }
+
+  // The runs are in order, and there's a minute that was heard between each and the next.
+  claim every gap in result { 0 <= gap.0 < gap.1 <= @entries.size }
+  claim every i in 1..result.size { result[i - 1].1 < result[i].0 }
+
   var gaps = List<(Int, Int)>()
   for minute, entry in @entries {
     if entry.reading != :unknown { continue }
