@@ -3,11 +3,10 @@ import json { Json }
 import ./clock { Minute, period }
 import ./estimate { Estimate, explain }
 import ./ground { Neighbor, neighbor_count }
-import ./ledger { Ledger }
+import ./ledger { Ledger, gap_charge }
 import ./machines { Machine, MachineSet, all_machines }
 import ./schedule
 import ./screens { Layout, Wall, first_layout, screen_count, walls_of }
-import ./sound
 import ./world { Observation, World }
 
 // Moving a screen takes a crew away from its work, which loses this many dollars of production.
@@ -33,6 +32,12 @@ pub type Day {
   claim @ledgers.size == neighbor_count
   claim every ledger in @ledgers { ledger.entries.size == @minute }
   claim every i, ledger in @ledgers { ledger.limit == Neighbor.all[i].limit_energy() }
+  // The minutes that are marked unknown are exactly those in which the meter was out.
+  claim every i, ledger in @ledgers {
+    every minute, entry in ledger.entries {
+      (entry.reading == :unknown) == @world.is_out(Neighbor.all[i], minute)
+    }
+  }
 
 pub fn Day.new(seed: Int) -> Day {
   Day {
@@ -64,7 +69,34 @@ pub fn Day.moves_to(self, layout: Layout) -> Size {
 
 // Works one minute under these orders.
 pub fn Day.advance(edit self, orders: Orders) {
-  claim @minute == min(old @minute + 1, period)
+  spec now = old @minute
+  claim @minute == min(now + 1, period) and identical(@world, old @world)
+  claim if now == period { identical(self, old self) }
+
+  // Each account gains just what its own meter reported, and its past stays as it was.
+  claim if now < period {
+    reported = @world.observe(now, orders.running, walls_of(orders.layout)).readings
+    every i, ledger in @ledgers {
+      ledger.entries[now].reading == reported[i]
+        and ledger.entries[..now] == (old @ledgers)[i].entries
+    }
+  }
+
+  // The harm: a broken meter never makes a neighbor's average look better.
+  claim every i, ledger in @ledgers {
+    if now < period and @world.is_out(Neighbor.all[i], now) {
+      ledger.used * now >= (old @ledgers)[i].used * (now + 1)
+    }
+  }
+
+  // What take_reading claims holds for the day, since it's given the real minute, and nothing else
+  // teaches the estimate.
+  claim before take_reading(seen: given, walls: standing) {
+    identical(standing, walls_of(orders.layout))
+      and identical(given, (old @world).observe(now, orders.running, standing))
+  }
+
+  claim never uses Estimate.learn except [take_reading]
 
   if @is_over() { return }
   @screens_moved += @moves_to(orders.layout)
@@ -96,13 +128,17 @@ fn take_reading(
   walls: [Wall],
 ) {
   claim ledger.limit == old ledger.limit and ledger.entries.size == old ledger.entries.size + 1
+  claim ledger.entries[..old ledger.entries.size] == old ledger.entries
   claim ledger.entries[old ledger.entries.size].reading == seen.readings[Int(neighbor)]
 
   claim if seen.readings[Int(neighbor)] == :unknown {
     minute = old ledger.entries.size
     estimated = (old estimate).expected(neighbor, minute, seen.duties, walls)
-    ledger.entries[minute].charge
-      >= min(estimated.machines.sum() + estimated.street, sound.max_energy)
+    ledger.entries[minute].charge == gap_charge(old ledger, estimated)
+  }
+
+  claim if seen.readings[Int(neighbor)] == :unknown {
+    ledger.used * old ledger.entries.size >= old ledger.used * ledger.entries.size
   }
 
   // A gap never persuades the console that a machine is quieter than it thought.

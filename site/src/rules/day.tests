@@ -30,6 +30,49 @@ test "with every machine paused, the street gets all the blame" {
   for ledger in day.ledgers { expect ledger.shares().street == ledger.used }
 }
 
+// Every 25 minutes another machine is paused, and a screen moves.
+fn restless_orders(minute: Minute) -> Orders {
+  var orders = Orders {
+    ..first_orders,
+    running: all_machines.toggled(Machine.all[minute / 25 % 8]),
+  }
+
+  orders.layout[0].x += minute / 25
+  orders
+}
+
+test "whole days are charged as a plain replay of their meters says, gaps included" {
+  var day = Day(each(1..=4)), estimate = Estimate()
+  var used = [0; neighbor_count], gaps_at_estimate = 0
+  for minute in 0..period {
+    orders = restless_orders(minute)
+    walls = walls_of(orders.layout)
+    seen = day.world.observe(minute, orders.running, walls)
+    day.advance(orders)
+    estimate.age()
+    for i, neighbor in Neighbor.all {
+      mix = estimate.expected(neighbor, minute, seen.duties, walls)
+      match seen.readings[i] {
+        :heard(energy) => {
+          estimate.learn(neighbor, mix, energy)
+          used[i] += energy
+        }
+        :unknown => {
+          least = max(neighbor.limit_energy(), used[i].ceil_div(minute))
+          used[i] += max(least, mix.total())
+          if mix.total() > least { gaps_at_estimate += 1 }
+        }
+      }
+
+      entry = day.ledgers[i].entries[minute]
+      expect entry.reading == seen.readings[i] and day.ledgers[i].used == used[i]
+      expect Machine.all.all(it => seen.duties[Int(it)] > 0.0 or entry.blame[Int(it)] == 0)
+    }
+  }
+
+  expect day.estimate == estimate and gaps_at_estimate > 0
+}
+
 test "nothing happens after the period's end" {
   var day = Day(1)
   work_until(edit day, period, first_orders)

@@ -51,6 +51,12 @@ pub fn World.true_power(self, machine: Machine) -> F64 {
 // Each minute draws the same random numbers whatever the officer does, so that two tries at a day
 // differ only by the choices made.
 pub fn World.observe(self, minute: Minute, running: MachineSet, walls: [Wall]) -> Observation {
+  // A meter that's out reports nothing, and one that works reports something.
+  claim result.readings.size == neighbor_count
+  claim every i, reading in result.readings {
+    (reading == :unknown) == @is_out(Neighbor.all[i], minute)
+  }
+
   var rng = random.new(i128(@seed) * 1000 + minute + 1_000_000)
   duties = per_machine(machine => {
     duty = (machine.kind.duty + 0.45 * (rng.float() - rng.float())).clamp(0.1, 1.0)
@@ -86,6 +92,7 @@ fn World.from_site(
   energy
 }
 
-fn World.is_out(self, neighbor: Neighbor, minute: Int) -> Bool {
+// This is for the simulation, and for the claims that no gap goes unmarked.
+pub fn World.is_out(self, neighbor: Neighbor, minute: Int) -> Bool {
   @outages.any(it => it.neighbor == neighbor and it.from <= minute < it.until)
 }
