@@ -49,6 +49,12 @@ pub fn MachineSet.toggled(self, machine: Machine) -> MachineSet {
   MachineSet { bits: @bits ^ bit(machine) }
 }
 
+// The claims about plans call `has` too, so here's what they take for granted of it.
+pub proof fn sets_are_their_members(a: MachineSet, b: MachineSet) {
+  claim every machine: Machine { all_machines.has(machine) and not no_machines.has(machine) }
+  claim (a == b) == every machine: Machine { a.has(machine) == b.has(machine) }
+}
+
 expect Machine.all.size == machine_count
 expect Machine.all.all(machine => all_machines.has(machine) and not no_machines.has(machine))
 expect per_machine(machine => machine.earnings) == [9, 7, 5, 8, 6, 4, 3, 2]

@@ -42,7 +42,11 @@ pub fn Outlook.projected(self, running: MachineSet) -> Int {
 
 pub fn Outlook.allowance(self) -> Int { @limit * period }
 
-pub fn Outlook.is_within(self, running: MachineSet) -> Bool { @projected(running) <= @allowance() }
+pub fn Outlook.is_within(self, running: MachineSet) -> Bool {
+  claim result == (total_with(self, running) <= @limit * period)
+
+  @projected(running) <= @allowance()
+}
 
 pub fn Forecast.is_within(self, running: MachineSet) -> Bool {
   claim result == keeps_limits(self, running)
@@ -87,6 +91,20 @@ pub fn Forecast.recommended_set(self) -> MachineSet? {
         and production_lost(self, best) <= production_lost(self, other))
   }
 
+  // Even where no set leaves the margin, it's the cheapest that keeps the limits.
+  claim if result is some(best) and not leaves_margin(self, best) {
+    every other: MachineSet {
+      not keeps_limits(self, other) or production_lost(self, best) <= production_lost(self, other)
+    }
+  }
+
+  // The harm: no machine is paused for nothing. Restarting any one of them would use up the margin.
+  claim if result is some(best) {
+    every machine: Machine {
+      best.has(machine) or not leaves_margin(self, best.toggled(machine))
+    }
+  }
+
   // The harm: nothing is recommended once a neighbor has had more than a whole period's noise.
   claim if @outlooks.any(outlook => outlook.used > outlook.limit * period) { result is none }
 
@@ -105,6 +123,14 @@ fn Forecast.best_set(self, spare: u8) -> MachineSet? {
       or (result is some(best) and production_lost(self, best) <= production_lost(self, other))
   }
 
+  claim if result is some(best) {
+    every other: MachineSet {
+      other.bits <= best.bits
+        or not @leaves(spare, other)
+        or production_lost(self, best) < production_lost(self, other)
+    }
+  }
+
   // A set comes after all of its subsets, and wins a tie, so no machine is paused for nothing.
   var best: MachineSet? = none, least = Int.max_value()
   for bits in 0..256 {
@@ -118,6 +144,14 @@ fn Forecast.best_set(self, spare: u8) -> MachineSet? {
       other.bits >= bits
         or not @leaves(spare, other)
         or (best is not none and least <= production_lost(self, other))
+    }
+
+    invariant if best is some(found) {
+      found.bits < bits and every other: MachineSet {
+        not (found.bits < other.bits < bits)
+          or not @leaves(spare, other)
+          or least < production_lost(self, other)
+      }
     }
 
     running = MachineSet { bits: u8(bits) }
