@@ -4,7 +4,6 @@ import ./alerts
 import ./rules/advice { Standing }
 import ./rules/day { Orders }
 import ./rules/diary { Diary }
-import ./rules/forecast { forecast_for }
 import ./rules/ground { Neighbor }
 import ./rules/machines { Machine }
 import ./rules/placing
@@ -34,15 +33,13 @@ pub live orders = diary.orders_at(@changes, @day.minute)
 // worked out afresh after every change.
 var proposed: List<Layout> = placing.proposals(@day, @orders.layout)
 
-pub live forecast = forecast_for(@day, @orders.layout)
-pub live is_within = @forecast.is_within(@orders.running)
-pub live loss = advice.loss_of(@day, @orders, @forecast)
+live review = advice.review(@day, @orders, @proposed)
 
-// While the officer's own plan keeps the limits, only a cheaper one is worth offering.
-pub live choices = advice.choices(@day, [@orders.layout, @day.layout] + @proposed)
-  .filter(choice => not @is_within or choice.loss < @loss)
-
-pub live standing = advice.standing(@is_within, @loss, @choices)
+pub live forecast = @review.forecast
+pub live is_within = @review.is_within
+pub live loss = @review.loss
+pub live choices = @review.choices
+pub live standing = @review.standing
 
 task save {
   restart on @day.minute, @day.world.seed, @changes

@@ -1,6 +1,7 @@
 // The choices that the console recommends, and how the officer's own plan compares with them.
 import ./day { Day, Orders, move_cost }
 import ./forecast { forecast_for }
+import ./machines { MachineSet, no_machines }
 import ./plan { Forecast, keeps_limits, production_lost }
 import ./screens { Layout }
 
@@ -35,6 +36,12 @@ pub fn choice_with(day: Day, layout: Layout) -> Choice? {
   Choice { orders, forecast, loss: loss_of(day, orders, forecast) }
 }
 
+pub spec fn is_cheapest_first(listed: [Choice]) -> Bool {
+  every later in 0..listed.size {
+    every earlier in 0..later { listed[earlier].loss < listed[later].loss }
+  }
+}
+
 // The choices, with the cheapest first. `layouts` should begin with the present one and go on to
 // those that move more screens. Each is offered only if it's cheaper than all before it.
 pub fn choices(day: Day, layouts: [Layout]) -> List<Choice> {
@@ -42,7 +49,12 @@ pub fn choices(day: Day, layouts: [Layout]) -> List<Choice> {
     keeps_limits(forecast_for(day, choice.orders.layout), choice.orders.running)
   }
 
-  claim every i in 1..result.size { result[i - 1].loss < result[i].loss }
+  // Each is the best for one of these layouts, at its true price.
+  claim every choice in result {
+    layouts.has(choice.orders.layout) and choice_with(day, choice.orders.layout) == choice
+  }
+
+  claim is_cheapest_first(result)
   claim every layout in layouts {
     if choice_with(day, layout) is some(other) { result.size > 0 and result[0].loss <= other.loss }
   }
@@ -76,4 +88,81 @@ pub fn standing(is_within: Bool, loss: Int, offered: [Choice]) -> Standing {
 
   if not is_within { return :over }
   if loss - offered[0].loss >= worthwhile_saving { :could_save } else { :within }
+}
+
+// All that the officer is told about their orders.
+pub data Review {
+  forecast: Forecast,
+  is_within: Bool,
+  loss: Int,
+  choices: List<Choice>,
+  standing: Standing,
+}
+
+// The choices have the screens where the orders put them, where they stand, or as `proposed`.
+pub fn review(day: Day, orders: Orders, proposed: [Layout]) -> Review {
+  spec layouts = [orders.layout, day.layout] + proposed
+  claim result.forecast == forecast_for(day, orders.layout)
+  claim result.is_within == keeps_limits(result.forecast, orders.running)
+  claim result.loss == loss_of(day, orders, result.forecast)
+
+  claim every choice in result.choices {
+    choice_with(day, choice.orders.layout) == choice
+      and keeps_limits(forecast_for(day, choice.orders.layout), choice.orders.running)
+      and (choice.loss < result.loss or not result.is_within)
+  }
+
+  claim is_cheapest_first(result.choices)
+  claim every layout in layouts {
+    if choice_with(day, layout) is some(other)
+        and (other.loss < result.loss or not result.is_within) {
+      result.choices.size > 0 and result.choices[0].loss <= other.loss
+    }
+  }
+
+  claim (result.standing is :within | :could_save) == result.is_within
+  claim (result.standing == :could_save)
+    == (result.is_within
+      and result.choices.size > 0
+      and result.loss - result.choices[0].loss >= 300)
+
+  // The harms: the officer is never told that it's too late while a silent site would do, nor that
+  // their plan is over without being shown a way out.
+  claim (result.standing == :beyond_help) == not keeps_limits(result.forecast, no_machines)
+  claim if result.standing == :over { result.choices.size > 0 }
+  claim if result.standing == :beyond_help { result.choices.is_empty() }
+
+  forecast = forecast_for(day, orders.layout)
+  (is_within, loss) = (forecast.is_within(orders.running), loss_of(day, orders, forecast))
+
+  // While the officer's own plan keeps the limits, only a cheaper one is worth offering.
+  offered = choices(day, [orders.layout, day.layout] + proposed)
+    .filter(choice => not is_within or choice.loss < loss)
+  prove every choice in offered { keeps_limits(forecast, no_machines) } by {
+    silence_would_do(choice.forecast, choice.orders.running, forecast)
+  }
+
+  prove if is_within { keeps_limits(forecast, no_machines) } by {
+    if is_within { silence_would_do(forecast, orders.running, forecast) }
+  }
+
+  Review {
+    forecast,
+    is_within,
+    loss,
+    choices: offered,
+    standing: standing(is_within, loss, offered),
+  }
+}
+
+// A silent site is the quietest, and it's as quiet wherever the screens stand.
+proof fn silence_would_do(known: Forecast, running: MachineSet, other: Forecast) {
+  require keeps_limits(known, running)
+  require known.outlooks.size == other.outlooks.size
+  require every i, it in known.outlooks {
+    (it.limit, it.used, it.street)
+      == (other.outlooks[i].limit, other.outlooks[i].used, other.outlooks[i].street)
+  }
+
+  claim keeps_limits(other, no_machines)
 }

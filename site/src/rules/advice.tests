@@ -1,7 +1,6 @@
 import ../reference { untouched_day }
 import ./clock { at }
 import ./day { first_orders }
-import ./machines { no_machines }
 import ./placing
 import ./screens { first_layout }
 
@@ -10,12 +9,7 @@ fn offered_now(day: Day, layout: Layout) -> List<Choice> {
 }
 
 fn standing_of(day: Day, orders: Orders) -> Standing {
-  forecast = forecast_for(day, orders.layout)
-  standing(
-    forecast.is_within(orders.running),
-    loss_of(day, orders, forecast),
-    offered_now(day, orders.layout),
-  )
+  review(day, orders, placing.proposals(day, orders.layout)).standing
 }
 
 test "moving screens saves production, and pausing alone is offered for comparison" {

@@ -56,6 +56,13 @@ pub fn forecast_for(day: Day, layout: Layout) -> Forecast {
     outlook.limit == day.ledgers[i].limit and outlook.used == day.ledgers[i].used
   }
 
+  // Each is forecast at their own meter, past the screens of this layout and no other.
+  claim every i, outlook in result.outlooks {
+    outlook.street == from_street(day.estimate, Neighbor.all[i], day.minute)
+      and outlook.machines
+        == arriving(sources_left(day.estimate, day.minute), Neighbor.all[i], walls_of(layout))
+  }
+
   (sources, walls) = (sources_left(day.estimate, day.minute), walls_of(layout))
   var outlooks = List<Outlook>()
   for i, ledger in day.ledgers {
