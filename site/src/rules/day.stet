@@ -55,10 +55,16 @@ pub fn Day.is_over(self) -> Bool { @minute == period }
 
 pub fn Day.ledger(self, neighbor: Neighbor) -> read Ledger { @ledgers[Int(neighbor)] }
 
-pub fn Day.lost(self) -> Int { @lost_to_pauses + @screens_moved * move_cost }
+pub fn Day.lost(self) -> Int {
+  claim result == @lost_to_pauses + 120 * @screens_moved
+
+  @lost_to_pauses + @screens_moved * move_cost
+}
 
 // How many screens would have to be moved. Until the clock goes on, trying a layout is free.
 pub fn Day.moves_to(self, layout: Layout) -> Size {
+  claim result == range_list(0, screen_count).count(i => layout[i] != @layout[i])
+
   var moves = 0
   for i in 0..screen_count {
     if layout[i] != @layout[i] { moves += 1 }
@@ -67,11 +73,26 @@ pub fn Day.moves_to(self, layout: Layout) -> Size {
   moves
 }
 
+pub spec fn earnings_missed(running: MachineSet, minute: Minute) -> Int {
+  Machine.all.sum(m => if schedule.is_due(m, minute) and not running.has(m) {
+    m.earnings
+  } else {
+    0
+  })
+}
+
 // Works one minute under these orders.
 pub fn Day.advance(edit self, orders: Orders) {
   spec now = old @minute
   claim @minute == min(now + 1, period) and identical(@world, old @world)
   claim if now == period { identical(self, old self) }
+
+  // A move is counted once, when the clock goes on, and a pause loses what would have been earned.
+  claim if now < period {
+    @layout == orders.layout
+      and @lost_to_pauses == old @lost_to_pauses + earnings_missed(orders.running, now)
+      and @screens_moved == old @screens_moved + old @moves_to(orders.layout)
+  }
 
   // Each account gains just what its own meter reported, and its past stays as it was.
   claim if now < period {
@@ -115,6 +136,8 @@ pub fn Day.advance(edit self, orders: Orders) {
 
 // A paused machine loses nothing while it wasn't due to work.
 fn idle_cost(running: MachineSet, minute: Minute) -> Int {
+  claim result == earnings_missed(running, minute)
+
   Machine.all
     .filter(machine => not running.has(machine) and schedule.is_due(machine, minute))
     .sum(machine => machine.earnings)

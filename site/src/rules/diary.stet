@@ -25,6 +25,13 @@ pub fn orders_at(changes: [Change], minute: Minute) -> Orders {
 
 // Orders that were changed again within the minute never took effect, so they aren't kept.
 pub fn note(edit changes: List<Change>, minute: Minute, orders: Orders) {
+  claim every later: Minute { later < minute or orders_at(changes, later) == orders }
+
+  // The harm: a new order never changes the past, so a reload can't undo noise that's been made.
+  claim every earlier: Minute {
+    earlier >= minute or orders_at(changes, earlier) == orders_at(old changes, earlier)
+  }
+
   changes.retain(change => change.minute < minute)
   changes.push(Change { minute, orders })
 }

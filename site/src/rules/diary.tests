@@ -1,6 +1,11 @@
 import ./ground { point }
 import ./machines { MachineSet }
 
+test "a day with any number can be replayed" {
+  day = Diary { day: each(0, -1, Int.min_value(), Int.max_value()) }.replay()
+  expect day.ledgers.all(ledger => ledger.used > 0)
+}
+
 // Each step gives new orders, and then lets up to 7 minutes pass.
 test "a day that's replayed is the day that was lived" (steps: [(MachineSet, u8, u8); 4]) {
   var day = Diary {}.replay(), changes = List<Change>(), orders = first_orders
