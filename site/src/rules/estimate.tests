@@ -43,3 +43,18 @@ test "after a day, each machine's hidden power is within the margin that's shown
     expect machine.kind == :truck or error < 0.5
   }
 }
+
+// An estimate that wasn't a number would be rounded to no energy, and so be forecast as quiet.
+test "no readings, however wild, spoil the estimate" (readings: List<(Neighbor, Mix, Energy)>) {
+  var estimate = Estimate()
+  for (neighbor, expected, heard) in readings {
+    estimate.age()
+    estimate.learn(neighbor, expected, heard)
+  }
+
+  for machine in Machine.all {
+    expect estimate.power(machine).is_finite() and estimate.doubt(machine) > 0.0
+  }
+
+  expect Neighbor.all.all(neighbor => estimate.street_offset(neighbor).is_finite())
+}

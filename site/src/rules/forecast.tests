@@ -1,8 +1,9 @@
-import ../reference { untouched_day }
+import ../reference { running_totals, untouched_day }
 import ./clock { at }
 import ./day { first_orders }
-import ./machines { all_machines }
-import ./screens { Screen, first_layout }
+import ./ground { point }
+import ./machines { MachineSet, all_machines }
+import ./screens { Screen, first_layout, screen_at }
 
 test "a midday forecast is a little above how the day turns out" {
   seed = each(1..=4)
@@ -51,5 +52,45 @@ test "the allowance runs out at the first minute that's projected to pass it" {
     }
 
     expect runs_out_at(day, first_orders, neighbor) == first
+  }
+}
+
+type Seed = Int where 1 <= it <= 50
+
+test "any orders, at any time, are forecast as a walk through every minute says" (
+  seed: Seed,
+  now: Minute,
+  running: MachineSet,
+  places: [(u8, u8, u8); 3],
+) {
+  set_time_limit(120s)
+  day = untouched_day(now, seed: seed)
+  var orders = Orders { ..first_orders, running }
+  for i, (x, y, turn) in places {
+    orders.layout[i] = screen_at(point(F64(38 + x % 100), F64(26 + y % 60)), F64(turn))
+  }
+
+  forecast = forecast_for(day, orders.layout)
+  for i, neighbor in Neighbor.all {
+    (outlook, totals) = (forecast.outlooks[i], running_totals(day, orders, neighbor))
+
+    // Each of nine sources is rounded up to a whole unit, in an allowance of billions.
+    expect F64(outlook.projected(running)).is_near(totals[period], 10.0)
+    halfway = (now + period) / 2
+    expect F64(used_by(day, orders, neighbor, halfway)).is_near(totals[halfway], 10.0)
+    runs_out = runs_out_at(day, orders, neighbor)
+    expect (runs_out is none) == outlook.is_within(running)
+    expect runs_out == totals
+      .find_where(total => total > F64(outlook.allowance()))
+      .map(minute => max(minute, now))
+  }
+
+  for i, machine in Machine.all {
+    var earnings = 0
+    for minute in now..period {
+      if schedule.is_due(machine, minute) { earnings += machine.earnings }
+    }
+
+    expect forecast.production[i] == earnings
   }
 }

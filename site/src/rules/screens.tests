@@ -31,8 +31,19 @@ test "a second screen on the same path adds nothing" {
   expect heard_at(40, 0, [across(30), across(5)]) == "51.4"
 }
 
+test "a screen takes off up to 10 dB, and never adds any" (x: i8, y: i8, turn: u8, at: (i8, i8)) {
+  wall = Screen { x: x / 8, y: y / 8, turn }.wall()
+  (source, listener) = (point(0, 0), point(F64(at.0), F64(at.1)))
+  (open, screened) = (reach(source, listener, []), reach(source, listener, [wall]))
+  expect open / 10.0 <= screened <= open
+}
+
 test "a screen stays inside the site wherever it's dropped" (x: i16, y: i16, degrees: i16) {
-  wall = screen_at(point(F64(x), F64(y)), F64(degrees)).wall()
+  screen = screen_at(point(F64(x), F64(y)), F64(degrees))
+
+  // A saved day is kept only if this holds for its screens.
+  expect screen_at(screen.middle(), F64(screen.turn)) == screen
+  wall = screen.wall()
   for end in [wall.start, wall.start + wall.span] {
     expect building_site.left < end.x < building_site.right
     expect building_site.top < end.y < building_site.bottom

@@ -27,3 +27,32 @@ test "the meters hear traffic on a silent site, and each day has its gaps" {
 
   expect 45 <= gaps < 90
 }
+
+test "each day has one worn breaker or drill, and three meter failures" (seed: Int) {
+  world = World(seed)
+  worn = Machine.all.filter(it => (world.true_power(it) - it.kind.rated).abs() > 1.5)
+  expect worn.size == 1 and worn[0].kind != :truck
+  expect world.true_power(worn[0]) >= worn[0].kind.rated + 3.0
+
+  var lengths = List<Int>()
+  for neighbor in Neighbor.all {
+    for minute in 0..period {
+      if not world.is_out(neighbor, minute) { continue }
+      if not world.is_out(neighbor, minute - 1) { lengths.push(0) }
+      lengths[lengths.size - 1] += 1
+    }
+  }
+
+  expect lengths.size == 3 and lengths.all(minutes => 15 <= minutes < 30)
+}
+
+test "the worn machine and the meter that fails change from day to day" {
+  worlds = List.filled_by(40, day => World(day + 1))
+  for machine in Machine.all[..6] {
+    expect worlds.any(world => world.true_power(machine) >= machine.kind.rated + 3.0)
+  }
+
+  expect Neighbor.all.all(
+    neighbor => worlds.any(world => world.is_out(neighbor, at(11, minutes: 30)))
+  )
+}
