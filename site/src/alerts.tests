@@ -1,17 +1,12 @@
 import test_tabs { BrowserTab, becomes_true, css, open_tab, role, wait }
 import ./reference { point_of_no_return, projected_level, untouched_day }
+import ./resuming { open_diary }
 import ./rules/advice
+import ./rules/diary { Diary }
 import ./rules/placing
 import ./rules/screens { first_layout }
 
 with test_tabs
-
-fn open_day(number: Int) -> BrowserTab {
-  tab = open_tab("/")
-  tab.store(:tab, "diary", `{"day": ` + "{number}\}", is_heard: false)
-  tab.reload()
-  tab
-}
 
 // Goes on by half an hour, unless the clock stops first, and returns the time.
 fn skip(tab: BrowserTab) -> Text {
@@ -26,7 +21,7 @@ test "the clock stops at the very minute when a plan that only just complies goe
   while Neighbor.all.all(it => projected_level(day, orders, it) <= it.limit) { day.advance(orders) }
   expect time_text(day.minute) == "09:33"
 
-  tab = open_day(2)
+  tab = open_diary(Diary { day: 2 })
   for label in ["Apply choice 1", "Restart Drill 3", "Pause Truck 1"] { tab.click(label) }
   expect tab.texts(css(".advice h2")) == ["On course for every limit"]
   tab.click(each("Run clock", "+30 min"))
@@ -42,7 +37,7 @@ test "the clock stops at the very minute when a plan that only just complies goe
 }
 
 test "the clock stops for a saving of just over $300, and not for one of just under" {
-  tab = open_day(19)
+  tab = open_diary(Diary { day: 19 })
   tab.click("Apply choice 1")
   for _ in 0..6 { _ = skip(tab) }
   expect skip(tab) == "12:40" and tab.texts(css(".advice h2")) == ["You could lose $310 less"]
@@ -112,4 +107,17 @@ test "a meter that goes out is announced once" {
   for _ in 0..2 { tab.click("+30 min") }
   expect tab.count(css(".toast")) == 1
     and tab.has_text(css(".toast"), "Alder Court's meter is out.")
+}
+
+test "a meter's failure is announced in its first minute, and so is its second failure" {
+  // On day 2, Linnet School's meter is out from these two minutes.
+  first = each(212, 361)
+  tab = open_diary(Diary { day: 2, minute: first - 1 })
+  tab.click("Slow")
+  tab.click("Run clock")
+  wait(750ms)
+  expect tab.texts(role(:timer)) == [time_text(first)] and tab.count(css(".toast")) == 0
+  wait(500ms)
+  expect tab.count(css(".toast")) == 1
+  expect tab.has_text(css(".toast"), "Linnet School's meter is out.")
 }

@@ -66,6 +66,9 @@ test "whole days are charged as a plain replay of their meters says, gaps includ
 
       entry = day.ledgers[i].entries[minute]
       expect entry.reading == seen.readings[i] and day.ledgers[i].used == used[i]
+
+      // A siren isn't the machines' fault, so their blame stops at a quarter above the estimate.
+      expect entry.blame.sum() <= mix.machines.sum() * 5 / 4 + 1
       expect Machine.all.all(it => seen.duties[Int(it)] > 0.0 or entry.blame[Int(it)] == 0)
     }
   }

@@ -1,4 +1,5 @@
-import ../reference { set_of }
+import math
+import ../reference { from_decibels, set_of }
 import ./machines { no_machines }
 import ./screens { Screen, first_layout }
 
@@ -25,6 +26,17 @@ test "a screen pulls the contour in behind it" {
 test "two machines have a loud contour each, and share a quiet one that closes off the map" {
   map = NoiseMap(Estimate(), 0, set_of([:breaker_1, :drill_1]), no_screens)
   expect map.contours(80.0).size == 2 and map.contours(55.0).size == 1
+}
+
+// Drill 1 is at (106, 36), and makes 102 dB for 70% of the time.
+test "where two machines are heard, the map has the sum of their energy" {
+  loops = NoiseMap(Estimate(), 0, set_of([:breaker_1, :drill_1]), no_screens).contours(68.0)
+  expect loops.size == 1
+  for here in loops[0] {
+    breaker = 0.55 * from_decibels(107.0) / (here - point(70, 38)).length().powi(2)
+    drill = 0.7 * from_decibels(102.0) / (here - point(106, 36)).length().powi(2)
+    expect (10.0 * ((breaker + drill) / math.tau).log10()).is_near(68.0, 0.02)
+  }
 }
 
 test "a machine that's paused or isn't due has no contour" {

@@ -21,6 +21,8 @@ test "the choices come cheapest first, and each costs what its words add up to" 
   expect tab.texts(css(".choice .loss"))
     == [360 + b3 + d3, 240 + b2 + b3, 120 + b1 + b3, b1 + b3 + d3].map(dollars)
   expect tab.texts(css(".best .tag-chip.off")) == ["B3", "D3"]
+  expect tab.attribute(css(".best .fleet"), "aria-label")
+    == "Running: Breaker 1, Breaker 2, Drill 1, Drill 2, Truck 1 and Truck 2"
 }
 
 test "no set of pauses that's cheaper than the one offered leaves every neighbor 2% to spare" {

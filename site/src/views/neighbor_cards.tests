@@ -1,6 +1,7 @@
 import test_tabs { BrowserTab, css, open_tab }
 import ../reference { allowance, projected_level, running_totals, untouched_day }
-import ../rules/day { first_orders }
+import ../rules/day { Orders, first_orders }
+import ../rules/machines { no_machines }
 
 with test_tabs
 
@@ -53,6 +54,28 @@ test "a bar is drawn to scale, and has the unknown minutes in it" {
   expect tab.texts(css(".neighbor .unknown")) == ["16 min unknown"]
 }
 
+test "a bar's parts are each source's energy, with the limit's mark at the allowance" {
+  tab = open_tab("/")
+  day = untouched_day(90)
+  whole = running_totals(day, first_orders, :birch)[600]
+  entries = day.ledger(:birch).entries
+  heard = entries.filter(entry => entry.reading != :unknown)
+  street = F64(heard.sum(entry => entry.charge - entry.blame.sum()))
+  expect bar_width(tab, ".tone-street:not(.to-come)").is_near(street / whole, 0.002)
+
+  // What's to come from a source is what the projection would lose without it.
+  silent = running_totals(day, Orders { ..first_orders, running: no_machines }, :birch)
+  expect bar_width(tab, ".tone-street.to-come").is_near((silent[600] - silent[90]) / whole, 0.002)
+  for machine in Machine.all {
+    paused = Orders { ..first_orders, running: first_orders.running.toggled(machine) }
+    to_come = whole - running_totals(day, paused, :birch)[600]
+    expect bar_width(tab, ".tone-{machine.name}.to-come").is_near(to_come / whole, 0.002)
+  }
+
+  style = tab.attribute(css(".neighbor:last-child .bar"), "style") else ""
+  expect style.contains("--limit: {(100.0 * allowance(:birch) / whole).round_to(2)}%")
+}
+
 test "a meter that's out says so on the map, and its neighbor's allowance still goes down" {
   tab = open_tab("/")
   for _ in 0..4 { tab.click("+30 min") }
@@ -63,6 +86,7 @@ test "a meter that's out says so on the map, and its neighbor's allowance still 
     == ["unknown"] + day.ledgers[1..].map(
       ledger => "{(10.0 * F64(ledger.entries[209].charge).log10()).to_fixed(0)} dB now"
     )
+  expect tab.texts(css(".building.meter-out .name")) == ["Alder Court"]
   expect tab.texts(css(".neighbor .unknown")) == ["8 min unknown", "16 min unknown"]
   expect day.ledger(:alder).used - untouched_day(202).ledger(:alder).used >= 8 * 10_000_000
 }

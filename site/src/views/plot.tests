@@ -1,7 +1,9 @@
 // These read both charts back from the page. A chart is 200 units high, and a minute is 1 wide.
 import test_tabs { BrowserTab, css, open_tab }
 import ../reference { allowance, running_totals, untouched_day }
+import ../resuming { open_diary }
 import ../rules/day { first_orders }
+import ../rules/diary { Diary }
 
 with test_tabs
 
@@ -34,6 +36,15 @@ test "the meter's line has every reading, and is broken where the meter was out"
   expect lines_of(tab, ".readings").size == 1 and tab.count(css(".gap")) == 0
 }
 
+test "both charts mark each of a meter's two gaps" {
+  tab = open_diary(Diary { day: 2, minute: 400 })
+  tab.press("2")
+  expect tab.count(css(".gap")) == 4
+  expect tab.count(css(".gap[aria-label='Unknown from 11:32 to 11:52']")) == 2
+  expect tab.count(css(".gap[aria-label='Unknown from 14:01 to 14:18']")) == 2
+  expect lines_of(tab, ".readings").map(line => line.size) == [212, 129, 22]
+}
+
 test "the average so far is an average of energy, and rises toward the limit in a gap" {
   tab = open_tab("/")
   totals = running_totals(untouched_day(90), first_orders, :birch)
@@ -59,6 +70,8 @@ test "the layers stack up to what's been used, and the projection goes on from t
   }
 
   expect lines_of(tab, ".projection")[0].last()?.x == 600.0
+  heard = totals[90] - (totals[87] - totals[71])
+  expect is_at_share(lines_of(tab, ".layer.tone-street")[0][9], heard)
   two_breakers = day.ledger(:birch).entries.sum(entry => entry.blame[0] + entry.blame[1])
   expect is_at_share(lines_of(tab, ".layer.tone-breaker_2")[0][9], F64(two_breakers))
   expect tab.attribute(css(".allowance-chart .limit-line"), "d") == "M 0 66.7 H 600"

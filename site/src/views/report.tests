@@ -1,5 +1,8 @@
 import test_tabs { BrowserTab, css, open_tab, role }
-import ../reference { untouched_day }
+import ../reference { set_of, untouched_day }
+import ../resuming { open_diary }
+import ../rules/day { Orders, first_orders }
+import ../rules/diary { Change, Diary }
 
 with test_tabs
 
@@ -26,6 +29,22 @@ test "a day that's left alone ends over every limit, with all its production" {
   expect tab.texts(css(".truth"))
     == ["107.6", "107.1", "107.2", "101.7", "102.6", "105.8", "96.7", "97.6"]
   expect tab.texts(css(".error"))[5] == signed(day.estimate.power(:drill_3) - 105.8276)
+}
+
+test "a day that ends a hair over one limit is reported as over that one, and no other" {
+  orders = Orders { ..first_orders, running: set_of([:breaker_1, :breaker_3, :drill_1, :drill_2]) }
+  diary = Diary { minute: 600, changes: [Change { minute: 90, orders }] }
+  school = diary.replay().ledger(:school)
+  expect (F64(school.used) / F64(school.allowance())).is_near(1.0005, 0.0001)
+
+  tab = open_diary(diary)
+  expect tab.texts(css(".report h2")) == ["Day 1 ended over the limit at Linnet School"]
+  expect tab.texts(css(".average")) == ["69.4", "69.1", "70.3", "68.9"]
+  expect tab.texts(css(".neighbor .left")) == ["12% left", "None left", "32% left", "21% left"]
+  expect tab.texts(css(".verdict"))
+    == ["Within the limit", "Allowance overspent", "Within the limit", "Within the limit"]
+  tab.press("2")
+  expect tab.texts(css(".so-far")) == ["Average so far, 69.1 dB"]
 }
 
 test "a choice that's left to stand ends within every limit, for the price that it showed" {
