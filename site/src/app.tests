@@ -1,4 +1,6 @@
 import test_tabs { css, open_tab, role, wait }
+import ./resuming { open_diary }
+import ./rules/diary { Diary }
 
 with test_tabs
 
@@ -16,6 +18,33 @@ test "the clock waits at 09:30 until it's run, and goes at the chosen speed" {
   tab.click("Run clock")
   wait(1100ms)
   expect tab.texts(role(:timer)) == ["09:38"]
+  tab.click("Stop clock")
+  tab.click("Fast")
+  tab.click("Run clock")
+  wait(1040ms)
+  expect tab.texts(role(:timer)) == ["09:58"]
+}
+
+test "the clock stops at 18:00, and stays stopped for the next day" {
+  tab = open_diary(Diary { minute: 597 })
+  tab.click("Run clock")
+  wait(1s)
+  expect tab.texts(role(:timer)) == ["18:00"] and tab.texts(css(".run")) == ["Run clock"]
+  tab.press("c")
+  expect tab.texts(css(".run")) == ["Run clock"]
+  tab.click("Next day")
+  wait(1s)
+  expect tab.texts(role(:timer)) == ["09:30"]
+}
+
+test "a reload keeps the day's number, and time that passed with no new orders" {
+  tab = open_diary(Diary { minute: 600 })
+  tab.click("Next day")
+  tab.click("+30 min")
+  averages = tab.texts(css(".average"))
+  tab.reload()
+  expect tab.is_visible("Day 2 ends 18:00") and tab.texts(role(:timer)) == ["10:00"]
+  expect tab.texts(css(".average")) == averages
 }
 
 test "a reload brings back the day, and a move that hasn't been paid for yet" {

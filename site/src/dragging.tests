@@ -65,6 +65,8 @@ test "the keys move and turn a screen, and stop the clock" {
   tab.click("Run clock")
   for key in ["right", "shift+down", "r", "r", "shift+r"] { tab.press_in("Screen A", key) }
   expect place_of(tab, "Screen A") == "translate(71 38) rotate(15)"
+  for key in ["shift+left", "up", "ctrl+left"] { tab.press_in("Screen A", key) }
+  expect place_of(tab, "Screen A") == "translate(66 37) rotate(15)"
   wait(1s)
   expect tab.is_visible("Run clock") and tab.is_visible("09:30")
 }

@@ -84,6 +84,23 @@ test "a screen that's been tried somewhere is paid for, unless the choice puts i
   expect steps[1] == "Move screen C. {steps[0]}" and losses[1] == "$8,420"
 }
 
+// A reload searches afresh, so it shows what the choices should be.
+test "the search for screen places begins again from a layout that's been tried or applied" {
+  tab = open_tab("/")
+  if each(true, false) {
+    for _ in 0..3 { tab.press_in("Screen B", "shift+up") }
+  } else {
+    tab.click("Apply choice 3")
+    tab.click("+30 min")
+    tab.click("Apply choice 2")
+  }
+
+  wait(1s)
+  offered = tab.texts(css(".choice .steps, .choice .loss"))
+  tab.reload()
+  expect offered.size > 0 and tab.texts(css(".choice .steps, .choice .loss")) == offered
+}
+
 test "nothing is recommended once a limit can't be kept" {
   tab = open_tab("/")
   for _ in 0..13 { tab.click("+30 min") }

@@ -1,4 +1,6 @@
 import test_tabs { css, open_tab }
+import ../resuming { open_diary }
+import ../rules/diary { Diary }
 
 with test_tabs
 
@@ -19,4 +21,12 @@ test "the map follows the timetable" {
   expect (tab.attribute("Pause Breaker 1", "style") else "").contains("70px 38px")
   for _ in 0..5 { tab.click("+30 min") }
   expect (tab.attribute("Pause Breaker 1", "style") else "").contains("124px 44px")
+}
+
+test "a machine whose day is done can't be paused" {
+  // Truck 2 finishes at 17:00.
+  tab = open_diary(Diary { minute: 540 })
+  tab.press_in("Pause Truck 2", "enter")
+  tab.press_in("Pause Truck 1", "enter")
+  expect tab.is_checked("Truck 2 runs") and not tab.is_checked("Truck 1 runs")
 }
