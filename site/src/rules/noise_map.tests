@@ -1,5 +1,5 @@
 import math
-import ../reference { from_decibels, set_of }
+import ../reference { from_decibels, set_of, untouched_day }
 import ./machines { no_machines }
 import ./screens { Screen, first_layout }
 
@@ -15,6 +15,14 @@ test "one machine's contour is a circle of the right size" {
   loops = NoiseMap(Estimate(), 0, set_of([:breaker_1]), no_screens).contours(70.0)
   expect loops.size == 1
   expect distances(loops[0], point(70, 38)).all(radius => radius.is_near(20.9, 0.1))
+}
+
+test "a worn machine's contour follows the estimate, and not its plate" {
+  estimate = untouched_day(90).estimate
+  loops = NoiseMap(estimate, 90, set_of([:drill_3]), no_screens).contours(70.0)
+  radius = (0.7 * from_decibels(estimate.power(:drill_3) - 70.0) / math.tau).sqrt()
+  expect estimate.power(:drill_3) > 105.0 and loops.size == 1
+  expect distances(loops[0], point(47, 35)).all(it => it.is_near(radius, 0.1))
 }
 
 test "a screen pulls the contour in behind it" {

@@ -88,7 +88,7 @@ test "a screen that's been tried somewhere is paid for, unless the choice puts i
 test "the search for screen places begins again from a layout that's been tried or applied" {
   tab = open_tab("/")
   if each(true, false) {
-    for _ in 0..3 { tab.press_in("Screen B", "shift+up") }
+    for _ in 0..3 { tab.press_in("Screen A", "shift+right") }
   } else {
     tab.click("Apply choice 3")
     tab.click("+30 min")
