@@ -23,29 +23,48 @@ It's written in Stet, whose pages are experimental. It has been tried only in Ch
 ## The rules that it keeps
 
 **Noise is combined as energy.** Sources and minutes are never added or averaged as decibels.
-- Proved: what a neighbor has used is the sum of their minutes' energy, the shares add up to exactly
-  that, and a projection is that plus the street's and each running machine's forecast energy.
-- Only tested: converting to and from decibels, how sound spreads and is screened, and how near the
-  estimated shares come to the truth.
+- Proved: what a neighbor has used is the sum of their minutes' energy, and a projection is that plus
+  the street's and each running machine's forecast energy. A reading is divided among the machines in
+  the proportions that it's given, and the rest is the street's. Each share is the sum of its own
+  parts, and together they're exactly what was used.
+- Only tested: converting to and from decibels, how sound spreads and is screened, the sums behind the
+  map's contours, and the estimate that gives those proportions.
 
 **A gap is marked unknown, and never counted as quiet.**
-- Proved: every minute is in every neighbor's account, and a reading that's missing is recorded as
-  unknown. It's charged at no less than the limit, and no less than the console's estimate (up to
-  130 dB). It never lowers the average so far, is blamed on no machine, and isn't used to correct
-  the estimate.
-- Only tested: that the cards, the map and the charts mark it.
+- Proved: every minute is in every neighbor's account with just what their meter reported, and it's
+  marked unknown exactly when the meter was out. A gap is charged at the loudest of the limit, the
+  average so far and the estimate (up to 130 dB). It never lowers the average so far, goes under
+  Unknown and no other share, and isn't used to correct the estimate. The list of gaps that the
+  charts are given has every unknown minute and no other.
+- Only tested: that the estimate in that charge is the day's latest, and that the cards, the map and
+  the charts mark the gap.
 
 **A recommended set keeps every neighbor's projected average within their limit.**
 - Proved: every choice does, by a forecast for its own screens that has all four neighbors, their
   limits and all that they've been charged. For a given layout, a set is recommended whenever any
-  set keeps the limits. If any leaves everyone 2% to spare, so does that one, and none of those
-  loses less. The choices are listed cheapest first.
+  set keeps the limits. It's the cheapest that leaves everyone 2% to spare, or if none does, the
+  cheapest that keeps the limits. No machine is paused that could run and still leave the 2%.
+- Proved: the choices are listed cheapest first, and the first is the cheapest for any layout that
+  was tried. While your plan complies, only cheaper ones are listed. A plan that's over is never said
+  to comply, and always comes with a choice unless even a silent site is projected over.
 - Only tested: the forecast of the noise and the production still to come, and the search for
   places to put the screens, which tries a few dozen and may miss a better one. A projection isn't
   a promise, though taking the advice keeps every limit on the twelve days that are tested.
 
-The proofs cover calls that return, and say nothing about what's drawn. Page tests read back the
-figures, the bars and the charts, and compare them with slower sums of their own.
+**The clock stops when you're needed.**
+- Proved: a plan is found to be over, past saving, or $300 or more dearer than the best choice exactly
+  when it is, by the forecast. Each of the three is a reason to stop.
+- Only tested: that the clock then stops in that minute, and says why.
+
+**Production is counted once, and the past stays as it was.**
+- Proved: a pause loses the machine's earnings for just the minutes when it's due, and a screen costs
+  $120 in the minute that it's moved. A new order changes none that an earlier minute ran under.
+- Only tested: the timetable, and that a reload brings back the same day.
+
+The proofs cover calls that return, and stop at the rules. What console.stet passes to them and all
+that's drawn are only tested: page tests read back the figures, the bars and the charts, and compare
+them with slower sums of their own. One rule is checked at run time: a saved day is dropped if it
+has an impossible time, or a screen outside the fence.
 
 ## Where the brief was silent
 
@@ -54,6 +73,8 @@ figures, the bars and the charts, and compare them with slower sums of their own
 - The forecast leans loud. It adds its doubt and 0.2 dB to each machine, and 1 dB to the street.
 - A recommendation leaves 2% (about 0.1 dB) to spare when it can, or it would be over again a
   minute later. So a plan of your own that only just complies can be cheaper.
+- The clock stops when a reason first arises, whether time or your own order brought it about. Run it
+  again, and it goes on until things change. It doesn't stop for a reason that stood when you ran it.
 - A choice is priced as if it stood until 18:00. Once no set can keep every limit, none is offered.
 - Moving a screen stops the clock, and costs $120 when the clock goes on. You can put one anywhere
   inside the fence, and it never blocks a machine.
@@ -61,9 +82,9 @@ figures, the bars and the charts, and compare them with slower sums of their own
 
 ## The code
 
-site/src/rules/ has no vars or views. Begin with ledger.stet, plan.stet and advice.stet, which have
-most of the claims. world.stet is the simulation, and estimate.stet is the Kalman filter that has to
-discover it. site/src/console.stet has the page's state, and site/src/views/ draws it.
+site/src/rules/ has no vars or views. Begin with ledger.stet, day.stet, plan.stet and advice.stet,
+which have most of the claims. world.stet is the simulation, and estimate.stet is the Kalman filter
+that has to discover it. site/src/console.stet has the page's state, and site/src/views/ draws it.
 
 The page uses Stet's look, data table, dialog, toasts, tooltips, shortcuts and icons. It leaves out
 extra/zoomable, since the whole site fits and dragging moves the screens; extra/panes, since the map's
