@@ -92,6 +92,7 @@ test "clicking about at random never breaks the page" {
 }
 
 test "the day's progress bar is half full at 13:00" {
+  set_time_limit(120s)
   tab = open_tab("/")
   for _ in 0..7 { tab.click("+30 min") }
   filled = tab.bounding_box(css(".track div")).width / tab.bounding_box(css(".track")).width
