@@ -107,3 +107,12 @@ test "nothing is recommended once a limit can't be kept" {
   expect headline_of(tab) == "Too late for {point_of_no_return().1.label}"
   expect tab.count(css(".choice")) == 0
 }
+
+test "the cheapest choice is still offered after a dearer one has been tried, and after a reload" {
+  tab = open_tab("/")
+  expect tab.texts(css(".choice .loss"))[0] == "$4,370"
+  tab.click("Apply choice 3")
+  if each(false, true) { tab.reload() }
+  expect headline_of(tab) == "You could lose $2,410 less"
+  expect tab.texts(css(".choice .loss"))[0] == "$4,370"
+}
