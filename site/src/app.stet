@@ -2,6 +2,7 @@ import widgets/toasts
 import widgets/tooltips
 import ./console
 import ./keys
+import ./rules/placing
 import ./views/advice_panel { AdvicePanel }
 import ./views/allowance_chart { AllowanceChart }
 import ./views/help { Help }
@@ -11,6 +12,9 @@ import ./views/neighbor_cards { NeighborCards }
 import ./views/report { Report }
 import ./views/site_map { SiteMap }
 import ./views/top_bar { TopBar }
+
+// Proposals that were used by themselves could lose a cheaper layout that had been found before.
+claim never uses placing.proposals except [placing.search]
 
 view Page() {
   <div class="console dark" on.keydown={keys.press(event)}>

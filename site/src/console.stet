@@ -31,7 +31,7 @@ pub live orders = diary.orders_at(@changes, @day.minute)
 
 // Searching for layouts is slow, so it's done only now and then. Whether they keep the limits is
 // worked out afresh after every change.
-var proposed: List<Layout> = placing.proposals(@day, @orders.layout)
+var proposed: List<Layout> = placing.search(@day, @orders.layout, [])
 
 live review = advice.review(@day, @orders, @proposed)
 
@@ -86,7 +86,7 @@ fn stop_for_news(before: Standing) -> Bool {
   must_stop
 }
 
-fn search_layouts() { @proposed = placing.proposals(@day, @orders.layout) }
+fn search_layouts() { @proposed = placing.search(@day, @orders.layout, @proposed) }
 
 action search_layouts_soon() {
   restart if running

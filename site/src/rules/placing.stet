@@ -1,6 +1,6 @@
 // Looks for good places for the screens. This only proposes layouts, and may miss the best one.
 // Whether a layout keeps the limits is decided in advice.stet.
-import ./advice
+import ./advice { choice_with }
 import ./day { Day }
 import ./ground { Neighbor, Point, point }
 import ./machines { Machine, all_machines }
@@ -13,6 +13,20 @@ const earshot = 60.0
 const clearance = 3.0
 
 const screen_indexes: List<Int> = List.filled_by(screen_count, i => i)
+
+// The layouts to offer from now on, in place of those that were `found` before.
+pub fn search(day: Day, start: Layout, found: [Layout]) -> List<Layout> {
+  // The harm: searching again never makes the cheapest choice dearer, wherever it starts from.
+  claim every earlier in found {
+    if choice_with(day, earlier) is some(known) {
+      any layout in result {
+        choice_with(day, layout) is some(choice) and choice.loss <= known.loss
+      }
+    }
+  }
+
+  proposals(day, start)
+}
 
 // The given layout, and then layouts that each move one more screen to where it helps most.
 pub fn proposals(day: Day, start: Layout) -> List<Layout> {
@@ -49,7 +63,7 @@ fn best_move(day: Day, layout: Layout, movable: [Int], places: [Screen]) -> Layo
 // Lower is better. Production is lost a whole machine at a time, so many layouts tie, and then the
 // one that most relieves the hardest-pressed neighbors wins.
 fn score(day: Day, layout: Layout) -> (Int, Int) {
-  choice = advice.choice_with(day, layout) else return (Int.max_value(), 0)
+  choice = choice_with(day, layout) else return (Int.max_value(), 0)
   var pressure = 0.0
   for outlook in choice.forecast.outlooks {
     pressure += (F64(outlook.projected(all_machines)) / F64(outlook.allowance())).powi(4)
