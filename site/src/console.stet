@@ -31,7 +31,7 @@ pub live orders = diary.orders_at(@changes, @day.minute)
 
 // Searching for layouts is slow, so it's done only now and then. Whether they keep the limits is
 // worked out afresh after every change.
-var proposed: List<Layout> = placing.search(@day, @orders.layout, [])
+var proposed: List<Layout> = placing.search(@day, @orders.layout, @saved.value.proposed)
 
 live review = advice.review(@day, @orders, @proposed)
 
@@ -42,9 +42,14 @@ pub live choices = @review.choices
 pub live standing = @review.standing
 
 task save {
-  restart on @day.minute, @day.world.seed, @changes
+  restart on @day.minute, @day.world.seed, @changes, @proposed
 
-  @saved.set(Diary { day: @day.world.seed, minute: @day.minute, changes: @changes })
+  @saved.set(Diary {
+    day: @day.world.seed,
+    minute: @day.minute,
+    changes: @changes,
+    proposed: @proposed,
+  })
 }
 
 task run_clock {
@@ -140,5 +145,6 @@ pub fn start_day(number: Int) {
   @is_running = false
   @day = Diary { day: number }.replay()
   @changes = []
+  @proposed = []
   search_layouts()
 }

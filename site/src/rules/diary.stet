@@ -1,8 +1,8 @@
-// All that it takes to live a day again. The simulation is repeatable, so only orders are kept.
+// All that it takes to live a day again. The simulation is repeatable, so none of it is kept.
 import json { Json }
 import ./clock { Minute, at }
 import ./day { Day, Orders, first_orders }
-import ./screens { screen_at }
+import ./screens { Layout, screen_at }
 
 // The officer arrives when the meters already have something to say.
 const arrival = at(9, minutes: 30)
@@ -10,13 +10,21 @@ const arrival = at(9, minutes: 30)
 pub data Change { minute: Minute, orders: Orders }
 pub Change is Json
 
-pub data Diary { day: Int = 1, minute: Minute = arrival, changes: List<Change> = [] }
-  where minute >= arrival and changes.all(change => is_on_site(change.orders))
+// `proposed` has the layouts on offer, which a new search might not find again.
+pub data Diary {
+  day: Int = 1,
+  minute: Minute = arrival,
+  changes: List<Change> = [],
+  proposed: List<Layout> = [],
+}
+  where minute >= arrival
+    and changes.all(change => is_on_site(change.orders.layout))
+    and proposed.all(is_on_site)
 
 pub Diary is Json
 
-fn is_on_site(orders: Orders) -> Bool {
-  orders.layout.all(screen => screen == screen_at(screen.middle(), F64(screen.turn)))
+fn is_on_site(layout: Layout) -> Bool {
+  layout.all(screen => screen == screen_at(screen.middle(), F64(screen.turn)))
 }
 
 pub fn orders_at(changes: [Change], minute: Minute) -> Orders {

@@ -6,6 +6,12 @@ test "a day with any number can be replayed" {
   expect day.ledgers.all(ledger => ledger.used > 0)
 }
 
+test "a saved day is dropped if it proposes a screen outside the fence" {
+  saved = json.encode(Diary { proposed: [first_orders.layout] })
+  expect json.try_decode<Diary>(saved) is not none
+  expect json.try_decode<Diary>(saved.replace(`"x":70`, `"x":9000`)) is none
+}
+
 // Each step gives new orders, and then lets up to 7 minutes pass.
 test "a day that's replayed is the day that was lived" (steps: [(MachineSet, u8, u8); 4]) {
   var day = Diary {}.replay(), changes = List<Change>(), orders = first_orders

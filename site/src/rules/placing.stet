@@ -14,7 +14,7 @@ const clearance = 3.0
 
 const screen_indexes: List<Int> = List.filled_by(screen_count, i => i)
 
-// The layouts to offer from now on, in place of those that were `found` before.
+// The layouts to offer from now on: new proposals, and the best of those that were `found` before.
 pub fn search(day: Day, start: Layout, found: [Layout]) -> List<Layout> {
   // The harm: searching again never makes the cheapest choice dearer, wherever it starts from.
   claim every earlier in found {
@@ -25,7 +25,9 @@ pub fn search(day: Day, start: Layout, found: [Layout]) -> List<Layout> {
     }
   }
 
-  proposals(day, start)
+  var layouts = proposals(day, start)
+  if advice.choices(day, found).first() is some(best) { layouts.push(best.orders.layout) }
+  layouts
 }
 
 // The given layout, and then layouts that each move one more screen to where it helps most.

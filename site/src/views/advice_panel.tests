@@ -1,6 +1,8 @@
 import test_tabs { BrowserTab, css, open_tab, wait }
 import ../reference { point_of_no_return, projected_level, untouched_day }
+import ../resuming { open_diary }
 import ../rules/day { Orders, first_orders }
+import ../rules/diary { Diary }
 
 with test_tabs
 
@@ -90,8 +92,7 @@ test "the search for screen places begins again from a layout that's been tried 
   if each(true, false) {
     for _ in 0..3 { tab.press_in("Screen A", "shift+right") }
   } else {
-    tab.click("Apply choice 3")
-    tab.click("+30 min")
+    for _ in 0..7 { tab.click("+30 min") }
     tab.click("Apply choice 2")
   }
 
@@ -114,5 +115,15 @@ test "the cheapest choice is still offered after a dearer one has been tried, an
   tab.click("Apply choice 3")
   if each(false, true) { tab.reload() }
   expect headline_of(tab) == "You could lose $2,410 less"
+  expect tab.texts(css(".choice .loss"))[0] == "$4,370"
+}
+
+test "starting a day over forgets the layouts that were found, and offers what it did at first" {
+  tab = open_diary(Diary { day: 7 })
+  expect tab.texts(css(".choice .loss"))[0] == "$4,370"
+  tab.click("Apply choice 1")
+  expect tab.texts(css(".choice .loss"))[0] == "$3,510"
+  tab.click("How it works")
+  tab.click("Start this day over")
   expect tab.texts(css(".choice .loss"))[0] == "$4,370"
 }
