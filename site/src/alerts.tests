@@ -3,6 +3,7 @@ import ./reference { point_of_no_return, projected_level, untouched_day }
 import ./resuming { open_diary }
 import ./rules/advice
 import ./rules/diary { Diary }
+import ./rules/machines { Machine }
 import ./rules/placing
 import ./rules/screens { first_layout }
 
@@ -120,4 +121,32 @@ test "a meter's failure is announced in its first minute, and so is its second f
   wait(500ms)
   expect tab.count(css(".toast")) == 1
   expect tab.has_text(css(".toast"), "Linnet School's meter is out.")
+}
+
+test "the clock stops for each limit that's lost, and not just for the first" {
+  // Linnet School's limit was lost at 15:08.
+  tab = open_diary(Diary { day: 2, minute: 530 })
+  expect tab.texts(css(".advice h2")) == ["Too late for Linnet School"]
+  expect [skip(tab), skip(tab), skip(tab)] == ["16:59", "17:04", "17:17"]
+  expect tab.is_visible("Stopped at 17:17: a limit can no longer be kept.")
+}
+
+test "the clock stops when an order sends a second neighbor over" {
+  tab = open_tab("/")
+  for label in ["Apply choice 1", "Restart Drill 3", "Run clock"] { tab.click(label) }
+  wait(1100ms)
+  expect tab.count(css(".neighbor.over")) == 1
+  tab.click("Restart Breaker 3")
+  wait(1s)
+  expect tab.count(css(".neighbor.over")) > 1 and tab.texts(role(:timer)) == ["09:36"]
+  expect tab.is_visible("Stopped at 09:36: your plan now goes over a limit.")
+}
+
+test "a limit that can be kept after all isn't announced as a plan going over" {
+  tab = open_diary(Diary { day: 2, minute: 428 })
+  for machine in Machine.all.filter(it => it != :truck_1) { tab.click("{machine.label} runs") }
+  expect tab.texts(css(".advice h2")) == ["Too late for Linnet School"]
+  stopped_at = skip(tab)
+  expect tab.count(css(".choice")) > 0
+  expect tab.is_visible("Stopped at {stopped_at}: there's a way to keep every limit after all.")
 }
