@@ -1,7 +1,7 @@
 // What the page knows, and all that the officer can do to it.
 import storage
 import ./alerts
-import ./rules/advice { Standing }
+import ./rules/advice { Review }
 import ./rules/day { Orders }
 import ./rules/diary { Diary }
 import ./rules/ground { Neighbor }
@@ -9,6 +9,7 @@ import ./rules/machines { Machine }
 import ./rules/placing
 import ./rules/schedule
 import ./rules/screens { Layout, Screen }
+import ./rules/stopping
 
 const minutes_between_searches = 10
 
@@ -55,13 +56,13 @@ task save {
 task run_clock {
   run while @is_running
 
-  var last_standing = @standing
+  var last_review = @review
   var last_frame = await Window.next_frame(), minutes_due = 0.0
   loop {
     now = await Window.next_frame()
 
-    // The officer's own orders may have changed the standing since the last frame.
-    if stop_for_news(last_standing) { return }
+    // The officer's own orders may have changed things since the last frame.
+    if stop_for_news(last_review) { return }
 
     // A hidden tab gets no frames, and the day waits for it.
     minutes_due += min(now - last_frame, 250.0) / 1000.0 * @speed.minutes_a_second
@@ -71,24 +72,28 @@ task run_clock {
       if not work_a_minute() { return }
     }
 
-    last_standing = @standing
+    last_review = @review
   }
 }
 
 // Returns false if the clock has had to stop.
 fn work_a_minute() -> Bool {
-  before = @standing
+  before = @review
   @day.advance(@orders)
   if @day.minute % minutes_between_searches == 0 { search_layouts() }
   alerts.announce_gaps(@day)
   not stop_for_news(before)
 }
 
-// Stops the clock if the day is over or a new standing needs the officer, and says whether it did.
-fn stop_for_news(before: Standing) -> Bool {
-  must_stop = @day.is_over() or (@standing != before and alerts.announce(@standing, @day.minute))
-  if must_stop { @is_running = false }
-  must_stop
+// Stops the clock if the day is over or the officer is needed, and says whether it did.
+fn stop_for_news(before: Review) -> Bool {
+  if not @day.is_over() {
+    reason = stopping.reason_to_stop(before, @review) else return false
+    alerts.announce_stop(reason, @day.minute)
+  }
+
+  @is_running = false
+  true
 }
 
 fn search_layouts() { @proposed = placing.search(@day, @orders.layout, @proposed) }

@@ -1,6 +1,7 @@
 // The choices that the console recommends, and how the officer's own plan compares with them.
 import ./day { Day, Orders, move_cost }
 import ./forecast { forecast_for }
+import ./ground { neighbor_count }
 import ./machines { MachineSet, no_machines }
 import ./plan { Forecast, keeps_limits, production_lost }
 import ./screens { Layout }
@@ -91,18 +92,23 @@ pub fn standing(is_within: Bool, loss: Int, offered: [Choice]) -> Standing {
 }
 
 // All that the officer is told about their orders.
-pub data Review {
-  forecast: Forecast,
-  is_within: Bool,
-  loss: Int,
-  choices: List<Choice>,
-  standing: Standing,
+pub type Review {
+  pub readonly running: MachineSet,
+  pub readonly forecast: Forecast,
+  pub readonly is_within: Bool,
+  pub readonly loss: Int,
+  pub readonly choices: List<Choice>,
+  pub readonly standing: Standing,
 }
+  claim @forecast.outlooks.size == neighbor_count
+  claim (@standing is :within | :could_save) == keeps_limits(@forecast, @running)
+  // The harm: the officer is never told that it's too late while a silent site is projected to do.
+  claim (@standing == :beyond_help) == not keeps_limits(@forecast, no_machines)
 
 // The choices have the screens where the orders put them, where they stand, or as `proposed`.
 pub fn review(day: Day, orders: Orders, proposed: [Layout]) -> Review {
   spec layouts = [orders.layout, day.layout] + proposed
-  claim result.forecast == forecast_for(day, orders.layout)
+  claim result.running == orders.running and result.forecast == forecast_for(day, orders.layout)
   claim result.is_within == keeps_limits(result.forecast, orders.running)
   claim result.loss == loss_of(day, orders, result.forecast)
 
@@ -126,9 +132,7 @@ pub fn review(day: Day, orders: Orders, proposed: [Layout]) -> Review {
       and result.choices.size > 0
       and result.loss - result.choices[0].loss >= 300)
 
-  // The harms: the officer is never told that it's too late while a silent site would do, nor that
-  // their plan is over without being shown a way out.
-  claim (result.standing == :beyond_help) == not keeps_limits(result.forecast, no_machines)
+  // The harm: the officer is never told that their plan is over without being shown a way out.
   claim if result.standing == :over { result.choices.size > 0 }
   claim if result.standing == :beyond_help { result.choices.is_empty() }
 
@@ -147,6 +151,7 @@ pub fn review(day: Day, orders: Orders, proposed: [Layout]) -> Review {
   }
 
   Review {
+    running: orders.running,
     forecast,
     is_within,
     loss,

@@ -1,0 +1,45 @@
+// When the clock stops for the officer. A reason counts once, as it arises.
+import ./advice { Review }
+import ./machines { MachineSet, no_machines }
+import ./plan { Forecast, total_with }
+import ./clock { period }
+import ./ground { neighbor_count }
+
+pub type Reason = limit_lost | goes_over | way_out | cheaper_way
+
+spec fn keeps_limit(review: Review, running: MachineSet, neighbor: Int) -> Bool {
+  outlook = review.forecast.outlooks[neighbor]
+  total_with(outlook, running) <= outlook.limit * period
+}
+
+// The most pressing reason that has arisen between two reviews, if any has.
+pub fn reason_to_stop(before: Review, now: Review) -> Reason? {
+  spec someone_is_lost = any i in 0..neighbor_count {
+    keeps_limit(before, no_machines, i) and not keeps_limit(now, no_machines, i)
+  }
+
+  spec someone_goes_over = any i in 0..neighbor_count {
+    keeps_limit(before, before.running, i) and not keeps_limit(now, now.running, i)
+  }
+
+  // The harm: no neighbor goes over or is lost unannounced, however the others stand.
+  claim (result == :limit_lost) == someone_is_lost
+  claim (result == :goes_over) == (someone_goes_over and not someone_is_lost)
+
+  // Otherwise, it stops just for a new standing that needs something from the officer.
+  claim (result is not none)
+    == (someone_is_lost
+      or someone_goes_over
+      or (now.standing != before.standing and now.standing != :within))
+
+  claim if result == :way_out { before.standing == :beyond_help and now.standing == :over }
+  claim if result == :cheaper_way { now.standing == :could_save }
+
+  if now.standing == before.standing { return none }
+  match now.standing {
+    :within => none
+    :could_save => :cheaper_way
+    :over => :goes_over
+    :beyond_help => :limit_lost
+  }
+}
