@@ -1,9 +1,9 @@
 // When the clock stops for the officer. A reason counts once, as it arises.
 import ./advice { Review }
-import ./machines { MachineSet, no_machines }
-import ./plan { Forecast, total_with }
 import ./clock { period }
 import ./ground { neighbor_count }
+import ./machines { MachineSet, no_machines }
+import ./plan { total_with }
 
 pub type Reason = limit_lost | goes_over | way_out | cheaper_way
 
@@ -35,11 +35,20 @@ pub fn reason_to_stop(before: Review, now: Review) -> Reason? {
   claim if result == :way_out { before.standing == :beyond_help and now.standing == :over }
   claim if result == :cheaper_way { now.standing == :could_save }
 
+  if is_anyone_newly_over(before, no_machines, now, no_machines) { return :limit_lost }
+  if is_anyone_newly_over(before, before.running, now, now.running) { return :goes_over }
   if now.standing == before.standing { return none }
   match now.standing {
-    :within => none
+    :over => :way_out
     :could_save => :cheaper_way
-    :over => :goes_over
-    :beyond_help => :limit_lost
+    :within | :beyond_help => none
   }
+}
+
+fn is_anyone_newly_over(before: Review, ran: MachineSet, now: Review, runs: MachineSet) -> Bool {
+  for i, outlook in now.forecast.outlooks {
+    if before.forecast.outlooks[i].is_within(ran) and not outlook.is_within(runs) { return true }
+  }
+
+  false
 }
