@@ -22,3 +22,12 @@ test "the help stops the clock, and can start the day over" {
   tab.click("Start this day over")
   expect tab.texts(role(:timer)) == ["09:30"] and tab.texts(css(".own .loss")) == ["$0"]
 }
+
+test "holding N down doesn't carry the day on past a stop" {
+  tab = open_tab("/")
+  for key in ["a", "n"] { tab.press(key) }
+  tab.key_down("n")
+  for _ in 0..3 { tab.key_repeat("n") }
+  expect tab.is_visible("Stopped at 10:20: there's a cheaper way to keep the limits.")
+  expect tab.texts(role(:timer)) == ["10:20"]
+}
