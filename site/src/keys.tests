@@ -1,4 +1,6 @@
 import test_tabs { css, open_tab, role, wait }
+import ./resuming { open_diary }
+import ./rules/diary { Diary }
 
 with test_tabs
 
@@ -30,4 +32,34 @@ test "holding N down doesn't carry the day on past a stop" {
   for _ in 0..3 { tab.key_repeat("n") }
   expect tab.is_visible("Stopped at 10:20: there's a cheaper way to keep the limits.")
   expect tab.texts(role(:timer)) == ["10:20"]
+}
+
+test "a held key does its work once, whichever shortcut or control it's for" {
+  set_time_limit(120s)
+  (control, key) = each(
+    commands.map(command => ("Slow", "{command.keys}")) + [
+      ("Run clock", "enter"),
+      ("+30 min", "enter"),
+      ("Apply choice 1", "enter"),
+      ("Pause Drill 1", "enter"),
+      ("Pause Drill 1", "space"),
+      ("Drill 1 runs", "space"),
+    ]
+  )
+
+  // On day 7, applying the first choice turns up a cheaper one.
+  tab = open_diary(Diary { day: 7 })
+  tab.focus(control)
+  tab.key_down(key)
+  pressed_once = tab.screen()
+  tab.key_repeat(key)
+  expect tab.screen() == pressed_once
+}
+
+test "a held arrow key goes on moving a screen" {
+  tab = open_tab("/")
+  tab.focus("Screen A")
+  tab.key_down("right")
+  tab.key_repeat("right")
+  expect tab.attribute("Screen A", "transform") == "translate(72 33) rotate(0)"
 }
