@@ -27,6 +27,9 @@ pub fn press(event: KeyEvent) {
   }
 
   chosen = @listener.press(event, commands) else return
+
+  // A held key acts once, or it would send the clock on from a stop that the officer hasn't seen.
+  if event.repeat { return }
   match chosen {
     :toggle_clock => console.toggle_clock()
     :skip => console.skip_half_an_hour()

@@ -23,8 +23,8 @@ pub view MachineMarker(machine: Machine) {
     aria-label="{if @is_paused { "Restart" } else { "Pause" }} {machine.label}"
     aria-disabled={console.has_finished(machine)}
     on.click={console.toggle_machine(machine)}
-    on.keydown.enter={console.toggle_machine(machine)}
-    on.keydown.space.prevent={console.toggle_machine(machine)}
+    on.keydown.enter={if not event.repeat { console.toggle_machine(machine) }}
+    on.keydown.space.prevent={if not event.repeat { console.toggle_machine(machine) }}
   >
     <circle class="target" r="3.4"/>
     if @is_working { <circle class="pulse" r="7"/> }
