@@ -1,4 +1,4 @@
-import test_tabs { css, open_tab }
+import test_tabs { css, open_tab, role, wait }
 import ../reference { projected_level, untouched_day }
 import ../rules/day { Orders, first_orders }
 import ../rules/ground { Neighbor }
@@ -61,4 +61,17 @@ test "a share's bar is as long as its figure says" {
   share = 100.0 * F64(entries.sum(it => it.blame[1])) / F64(entries.sum(it => it.charge))
   style = tab.attribute(css(".share.tone-breaker_2"), "style") else ""
   expect style.contains("--share: {share.round_to(1)}%")
+}
+
+test "the keyboard can bring up a machine's hours and its plate" {
+  (cell, tip) =
+    each((".name", "Works 08:00 to 18:00, for $540 an hour"), (".power", "Its plate says 107 dB"))
+  tab = open_tab("/")
+  tab.focus("Costs")
+  for _ in 0..3 {
+    if not tab.is_focused(css("tbody tr:first-child {cell}")) { tab.press("tab") }
+  }
+
+  wait(1s)
+  expect tab.texts(role(:tooltip)) == [tip]
 }
