@@ -98,3 +98,9 @@ test "the day's progress bar is half full at 13:00" {
   filled = tab.bounding_box(css(".track div")).width / tab.bounding_box(css(".track")).width
   expect tab.texts(role(:timer)) == ["13:00"] and filled.is_near(0.5, 0.01)
 }
+
+test "whatever has a tooltip can be reached by Tab, during the day and after it" {
+  tab = open_diary(Diary { minute: each(90, 600) })
+  reachable = css("[data-tip]:is(button:enabled, input:enabled, [tabindex='0'])")
+  expect tab.count(reachable) > 0 and tab.count(reachable) == tab.count(css("[data-tip]"))
+}
