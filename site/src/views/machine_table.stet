@@ -72,7 +72,7 @@ pub view MachineTable() {
 view Name(machine: Machine) {
   live is_on = console.orders.running.has(machine)
 
-  <span class="name" data-tip={activity(machine)}>
+  <span class="name" tabindex="0" data-tip={activity(machine)}>
     <span class="tag-chip tone-{machine.name}" class.off={not @is_on}>{machine.tag}</span>
     <span class="label">{machine.label}</span>
   </span>
@@ -88,7 +88,7 @@ view Power(machine: Machine) {
   live power = console.day.estimate.power(machine)
   live margin = 2.0 * console.day.estimate.doubt(machine)
 
-  <span class="power" data-tip="Its plate says {machine.kind.rated.to_fixed(0)} dB">
+  <span class="power" tabindex="0" data-tip="Its plate says {machine.kind.rated.to_fixed(0)} dB">
     if @power - @margin > machine.kind.rated + worn_margin { <span class="worn">"worn "</span> }
     {@power.to_fixed(1)}
     <small class="faint">" ±{@margin.to_fixed(1)}"</small>
