@@ -70,3 +70,11 @@ test "the keys move and turn a screen, and stop the clock" {
   wait(1s)
   expect tab.is_visible("Run clock") and tab.is_visible("09:30")
 }
+
+test "a key turns a screen as finely as its knob does" {
+  tab = open_tab("/")
+  tab.press_in("Screen A", "t")
+  expect place_of(tab, "Screen A") == "translate(70 33) rotate(5)"
+  for _ in 0..2 { tab.press_in("Screen A", "shift+t") }
+  expect place_of(tab, "Screen A") == "translate(70 33) rotate(175)"
+}
