@@ -1,4 +1,7 @@
 import test_tabs { BrowserTab, css, open_tab, role, wait }
+import ./resuming { open_diary }
+import ./rules/day { first_orders }
+import ./rules/diary { Change, Diary }
 
 with test_tabs
 
@@ -77,4 +80,21 @@ test "a key turns a screen as finely as its knob does" {
   expect place_of(tab, "Screen A") == "translate(70 33) rotate(5)"
   for _ in 0..2 { tab.press_in("Screen A", "shift+t") }
   expect place_of(tab, "Screen A") == "translate(70 33) rotate(175)"
+}
+
+test "the keys reach every angle that the knob does, from wherever a choice left the screen" {
+  set_time_limit(120s)
+  (start, key) = each((0, "t"), (37, "t"), (37, "shift+t"))
+  var orders = first_orders
+  orders.layout[0] = Screen { x: 90, y: 50, turn: start }
+  tab = open_diary(Diary { changes: [Change { minute: 90, orders }] })
+  var places = Set<Text>()
+  for _ in 0..36 {
+    tab.press_in("Screen A", key)
+    places.add(place_of(tab, "Screen A"))
+  }
+
+  for degrees in 0..180 {
+    expect places.has("translate(90 50) rotate({(snapped(F64(degrees)) % 180.0).to_fixed(0)})")
+  }
 }
