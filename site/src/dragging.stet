@@ -3,6 +3,9 @@ import ./console
 import ./rules/ground { Point, district, point }
 import ./rules/screens { Screen, screen_at }
 
+// The knob turns a screen to a multiple of this many degrees.
+pub const knob_step = 5.0
+
 pub type Grip = middle | end
 
 // `hand` is where the part that was gripped would be if it could follow the pointer anywhere.
@@ -35,7 +38,7 @@ pub fn follow(event: PointerEvent) {
   })
 }
 
-fn snapped(degrees: F64) -> F64 { (degrees / 5.0).round() * 5.0 }
+pub fn snapped(degrees: F64) -> F64 { (degrees / knob_step).round() * knob_step }
 
 pub fn drop(event: PointerEvent) {
   if @drag?.pointer == event.id { @drag = none }

@@ -1,6 +1,6 @@
 // The screens on the map, which can be dragged, turned and nudged with the keys.
 import ../console
-import ../dragging
+import ../dragging { knob_step, snapped }
 import ../rules/day { move_cost }
 import ../rules/ground { point }
 import ../rules/screens { Screen, screen_at, screen_length }
@@ -23,7 +23,7 @@ pub view ScreenMarker(index: Int) {
     role="application"
     tabindex="0"
     aria-label="Screen {screens.letter(index)}"
-    aria-description="Arrow keys move it, and R turns it."
+    aria-description="Arrow keys move it, R turns it, and T turns it a little."
     on.keydown={nudge(index, event)}
     on.pointerup={dragging.drop(event)}
     on.pointercancel={dragging.cancel()}
@@ -43,20 +43,23 @@ pub view ScreenMarker(index: Int) {
 
 fn nudge(index: Int, event: KeyEvent) {
   if event.ctrl or event.meta or event.alt { return }
-  (east, south, turn) = match event.key {
-    "ArrowLeft" => (-1, 0, 0)
-    "ArrowRight" => (1, 0, 0)
-    "ArrowUp" => (0, -1, 0)
-    "ArrowDown" => (0, 1, 0)
-    "r" => (0, 0, 15)
-    "R" => (0, 0, -15)
+  screen = console.orders.layout[index]
+  angle = F64(screen.turn)
+  (east, south, degrees) = match event.key {
+    "ArrowLeft" => (-1, 0, angle)
+    "ArrowRight" => (1, 0, angle)
+    "ArrowUp" => (0, -1, angle)
+    "ArrowDown" => (0, 1, angle)
+    "r" => (0, 0, angle + 15.0)
+    "R" => (0, 0, angle - 15.0)
+    "t" => (0, 0, snapped(angle + knob_step))
+    "T" => (0, 0, snapped(angle - knob_step))
     else => return
   }
 
   event.prevent_default()
-  screen = console.orders.layout[index]
   step = point(F64(east), F64(south)) * (if event.shift { 5.0 } else { 1.0 })
-  console.move_screen(index, screen_at(screen.middle() + step, F64(screen.turn + turn)))
+  console.move_screen(index, screen_at(screen.middle() + step, degrees))
 }
 
 // Where the screens would go, for the choice that the officer is looking at.
