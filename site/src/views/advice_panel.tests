@@ -75,6 +75,16 @@ test "pointing at a choice shows where its screens would go, and moves nothing" 
   expect tab.attribute("Screen B", "transform") == ghost and tab.count(css(".ghost-screen")) == 0
 }
 
+test "a choice's screens aren't shown once its row has gone, even when a new row takes its place" {
+  tab = open_tab("/")
+  tab.focus("Apply choice 1")
+  expect tab.count(css(".ghost-screen")) == 3
+  for key in ["a", "n", "n"] { tab.press(key) }
+  expect tab.has_text(css(".best .steps"), "Move screen A.")
+    and not tab.is_focused("Apply choice 1")
+  expect tab.count(css(".ghost-screen")) == 0
+}
+
 test "a screen that's been tried somewhere is paid for, unless the choice puts it back" {
   tab = open_tab("/")
   tab.press_in("Screen C", "down")
