@@ -13,6 +13,9 @@ import ./wording
 // The position of the choice that has the pointer or the focus.
 var pointed_at: Int? = none
 
+// Nothing stays pointed at once its row has gone, or the next choice there would be previewed.
+tested claim if @pointed_at is some(index) { index < console.choices.size }
+
 pub live previewed: Layout? = console.choices.get(try @pointed_at)?.orders.layout
 
 fn names_over(running: MachineSet) -> List<Text> {
