@@ -18,6 +18,13 @@ tested claim if @pointed_at is some(index) { index < console.choices.size }
 
 pub live previewed: Layout? = console.choices.get(try @pointed_at)?.orders.layout
 
+// A row that's removed hears neither the focus nor the pointer leave it.
+task forget_removed_row {
+  restart on console.choices.size
+
+  if @previewed is none { @pointed_at = none }
+}
+
 fn names_over(running: MachineSet) -> List<Text> {
   Neighbor.all
     .filter(it => not console.forecast.outlooks[Int(it)].is_within(running))

@@ -35,7 +35,9 @@ pub view Help() {
       </div>
       <h3>"Keys"</h3>
       <shortcuts.Sheet class="key-list" commands={keys.commands}/>
-      <p class="faint">"When a screen has the focus, the arrow keys move it, R turns it, and T turns it a little. With Shift, it moves farther or turns back."</p>
+      <p class="faint">
+        "When a screen has the focus, the arrow keys move it, R turns it, and T turns it a little. With Shift, it moves farther or turns back."
+      </p>
       <footer>
         <button on.click={start_over()}>"Start this day over"</button>
         <button class="primary" on.click={@is_open = false}>"Back to the site"</button>
