@@ -137,3 +137,22 @@ test "starting a day over forgets the layouts that were found, and offers what i
   tab.click("Start this day over")
   expect tab.texts(css(".choice .loss"))[0] == "$4,370"
 }
+
+test "the console doesn't say that nothing is cheaper when only its margin rules a plan out" {
+  tab = open_diary(Diary { day: 2 })
+  tab.click("Apply choice 1")
+  expect tab.texts(css(".own .loss")) == ["$4,370"]
+  expect tab.has_text(css(".nothing"), "nothing cheaper that leaves everyone 2% to spare.")
+  for label in ["Restart Drill 3", "Pause Truck 1"] { tab.click(label) }
+  expect tab.texts(css(".own .loss, .own .mark")) == ["$4,140", "Complies"]
+}
+
+test "an officer who's told that it's too late is also told that pausing may yet keep the limit" {
+  tab = open_diary(Diary { day: 2, minute: 428 })
+  expect headline_of(tab) == "Too late for Linnet School"
+  advice = tab.texts(css(".nothing")).join("")
+  for machine in wording.machines_left(428) { tab.click("{machine.label} runs") }
+  while tab.is_enabled("+30 min") { tab.click("+30 min") }
+  expect tab.texts(css(".report h2")) == ["Day 2 ended within every limit"]
+  expect advice.contains("pausing now may yet keep")
+}
