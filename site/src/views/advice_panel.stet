@@ -136,11 +136,11 @@ view Fleet(running: MachineSet) {
 view NothingToOffer() {
   <p class="nothing faint">
     if not console.is_within {
-      "Pausing the loudest machines still keeps the excess small, and protects the other neighbors."
+      "The projection leans loud, so pausing now may yet keep a limit whose allowance isn't overspent. It also keeps any excess small, and protects the other neighbors."
     } else if console.loss == 0 {
       "Every machine can work to the end of its shift."
     } else {
-      "The console has found nothing cheaper for now. As the day goes on, there's often room to restart a machine."
+      "The console has found nothing cheaper that leaves everyone 2% to spare. As the day goes on, there's often room to restart a machine."
     }
   </p>
 }
