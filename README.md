@@ -10,37 +10,39 @@ The site, the limits and the acoustics are made up.
 
 It's written in Stet, whose pages are experimental. It has been tried only in Chromium.
 
-## Questions for the owner
-
-Each is a harm that the rules below allow. The figures come from running the rules over many days.
-
-1. **Should the clock give a last warning?** It doesn't stop for a reason that stood when you ran it.
-   Run it at 09:30 on day 1 and it next stops at 15:35, to say that it's too late. It could also stop
-   while a choice is still on offer, or refuse to run a plan that's over.
-2. **Is the 2% margin worth more than the "least lost production"?** A choice can cost much more than
-   a plan that just complies. If day 44 is left alone until 13:30, pausing costs $11,130 with the
-   margin and $8,160 without. Over 100 days of taking the advice, having no margin lost 4% less and
-   kept every limit too, but needed twice as many changes of plan. Both plans could be listed.
-3. **Should "too late" go by the cautious forecast?** On 32 of 50 days that were left alone, pausing
-   everything when it was first said would have kept every limit. Nor is a choice then offered for
-   the neighbors who can still be saved. One could be, but the brief says that a recommended set keeps
-   every limit.
-4. **Should the search for screen places try harder?** If day 1 is left alone until 13:00, its best
-   is $3,890, and applying that turns up one for $2,730. It could go on until nothing improves, which
-   would make each search several times slower.
-5. **Should a day outlast its tab?** Closing the tab loses it, and "Start this day over" doesn't ask
-   first. One saved day could be shared by all tabs instead.
-
 ## Using it
 
 - **Apply a choice,** or make your own. Drag a screen, turn it by its knob, or press a machine to
   pause it. The projections follow at once. Pointing at a choice shows where its screens would go.
-- **Run the clock.** It stops when your plan sends any neighbor over, when any limit can no longer be
-  kept, when all can be kept after all, or when another choice would save $300 or more.
+- **Run the clock.** It stops when your plan sends any neighbor over, for a last warning, when even a
+  silent site comes to be projected over any limit, when all can be kept after all, or when another
+  choice would save $300 or more.
 - **Press a neighbor** to see each machine's share of their noise, and their meter's record.
 - At 18:00, the report shows how loud the machines really were. Each day has its own worn machine
   and meter failures. A reload keeps your place, and `?` lists the keys. A held key acts once,
   unless it's moving or turning a screen.
+
+## The owner's rules
+
+- **"Act by"** shows while your plan is over and a choice is on offer. It's the latest minute until
+  which your orders could stand, with every machine paused from then on, and still keep all four
+  limits, by the usual forecast. The clock stops with a last warning, which gives that time, when it
+  comes to be 30 minutes away or less. A sudden noise may outrun the warning.
+- **"Too late"** is said only of a neighbor whose allowance is already overspent. One who isn't, but is
+  projected over even with a silent site, is **"at risk"**. The advice and the clock name both kinds.
+  Nothing is recommended in either state, but there's a "Pause everything" button while any machine
+  with work left is unpaused. It leaves the screens alone, and may not keep the limits.
+- **"No margin."** An ordinary choice leaves 2% (about 0.1 dB) to spare when it can. While your plan is
+  over, the cheapest set that keeps every limit with the first choice's screens is listed last, if
+  it's at least $300 cheaper than the first. It never stops the clock, and A doesn't apply it.
+- **The clock** stops when a reason first arises, whether time or your own order brought it about.
+  Reasons that arise together make one stop. It doesn't stop for one that stood when you ran it.
+- **"Start this day over"** asks first if the clock is past 09:30 or an order has been given. "Try this
+  day again" and "Next day" don't ask. Day 1 follows day 9223372036854775807.
+- **Each tab has its own day,** which goes when the tab is closed. A saved day is dropped if its clock
+  isn't between 09:30 and 18:00, it has an order later than its clock, or a screen outside the fence.
+- **Two limits.** The search for screen places may miss a better one, and a gap's charge may fall short
+  of the real noise.
 
 ## The rules that it keeps
 
@@ -87,19 +89,13 @@ Each is a harm that the rules below allow. The figures come from running the rul
 
 The proofs cover calls that return, and stop at the rules. What console.stet passes to them and all
 that's drawn are only tested: page tests read back the figures, the bars and the charts, and compare
-them with slower sums of their own. One rule is checked at run time: a saved day is dropped if its
-clock isn't between 09:30 and 18:00, or it has a screen outside the fence. The times of its orders
-aren't checked.
+them with slower sums of their own. The rule for a saved day is checked at run time, as it's read.
 
 ## Where the brief was silent
 
 - A limit applies to all that the meter hears, so traffic uses up allowance too.
 - A gap is charged at the limit, the average so far or the estimate, whichever is loudest.
 - The forecast leans loud. It adds its doubt and 0.2 dB to each machine, and 1 dB to the street.
-- A recommendation leaves 2% (about 0.1 dB) to spare when it can, or it would be over again a
-  minute later. So a plan of your own that only just complies can be cheaper.
-- The clock stops when a reason first arises, whether time or your own order brought it about. Run it
-  again, and it goes on until things change. It doesn't stop for a reason that stood when you ran it.
 - A choice is priced as if it stood until 18:00. Once no set can keep every limit, none is offered.
 - Moving a screen stops the clock, and costs $120 when the clock goes on. You can put one anywhere
   inside the fence, and it never blocks a machine.
