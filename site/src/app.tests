@@ -1,6 +1,9 @@
+import json
 import test_tabs { css, open_tab, role, wait }
 import ./resuming { open_diary }
-import ./rules/diary { Diary }
+import ./rules/clock { at }
+import ./rules/day { Orders, first_orders }
+import ./rules/diary { Change, Diary }
 
 with test_tabs
 
@@ -73,6 +76,17 @@ test "a saved day that makes no sense is replaced by the first" {
   tab.store(:tab, "diary", each(off_site, `{"minute": 0}`, `{"minute": 601}`, "?"), is_heard: false)
   tab.reload()
   expect tab.texts(role(:timer)) == ["09:30"] and tab.is_visible("Day 1 ends 18:00")
+}
+
+test "a saved day is dropped if it has an order later than its clock" {
+  orders = Orders { ..first_orders, running: first_orders.running.toggled(:drill_1) }
+  tab = open_diary(Diary { day: 2, changes: [Change { minute: at(9, minutes: 30), orders }] })
+  expect tab.is_visible("Day 2 ends 18:00") and not tab.is_checked("Drill 1 runs")
+
+  later = json.encode([Change { minute: each(at(9, minutes: 31), at(11, minutes: 20)), orders }])
+  tab.store(:tab, "diary", `{"day": 2, "minute": 90, "changes": ` + later + "}", is_heard: false)
+  tab.reload()
+  expect tab.is_visible("Day 1 ends 18:00") and tab.texts(role(:timer)) == ["09:30"]
 }
 
 test "the page fits a phone, a tablet and a laptop, and no table is cut off" {
