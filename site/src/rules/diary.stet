@@ -31,6 +31,12 @@ pub fn orders_at(changes: [Change], minute: Minute) -> Orders {
   changes.last_where(change => change.minute <= minute)?.orders else first_orders
 }
 
+// The harm: no saved day holds an order in wait, to change the plan with nobody asking.
+pub proof fn saved_orders_stand(saved: Diary, later: Minute) {
+  claim later < saved.minute
+    or orders_at(saved.changes, later) == orders_at(saved.changes, saved.minute)
+}
+
 // Orders that were changed again within the minute never took effect, so they aren't kept.
 pub fn note(edit changes: List<Change>, minute: Minute, orders: Orders) {
   claim every later: Minute { later < minute or orders_at(changes, later) == orders }
