@@ -18,7 +18,7 @@ pub data Diary {
   proposed: List<Layout> = [],
 }
   where minute >= arrival
-    and changes.all(change => is_on_site(change.orders.layout))
+    and changes.all(change => change.minute <= minute and is_on_site(change.orders.layout))
     and proposed.all(is_on_site)
 
 pub Diary is Json
