@@ -83,3 +83,10 @@ test "nothing can be changed after the end, and a new day starts afresh" {
   expect tab.is_visible("Day 2 ends 18:00") and tab.texts(css(".average")) != first_averages
   expect tab.texts(css(".lost strong")) == ["$0"] and tab.count(css(".choice")) > 0
 }
+
+test "the last day that can be numbered is followed by day 1" {
+  tab = open_diary(Diary { day: Int.max_value(), minute: 600 })
+  expect tab.has_text(css(".report h2"), "Day 9223372036854775807 ended")
+  tab.click("Next day")
+  expect tab.is_visible("Day 1 ends 18:00") and tab.texts(role(:timer)) == ["09:30"]
+}
