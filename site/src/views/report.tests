@@ -90,3 +90,13 @@ test "the last day that can be numbered is followed by day 1" {
   tab.click("Next day")
   expect tab.is_visible("Day 1 ends 18:00") and tab.texts(role(:timer)) == ["09:30"]
 }
+
+test "whatever a day's number, its report leads on to another day, or to the same one" {
+  set_time_limit(120s)
+  number = each(Int.min_value(), -1, 0, Int.max_value() - 1, Int.max_value())
+  button = each("Next day", "Try this day again")
+  tab = open_diary(Diary { day: number, minute: 600 })
+  tab.click(button)
+  expect tab.texts(role(:timer)) == ["09:30"]
+  expect tab.is_visible("Day {number} ends 18:00") == (button == "Try this day again")
+}
