@@ -153,3 +153,6 @@ pub fn start_day(number: Int) {
   @proposed = []
   search_layouts()
 }
+
+// After the last day that can be numbered, the days begin again.
+pub fn start_next_day() { start_day(@day.world.seed.checked_add(1) else 1) }

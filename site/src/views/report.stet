@@ -44,9 +44,7 @@ pub view Report() {
     </p>
     <Truth/>
     <footer>
-      <button class="primary" on.click={console.start_day(console.day.world.seed + 1)}>
-        "Next day"
-      </button>
+      <button class="primary" on.click={console.start_next_day()}>"Next day"</button>
       <button on.click={console.start_day(console.day.world.seed)}>"Try this day again"</button>
     </footer>
   </section>
