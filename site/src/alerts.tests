@@ -2,6 +2,7 @@ import test_tabs { BrowserTab, becomes_true, css, open_tab, role, wait }
 import ./reference { point_of_no_return, projected_level, untouched_day }
 import ./resuming { open_diary }
 import ./rules/advice
+import ./rules/clock { at }
 import ./rules/diary { Diary }
 import ./rules/machines { Machine }
 import ./rules/placing
@@ -149,4 +150,10 @@ test "a limit that can be kept after all isn't announced as a plan going over" {
   stopped_at = skip(tab)
   expect tab.count(css(".choice")) > 0
   expect tab.is_visible("Stopped at {stopped_at}: there's a way to keep every limit after all.")
+}
+
+test "the clock doesn't give up on a limit that pausing everything would keep" {
+  tab = open_diary(Diary { minute: at(15, minutes: 30) })
+  expect skip(tab) == "15:35"
+  expect tab.is_visible("Stopped at 15:35: Birch House is at risk.")
 }

@@ -1,6 +1,7 @@
 import test_tabs { BrowserTab, css, open_tab, wait }
 import ../reference { point_of_no_return, projected_level, untouched_day }
 import ../resuming { open_diary }
+import ../rules/clock { at }
 import ../rules/day { Orders, first_orders }
 import ../rules/diary { Diary }
 
@@ -155,4 +156,14 @@ test "an officer who's told that it's too late is also told that pausing may yet
   while tab.is_enabled("+30 min") { tab.click("+30 min") }
   expect tab.texts(css(".report h2")) == ["Day 2 ended within every limit"]
   expect advice.contains("pausing now may yet keep")
+}
+
+test "a neighbor is at risk until their allowance is overspent, and only then is it too late" {
+  (minutes, expected) = each(
+    (35, "Birch House is at risk"),
+    (52, "Linnet School and Birch House are at risk"),
+    (53, "Too late for Linnet School; Birch House is at risk"),
+  )
+  tab = open_diary(Diary { minute: at(15, minutes: minutes) })
+  expect headline_of(tab) == expected
 }
