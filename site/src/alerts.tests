@@ -1,10 +1,11 @@
 import test_tabs { BrowserTab, becomes_true, css, open_tab, role, wait }
-import ./reference { point_of_no_return, projected_level, untouched_day }
+import ./reference { allowance, point_of_no_return, projected_level, untouched_day }
 import ./resuming { open_diary }
 import ./rules/advice
 import ./rules/clock { at }
+import ./rules/day { Orders, first_orders }
 import ./rules/diary { Diary }
-import ./rules/machines { Machine }
+import ./rules/machines { Machine, no_machines }
 import ./rules/placing
 import ./rules/screens { first_layout }
 
@@ -156,4 +157,38 @@ test "the clock doesn't give up on a limit that pausing everything would keep" {
   tab = open_diary(Diary { minute: at(15, minutes: 30) })
   expect skip(tab) == "15:35"
   expect tab.is_visible("Stopped at 15:35: Birch House is at risk.")
+}
+
+// The neighbors who are named in a clause that has these words.
+fn named_with(words: Str, text: Str) -> List<Neighbor> {
+  clauses = text.split(';').list().filter(clause => clause.lower_ascii().contains(words))
+  Neighbor.all.filter(it => clauses.any(clause => clause.contains(it.label)))
+}
+
+test "all afternoon, it's too late for just the overspent, and the others over are at risk" {
+  set_time_limit(120s)
+  seed = each(1..=5)
+  silent = Orders { ..first_orders, running: no_machines }
+  var day = untouched_day(at(14), seed: seed), stops_checked = 0
+  tab = open_diary(Diary { day: seed, minute: day.minute })
+  while skip(tab) != "18:00" {
+    now = tab.texts(role(:timer))[0]
+    while time_text(day.minute) != now { day.advance(first_orders) }
+    overspent = Neighbor.all.filter(it => F64(day.ledger(it).used) > allowance(it))
+    at_risk = Neighbor.all.filter(
+      it => not overspent.has(it) and projected_level(day, silent, it) > it.limit
+    )
+    stops = tab.texts(css(".toast")).filter(text => text.starts_with("Stopped at {now}"))
+    for text in tab.texts(css(".advice h2")) + stops {
+      expect named_with("too late", text) == overspent and named_with("at risk", text) == at_risk
+    }
+
+    stops_checked += stops.size
+  }
+
+  expect stops_checked > 0 and tab.screen().lower_ascii().contains("too late")
+
+  // A message that lingers would now be about an allowance that's hardly been touched.
+  tab.click(if seed % 2 == 0 { "Next day" } else { "Try this day again" })
+  expect not tab.screen().lower_ascii().contains("too late")
 }
