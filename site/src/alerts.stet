@@ -3,19 +3,37 @@ import widgets/toasts
 import ./rules/clock { Minute, time_text }
 import ./rules/day { Day }
 import ./rules/ground { Neighbor }
+import ./rules/plan { Forecast }
 import ./rules/stopping { Reason }
+import ./views/wording
 
-table news(reason: Reason) -> Str {
-  :limit_lost  => "a limit can no longer be kept"
-  :goes_over   => "your plan now goes over a limit"
-  :way_out     => "there's a way to keep every limit after all"
-  :cheaper_way => "there's a cheaper way to keep the limits"
+fn news(reason: Reason, forecast: Forecast) -> Text {
+  match reason {
+    :in_danger => wording.dangers(forecast, "it's too late for")
+    :goes_over => "your plan now goes over a limit"
+    :way_out => "there's a way to keep every limit after all"
+    :cheaper_way => "there's a cheaper way to keep the limits"
+  }
 }
 
-pub fn announce_stop(reason: Reason, minute: Minute) {
-  kind = if reason == :cheaper_way { toasts.Kind.info } else { toasts.Kind.warning }
-  toasts.show("Stopped at {time_text(minute)}: {news(reason)}.", kind: kind)
+pub fn announce_stop(reason: Reason, minute: Minute, forecast: Forecast) {
+  message = "Stopped at {time_text(minute)}: {news(reason, forecast)}."
+  match reason {
+    :in_danger => show_danger(message)
+    :cheaper_way => toasts.show(message, kind: :info)
+    :goes_over | :way_out => toasts.show(message, kind: :warning)
+  }
 }
+
+// This has a button since only such a toast can be taken back, by stopping the action.
+action show_danger(message: Text) {
+  overlap if running
+
+  _ = await toasts.show_with_button(message, "OK", kind: :warning, duration: 5s)
+}
+
+// On a new day, it's no longer too late for anyone.
+pub fn withdraw_dangers() { show_danger.stop() }
 
 pub fn announce_gaps(day: Day) {
   for neighbor in Neighbor.all {

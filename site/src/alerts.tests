@@ -1,5 +1,5 @@
 import test_tabs { BrowserTab, becomes_true, css, open_tab, role, wait }
-import ./reference { allowance, point_of_no_return, projected_level, untouched_day }
+import ./reference { allowance, first_at_risk, projected_level, untouched_day }
 import ./resuming { open_diary }
 import ./rules/advice
 import ./rules/clock { at }
@@ -95,12 +95,12 @@ test "a running clock goes on when an order brings the plan within the limits" {
   expect tab.texts(role(:timer)) == ["09:42"] and tab.is_visible("Stop clock")
 }
 
-test "skipping ahead stops short at the minute when a limit is lost" {
+test "skipping ahead stops short at the minute when a limit comes to be at risk" {
   tab = open_tab("/")
   for _ in 0..13 { tab.click("+30 min") }
-  stopped_at = time_text(point_of_no_return().0)
+  stopped_at = time_text(first_at_risk().0)
   expect stopped_at < "16:00" and tab.texts(role(:timer)) == [stopped_at]
-  expect tab.is_visible("Stopped at {stopped_at}: a limit can no longer be kept.")
+  expect tab.is_visible("Stopped at {stopped_at}: Birch House is at risk.")
 }
 
 test "a meter that goes out is announced once" {
@@ -125,12 +125,14 @@ test "a meter's failure is announced in its first minute, and so is its second f
   expect tab.has_text(css(".toast"), "Linnet School's meter is out.")
 }
 
-test "the clock stops for each limit that's lost, and not just for the first" {
-  // Linnet School's limit was lost at 15:08.
+test "the clock stops for each limit that comes to be at risk, and not just for the first" {
+  // Linnet School's limit was at risk from 15:08, and has since been overspent.
   tab = open_diary(Diary { day: 2, minute: 530 })
   expect tab.texts(css(".advice h2")) == ["Too late for Linnet School"]
   expect [skip(tab), skip(tab), skip(tab)] == ["16:59", "17:04", "17:17"]
-  expect tab.is_visible("Stopped at 17:17: a limit can no longer be kept.")
+  expect tab.is_visible(
+    "Stopped at 17:17: it's too late for Linnet School; Alder Court, Mill Lofts and Birch House are at risk."
+  )
 }
 
 test "the clock stops when an order sends a second neighbor over" {
@@ -147,7 +149,7 @@ test "the clock stops when an order sends a second neighbor over" {
 test "a limit that can be kept after all isn't announced as a plan going over" {
   tab = open_diary(Diary { day: 2, minute: 428 })
   for machine in Machine.all.filter(it => it != :truck_1) { tab.click("{machine.label} runs") }
-  expect tab.texts(css(".advice h2")) == ["Too late for Linnet School"]
+  expect tab.texts(css(".advice h2")) == ["Linnet School is at risk"]
   stopped_at = skip(tab)
   expect tab.count(css(".choice")) > 0
   expect tab.is_visible("Stopped at {stopped_at}: there's a way to keep every limit after all.")

@@ -89,7 +89,7 @@ fn work_a_minute() -> Bool {
 fn stop_for_news(before: Review) -> Bool {
   if not @day.is_over() {
     reason = stopping.reason_to_stop(before, @review) else return false
-    alerts.announce_stop(reason, @day.minute)
+    alerts.announce_stop(reason, @day.minute, @forecast)
   }
 
   @is_running = false
@@ -151,6 +151,7 @@ pub fn start_day(number: Int) {
   @day = Diary { day: number }.replay()
   @changes = []
   @proposed = []
+  alerts.withdraw_dangers()
   search_layouts()
 }
 

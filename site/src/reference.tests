@@ -62,8 +62,8 @@ pub fn projected_level(day: Day, orders: Orders, neighbor: Neighbor) -> F64 {
   10.0 * (running_totals(day, orders, neighbor)[period] / 600.0).log10()
 }
 
-// The first minute of the untouched day at which a silent site couldn't save everyone, and who.
-pub fn point_of_no_return() -> (Minute, Neighbor) {
+// The first minute of the untouched day at which someone is at risk, and who.
+pub fn first_at_risk() -> (Minute, Neighbor) {
   var day = untouched_day(420)
   silent = Orders { ..first_orders, running: no_machines }
   loop {

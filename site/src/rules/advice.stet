@@ -102,7 +102,7 @@ pub type Review {
 }
   claim @forecast.outlooks.size == neighbor_count
   claim (@standing is :within | :could_save) == keeps_limits(@forecast, @running)
-  // The harm: the officer is never told that it's too late while a silent site is projected to do.
+  // The harm: the officer is never left without advice while a silent site is projected to do.
   claim (@standing == :beyond_help) == not keeps_limits(@forecast, no_machines)
 
 // The choices have the screens where the orders put them, where they stand, or as `proposed`.

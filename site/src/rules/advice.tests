@@ -31,7 +31,7 @@ test "a saving is worth stopping for from $300" {
   expect standing(true, offered[0].loss + 300, offered) == :could_save
 }
 
-test "nothing is offered once it's too late" {
+test "nothing is offered once even a silent site is projected over" {
   day = untouched_day(at(17))
   expect offered_now(day, first_layout).is_empty()
   expect standing_of(day, Orders { ..first_orders, running: no_machines }) == :beyond_help

@@ -1,6 +1,6 @@
 // Which machines can keep running until the period ends.
 import ./clock { period }
-import ./machines { Machine, MachineSet, PerMachine, machine_count }
+import ./machines { Machine, MachineSet, PerMachine, machine_count, no_machines }
 import ./sound { Energy }
 
 // The energy that one neighbor has had, and is expected to get in the rest of the period.
@@ -46,6 +46,18 @@ pub fn Outlook.is_within(self, running: MachineSet) -> Bool {
   claim result == (total_with(self, running) <= @limit * period)
 
   @projected(running) <= @allowance()
+}
+
+// The forecast leans loud, so a limit that's at risk may yet be kept.
+pub type Prospect = within_reach | at_risk | too_late
+
+pub fn Outlook.prospect(self) -> Prospect {
+  // The harm: nobody is given up on while they have any allowance left.
+  claim (result == :too_late) == (@used > @limit * period)
+  claim (result == :within_reach) == (total_with(self, no_machines) <= @limit * period)
+
+  if @used > @allowance() { return :too_late }
+  if @is_within(no_machines) { :within_reach } else { :at_risk }
 }
 
 pub fn Forecast.is_within(self, running: MachineSet) -> Bool {

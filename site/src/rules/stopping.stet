@@ -5,7 +5,8 @@ import ./ground { neighbor_count }
 import ./machines { MachineSet, no_machines }
 import ./plan { total_with }
 
-pub type Reason = limit_lost | goes_over | way_out | cheaper_way
+// A neighbor is in danger when even a silent site is projected over their limit.
+pub type Reason = in_danger | goes_over | way_out | cheaper_way
 
 spec fn keeps_limit(review: Review, running: MachineSet, neighbor: Int) -> Bool {
   outlook = review.forecast.outlooks[neighbor]
@@ -14,7 +15,7 @@ spec fn keeps_limit(review: Review, running: MachineSet, neighbor: Int) -> Bool 
 
 // The most pressing reason that has arisen between two reviews, if any has.
 pub fn reason_to_stop(before: Review, now: Review) -> Reason? {
-  spec someone_is_lost = any i in 0..neighbor_count {
+  spec someone_is_in_danger = any i in 0..neighbor_count {
     keeps_limit(before, no_machines, i) and not keeps_limit(now, no_machines, i)
   }
 
@@ -22,20 +23,20 @@ pub fn reason_to_stop(before: Review, now: Review) -> Reason? {
     keeps_limit(before, before.running, i) and not keeps_limit(now, now.running, i)
   }
 
-  // The harm: no neighbor goes over or is lost unannounced, however the others stand.
-  claim (result == :limit_lost) == someone_is_lost
-  claim (result == :goes_over) == (someone_goes_over and not someone_is_lost)
+  // The harm: no neighbor goes over or into danger unannounced, however the others stand.
+  claim (result == :in_danger) == someone_is_in_danger
+  claim (result == :goes_over) == (someone_goes_over and not someone_is_in_danger)
 
   // Otherwise, it stops just for a new standing that needs something from the officer.
   claim (result is not none)
-    == (someone_is_lost
+    == (someone_is_in_danger
       or someone_goes_over
       or (now.standing != before.standing and now.standing != :within))
 
   claim if result == :way_out { before.standing == :beyond_help and now.standing == :over }
   claim if result == :cheaper_way { now.standing == :could_save }
 
-  if is_anyone_newly_over(before, no_machines, now, no_machines) { return :limit_lost }
+  if is_anyone_newly_over(before, no_machines, now, no_machines) { return :in_danger }
   if is_anyone_newly_over(before, before.running, now, now.running) { return :goes_over }
   if now.standing == before.standing { return none }
   match now.standing {

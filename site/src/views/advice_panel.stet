@@ -5,7 +5,7 @@ import ../rules/advice { Choice }
 import ../rules/clock { period, time_text }
 import ../rules/figures { dollars, in_words }
 import ../rules/ground { Neighbor }
-import ../rules/machines { MachineSet, no_machines }
+import ../rules/machines { MachineSet }
 import ../rules/screens { Layout }
 import ./coming_up { ComingUp }
 import ./wording
@@ -25,9 +25,9 @@ task forget_removed_row {
   if @previewed is none { @pointed_at = none }
 }
 
-fn names_over(running: MachineSet) -> List<Text> {
+fn names_over() -> List<Text> {
   Neighbor.all
-    .filter(it => not console.forecast.outlooks[Int(it)].is_within(running))
+    .filter(it => not console.forecast.outlooks[Int(it)].is_within(console.orders.running))
     .map(it => "{it.label}")
 }
 
@@ -35,11 +35,11 @@ fn headline() -> Text {
   match console.standing {
     :within => "On course for every limit"
     :could_save => "You could lose {dollars(console.loss - console.choices[0].loss)} less"
-    :over => match names_over(console.orders.running) {
+    :over => match names_over() {
       [name] => "{name} is heading over its limit"
       names => "{names.size} neighbors are heading over their limits"
     }
-    :beyond_help => "Too late for {in_words(names_over(no_machines))}"
+    :beyond_help => wording.dangers(console.forecast, "Too late for")
   }
 }
 

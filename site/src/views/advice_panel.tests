@@ -1,5 +1,5 @@
 import test_tabs { BrowserTab, css, open_tab, wait }
-import ../reference { point_of_no_return, projected_level, untouched_day }
+import ../reference { first_at_risk, projected_level, untouched_day }
 import ../resuming { open_diary }
 import ../rules/clock { at }
 import ../rules/day { Orders, first_orders }
@@ -113,10 +113,10 @@ test "the search for screen places begins again from a layout that's been tried 
   expect offered.size > 0 and tab.texts(css(".choice .steps, .choice .loss")) == offered
 }
 
-test "nothing is recommended once a limit can't be kept" {
+test "nothing is recommended once a limit is at risk" {
   tab = open_tab("/")
   for _ in 0..13 { tab.click("+30 min") }
-  expect headline_of(tab) == "Too late for {point_of_no_return().1.label}"
+  expect headline_of(tab) == "{first_at_risk().1.label} is at risk"
   expect tab.count(css(".choice")) == 0
 }
 
@@ -148,9 +148,9 @@ test "the console doesn't say that nothing is cheaper when only its margin rules
   expect tab.texts(css(".own .loss, .own .mark")) == ["$4,140", "Complies"]
 }
 
-test "an officer who's told that it's too late is also told that pausing may yet keep the limit" {
+test "an officer who's told of a risk is also told that pausing may yet keep the limit" {
   tab = open_diary(Diary { day: 2, minute: 428 })
-  expect headline_of(tab) == "Too late for Linnet School"
+  expect headline_of(tab) == "Linnet School is at risk"
   advice = tab.texts(css(".nothing")).join("")
   for machine in wording.machines_left(428) { tab.click("{machine.label} runs") }
   while tab.is_enabled("+30 min") { tab.click("+30 min") }

@@ -1,7 +1,9 @@
 // Sentences about plans.
 import ../rules/day { Orders }
 import ../rules/figures { in_words }
+import ../rules/ground { Neighbor }
 import ../rules/machines { Machine }
+import ../rules/plan { Forecast, Prospect }
 import ../rules/schedule
 import ../rules/screens
 
@@ -28,3 +30,22 @@ fn step(verb: Str, names: [Text]) -> Text {
 }
 
 pub fn labels(machines: [Machine]) -> List<Text> { machines.map(machine => "{machine.label}") }
+
+// Names the neighbors whom even a silent site is projected to leave over their limits. `lead`
+// goes before those who are overspent.
+pub fn dangers(forecast: Forecast, lead: Str) -> Text {
+  (too_late, at_risk) = (names_with(:too_late, forecast), names_with(:at_risk, forecast))
+  var clauses = List<Text>()
+  if not too_late.is_empty() { clauses.push("{lead} {in_words(too_late)}") }
+  if not at_risk.is_empty() {
+    clauses.push("{in_words(at_risk)} {if at_risk.size == 1 { "is" } else { "are" }} at risk")
+  }
+
+  clauses.join("; ")
+}
+
+fn names_with(prospect: Prospect, forecast: Forecast) -> List<Text> {
+  Neighbor.all
+    .filter(it => forecast.outlooks[Int(it)].prospect() == prospect)
+    .map(it => "{it.label}")
+}
