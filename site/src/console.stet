@@ -5,7 +5,7 @@ import ./rules/advice { Review }
 import ./rules/day { Orders }
 import ./rules/diary { Diary }
 import ./rules/ground { Neighbor }
-import ./rules/machines { Machine }
+import ./rules/machines { Machine, no_machines }
 import ./rules/placing
 import ./rules/schedule
 import ./rules/screens { Layout, Screen }
@@ -134,6 +134,8 @@ pub fn toggle_machine(machine: Machine) {
   if has_finished(machine) { return }
   set_orders(Orders { ..@orders, running: @orders.running.toggled(machine) })
 }
+
+pub fn pause_everything() { set_orders(Orders { ..@orders, running: no_machines }) }
 
 // The clock stops, so that trying a screen in several places is paid for as one move.
 pub fn move_screen(index: Int, screen: Screen) {

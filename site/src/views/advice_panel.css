@@ -24,3 +24,4 @@ li {
 li > button, .mark { grid-area: action }
 .mark { font-weight: 600; text-align: center }
 .nothing { margin: auto; padding: 16px 0; max-width: 22rem; text-align: center }
+.last-resort { margin-bottom: auto; text-align: center; outline: none }

@@ -83,6 +83,7 @@ pub view AdvicePanel() {
       for i, choice in console.choices key i { <ChoiceRow index={i} choice={choice}/> }
     </ul>
     if console.choices.is_empty() { <NothingToOffer/> }
+    if console.standing == :beyond_help { <PauseEverything/> }
     if console.choices.size <= 1 { <ComingUp/> }
   </section>
 }
@@ -136,11 +137,20 @@ view Fleet(running: MachineSet) {
 view NothingToOffer() {
   <p class="nothing faint">
     if not console.is_within {
-      "The projection leans loud, so pausing now may yet keep a limit whose allowance isn't overspent. It also keeps any excess small, and protects the other neighbors."
+      "The projection leans loud, so pausing now may yet keep a limit whose allowance isn't overspent, but that's no promise. It also keeps any excess small, and protects the other neighbors."
     } else if console.loss == 0 {
       "Every machine can work to the end of its shift."
     } else {
       "The console has found nothing cheaper that leaves everyone 2% to spare. As the day goes on, there's often room to restart a machine."
     }
   </p>
+}
+
+// This isn't a choice, since it's projected to go over too.
+view PauseEverything() {
+  <div class="last-resort" tabindex="-1">
+    if wording.machines_left(console.day.minute).any(it => console.orders.running.has(it)) {
+      <button on.click={console.pause_everything()}>"Pause everything"</button>
+    }
+  </div>
 }

@@ -167,3 +167,36 @@ test "a neighbor is at risk until their allowance is overspent, and only then is
   tab = open_diary(Diary { minute: at(15, minutes: minutes) })
   expect headline_of(tab) == expected
 }
+
+test "pausing everything when day 1 is first at risk keeps every limit after all" {
+  tab = open_diary(Diary { minute: at(15, minutes: 35) })
+  expect tab.count(css(".choice")) == 0
+  tab.click("Pause everything")
+  expect not tab.is_visible("Pause everything") and tab.texts(css(".own .mark")) == ["Over"]
+  expect headline_of(tab) == "Birch House is at risk"
+  while tab.is_enabled("+30 min") { tab.click("+30 min") }
+  expect tab.texts(css(".report h2")) == ["Day 1 ended within every limit"]
+  expect tab.texts(css(".lost strong")) == ["$5,810"]
+}
+
+test "pausing everything leaves the screens where the officer has put them" {
+  tab = open_diary(Diary { minute: at(15, minutes: 53) })
+  tab.press_in("Screen A", "right")
+  tab.click("Pause everything")
+  expect tab.attribute("Screen A", "transform") == "translate(71 33) rotate(0)"
+  expect tab.attribute(css(".own .fleet"), "aria-label") == "Nothing runs"
+}
+
+test "everything can be paused only when nothing is recommended, and there's work to pause" {
+  expect not open_tab("/").is_visible("Pause everything")
+
+  // Breaker 2, Drill 3 and Truck 2 have finished, and were never paused.
+  tab = open_diary(Diary { minute: at(17, minutes: 30) })
+  expect headline_of(tab).starts_with("Too late") and not headline_of(tab).contains("risk")
+  for label in ["Breaker 1", "Breaker 3", "Drill 1", "Drill 2", "Truck 1"] {
+    expect tab.is_visible("Pause everything")
+    tab.click("{label} runs")
+  }
+
+  expect not tab.is_visible("Pause everything")
+}
