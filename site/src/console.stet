@@ -41,6 +41,7 @@ pub live is_within = @review.is_within
 pub live loss = @review.loss
 pub live choices = @review.choices
 pub live standing = @review.standing
+pub live act_by = @review.act_by
 
 task save {
   restart on @day.minute, @day.world.seed, @changes, @proposed

@@ -72,3 +72,20 @@ pub fn first_at_risk() -> (Minute, Neighbor) {
     day.advance(first_orders)
   }
 }
+
+// The latest minute until which these orders could stand, with a silent site from then on, and
+// keep every limit.
+pub fn last_minute_to_pause(day: Day, orders: Orders) -> Int? {
+  silent = Orders { ..orders, running: no_machines }
+  totals = Neighbor.all.map(it => (running_totals(day, orders, it), running_totals(day, silent, it)))
+  for minute in reverse day.minute..=period {
+    is_in_time = Neighbor.all.all(it => {
+      (working, quiet) = totals[Int(it)]
+      working[minute] + quiet[period] - quiet[minute] <= allowance(it)
+    })
+
+    if is_in_time { return minute }
+  }
+
+  none
+}

@@ -1,5 +1,7 @@
 // The choices that the console recommends, and how the officer's own plan compares with them.
+import ./clock { Minute }
 import ./day { Day, Orders, move_cost }
+import ./deadline
 import ./forecast { forecast_for }
 import ./ground { neighbor_count }
 import ./machines { MachineSet, no_machines }
@@ -99,11 +101,13 @@ pub type Review {
   pub readonly loss: Int,
   pub readonly choices: List<Choice>,
   pub readonly standing: Standing,
+  pub readonly act_by: Minute?,
 }
   claim @forecast.outlooks.size == neighbor_count
   claim (@standing is :within | :could_save) == keeps_limits(@forecast, @running)
   // The harm: the officer is never left without advice while a silent site is projected to do.
   claim (@standing == :beyond_help) == not keeps_limits(@forecast, no_machines)
+  claim (@act_by is not none) == (@standing == :over)
 
 // The choices have the screens where the orders put them, where they stand, or as `proposed`.
 pub fn review(day: Day, orders: Orders, proposed: [Layout]) -> Review {
@@ -111,6 +115,7 @@ pub fn review(day: Day, orders: Orders, proposed: [Layout]) -> Review {
   claim result.running == orders.running and result.forecast == forecast_for(day, orders.layout)
   claim result.is_within == keeps_limits(result.forecast, orders.running)
   claim result.loss == loss_of(day, orders, result.forecast)
+  claim result.act_by == deadline.act_by(day, orders)
 
   claim every choice in result.choices {
     choice_with(day, choice.orders.layout) == choice
@@ -157,6 +162,7 @@ pub fn review(day: Day, orders: Orders, proposed: [Layout]) -> Review {
     loss,
     choices: offered,
     standing: standing(is_within, loss, offered),
+    act_by: deadline.act_by(day, orders),
   }
 }
 

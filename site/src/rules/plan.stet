@@ -72,7 +72,7 @@ pub fn Forecast.loss(self, running: MachineSet) -> Int {
   @production.sum() - sum_over(running, @production)
 }
 
-fn sum_over(set: MachineSet, amounts: PerMachine<Size>) -> Int {
+pub fn sum_over(set: MachineSet, amounts: PerMachine<Size>) -> Int {
   var total = 0
   for machine in Machine.all {
     if set.has(machine) { total += amounts[Int(machine)] }

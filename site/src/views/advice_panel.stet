@@ -66,6 +66,12 @@ pub view AdvicePanel() {
       }
       <div><h2>{headline()}</h2><p class="faint">{explanation()}</p></div>
     </header>
+    if console.act_by is some(minute) {
+      <p class="deadline">
+        <strong>"Act by {time_text(minute)}"</strong>
+        <span class="faint">"After that, even a silent site is projected over."</span>
+      </p>
+    }
     <p class="legend faint">
       <span>"What keeps running"</span><span>"Production lost, now to {time_text(period)}"</span>
     </p>

@@ -1,5 +1,5 @@
 import test_tabs { BrowserTab, css, open_tab, wait }
-import ../reference { first_at_risk, projected_level, untouched_day }
+import ../reference { first_at_risk, last_minute_to_pause, projected_level, untouched_day }
 import ../resuming { open_diary }
 import ../rules/clock { at }
 import ../rules/day { Orders, first_orders }
@@ -199,4 +199,22 @@ test "everything can be paused only when nothing is recommended, and there's wor
   }
 
   expect not tab.is_visible("Pause everything")
+}
+
+test "a plan that's over shows the time to act by, for as long as there's a choice" {
+  tab = open_tab("/")
+  expect tab.texts(css(".deadline strong")) == ["Act by 13:51"]
+  tab.click("Apply choice 1")
+  expect tab.count(css(".deadline")) == 0
+  expect open_diary(Diary { minute: at(15, minutes: 35) }).count(css(".deadline")) == 0
+}
+
+test "the time to act by follows the officer's pauses and screens" {
+  tab = open_tab("/")
+  tab.click("Pause Drill 1")
+  tab.press_in("Screen A", "shift+right")
+  var orders = Orders { ..first_orders, running: first_orders.running.toggled(:drill_1) }
+  orders.layout[0].x += 5
+  minute = last_minute_to_pause(untouched_day(90), orders) else panic("no time to act")
+  expect time_text(minute) != "13:51" and tab.is_visible("Act by {time_text(minute)}")
 }
