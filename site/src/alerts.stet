@@ -1,5 +1,6 @@
 // What the officer is told as the day goes on.
 import widgets/toasts
+import ./rules/advice { Review }
 import ./rules/clock { Minute, time_text }
 import ./rules/day { Day }
 import ./rules/ground { Neighbor }
@@ -16,12 +17,19 @@ fn news(reason: Reason, forecast: Forecast) -> Text {
   }
 }
 
-pub fn announce_stop(reason: Reason, minute: Minute, forecast: Forecast) {
-  message = "Stopped at {time_text(minute)}: {news(reason, forecast)}."
+// A last warning that comes with another reason shares its message.
+pub fn announce_stop(now: Review, reason: Reason?, last_warning: Minute?) {
+  var parts = List<Text>()
+  if reason is some(it) { parts.push(news(it, now.forecast)) }
+  if last_warning is some(minute) {
+    parts.push("this is the last warning to act by {time_text(minute)}")
+  }
+
+  message = "Stopped at {time_text(now.minute)}: {parts.join(", and ")}."
   match reason {
-    :in_danger => show_danger(message)
-    :cheaper_way => toasts.show(message, kind: :info)
-    :goes_over | :way_out => toasts.show(message, kind: :warning)
+    some(:in_danger) => show_danger(message)
+    some(:cheaper_way) => toasts.show(message, kind: :info)
+    else => toasts.show(message, kind: :warning)
   }
 }
 

@@ -150,9 +150,10 @@ test "a limit that can be kept after all isn't announced as a plan going over" {
   tab = open_diary(Diary { day: 2, minute: 428 })
   for machine in Machine.all.filter(it => it != :truck_1) { tab.click("{machine.label} runs") }
   expect tab.texts(css(".advice h2")) == ["Linnet School is at risk"]
-  stopped_at = skip(tab)
-  expect tab.count(css(".choice")) > 0
-  expect tab.is_visible("Stopped at {stopped_at}: there's a way to keep every limit after all.")
+  expect skip(tab) == "15:11" and tab.count(css(".choice")) > 0
+  expect tab.is_visible(
+    "Stopped at 15:11: there's a way to keep every limit after all, and this is the last warning to act by 15:16."
+  )
 }
 
 test "the clock doesn't give up on a limit that pausing everything would keep" {
@@ -193,4 +194,67 @@ test "all afternoon, it's too late for just the overspent, and the others over a
   // A message that lingers would now be about an allowance that's hardly been touched.
   tab.click(if seed % 2 == 0 { "Next day" } else { "Try this day again" })
   expect not tab.screen().lower_ascii().contains("too late")
+}
+
+test "the clock gives a last warning half an hour ahead, while there's still a choice" {
+  tab = open_diary(Diary { minute: at(14, minutes: 58) })
+  for label in ["Slow", "Run clock"] { tab.click(label) }
+  wait(750ms)
+  expect tab.texts(role(:timer)) == ["14:59"] and tab.is_visible("Act by 15:30")
+  expect tab.is_visible("Stop clock")
+  wait(2s)
+  expect tab.texts(role(:timer)) == ["15:00"] and tab.count(css(".choice")) > 0
+  expect tab.is_visible("Stopped at 15:00: this is the last warning to act by 15:30.")
+}
+
+test "a day that's left alone stops for its last warning, and next when someone is at risk" {
+  set_time_limit(120s)
+  (day, warned_at, deadline, next) =
+    each((1, "15:00", "15:30", "15:35"), (2, "14:33", "15:02", "15:08"))
+  is_skipping = each(false, true)
+  tab = open_diary(Diary { day })
+  tab.set_frame_rate(4)
+  tab.click("Fast")
+  expect next_stop(tab, is_skipping) == warned_at
+  expect tab.is_visible("Stopped at {warned_at}: this is the last warning to act by {deadline}.")
+  expect next_stop(tab, is_skipping) == next
+}
+
+// Runs the clock, or skips ahead, until it stops and says why. Returns the time.
+fn next_stop(tab: BrowserTab, is_skipping: Bool) -> Text {
+  if is_skipping {
+    var now = skip(tab)
+    while not tab.screen().contains("Stopped at {now}") { now = skip(tab) }
+  } else {
+    tab.click("Run clock")
+    expect becomes_true(30s, () => tab.is_visible("Run clock"))
+  }
+
+  tab.texts(role(:timer))[0]
+}
+
+test "the officer's own order can bring the last warning, and then it isn't given again" {
+  tab = open_diary(Diary { minute: at(15) })
+  for label in ["Pause Breaker 3", "Slow", "Run clock"] { tab.click(label) }
+  wait(100ms)
+  tab.click("Restart Breaker 3")
+  wait(1s)
+  expect tab.is_visible("Stopped at 15:00: this is the last warning to act by 15:30.")
+  expect tab.texts(role(:timer)) == ["15:00"] and skip(tab) == "15:30"
+  expect tab.count(css(".toast")) == 1
+}
+
+test "a plan that goes over with little time left makes one stop, which gives both reasons" {
+  tab = open_diary(Diary { minute: at(15, minutes: 25) })
+  for label in ["Apply choice 1", "Slow", "Run clock"] { tab.click(label) }
+  wait(100ms)
+  tab.click("Restart Breaker 3")
+  wait(1s)
+  deadline = tab.texts(css(".deadline strong")).join("").lower_ascii()
+  expect tab.is_visible(
+    "Stopped at 15:25: your plan now goes over a limit, and this is the last warning to {deadline}."
+  )
+  tab.click("Run clock")
+  wait(1100ms)
+  expect tab.texts(role(:timer)) == ["15:27"] and tab.count(css(".toast")) == 1
 }

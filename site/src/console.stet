@@ -89,8 +89,10 @@ fn work_a_minute() -> Bool {
 // Stops the clock if the day is over or the officer is needed, and says whether it did.
 fn stop_for_news(before: Review) -> Bool {
   if not @day.is_over() {
-    reason = stopping.reason_to_stop(before, @review) else return false
-    alerts.announce_stop(reason, @day.minute, @forecast)
+    reason = stopping.reason_to_stop(before, @review)
+    last_warning = stopping.last_warning(before, @review)
+    if reason is none and last_warning is none { return false }
+    alerts.announce_stop(@review, reason, last_warning)
   }
 
   @is_running = false

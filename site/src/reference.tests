@@ -77,7 +77,8 @@ pub fn first_at_risk() -> (Minute, Neighbor) {
 // keep every limit.
 pub fn last_minute_to_pause(day: Day, orders: Orders) -> Int? {
   silent = Orders { ..orders, running: no_machines }
-  totals = Neighbor.all.map(it => (running_totals(day, orders, it), running_totals(day, silent, it)))
+  totals =
+    Neighbor.all.map(it => (running_totals(day, orders, it), running_totals(day, silent, it)))
   for minute in reverse day.minute..=period {
     is_in_time = Neighbor.all.all(it => {
       (working, quiet) = totals[Int(it)]

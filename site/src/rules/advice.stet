@@ -95,6 +95,7 @@ pub fn standing(is_within: Bool, loss: Int, offered: [Choice]) -> Standing {
 
 // All that the officer is told about their orders.
 pub type Review {
+  pub readonly minute: Minute,
   pub readonly running: MachineSet,
   pub readonly forecast: Forecast,
   pub readonly is_within: Bool,
@@ -108,6 +109,7 @@ pub type Review {
   // The harm: the officer is never left without advice while a silent site is projected to do.
   claim (@standing == :beyond_help) == not keeps_limits(@forecast, no_machines)
   claim (@act_by is not none) == (@standing == :over)
+  claim if @act_by is not none { @choices.size > 0 }
 
 // The choices have the screens where the orders put them, where they stand, or as `proposed`.
 pub fn review(day: Day, orders: Orders, proposed: [Layout]) -> Review {
@@ -115,7 +117,7 @@ pub fn review(day: Day, orders: Orders, proposed: [Layout]) -> Review {
   claim result.running == orders.running and result.forecast == forecast_for(day, orders.layout)
   claim result.is_within == keeps_limits(result.forecast, orders.running)
   claim result.loss == loss_of(day, orders, result.forecast)
-  claim result.act_by == deadline.act_by(day, orders)
+  claim result.minute == day.minute and result.act_by == deadline.act_by(day, orders)
 
   claim every choice in result.choices {
     choice_with(day, choice.orders.layout) == choice
@@ -156,6 +158,7 @@ pub fn review(day: Day, orders: Orders, proposed: [Layout]) -> Review {
   }
 
   Review {
+    minute: day.minute,
     running: orders.running,
     forecast,
     is_within,

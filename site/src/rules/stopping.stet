@@ -1,6 +1,6 @@
 // When the clock stops for the officer. A reason counts once, as it arises.
 import ./advice { Review }
-import ./clock { period }
+import ./clock { Minute, period }
 import ./ground { neighbor_count }
 import ./machines { MachineSet, no_machines }
 import ./plan { total_with }
@@ -13,7 +13,7 @@ spec fn keeps_limit(review: Review, running: MachineSet, neighbor: Int) -> Bool 
   total_with(outlook, running) <= outlook.limit * period
 }
 
-// The most pressing reason that has arisen between two reviews, if any has.
+// The most pressing reason that has arisen between two reviews, apart from a last warning.
 pub fn reason_to_stop(before: Review, now: Review) -> Reason? {
   spec someone_is_in_danger = any i in 0..neighbor_count {
     keeps_limit(before, no_machines, i) and not keeps_limit(now, no_machines, i)
@@ -52,4 +52,23 @@ fn is_anyone_newly_over(before: Review, ran: MachineSet, now: Review, runs: Mach
   }
 
   false
+}
+
+const minutes_of_warning = 30
+
+// The time to act by, if it has come near between two reviews.
+pub fn last_warning(before: Review, now: Review) -> Minute? {
+  // The figure is written out, so that a change to the constant can't change the rule unnoticed.
+  spec was_near = before.act_by is some(earlier) and earlier <= before.minute + 30
+  spec is_near = now.act_by is some(latest) and latest <= now.minute + 30
+  claim result == if is_near and not was_near { now.act_by } else { none }
+
+  // The harm: a last warning is never given when there's nothing left to offer.
+  claim if result is not none { now.choices.size > 0 }
+
+  if is_time_short(now) and not is_time_short(before) { now.act_by } else { none }
+}
+
+fn is_time_short(review: Review) -> Bool {
+  review.act_by is some(minute) and minute - review.minute <= minutes_of_warning
 }
