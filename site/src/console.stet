@@ -40,6 +40,7 @@ pub live forecast = @review.forecast
 pub live is_within = @review.is_within
 pub live loss = @review.loss
 pub live choices = @review.choices
+pub live no_margin = @review.no_margin
 pub live standing = @review.standing
 pub live act_by = @review.act_by
 

@@ -10,7 +10,7 @@ pub type Action = toggle_clock | skip | apply_best | select(Neighbor) | show_hel
 pub const commands: List<Command<Action>> = [
   Command { id: :toggle_clock, label: "Run or stop the clock", keys: "c" },
   Command { id: :skip, label: "Go on half an hour", keys: "n" },
-  Command { id: :apply_best, label: "Apply the cheapest choice", keys: "a" },
+  Command { id: :apply_best, label: "Apply the first choice", keys: "a" },
   Command { id: :select(:alder), label: "Look at Alder Court", keys: "1" },
   Command { id: :select(:school), label: "Look at Linnet School", keys: "2" },
   Command { id: :select(:mill), label: "Look at Mill Lofts", keys: "3" },

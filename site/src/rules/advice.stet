@@ -71,8 +71,30 @@ pub fn choices(day: Day, layouts: [Layout]) -> List<Choice> {
   found
 }
 
-// A saving of less than this many dollars isn't worth interrupting the officer for.
+// A saving of less than this many dollars isn't worth a stop, or doing without the margin.
 const worthwhile_saving = 300
+
+// The cheapest set that keeps the limits with the first choice's screens, if it saves enough.
+pub fn without_margin(day: Day, first: Choice) -> Choice? {
+  claim if result is some(choice) {
+    choice.orders.layout == first.orders.layout
+      and choice.forecast == first.forecast
+      and choice.loss == loss_of(day, choice.orders, choice.forecast)
+      and choice.loss <= first.loss - 300
+  }
+
+  claim every running: MachineSet {
+    loss = production_lost(first.forecast, running) + day.moves_to(first.orders.layout) * move_cost
+    if keeps_limits(first.forecast, running) and loss <= first.loss - 300 {
+      result is some(choice) and choice.loss <= loss
+    }
+  }
+
+  orders = Orders { ..first.orders, running: try first.forecast.cheapest_set() }
+  loss = loss_of(day, orders, first.forecast)
+  if first.loss - loss < worthwhile_saving { return none }
+  Choice { orders, forecast: first.forecast, loss }
+}
 
 pub type Standing = within | could_save | over | beyond_help
 
@@ -101,6 +123,8 @@ pub type Review {
   pub readonly is_within: Bool,
   pub readonly loss: Int,
   pub readonly choices: List<Choice>,
+  // This is kept apart from the ordinary choices, since it has no say in the standing.
+  pub readonly no_margin: Choice?,
   pub readonly standing: Standing,
   pub readonly act_by: Minute?,
 }
@@ -131,6 +155,14 @@ pub fn review(day: Day, orders: Orders, proposed: [Layout]) -> Review {
         and (other.loss < result.loss or not result.is_within) {
       result.choices.size > 0 and result.choices[0].loss <= other.loss
     }
+  }
+
+  claim result.no_margin
+    == if result.standing == :over { without_margin(day, result.choices[0]) } else { none }
+
+  // The harm: doing without the margin never means going over a limit.
+  claim if result.no_margin is some(choice) {
+    keeps_limits(forecast_for(day, choice.orders.layout), choice.orders.running)
   }
 
   claim (result.standing is :within | :could_save) == result.is_within
@@ -164,6 +196,7 @@ pub fn review(day: Day, orders: Orders, proposed: [Layout]) -> Review {
     is_within,
     loss,
     choices: offered,
+    no_margin: if is_within or offered.is_empty() { none } else { without_margin(day, offered[0]) },
     standing: standing(is_within, loss, offered),
     act_by: deadline.act_by(day, orders),
   }

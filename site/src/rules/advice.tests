@@ -1,6 +1,7 @@
-import ../reference { untouched_day }
+import ../reference { projected_level, untouched_day }
 import ./clock { at }
 import ./day { first_orders }
+import ./ground { Neighbor }
 import ./placing
 import ./screens { first_layout }
 
@@ -57,4 +58,27 @@ test "an officer who takes the advice every half hour ends within every limit" {
 
   expect day.ledgers.all(ledger => ledger.used <= ledger.allowance())
   expect day.lost() < 4500
+}
+
+test "the choice with no margin is the cheapest that the slow sums allow, if that saves $300" {
+  day = untouched_day(each(at(9, minutes: 30), at(13)), seed: each(1..=6))
+  found = review(day, first_orders, placing.proposals(day, first_layout))
+  first = found.choices[0]
+  var least = first.loss
+  for bits in 0..256 {
+    orders = Orders { ..first.orders, running: MachineSet { bits: u8(bits) } }
+    loss = loss_of(day, orders, first.forecast)
+    if loss < least and Neighbor.all.all(it => projected_level(day, orders, it) <= it.limit) {
+      least = loss
+    }
+  }
+
+  expect found.no_margin?.loss == if first.loss - least >= 300 { some(least) } else { none }
+}
+
+test "doing without the margin is offered from a saving of $300" {
+  day = untouched_day(at(9, minutes: 30), seed: 2)
+  first = offered_now(day, first_layout)[0]
+  expect without_margin(day, Choice { ..first, loss: 3510 + 299 }) is none
+  expect without_margin(day, Choice { ..first, loss: 3510 + 300 })?.loss == 3510
 }

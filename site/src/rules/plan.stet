@@ -120,7 +120,18 @@ pub fn Forecast.recommended_set(self) -> MachineSet? {
   // The harm: nothing is recommended once a neighbor has had more than a whole period's noise.
   claim if @outlooks.any(outlook => outlook.used > outlook.limit * period) { result is none }
 
-  if @best_set(spare_minutes) is some(best) { best } else { @best_set(0) }
+  if @best_set(spare_minutes) is some(best) { best } else { @cheapest_set() }
+}
+
+// The cheapest set that keeps the limits, however narrowly.
+pub fn Forecast.cheapest_set(self) -> MachineSet? {
+  claim if result is some(best) { keeps_limits(self, best) }
+  claim every other: MachineSet {
+    not keeps_limits(self, other)
+      or (result is some(best) and production_lost(self, best) <= production_lost(self, other))
+  }
+
+  @best_set(0)
 }
 
 // Whether every neighbor is left with this many minutes' allowance.

@@ -20,6 +20,8 @@ li {
 .choice:hover { border-color: var(--screen) }
 .best { background: #ffc93314; border-color: #ffc93366 }
 .steps { grid-area: steps; font-size: 0.93rem; line-height: 1.3 }
+.warning { grid-area: 3 / 1 / auto / -1; font-size: 0.85rem }
+.warning strong { margin-right: 4px; color: var(--hi-vis) }
 .fleet { grid-area: fleet; display: flex; flex-wrap: wrap; gap: 3px }
 .loss { grid-area: loss; font-size: 1.1rem }
 li > button, .mark { grid-area: action }

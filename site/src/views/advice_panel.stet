@@ -10,17 +10,23 @@ import ../rules/screens { Layout }
 import ./coming_up { ComingUp }
 import ./wording
 
+live listed = if console.no_margin is some(last) {
+  console.choices + [last]
+} else {
+  console.choices
+}
+
 // The position of the choice that has the pointer or the focus.
 var pointed_at: Int? = none
 
 // Nothing stays pointed at once its row has gone, or the next choice there would be previewed.
-tested claim if @pointed_at is some(index) { index < console.choices.size }
+tested claim if @pointed_at is some(index) { index < @listed.size }
 
-pub live previewed: Layout? = console.choices.get(try @pointed_at)?.orders.layout
+pub live previewed: Layout? = @listed.get(try @pointed_at)?.orders.layout
 
 // A row that's removed hears neither the focus nor the pointer leave it.
 task forget_removed_row {
-  restart on console.choices.size
+  restart on @listed.size
 
   if @previewed is none { @pointed_at = none }
 }
@@ -86,7 +92,7 @@ pub view AdvicePanel() {
           <span class="mark bad">"Over"</span>
         }
       </li>
-      for i, choice in console.choices key i { <ChoiceRow index={i} choice={choice}/> }
+      for i, choice in @listed key i { <ChoiceRow index={i} choice={choice}/> }
     </ul>
     if console.choices.is_empty() { <NothingToOffer/> }
     if console.standing == :beyond_help { <PauseEverything/> }
@@ -94,8 +100,11 @@ pub view AdvicePanel() {
   </section>
 }
 
+const no_margin_warning = "It only just fits, so a loud minute could send it over again."
+
 view ChoiceRow(index: Int, choice: Choice) {
   live steps = wording.changes(console.orders, choice.orders, console.day.minute)
+  live has_no_margin = index == console.choices.size
 
   <li
     class="choice"
@@ -104,13 +113,18 @@ view ChoiceRow(index: Int, choice: Choice) {
     on.pointerleave={@pointed_at = none}
   >
     <p class="steps">{@steps}</p>
+    if @has_no_margin {
+      <p class="warning faint"><strong>"No margin"</strong>" {no_margin_warning}"</p>
+    }
     <Fleet running={choice.orders.running}/>
     <strong class="loss">{dollars(choice.loss)}</strong>
     <button
       class="small"
       class.primary={index == 0}
       aria-label="Apply choice {index + 1}"
-      aria-description={@steps}
+      aria-description={
+        if @has_no_margin { "{@steps} No margin. {no_margin_warning}" } else { @steps }
+      }
       on.focus={@pointed_at = index}
       on.blur={@pointed_at = none}
       on.click={

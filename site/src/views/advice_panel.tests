@@ -218,3 +218,39 @@ test "the time to act by follows the officer's pauses and screens" {
   minute = last_minute_to_pause(untouched_day(90), orders) else panic("no time to act")
   expect time_text(minute) != "13:51" and tab.is_visible("Act by {time_text(minute)}")
 }
+
+test "a much cheaper set that only just complies is listed last, and marked" {
+  expect not open_tab("/").is_visible("No margin")
+  tab = open_diary(Diary { day: 2 })
+  expect tab.texts(css(".choice .loss")) == ["$4,370", "$5,780", "$6,250", "$3,510"]
+  expect tab.count(css(".warning")) == 1
+  expect tab.texts(css(".choice:last-child .steps, .choice:last-child .warning")) == [
+    "Move screens A, B and C. Pause Breaker 3 and Truck 2.",
+    "No margin It only just fits, so a loud minute could send it over again.",
+  ]
+
+  tab.hover("Apply choice 1")
+  first_places = ghost_places(tab)
+  tab.hover("Apply choice 3")
+  expect ghost_places(tab) != first_places
+  tab.hover("Apply choice 4")
+  expect tab.count(css(".ghost-screen")) == 3 and ghost_places(tab) == first_places
+  tab.click("Apply choice 4")
+  expect tab.texts(css(".own .loss, .own .mark")) == ["$3,510", "Complies"]
+  expect not tab.is_visible("No margin") and tab.count(css(".ghost-screen")) == 0
+}
+
+fn ghost_places(tab: BrowserTab) -> List<Text?> {
+  List.filled_by(
+    tab.count(css(".ghost-screen")),
+    i => tab.attribute(css(":nth-child({i + 1} of .ghost-screen)"), "transform"),
+  )
+}
+
+test "the A key passes over the choice with no margin, and a plan that complies isn't offered it" {
+  tab = open_diary(Diary { day: 2 })
+  tab.focus("Apply choice 4")
+  tab.press("a")
+  expect tab.texts(css(".own .loss")) == ["$4,370"] and not tab.is_visible("No margin")
+  expect headline_of(tab) == "On course for every limit" and tab.count(css(".ghost-screen")) == 0
+}
