@@ -1,3 +1,4 @@
+import widgets/dialog
 import widgets/toasts
 import widgets/tooltips
 import ./console
@@ -31,6 +32,7 @@ view Page() {
       <div class="charts"><AllowanceChart/><MeterChart/></div>
     </main>
     <Help/>
+    <dialog.ConfirmDialog/>
     <toasts.ToastList/>
     <tooltips.Tooltips/>
   </div>

@@ -123,8 +123,9 @@ pub fn skip_half_an_hour() {
   }
 }
 
+// Taking hold of a screen without moving it isn't an order.
 fn set_orders(chosen: Orders) {
-  if not @day.is_over() { diary.note(edit @changes, @day.minute, chosen) }
+  if not @day.is_over() and chosen != @orders { diary.note(edit @changes, @day.minute, chosen) }
 }
 
 pub fn give(chosen: Orders) {
@@ -151,6 +152,8 @@ pub fn move_screen(index: Int, screen: Screen) {
 }
 
 pub fn put_screens_back() { give(Orders { ..@orders, layout: @day.layout }) }
+
+pub fn has_begun() -> Bool { @day.minute > diary.arrival or not @changes.is_empty() }
 
 pub fn start_day(number: Int) {
   @is_running = false

@@ -22,6 +22,7 @@ test "the help stops the clock, and can start the day over" {
   expect tab.count(role(:dialog)) == 0 and tab.texts(role(:timer)) == ["10:00"]
   tab.click("How it works")
   tab.click("Start this day over")
+  tab.click("Start over")
   expect tab.texts(role(:timer)) == ["09:30"] and tab.texts(css(".own .loss")) == ["$0"]
 }
 

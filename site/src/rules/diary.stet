@@ -5,7 +5,7 @@ import ./day { Day, Orders, first_orders }
 import ./screens { Layout, screen_at }
 
 // The officer arrives when the meters already have something to say.
-const arrival = at(9, minutes: 30)
+pub const arrival = at(9, minutes: 30)
 
 pub data Change { minute: Minute, orders: Orders }
 pub Change is Json

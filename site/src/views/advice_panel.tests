@@ -136,6 +136,7 @@ test "starting a day over forgets the layouts that were found, and offers what i
   expect tab.texts(css(".choice .loss"))[0] == "$3,510"
   tab.click("How it works")
   tab.click("Start this day over")
+  tab.click("Start over")
   expect tab.texts(css(".choice .loss"))[0] == "$4,370"
 }
 

@@ -3,7 +3,9 @@ import widgets/dialog
 import widgets/shortcuts
 import ../console
 import ../keys
+import ../rules/clock { time_text }
 import ../rules/day { move_cost }
+import ../rules/diary { arrival }
 
 var is_open = false
 
@@ -46,7 +48,26 @@ pub view Help() {
   }
 }
 
-fn start_over() {
+action start_over() {
+  skip if running
+
+  // The harm: one press never throws a day away.
+  claim before console.start_day(_) {
+    console.has_begun returned false or dialog.confirm returned true
+  }
+
+  if console.has_begun() {
+    is_sure = await dialog.confirm(
+      "Start this day over?",
+      detail: "The clock goes back to {time_text(arrival)}, and all your orders are forgotten.",
+      accept: "Start over",
+      decline: "Keep this day",
+      is_destructive: true,
+    )
+
+    if not is_sure { return }
+  }
+
   console.start_day(console.day.world.seed)
   @is_open = false
 }
