@@ -3,22 +3,27 @@ import ./clock { Minute, period }
 import ./day { Day, Orders }
 import ./forecast { arriving, forecast_for, sources_left }
 import ./ground { Neighbor }
-import ./machines { Machine, no_machines }
-import ./plan { Forecast, keeps_limits, sum_over }
-import ./screens { walls_of }
+import ./machines { Machine, PerMachine, no_machines }
+import ./plan { Forecast, keeps_limits, sum_over, total_with }
+import ./screens { Layout, walls_of }
+
+// What each machine will still have to add to a neighbor's energy, at a later minute.
+fn left_at(day: Day, layout: Layout, neighbor: Int, later: Minute) -> PerMachine<Size> {
+  claim result
+    == arriving(sources_left(day.estimate, later), Neighbor.all[neighbor], walls_of(layout))
+  claim if later == period {
+    every energy in result { energy == 0 }
+  }
+
+  arriving(sources_left(day.estimate, later), Neighbor.all[neighbor], walls_of(layout))
+}
 
 // Every limit is projected to be kept if the orders stand until `pause`, and then nothing runs.
-// A machine adds what it has to come now, less what it will still have to come then.
 pub spec fn can_wait_until(day: Day, orders: Orders, pause: Minute) -> Bool {
   every i, outlook in forecast_for(day, orders.layout).outlooks {
-    spared = arriving(sources_left(day.estimate, pause), Neighbor.all[i], walls_of(orders.layout))
-    added = Machine.all.sum(m => if orders.running.has(m) {
-      outlook.machines[Int(m)] - spared[Int(m)]
-    } else {
-      0
-    })
-
-    outlook.used + outlook.street + added <= outlook.limit * period
+    left = left_at(day, orders.layout, i, pause)
+    spared = Machine.all.sum(m => if orders.running.has(m) { left[Int(m)] } else { 0 })
+    total_with(outlook, orders.running) - spared <= outlook.limit * period
   }
 }
 
@@ -35,9 +40,22 @@ pub fn act_by(day: Day, orders: Orders) -> Minute? {
   }
 
   forecast = forecast_for(day, orders.layout)
-  if forecast.is_within(orders.running) or not forecast.is_within(no_machines) { return none }
+  if is_in_time(day, orders, forecast, period) or not forecast.is_within(no_machines) {
+    return none
+  }
+
+  // Pausing now leaves a silent site.
+  prove every i, outlook in forecast.outlooks {
+    left_at(day, orders.layout, i, day.minute) == outlook.machines
+  }
+
+  prove can_wait_until(day, orders, day.minute)
+
   var in_time = day.minute, missed: Minute = period
   while missed - in_time > 1 {
+    invariant day.minute <= in_time < missed
+    invariant can_wait_until(day, orders, in_time) and not can_wait_until(day, orders, missed)
+
     middle = (in_time + missed) / 2
     if is_in_time(day, orders, forecast, middle) { in_time = middle } else { missed = middle }
   }
@@ -46,13 +64,12 @@ pub fn act_by(day: Day, orders: Orders) -> Minute? {
 }
 
 fn is_in_time(day: Day, orders: Orders, forecast: Forecast, pause: Minute) -> Bool {
-  claim if forecast == forecast_for(day, orders.layout) {
-    result == can_wait_until(day, orders, pause)
-  }
+  proved require forecast == forecast_for(day, orders.layout)
+  claim result == can_wait_until(day, orders, pause)
+  claim if pause == period { result == keeps_limits(forecast, orders.running) }
 
-  (sources, walls) = (sources_left(day.estimate, pause), walls_of(orders.layout))
   for i, outlook in forecast.outlooks {
-    spared = sum_over(orders.running, arriving(sources, Neighbor.all[i], walls))
+    spared = sum_over(orders.running, left_at(day, orders.layout, i, pause))
     if outlook.projected(orders.running) - spared > outlook.allowance() { return false }
   }
 

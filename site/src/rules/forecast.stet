@@ -20,6 +20,8 @@ const street_caution = 1.0
 pub data Source { machine: Machine, place: Point, energy: F64 }
 
 pub fn sources_left(estimate: Estimate, now: Minute) -> List<Source> {
+  claim if now == period { result.is_empty() }
+
   Machine.all.flat_map(machine => {
     power = sound.ratio(estimate.power(machine) + estimate.doubt(machine) + machine_caution)
     schedule.visits_left(machine, now).map(visit => Source {
@@ -32,6 +34,10 @@ pub fn sources_left(estimate: Estimate, now: Minute) -> List<Source> {
 
 // How much of that energy gets to one neighbor, from each machine.
 pub fn arriving(sources: [Source], neighbor: Neighbor, walls: [Wall]) -> PerMachine<Size> {
+  claim if sources.is_empty() {
+    every energy in result { energy == 0 }
+  }
+
   var energies = [0.0; machine_count]
   for source in sources {
     energies[Int(source.machine)] += source.energy

@@ -73,6 +73,8 @@ pub fn Forecast.loss(self, running: MachineSet) -> Int {
 }
 
 pub fn sum_over(set: MachineSet, amounts: PerMachine<Size>) -> Int {
+  claim result == Machine.all.sum(m => if set.has(m) { amounts[Int(m)] } else { 0 })
+
   var total = 0
   for machine in Machine.all {
     if set.has(machine) { total += amounts[Int(machine)] }

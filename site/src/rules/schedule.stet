@@ -1,6 +1,6 @@
 // Where each machine is due to work, and when. The console knows all of this in advance.
 import math { tau }
-import ./clock { Minute, at }
+import ./clock { Minute, at, period }
 import ./ground { Point, point }
 import ./machines { Machine }
 
@@ -73,6 +73,8 @@ pub data Visit { place: Point, minutes: Int }
 
 // All the work that a machine has left. A truck's minutes are gathered by their place in the lap.
 pub fn visits_left(machine: Machine, now: Int) -> List<Visit> {
+  claim if now >= period { result.is_empty() }
+
   var visits = List<Visit>()
   for it in stints(machine) {
     minutes = it.minutes_left(now)

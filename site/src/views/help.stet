@@ -51,11 +51,6 @@ pub view Help() {
 action start_over() {
   skip if running
 
-  // The harm: one press never throws a day away.
-  claim before console.start_day(_) {
-    console.has_begun returned false or dialog.confirm returned true
-  }
-
   if console.has_begun() {
     is_sure = await dialog.confirm(
       "Start this day over?",
