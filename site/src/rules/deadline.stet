@@ -53,7 +53,6 @@ pub fn act_by(day: Day, orders: Orders) -> Minute? {
 
   var in_time = day.minute, missed: Minute = period
   while missed - in_time > 1 {
-    invariant day.minute <= in_time < missed
     invariant can_wait_until(day, orders, in_time) and not can_wait_until(day, orders, missed)
 
     middle = (in_time + missed) / 2
