@@ -64,28 +64,42 @@ It's written in Stet, whose pages are experimental. It has been tried only in Ch
   the charts mark the gap.
 
 **A recommended set keeps every neighbor's projected average within their limit.**
-- Proved: every choice does, by a forecast for its own screens that has all four neighbors, their
-  limits and all that they've been charged. For a given layout, a set is recommended whenever any
-  set keeps the limits. It's the cheapest that leaves everyone 2% to spare, or if none does, the
-  cheapest that keeps the limits. No machine is paused that could run and still leave the 2%.
-- Proved: the choices are listed cheapest first, and the first is the cheapest for the screens as you
-  have them, as they stand, or as the search proposes. Searching again never makes the cheapest
+- Proved: every choice does, with or without a margin, by a forecast for its own screens that has all
+  four neighbors, their limits and all that they've been charged. For a given layout, a set is
+  recommended whenever any set keeps the limits. It's the cheapest that leaves everyone 2% to spare,
+  or if none does, the cheapest that keeps the limits. No machine is paused that could run and still
+  leave the 2%.
+- Proved: the ordinary choices are listed cheapest first, and the first is the cheapest for the screens
+  as you have them, as they stand, or as the search proposes. Searching again never makes the cheapest
   proposal dearer. While your plan complies, only cheaper choices are listed. A plan that's over is
   never said to comply, and always comes with a choice unless even a silent site is projected over.
+- Proved: there's a "No margin" choice exactly when its rule says so, and no set that keeps the limits
+  with those screens is cheaper.
 - Only tested: the forecast of the noise and the production still to come, and the search for
   places to put the screens, which tries a few dozen and may miss a better one. A projection isn't
   a promise, though taking the advice from 09:30 keeps every limit on the twelve days that are tested.
 
 **The clock stops when you're needed.**
-- Proved: a plan is found to be over, past saving, or $300 or more dearer than the best choice exactly
-  when it is, by the forecast. Each is a reason to stop when it arises. So is each neighbor who goes
-  over or is past saving, however the others stand.
+- Proved: a plan is found to be over, over even with a silent site, or $300 or more dearer than the best
+  ordinary choice exactly when it is, by the forecast. Each is a reason to stop when it arises. So is
+  each neighbor who goes over, or over even with a silent site, however the others stand. A last
+  warning is due exactly when "Act by" comes to be 30 minutes away or less, and has that time.
 - Only tested: that the clock asks after each minute and each order, and then stops and says why.
+
+**"Act by" is exact, and "too late" is never said too soon.**
+- Proved: there's a time to act by exactly when your plan is over and a choice is on offer. By the
+  forecast, pausing everything at that minute keeps every limit, and a minute later doesn't. A neighbor
+  is classed as too late exactly when they're overspent, and as at risk exactly when they aren't, but
+  even a silent site is projected over.
+- Only tested: the noise that each machine has left at a given minute, that no later minute would do
+  either, and that the advice and the clock's message name the right neighbors.
 
 **Production is counted once, and the past stays as it was.**
 - Proved: a pause loses the machine's earnings for just the minutes when it's due, and a screen costs
-  $120 in the minute that it's moved. A new order changes none that an earlier minute ran under.
-- Only tested: the timetable, and that a reload brings back the same day and its best layout.
+  $120 in the minute that it's moved. A new order changes none that an earlier minute ran under, and a
+  saved day holds none that has yet to take effect.
+- Only tested: the timetable, that a reload brings back the same day and its best layout, and that
+  starting over asks first.
 
 The proofs cover calls that return, and stop at the rules. What console.stet passes to them and all
 that's drawn are only tested: page tests read back the figures, the bars and the charts, and compare
@@ -96,6 +110,7 @@ them with slower sums of their own. The rule for a saved day is checked at run t
 - A limit applies to all that the meter hears, so traffic uses up allowance too.
 - A gap is charged at the limit, the average so far or the estimate, whichever is loudest.
 - The forecast leans loud. It adds its doubt and 0.2 dB to each machine, and 1 dB to the street.
+- Any change to a pause or a screen counts as an order, even one that you take back.
 - A choice is priced as if it stood until 18:00. Once no set can keep every limit, none is offered.
 - Moving a screen stops the clock, and costs $120 when the clock goes on. You can put one anywhere
   inside the fence, and it never blocks a machine.
@@ -103,10 +118,10 @@ them with slower sums of their own. The rule for a saved day is checked at run t
 
 ## The code
 
-site/src/rules/ has no vars or views. Begin with ledger.stet, day.stet, plan.stet, advice.stet and
-stopping.stet, which have most of the claims. world.stet is the simulation, and estimate.stet is the
-Kalman filter that has to discover it. site/src/console.stet has the page's state, and
-site/src/views/ draws it.
+site/src/rules/ has no vars or views. Begin with ledger.stet, day.stet, plan.stet, advice.stet,
+deadline.stet and stopping.stet, which have most of the claims. world.stet is the simulation, and
+estimate.stet is the Kalman filter that has to discover it. site/src/console.stet has the page's
+state, and site/src/views/ draws it.
 
 The page uses Stet's look, data table, dialog, toasts, tooltips, shortcuts and icons. It leaves out
 extra/zoomable, since the whole site fits and dragging moves the screens; extra/panes, since the map's
