@@ -24,6 +24,19 @@ It's written in Stet, whose pages are experimental. It has been tried only in Ch
 
 ## The owner's rules
 
+- **A booking.** Each machine with work left can have one pause, in whole minutes. It starts now or
+  later, and ends after that, by 18:00. Anything else is refused with a reason. The machine is paused in
+  the starting minute and works again in the ending one, and neither stops the clock. A new booking
+  replaces the old one, even if that's under way. Each is an order, given now, and outlasts a reload.
+- **Pressing a machine** that's paused now restarts it and cancels its pause. Pressing any other pauses
+  it from now until 18:00, in place of its booking.
+- **The figures follow the bookings,** except for "Saves" and "Costs", which compare no pause with one
+  from now until 18:00.
+- **"Timed."** The advice looks for the cheapest plan with at most one pause for each machine that
+  leaves everyone 2% to spare. Its times are now or on ten-minute marks, and no pause could be dropped,
+  or shortened to the next mark, and still leave the 2%. It's listed first if it's cheaper than every
+  ordinary whole-day choice, and than your plan if that complies. It's an ordinary choice, so A applies
+  it and it can stop the clock. Applying any choice replaces all bookings, as its text says.
 - **"Act by"** shows while your plan is over and a choice is on offer. It's the latest minute until
   which your orders could stand, with every machine paused from then on, and still keep all four
   limits, by the usual forecast. The clock stops with a last warning, which gives that time, when it
@@ -31,18 +44,19 @@ It's written in Stet, whose pages are experimental. It has been tried only in Ch
 - **"Too late"** is said only of a neighbor whose allowance is already overspent. One who isn't, but is
   projected over even with a silent site, is **"at risk"**. The advice and the clock name both kinds.
   Nothing is recommended in either state, but there's a "Pause everything" button while any machine
-  with work left is unpaused. It leaves the screens alone, and may not keep the limits.
+  would still work. It replaces all bookings, leaves the screens alone, and may not keep the limits.
 - **"No margin."** An ordinary choice leaves 2% (about 0.1 dB) to spare when it can. While your plan is
-  over, the cheapest set that keeps every limit with the first choice's screens is listed last, if
-  it's at least $300 cheaper than the first. It never stops the clock, and A doesn't apply it.
+  over, the cheapest set that keeps every limit with the first whole-day choice's screens is listed
+  last, if it's at least $300 cheaper than that choice and any timed one. It never stops the clock, and
+  A doesn't apply it.
 - **The clock** stops when a reason first arises, whether time or your own order brought it about.
   Reasons that arise together make one stop. It doesn't stop for one that stood when you ran it.
 - **"Start this day over"** asks first if the clock is past 09:30 or an order has been given. "Try this
   day again" and "Next day" don't ask. Day 1 follows day 9223372036854775807.
 - **Each tab has its own day,** which goes when the tab is closed. A saved day is dropped if its clock
   isn't between 09:30 and 18:00, it has an order later than its clock, or a screen outside the fence.
-- **Two limits.** The search for screen places may miss a better one, and a gap's charge may fall short
-  of the real noise.
+- **Three limits.** The search for screen places may miss a better one, the search for a timed choice
+  may miss a cheaper plan, and a gap's charge may fall short of the real noise.
 
 ## The rules that it keeps
 
