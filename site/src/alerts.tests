@@ -1,5 +1,5 @@
 import test_tabs { BrowserTab, becomes_true, css, open_tab, role, wait }
-import ./reference { allowance, first_at_risk, projected_level, untouched_day }
+import ./reference { only, allowance, first_at_risk, projected_level, untouched_day }
 import ./resuming { open_diary }
 import ./rules/advice
 import ./rules/clock { at }
@@ -20,7 +20,7 @@ fn skip(tab: BrowserTab) -> Text {
 test "the clock stops at the very minute when a plan that only just complies goes over" {
   var day = untouched_day(90, seed: 2)
   var orders = advice.choices(day, placing.proposals(day, first_layout))[0].orders
-  orders.running = orders.running.toggled(:drill_3).toggled(:truck_1)
+  orders = orders.pressed(:drill_3, 90).pressed(:truck_1, 90)
   while Neighbor.all.all(it => projected_level(day, orders, it) <= it.limit) { day.advance(orders) }
   expect time_text(day.minute) == "09:33"
 
@@ -171,7 +171,7 @@ fn named_with(words: Str, text: Str) -> List<Neighbor> {
 test "all afternoon, it's too late for just the overspent, and the others over are at risk" {
   set_time_limit(120s)
   seed = each(1..=5)
-  silent = Orders { ..first_orders, running: no_machines }
+  silent = only(no_machines)
   var day = untouched_day(at(14), seed: seed), stops_checked = 0
   tab = open_diary(Diary { day: seed, minute: day.minute })
   while skip(tab) != "18:00" {

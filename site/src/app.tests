@@ -1,4 +1,3 @@
-import json
 import test_tabs { css, open_tab, role, wait }
 import ./resuming { open_diary }
 import ./rules/clock { at }
@@ -79,14 +78,32 @@ test "a saved day that makes no sense is replaced by the first" {
 }
 
 test "a saved day is dropped if it has an order later than its clock" {
-  orders = Orders { ..first_orders, running: first_orders.running.toggled(:drill_1) }
+  orders = first_orders.pressed(:drill_1, 0)
   tab = open_diary(Diary { day: 2, changes: [Change { minute: at(9, minutes: 30), orders }] })
   expect tab.is_visible("Day 2 ends 18:00") and not tab.is_checked("Drill 1 runs")
 
-  later = json.encode([Change { minute: each(at(9, minutes: 31), at(11, minutes: 20)), orders }])
-  tab.store(:tab, "diary", `{"day": 2, "minute": 90, "changes": ` + later + "}", is_heard: false)
+  saved = tab.stored(:tab, "diary") else panic("nothing was saved")
+  later = each(at(9, minutes: 31), at(11, minutes: 20))
+  tab.store(
+    :tab,
+    "diary",
+    saved.replace(`[{"minute":90`, `[{"minute":` + "{later}"),
+    is_heard: false,
+  )
   tab.reload()
   expect tab.is_visible("Day 1 ends 18:00") and tab.texts(role(:timer)) == ["09:30"]
+}
+
+test "a day that was saved before pauses had times still opens" {
+  layout = `[{"x":70,"y":33,"turn":0},{"x":43,"y":76,"turn":90},{"x":47,"y":76,"turn":90}]`
+  change = `{"minute":90,"orders":{"running":{"bits":223},"layout":` + layout + "}}"
+  tab = open_tab("/")
+  tab.store(:tab, "diary", `{"day":1,"minute":120,"changes":[` + change + "]}", is_heard: false)
+  for _ in 0..2 {
+    tab.reload()
+    expect tab.texts(css("[role=timer], .lost strong, .own .loss")) == ["10:00", "$120", "$1,640"]
+    expect not tab.is_checked("Drill 3 runs") and tab.is_checked("Drill 2 runs")
+  }
 }
 
 test "the page fits a phone, a tablet and a laptop, and no table is cut off" {

@@ -6,6 +6,7 @@ import ./rules/day { Orders }
 import ./rules/diary { Diary }
 import ./rules/ground { Neighbor }
 import ./rules/machines { Machine, no_machines }
+import ./rules/pauses
 import ./rules/placing
 import ./rules/schedule
 import ./rules/screens { Layout, Screen }
@@ -29,6 +30,9 @@ pub var speed = Speed.normal
 pub var selected = Neighbor.birch
 
 pub live orders = diary.orders_at(@changes, @day.minute)
+
+// The machines that aren't paused in this minute.
+pub live running = pauses.running_at(@orders.pauses, @day.minute)
 
 // Searching for layouts is slow, so it's done only now and then. Whether they keep the limits is
 // worked out afresh after every change.
@@ -137,10 +141,12 @@ pub fn has_finished(machine: Machine) -> Bool { schedule.minutes_left(machine, @
 
 pub fn toggle_machine(machine: Machine) {
   if has_finished(machine) { return }
-  set_orders(Orders { ..@orders, running: @orders.running.toggled(machine) })
+  set_orders(@orders.pressed(machine, @day.minute))
 }
 
-pub fn pause_everything() { set_orders(Orders { ..@orders, running: no_machines }) }
+pub fn pause_everything() {
+  set_orders(advice.whole_day(@day, @orders.layout, no_machines))
+}
 
 // The clock stops, so that trying a screen in several places is paid for as one move.
 pub fn move_screen(index: Int, screen: Screen) {

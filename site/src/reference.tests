@@ -2,8 +2,9 @@
 // through every minute, and use none of the code in forecast.stet or plan.stet.
 import ./rules/clock { Minute, period }
 import ./rules/day { Day, Orders, first_orders }
-import ./rules/ground { Neighbor }
-import ./rules/machines { Machine, MachineSet, no_machines }
+import ./rules/ground { Neighbor, point }
+import ./rules/machines { Machine, MachineSet, PerMachine, no_machines }
+import ./rules/pauses { Pause, all_but }
 import ./rules/schedule
 import ./rules/screens
 import ./rules/traffic
@@ -19,6 +20,46 @@ pub fn set_of(machines: [Machine]) -> MachineSet {
   var set = no_machines
   for machine in machines { set = set.toggled(machine) }
   set
+}
+
+// The first orders, with all but these machines paused all day.
+pub fn only(running: MachineSet) -> Orders {
+  Orders { ..first_orders, pauses: all_but(running, 0) }
+}
+
+// Orders of any kind, from numbers that a test has generated.
+pub fn any_orders(times: PerMachine<(Minute, Minute)?>, places: [(u8, u8, u8); 3]) -> Orders {
+  var orders = first_orders
+  for i, pair in times {
+    (a, b) = pair else continue
+    if a != b {
+      orders.pauses[i] = Pause { from: min(a, b), until: max(a, b) }
+    }
+  }
+
+  for i, (x, y, turn) in places {
+    orders.layout[i] = screens.screen_at(point(F64(38 + x % 100), F64(26 + y % 60)), F64(turn))
+  }
+
+  orders
+}
+
+pub fn is_working(orders: Orders, machine: Machine, minute: Int) -> Bool {
+  if not schedule.is_due(machine, minute) { return false }
+  pause = orders.pauses[Int(machine)] else return true
+  minute < pause.from or minute >= pause.until
+}
+
+// The production that these orders' pauses lose from now on.
+pub fn lost_to_pauses(orders: Orders, now: Minute) -> Int {
+  var lost = 0
+  for minute in now..period {
+    idle =
+      Machine.all.filter(it => schedule.is_due(it, minute) and not is_working(orders, it, minute))
+    lost += idle.sum(it => it.earnings)
+  }
+
+  lost
 }
 
 pub fn from_decibels(decibels: F64) -> F64 { F64(10).pow(decibels / 10.0) }
@@ -45,7 +86,7 @@ fn expected_in(minute: Int, day: Day, orders: Orders, neighbor: Neighbor) -> F64
   street = neighbor.usual_street + day.estimate.street_offset(neighbor) + 1.0
   var energy = from_decibels(street) * traffic.busyness(minute)
   for machine in Machine.all {
-    if not orders.running.has(machine) or not schedule.is_due(machine, minute) { continue }
+    if not is_working(orders, machine, minute) { continue }
     power = from_decibels(day.estimate.power(machine) + day.estimate.doubt(machine) + 0.2)
     reach = screens.reach(
       schedule.place(machine, minute),
@@ -65,7 +106,7 @@ pub fn projected_level(day: Day, orders: Orders, neighbor: Neighbor) -> F64 {
 // The first minute of the untouched day at which someone is at risk, and who.
 pub fn first_at_risk() -> (Minute, Neighbor) {
   var day = untouched_day(420)
-  silent = Orders { ..first_orders, running: no_machines }
+  silent = only(no_machines)
   loop {
     lost = Neighbor.all.first_where(it => projected_level(day, silent, it) > it.limit)
     if lost is some(neighbor) { return (day.minute, neighbor) }
@@ -76,7 +117,7 @@ pub fn first_at_risk() -> (Minute, Neighbor) {
 // The latest minute until which these orders could stand, with a silent site from then on, and
 // keep every limit.
 pub fn last_minute_to_pause(day: Day, orders: Orders) -> Int? {
-  silent = Orders { ..orders, running: no_machines }
+  silent = Orders { ..orders, pauses: all_but(no_machines, 0) }
   totals =
     Neighbor.all.map(it => (running_totals(day, orders, it), running_totals(day, silent, it)))
   for minute in reverse day.minute..=period {

@@ -2,41 +2,47 @@
 import ./clock { Minute }
 import ./day { Day, Orders, move_cost }
 import ./deadline
-import ./forecast { forecast_for }
+import ./forecast { forecast_for, unpaused_forecast }
 import ./ground { neighbor_count }
-import ./machines { MachineSet, no_machines }
+import ./machines { Machine, MachineSet, all_machines, no_machines }
+import ./pauses
 import ./plan { Forecast, keeps_limits, production_lost }
+import ./schedule { pause_cost }
 import ./screens { Layout }
 
-// Orders that can be recommended. `loss` is the production that they'd lose from now on.
+// Orders that can be recommended, and their forecast. `loss` is the production that they'd lose
+// from now on.
 pub type Choice {
   pub readonly orders: Orders,
   pub readonly forecast: Forecast,
   pub readonly loss: Int,
 }
-  claim keeps_limits(@forecast, @orders.running)
+  claim keeps_limits(@forecast, all_machines)
 
 // What these orders lose if they stand until the period ends, with the screens that they move.
-pub fn loss_of(day: Day, orders: Orders, forecast: Forecast) -> Int {
-  claim result
-    == production_lost(forecast, orders.running) + day.moves_to(orders.layout) * move_cost
-
-  forecast.loss(orders.running) + day.moves_to(orders.layout) * move_cost
+pub fn loss_of(day: Day, orders: Orders) -> Int {
+  Machine.all.sum(it => pause_cost(it, day.minute, orders.pause_of(it)))
+    + day.moves_to(orders.layout) * move_cost
 }
 
-// The best that can be done with the screens in this layout.
+// The orders that keep just these machines at work for the rest of the day.
+pub fn whole_day(day: Day, layout: Layout, running: MachineSet) -> Orders {
+  Orders { pauses: pauses.all_but(running, day.minute), layout }
+}
+
+// The best that whole-day pauses can do with the screens in this layout.
 pub fn choice_with(day: Day, layout: Layout) -> Choice? {
-  claim (result is none) == (forecast_for(day, layout).recommended_set() is none)
+  spec best = unpaused_forecast(day, layout).recommended_set()
+  claim (result is none) == (best is none)
   claim if result is some(choice) {
-    choice.orders.layout == layout
-      and choice.forecast == forecast_for(day, layout)
-      and choice.forecast.recommended_set() == choice.orders.running
-      and choice.loss == loss_of(day, choice.orders, choice.forecast)
+    best is some(running)
+      and choice.orders == whole_day(day, layout, running)
+      and choice.forecast == forecast_for(day, choice.orders)
+      and choice.loss == loss_of(day, choice.orders)
   }
 
-  forecast = forecast_for(day, layout)
-  orders = Orders { running: try forecast.recommended_set(), layout }
-  Choice { orders, forecast, loss: loss_of(day, orders, forecast) }
+  orders = whole_day(day, layout, try unpaused_forecast(day, layout).recommended_set())
+  Choice { orders, forecast: forecast_for(day, orders), loss: loss_of(day, orders) }
 }
 
 pub spec fn is_cheapest_first(listed: [Choice]) -> Bool {
@@ -48,9 +54,7 @@ pub spec fn is_cheapest_first(listed: [Choice]) -> Bool {
 // The choices, with the cheapest first. `layouts` should begin with the present one and go on to
 // those that move more screens. Each is offered only if it's cheaper than all before it.
 pub fn choices(day: Day, layouts: [Layout]) -> List<Choice> {
-  claim every choice in result {
-    keeps_limits(forecast_for(day, choice.orders.layout), choice.orders.running)
-  }
+  claim every choice in result { keeps_limits(forecast_for(day, choice.orders), all_machines) }
 
   // Each is the best for one of these layouts, at its true price.
   claim every choice in result {
@@ -78,22 +82,24 @@ const worthwhile_saving = 300
 pub fn without_margin(day: Day, first: Choice) -> Choice? {
   claim if result is some(choice) {
     choice.orders.layout == first.orders.layout
-      and choice.forecast == first.forecast
-      and choice.loss == loss_of(day, choice.orders, choice.forecast)
+      and choice.forecast == forecast_for(day, choice.orders)
+      and choice.loss == loss_of(day, choice.orders)
       and choice.loss <= first.loss - 300
   }
 
   claim every running: MachineSet {
-    loss = production_lost(first.forecast, running) + day.moves_to(first.orders.layout) * move_cost
-    if keeps_limits(first.forecast, running) and loss <= first.loss - 300 {
+    other = whole_day(day, first.orders.layout, running)
+    loss = loss_of(day, other)
+    if keeps_limits(forecast_for(day, other), all_machines) and loss <= first.loss - 300 {
       result is some(choice) and choice.loss <= loss
     }
   }
 
-  orders = Orders { ..first.orders, running: try first.forecast.cheapest_set() }
-  loss = loss_of(day, orders, first.forecast)
+  layout = first.orders.layout
+  orders = whole_day(day, layout, try unpaused_forecast(day, layout).cheapest_set())
+  loss = loss_of(day, orders)
   if first.loss - loss < worthwhile_saving { return none }
-  Choice { orders, forecast: first.forecast, loss }
+  Choice { orders, forecast: forecast_for(day, orders), loss }
 }
 
 pub type Standing = within | could_save | over | beyond_help
@@ -118,7 +124,6 @@ pub fn standing(is_within: Bool, loss: Int, offered: [Choice]) -> Standing {
 // All that the officer is told about their orders.
 pub type Review {
   pub readonly minute: Minute,
-  pub readonly running: MachineSet,
   pub readonly forecast: Forecast,
   pub readonly is_within: Bool,
   pub readonly loss: Int,
@@ -129,7 +134,7 @@ pub type Review {
   pub readonly act_by: Minute?,
 }
   claim @forecast.outlooks.size == neighbor_count
-  claim (@standing is :within | :could_save) == keeps_limits(@forecast, @running)
+  claim (@standing is :within | :could_save) == keeps_limits(@forecast, all_machines)
   // The harm: the officer is never left without advice while a silent site is projected to do.
   claim (@standing == :beyond_help) == not keeps_limits(@forecast, no_machines)
   claim (@act_by is not none) == (@standing == :over)
@@ -138,14 +143,14 @@ pub type Review {
 // The choices have the screens where the orders put them, where they stand, or as `proposed`.
 pub fn review(day: Day, orders: Orders, proposed: [Layout]) -> Review {
   spec layouts = [orders.layout, day.layout] + proposed
-  claim result.running == orders.running and result.forecast == forecast_for(day, orders.layout)
-  claim result.is_within == keeps_limits(result.forecast, orders.running)
-  claim result.loss == loss_of(day, orders, result.forecast)
+  claim result.forecast == forecast_for(day, orders)
+  claim result.is_within == keeps_limits(result.forecast, all_machines)
+  claim result.loss == loss_of(day, orders)
   claim result.minute == day.minute and result.act_by == deadline.act_by(day, orders)
 
   claim every choice in result.choices {
     choice_with(day, choice.orders.layout) == choice
-      and keeps_limits(forecast_for(day, choice.orders.layout), choice.orders.running)
+      and keeps_limits(forecast_for(day, choice.orders), all_machines)
       and (choice.loss < result.loss or not result.is_within)
   }
 
@@ -162,7 +167,7 @@ pub fn review(day: Day, orders: Orders, proposed: [Layout]) -> Review {
 
   // The harm: doing without the margin never means going over a limit.
   claim if result.no_margin is some(choice) {
-    keeps_limits(forecast_for(day, choice.orders.layout), choice.orders.running)
+    keeps_limits(forecast_for(day, choice.orders), all_machines)
   }
 
   claim (result.standing is :within | :could_save) == result.is_within
@@ -175,23 +180,22 @@ pub fn review(day: Day, orders: Orders, proposed: [Layout]) -> Review {
   claim if result.standing == :over { result.choices.size > 0 }
   claim if result.standing == :beyond_help { result.choices.is_empty() }
 
-  forecast = forecast_for(day, orders.layout)
-  (is_within, loss) = (forecast.is_within(orders.running), loss_of(day, orders, forecast))
+  forecast = forecast_for(day, orders)
+  (is_within, loss) = (forecast.is_within(), loss_of(day, orders))
 
   // While the officer's own plan keeps the limits, only a cheaper one is worth offering.
   offered = choices(day, [orders.layout, day.layout] + proposed)
     .filter(choice => not is_within or choice.loss < loss)
   prove every choice in offered { keeps_limits(forecast, no_machines) } by {
-    silence_would_do(choice.forecast, choice.orders.running, forecast)
+    silence_would_do(choice.forecast, all_machines, forecast)
   }
 
   prove if is_within { keeps_limits(forecast, no_machines) } by {
-    if is_within { silence_would_do(forecast, orders.running, forecast) }
+    if is_within { silence_would_do(forecast, all_machines, forecast) }
   }
 
   Review {
     minute: day.minute,
-    running: orders.running,
     forecast,
     is_within,
     loss,

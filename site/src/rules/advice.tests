@@ -1,4 +1,4 @@
-import ../reference { projected_level, untouched_day }
+import ../reference { only, projected_level, untouched_day }
 import ./clock { at }
 import ./day { first_orders }
 import ./ground { Neighbor }
@@ -22,7 +22,7 @@ test "moving screens saves production, and pausing alone is offered for comparis
 test "a plan is over, or wasteful, or as good as the advice" {
   day = untouched_day(at(9, minutes: 30))
   expect standing_of(day, first_orders) == :over
-  expect standing_of(day, Orders { ..first_orders, running: no_machines }) == :could_save
+  expect standing_of(day, only(no_machines)) == :could_save
   expect standing_of(day, offered_now(day, first_layout)[0].orders) == :within
 }
 
@@ -35,7 +35,7 @@ test "a saving is worth stopping for from $300" {
 test "nothing is offered once even a silent site is projected over" {
   day = untouched_day(at(17))
   expect offered_now(day, first_layout).is_empty()
-  expect standing_of(day, Orders { ..first_orders, running: no_machines }) == :beyond_help
+  expect standing_of(day, only(no_machines)) == :beyond_help
 }
 
 test "a choice that's left to stand loses just what it said, and keeps every limit" {
@@ -66,8 +66,8 @@ test "the choice with no margin is the cheapest that the slow sums allow, if tha
   first = found.choices[0]
   var least = first.loss
   for bits in 0..256 {
-    orders = Orders { ..first.orders, running: MachineSet { bits: u8(bits) } }
-    loss = loss_of(day, orders, first.forecast)
+    orders = whole_day(day, first.orders.layout, MachineSet { bits: u8(bits) })
+    loss = loss_of(day, orders)
     if loss < least and Neighbor.all.all(it => projected_level(day, orders, it) <= it.limit) {
       least = loss
     }

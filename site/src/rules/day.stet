@@ -4,7 +4,8 @@ import ./clock { Minute, period }
 import ./estimate { Estimate, explain }
 import ./ground { Neighbor, neighbor_count }
 import ./ledger { Ledger, gap_charge }
-import ./machines { Machine, MachineSet, all_machines }
+import ./machines { Machine, MachineSet }
+import ./pauses { Pause, Pauses, is_paused, no_pauses }
 import ./schedule
 import ./screens { Layout, Wall, first_layout, screen_count, walls_of }
 import ./world { Observation, World }
@@ -13,10 +14,35 @@ import ./world { Observation, World }
 pub const move_cost = 120
 
 // All that the officer decides.
-pub data Orders { running: MachineSet, layout: Layout }
-pub Orders is Json
+pub data Orders { pauses: Pauses, layout: Layout }
 
-pub const first_orders = Orders { running: all_machines, layout: first_layout }
+pub Orders is Json {
+  version = 2
+  fn upgrade(take old: OrdersV1) -> Orders {
+    // Orders count only from the minute when they were given, so this pauses no earlier one.
+    Orders { pauses: pauses.all_but(old.running, 0), layout: old.layout }
+  }
+}
+
+// Orders as they were saved when every pause lasted until the period's end.
+data OrdersV1 { running: MachineSet, layout: Layout }
+pub OrdersV1 is Json
+
+pub const first_orders = Orders { pauses: no_pauses, layout: first_layout }
+
+pub fn Orders.pause_of(self, machine: Machine) -> Pause? { @pauses[Int(machine)] }
+
+pub fn Orders.with_pause(self, machine: Machine, pause: Pause?) -> Orders {
+  var changed = copy self
+  changed.pauses[Int(machine)] = pause
+  changed
+}
+
+// Restarts a machine that's paused now, and pauses any other for the rest of the day.
+pub fn Orders.pressed(self, machine: Machine, now: Minute) -> Orders {
+  is_restart = is_paused(@pause_of(machine), now)
+  @with_pause(machine, if is_restart { none } else { pauses.rest_of_day(now) })
+}
 
 pub type Day {
   pub readonly world: World,
@@ -73,8 +99,8 @@ pub fn Day.moves_to(self, layout: Layout) -> Size {
   moves
 }
 
-pub spec fn earnings_missed(running: MachineSet, minute: Minute) -> Int {
-  Machine.all.sum(m => if schedule.is_due(m, minute) and not running.has(m) {
+pub spec fn earnings_missed(booked: Pauses, minute: Int) -> Int {
+  Machine.all.sum(m => if schedule.is_due(m, minute) and is_paused(booked[Int(m)], minute) {
     m.earnings
   } else {
     0
@@ -84,19 +110,20 @@ pub spec fn earnings_missed(running: MachineSet, minute: Minute) -> Int {
 // Works one minute under these orders.
 pub fn Day.advance(edit self, orders: Orders) {
   spec now = old @minute
+  spec unpaused = pauses.running_at(orders.pauses, now)
   claim @minute == min(now + 1, period) and identical(@world, old @world)
   claim if now == period { identical(self, old self) }
 
   // A move is counted once, when the clock goes on, and a pause loses what would have been earned.
   claim if now < period {
     @layout == orders.layout
-      and @lost_to_pauses == old @lost_to_pauses + earnings_missed(orders.running, now)
+      and @lost_to_pauses == old @lost_to_pauses + earnings_missed(orders.pauses, now)
       and @screens_moved == old @screens_moved + old @moves_to(orders.layout)
   }
 
   // Each account gains just what its own meter reported, and its past stays as it was.
   claim if now < period {
-    reported = @world.observe(now, orders.running, walls_of(orders.layout)).readings
+    reported = @world.observe(now, unpaused, walls_of(orders.layout)).readings
     every i, ledger in @ledgers {
       ledger.entries[now].reading == reported[i]
         and ledger.entries[..now] == (old @ledgers)[i].entries
@@ -114,7 +141,7 @@ pub fn Day.advance(edit self, orders: Orders) {
   // teaches the estimate.
   claim before take_reading(seen: given, walls: standing) {
     identical(standing, walls_of(orders.layout))
-      and identical(given, (old @world).observe(now, orders.running, standing))
+      and identical(given, (old @world).observe(now, unpaused, standing))
   }
 
   claim never uses Estimate.learn except [take_reading]
@@ -122,10 +149,10 @@ pub fn Day.advance(edit self, orders: Orders) {
   if @is_over() { return }
   @screens_moved += @moves_to(orders.layout)
   @layout = orders.layout
-  @lost_to_pauses += idle_cost(orders.running, @minute)
+  @lost_to_pauses += idle_cost(orders.pauses, @minute)
 
   walls = walls_of(orders.layout)
-  seen = @world.observe(@minute, orders.running, walls)
+  seen = @world.observe(@minute, pauses.running_at(orders.pauses, @minute), walls)
   @estimate.age()
   for i in 0..neighbor_count {
     take_reading(edit @ledgers[i], edit @estimate, Neighbor.all[i], seen, walls)
@@ -135,11 +162,11 @@ pub fn Day.advance(edit self, orders: Orders) {
 }
 
 // A paused machine loses nothing while it wasn't due to work.
-fn idle_cost(running: MachineSet, minute: Minute) -> Int {
-  claim result == earnings_missed(running, minute)
+fn idle_cost(booked: Pauses, minute: Minute) -> Int {
+  claim result == earnings_missed(booked, minute)
 
   Machine.all
-    .filter(machine => not running.has(machine) and schedule.is_due(machine, minute))
+    .filter(machine => is_paused(booked[Int(machine)], minute) and schedule.is_due(machine, minute))
     .sum(machine => machine.earnings)
 }
 

@@ -1,6 +1,6 @@
-import ../reference { set_of }
+import ../reference { is_working, only, set_of }
 import ./clock { at }
-import ./machines { no_machines }
+import ./machines { all_machines, no_machines }
 import ./screens { Screen }
 
 fn work_until(edit day: Day, minute: Minute, orders: Orders) {
@@ -11,8 +11,20 @@ test "a pause loses production only while the machine was due to work" {
   var day = Day(1)
 
   // Breaker 2 is due from 08:30, and earns $7 a minute.
-  work_until(edit day, at(9), Orders { ..first_orders, running: all_machines.toggled(:breaker_2) })
+  work_until(edit day, at(9), only(all_machines.toggled(:breaker_2)))
   expect day.lost() == 210
+}
+
+test "a machine is silent and earns nothing from a pause's first minute until its last" {
+  // Breaker 1 earns $9 a minute, and isn't due from 11:30 to 11:40.
+  orders = first_orders.with_pause(:breaker_1, Pause { from: at(11), until: at(12) })
+  var day = Day(1)
+  work_until(edit day, period, orders)
+  expect day.lost() == 450
+  for minute, entry in day.ledger(:mill).entries {
+    if entry.reading == :unknown { continue }
+    expect (entry.blame[0] > 0) == is_working(orders, :breaker_1, minute)
+  }
 }
 
 test "each screen that's moved is paid for once" {
@@ -26,17 +38,13 @@ test "each screen that's moved is paid for once" {
 
 test "with every machine paused, the street gets all the blame" {
   var day = Day(1)
-  work_until(edit day, 30, Orders { ..first_orders, running: no_machines })
+  work_until(edit day, 30, only(no_machines))
   for ledger in day.ledgers { expect ledger.shares().street == ledger.used }
 }
 
 // Every 25 minutes another machine is paused, and a screen moves.
 fn restless_orders(minute: Minute) -> Orders {
-  var orders = Orders {
-    ..first_orders,
-    running: all_machines.toggled(Machine.all[minute / 25 % 8]),
-  }
-
+  var orders = first_orders.pressed(Machine.all[minute / 25 % 8], minute)
   orders.layout[0].x += minute / 25
   orders
 }
@@ -47,7 +55,7 @@ test "whole days are charged as a plain replay of their meters says, gaps includ
   for minute in 0..period {
     orders = restless_orders(minute)
     walls = walls_of(orders.layout)
-    seen = day.world.observe(minute, orders.running, walls)
+    seen = day.world.observe(minute, all_machines.toggled(Machine.all[minute / 25 % 8]), walls)
     day.advance(orders)
     estimate.age()
     for i, neighbor in Neighbor.all {
@@ -80,7 +88,7 @@ test "nothing happens after the period's end" {
   var day = Day(1)
   work_until(edit day, period, first_orders)
   before = copy day
-  day.advance(Orders { ..first_orders, running: set_of([:truck_1]) })
+  day.advance(only(set_of([:truck_1])))
   expect day == before
 }
 

@@ -1,25 +1,19 @@
-import ../reference { last_minute_to_pause, untouched_day }
+import ../reference { any_orders, last_minute_to_pause, untouched_day }
 import ./clock { at }
 import ./day { first_orders }
-import ./ground { point }
-import ./machines { MachineSet }
-import ./screens { screen_at }
+import ./machines { PerMachine }
 
 type Seed = Int where 1 <= it <= 50
 
 test "any orders can stand for as long as a walk through every minute says" (
   seed: Seed,
   now: Minute,
-  paused: MachineSet,
+  times: PerMachine<(Minute, Minute)?>,
   places: [(u8, u8, u8); 3],
 ) {
   set_time_limit(120s)
   day = untouched_day(now, seed: seed)
-  var orders = Orders { ..first_orders, running: MachineSet { bits: ~paused.bits } }
-  for i, (x, y, turn) in places {
-    orders.layout[i] = screen_at(point(F64(38 + x % 100), F64(26 + y % 60)), F64(turn))
-  }
-
+  orders = any_orders(times, places)
   latest = last_minute_to_pause(day, orders)
   expect act_by(day, orders) == if latest == period { none } else { latest }
 }

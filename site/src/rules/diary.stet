@@ -21,7 +21,7 @@ pub data Diary {
     and changes.all(change => change.minute <= minute and is_on_site(change.orders.layout))
     and proposed.all(is_on_site)
 
-pub Diary is Json
+pub Diary is Json { is_saved = true }
 
 fn is_on_site(layout: Layout) -> Bool {
   layout.all(screen => screen == screen_at(screen.middle(), F64(screen.turn)))

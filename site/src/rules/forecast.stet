@@ -5,6 +5,7 @@ import ./day { Day, Orders }
 import ./estimate { Estimate }
 import ./ground { Neighbor, Point, neighbor_count }
 import ./machines { Machine, PerMachine, machine_count, per_machine }
+import ./pauses { Pause, no_pauses }
 import ./plan { Forecast, Outlook }
 import ./schedule
 import ./screens { Layout, Wall, walls_of }
@@ -17,34 +18,45 @@ const machine_caution = 0.2
 const street_caution = 1.0
 
 // The sound energy that a machine has still to give off in one place.
-pub data Source { machine: Machine, place: Point, energy: F64 }
+pub data Source { place: Point, energy: F64 }
 
-pub fn sources_left(estimate: Estimate, now: Minute) -> List<Source> {
-  claim if now == period { result.is_empty() }
-
-  Machine.all.flat_map(machine => {
-    power = sound.ratio(estimate.power(machine) + estimate.doubt(machine) + machine_caution)
-    schedule.visits_left(machine, now).map(visit => Source {
-      machine,
-      place: visit.place,
-      energy: power * machine.kind.duty * F64(visit.minutes),
-    })
-  })
+// The energy that a machine is expected to give off in a working minute.
+fn loudness(estimate: Estimate, machine: Machine) -> F64 {
+  sound.ratio(estimate.power(machine) + estimate.doubt(machine) + machine_caution)
+    * machine.kind.duty
 }
 
-// How much of that energy gets to one neighbor, from each machine.
-pub fn arriving(sources: [Source], neighbor: Neighbor, walls: [Wall]) -> PerMachine<Size> {
-  claim if sources.is_empty() {
-    every energy in result { energy == 0 }
-  }
+pub fn sources_left(
+  estimate: Estimate,
+  machine: Machine,
+  now: Minute,
+  pause: Pause?,
+) -> List<Source> {
+  claim if schedule.work_left(machine, now, pause).is_empty() { result.is_empty() }
 
-  var energies = [0.0; machine_count]
+  each_minute = loudness(estimate, machine)
+  schedule.visits_left(machine, now, pause)
+    .map(visit => Source { place: visit.place, energy: each_minute * F64(visit.minutes) })
+}
+
+// How much of that energy gets to one neighbor.
+pub fn arriving(sources: [Source], neighbor: Neighbor, walls: [Wall]) -> Size {
+  claim if sources.is_empty() { result == 0 }
+
+  var energy = 0.0
   for source in sources {
-    energies[Int(source.machine)] += source.energy
-      * screens.reach(source.place, neighbor.meter, walls)
+    energy += source.energy * screens.reach(source.place, neighbor.meter, walls)
   }
 
-  per_machine(machine => rounded_up(energies[Int(machine)]))
+  rounded_up(energy)
+}
+
+// What each machine will add to a neighbor's energy under these orders, from some minute on.
+pub fn noise_left(day: Day, orders: Orders, neighbor: Neighbor, from: Minute) -> PerMachine<Size> {
+  walls = walls_of(orders.layout)
+  per_machine(machine => {
+    arriving(sources_left(day.estimate, machine, from, orders.pause_of(machine)), neighbor, walls)
+  })
 }
 
 fn rounded_up(energy: F64) -> Size { energy.ceil().to_int_clamped(0, sound.max_energy * period) }
@@ -54,35 +66,42 @@ fn from_street(estimate: Estimate, neighbor: Neighbor, now: Minute) -> Size {
   rounded_up(traffic.usual_energy_left(neighbor, now) * sound.ratio(offset))
 }
 
-// The forecast if the screens stand in this layout from now on.
-pub fn forecast_for(day: Day, layout: Layout) -> Forecast {
+// The forecast if these orders stand from now on.
+pub fn forecast_for(day: Day, orders: Orders) -> Forecast {
   // Every neighbor is in it, with their own limit and all that their account has been charged.
   claim result.outlooks.size == neighbor_count
   claim every i, outlook in result.outlooks {
     outlook.limit == day.ledgers[i].limit and outlook.used == day.ledgers[i].used
   }
 
-  // Each is forecast at their own meter, past the screens of this layout and no other.
+  // Each is forecast at their own meter, with the screens and pauses of these orders and no other.
   claim every i, outlook in result.outlooks {
     outlook.street == from_street(day.estimate, Neighbor.all[i], day.minute)
-      and outlook.machines
-        == arriving(sources_left(day.estimate, day.minute), Neighbor.all[i], walls_of(layout))
+      and outlook.machines == noise_left(day, orders, Neighbor.all[i], day.minute)
   }
 
-  (sources, walls) = (sources_left(day.estimate, day.minute), walls_of(layout))
+  walls = walls_of(orders.layout)
+  sources = Machine.all.map(it => sources_left(day.estimate, it, day.minute, orders.pause_of(it)))
   var outlooks = List<Outlook>()
   for i, ledger in day.ledgers {
     outlooks.push(Outlook {
       limit: ledger.limit,
       used: ledger.used,
       street: from_street(day.estimate, Neighbor.all[i], day.minute),
-      machines: arriving(sources, Neighbor.all[i], walls),
+      machines: per_machine(it => arriving(sources[Int(it)], Neighbor.all[i], walls)),
     })
   }
 
-  production =
-    per_machine<Size>(machine => machine.earnings * schedule.minutes_left(machine, day.minute))
+  production = per_machine<Size>(
+    machine => machine.earnings
+      * schedule.minutes_left(machine, day.minute, pause: orders.pause_of(machine))
+  )
   Forecast { outlooks, production }
+}
+
+// The forecast with the screens in this layout, if no machine is paused.
+pub fn unpaused_forecast(day: Day, layout: Layout) -> Forecast {
+  forecast_for(day, Orders { pauses: no_pauses, layout })
 }
 
 // The energy that a neighbor is projected to have had by a later minute.
@@ -95,9 +114,7 @@ pub fn used_by(day: Day, orders: Orders, neighbor: Neighbor, later: Minute) -> I
 }
 
 fn still_to_come(day: Day, orders: Orders, neighbor: Neighbor, from: Minute) -> Int {
-  sources = sources_left(day.estimate, from).filter(source => orders.running.has(source.machine))
-  from_street(day.estimate, neighbor, from)
-    + arriving(sources, neighbor, walls_of(orders.layout)).sum()
+  from_street(day.estimate, neighbor, from) + noise_left(day, orders, neighbor, from).sum()
 }
 
 // The first minute from now on by which a neighbor's allowance will have been overspent, if any.

@@ -1,9 +1,10 @@
 // Looks for good places for the screens. This only proposes layouts, and may miss the best one.
 // Whether a layout keeps the limits is decided in advice.stet.
 import ./advice { choice_with }
-import ./day { Day }
+import ./day { Day, move_cost }
+import ./forecast { unpaused_forecast }
 import ./ground { Neighbor, Point, point }
-import ./machines { Machine, all_machines }
+import ./machines { Machine }
 import ./schedule { haul_middle, haul_radii }
 import ./screens { Layout, Screen, screen_at, screen_count }
 
@@ -65,13 +66,14 @@ fn best_move(day: Day, layout: Layout, movable: [Int], places: [Screen]) -> Layo
 // Lower is better. Production is lost a whole machine at a time, so many layouts tie, and then the
 // one that most relieves the hardest-pressed neighbors wins.
 fn score(day: Day, layout: Layout) -> (Int, Int) {
-  choice = choice_with(day, layout) else return (Int.max_value(), 0)
+  forecast = unpaused_forecast(day, layout)
+  running = forecast.recommended_set() else return (Int.max_value(), 0)
   var pressure = 0.0
-  for outlook in choice.forecast.outlooks {
-    pressure += (F64(outlook.projected(all_machines)) / F64(outlook.allowance())).powi(4)
+  for outlook in forecast.outlooks {
+    pressure += (F64(outlook.projected()) / F64(outlook.allowance())).powi(4)
   }
 
-  (choice.loss, (pressure * 1e6).to_int_clamped())
+  (forecast.loss(running) + day.moves_to(layout) * move_cost, (pressure * 1e6).to_int_clamped())
 }
 
 // Everywhere that a breaker or a drill has still to work.

@@ -1,6 +1,6 @@
 // Which machines can keep running until the period ends.
 import ./clock { period }
-import ./machines { Machine, MachineSet, PerMachine, machine_count, no_machines }
+import ./machines { Machine, MachineSet, PerMachine, all_machines, machine_count, no_machines }
 import ./sound { Energy }
 
 // The energy that one neighbor has had, and is expected to get in the rest of the period.
@@ -9,11 +9,11 @@ pub data Outlook {
   used: Size,
   // What the traffic will add, whatever the officer does.
   street: Size,
-  // What each machine will add if it keeps to its schedule.
+  // What each machine will add in the minutes that it works.
   machines: PerMachine<Size>,
 }
 
-// `production` is what each machine has still to earn.
+// `production` is what each machine has still to earn in those minutes.
 pub data Forecast { outlooks: List<Outlook>, production: PerMachine<Size> }
 
 // These spec functions state the rule for the claims. They're kept apart from the code below, so
@@ -33,8 +33,8 @@ pub spec fn production_lost(forecast: Forecast, running: MachineSet) -> Int {
   Machine.all.sum(m => if running.has(m) { 0 } else { forecast.production[Int(m)] })
 }
 
-// The energy that the whole period will have had, if just these machines run from now on.
-pub fn Outlook.projected(self, running: MachineSet) -> Int {
+// The energy that the whole period will have had, if all but these machines stop for good.
+pub fn Outlook.projected(self, running: MachineSet = all_machines) -> Int {
   claim result == total_with(self, running)
 
   @used + @street + sum_over(running, @machines)
@@ -42,10 +42,10 @@ pub fn Outlook.projected(self, running: MachineSet) -> Int {
 
 pub fn Outlook.allowance(self) -> Int { @limit * period }
 
-pub fn Outlook.is_within(self, running: MachineSet) -> Bool {
+pub fn Outlook.is_within(self, running: MachineSet = all_machines) -> Bool {
   claim result == (total_with(self, running) <= @limit * period)
 
-  @projected(running) <= @allowance()
+  @projected(running: running) <= @allowance()
 }
 
 // The forecast leans loud, so a limit that's at risk may yet be kept.
@@ -57,13 +57,13 @@ pub fn Outlook.prospect(self) -> Prospect {
   claim (result == :within_reach) == (total_with(self, no_machines) <= @limit * period)
 
   if @used > @allowance() { return :too_late }
-  if @is_within(no_machines) { :within_reach } else { :at_risk }
+  if @is_within(running: no_machines) { :within_reach } else { :at_risk }
 }
 
-pub fn Forecast.is_within(self, running: MachineSet) -> Bool {
+pub fn Forecast.is_within(self, running: MachineSet = all_machines) -> Bool {
   claim result == keeps_limits(self, running)
 
-  @outlooks.all(outlook => outlook.is_within(running))
+  @outlooks.all(outlook => outlook.is_within(running: running))
 }
 
 pub fn Forecast.loss(self, running: MachineSet) -> Int {
@@ -138,7 +138,9 @@ pub fn Forecast.cheapest_set(self) -> MachineSet? {
 
 // Whether every neighbor is left with this many minutes' allowance.
 fn Forecast.leaves(self, spare: u8, running: MachineSet) -> Bool {
-  @outlooks.all(outlook => outlook.projected(running) <= outlook.limit * (period - Int(spare)))
+  @outlooks.all(
+    outlook => outlook.projected(running: running) <= outlook.limit * (period - Int(spare))
+  )
 }
 
 fn Forecast.best_set(self, spare: u8) -> MachineSet? {

@@ -14,8 +14,8 @@ fn paused_by_best(outlooks: List<Outlook>) -> List<Machine>? {
 }
 
 test "a plan is within if it lands exactly on the limit, and not if it's one unit over" {
-  expect outlook(200, [100, 100, 100, 0, 0, 0, 0, 0]).is_within(all_machines)
-  expect not outlook(201, [100, 100, 100, 0, 0, 0, 0, 0]).is_within(all_machines)
+  expect outlook(200, [100, 100, 100, 0, 0, 0, 0, 0]).is_within()
+  expect not outlook(201, [100, 100, 100, 0, 0, 0, 0, 0]).is_within()
 }
 
 test "everything is recommended to run only if that leaves 2% to spare" {
@@ -45,7 +45,7 @@ test "nothing is recommended when even a silent site would be over" {
 test "the projection and the loss count just the right machines" {
   forecast = Forecast { outlooks: [outlook(7, [1, 2, 4, 8, 16, 32, 64, 128])], production }
   running = set_of([:breaker_2, :truck_2])
-  expect forecast.outlooks[0].projected(running) == 237
+  expect forecast.outlooks[0].projected(running: running) == 237
   expect forecast.loss(running) == 140
   expect forecast.loss(all_machines) == 0 and forecast.loss(no_machines) == 210
 }

@@ -3,6 +3,7 @@ import math { tau }
 import ./clock { Minute, at, period }
 import ./ground { Point, point }
 import ./machines { Machine }
+import ./pauses { Pause }
 
 // A spell of work. A breaker or a drill has a spot, and a truck drives laps of the haul road.
 pub data Stint { from: Minute, until: Minute, spot: Point? }
@@ -41,10 +42,27 @@ pub fn next_stint(machine: Machine, minute: Int) -> Stint? {
   stints(machine).first_where(it => it.from > minute)
 }
 
-pub fn Stint.minutes_left(self, now: Int) -> Size { max(@until - max(@from, now), 0) }
+// The parts of a machine's stints that are still to come, and that its pause leaves it. Both the
+// forecast of its noise and the price of its pause are worked out from these.
+pub fn work_left(machine: Machine, now: Minute, pause: Pause?) -> List<Stint> {
+  (stop, restart) = if pause is some(it) { (it.from, it.until) } else { (period, period) }
+  var parts = List<Stint>()
+  for it in stints(machine) {
+    from = max(it.from, now)
+    if from < min(it.until, stop) { parts.push(Stint { ..it, from, until: min(it.until, stop) }) }
+    if max(from, restart) < it.until { parts.push(Stint { ..it, from: max(from, restart) }) }
+  }
 
-pub fn minutes_left(machine: Machine, now: Int) -> Size {
-  stints(machine).sum(it => it.minutes_left(now))
+  parts
+}
+
+pub fn minutes_left(machine: Machine, now: Minute, pause: Pause? = none) -> Size {
+  work_left(machine, now, pause).sum(it => it.until - it.from)
+}
+
+// The production that a pause loses from now on.
+pub fn pause_cost(machine: Machine, now: Minute, pause: Pause?) -> Int {
+  machine.earnings * (minutes_left(machine, now) - minutes_left(machine, now, pause: pause))
 }
 
 // The haul road is an ellipse.
@@ -72,17 +90,16 @@ pub fn place(machine: Machine, minute: Int) -> Point {
 pub data Visit { place: Point, minutes: Int }
 
 // All the work that a machine has left. A truck's minutes are gathered by their place in the lap.
-pub fn visits_left(machine: Machine, now: Int) -> List<Visit> {
-  claim if now >= period { result.is_empty() }
+pub fn visits_left(machine: Machine, now: Minute, pause: Pause?) -> List<Visit> {
+  claim if work_left(machine, now, pause).is_empty() { result.is_empty() }
 
   var visits = List<Visit>()
-  for it in stints(machine) {
-    minutes = it.minutes_left(now)
-    first = it.until - minutes
+  for it in work_left(machine, now, pause) {
+    minutes = it.until - it.from
     lap = if it.spot is none { lap_minutes } else { 1 }
     for step in 0..min(lap, minutes) {
       visits.push(Visit {
-        place: place(machine, first + step),
+        place: place(machine, it.from + step),
         minutes: (minutes - step).ceil_div(lap),
       })
     }

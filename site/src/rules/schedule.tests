@@ -21,9 +21,11 @@ test "the trucks are on opposite sides of the haul road" {
 test "the visits that are left match a walk through every minute" {
   machine = Machine.all[each(0..8)]
   now = each(0, 1, 125, 210, 215, 530, 599, 600)
+  (from, until) = each((0, 1), (100, 130), (205, 215), (210, 220), (125, 599), (0, 600))
+  pause = each(none, some(Pause { from, until }))
   var expected = List<Visit>()
   for minute in now..period {
-    if not is_due(machine, minute) { continue }
+    if not is_due(machine, minute) or (pause is not none and from <= minute < until) { continue }
     here = place(machine, minute)
     match expected.find_where(visit => visit.place == here) {
       some(index) => expected[index].minutes += 1
@@ -31,6 +33,13 @@ test "the visits that are left match a walk through every minute" {
     }
   }
 
-  expect visits_left(machine, now) == expected
-  expect minutes_left(machine, now) == expected.sum(visit => visit.minutes)
+  // A pause can part a place's minutes in two.
+  visits = visits_left(machine, now, pause)
+  if pause is none { expect visits == expected }
+  for (place, minutes) in expected.map(it => (it.place, it.minutes)) {
+    expect visits.filter(it => it.place == place).sum(it => it.minutes) == minutes
+  }
+
+  expect visits.sum(it => it.minutes) == expected.sum(it => it.minutes)
+  expect minutes_left(machine, now, pause: pause) == expected.sum(visit => visit.minutes)
 }

@@ -2,7 +2,7 @@
 import ./advice { Review }
 import ./clock { Minute, period }
 import ./ground { neighbor_count }
-import ./machines { MachineSet, no_machines }
+import ./machines { MachineSet, all_machines, no_machines }
 import ./plan { total_with }
 
 // A neighbor is in danger when even a silent site is projected over their limit.
@@ -20,7 +20,7 @@ pub fn reason_to_stop(before: Review, now: Review) -> Reason? {
   }
 
   spec someone_goes_over = any i in 0..neighbor_count {
-    keeps_limit(before, before.running, i) and not keeps_limit(now, now.running, i)
+    keeps_limit(before, all_machines, i) and not keeps_limit(now, all_machines, i)
   }
 
   // The harm: no neighbor goes over or into danger unannounced, however the others stand.
@@ -36,8 +36,8 @@ pub fn reason_to_stop(before: Review, now: Review) -> Reason? {
   claim if result == :way_out { before.standing == :beyond_help and now.standing == :over }
   claim if result == :cheaper_way { now.standing == :could_save }
 
-  if is_anyone_newly_over(before, no_machines, now, no_machines) { return :in_danger }
-  if is_anyone_newly_over(before, before.running, now, now.running) { return :goes_over }
+  if is_anyone_newly_over(before, now, no_machines) { return :in_danger }
+  if is_anyone_newly_over(before, now, all_machines) { return :goes_over }
   if now.standing == before.standing { return none }
   match now.standing {
     :over => :way_out
@@ -46,9 +46,12 @@ pub fn reason_to_stop(before: Review, now: Review) -> Reason? {
   }
 }
 
-fn is_anyone_newly_over(before: Review, ran: MachineSet, now: Review, runs: MachineSet) -> Bool {
+fn is_anyone_newly_over(before: Review, now: Review, running: MachineSet) -> Bool {
   for i, outlook in now.forecast.outlooks {
-    if before.forecast.outlooks[i].is_within(ran) and not outlook.is_within(runs) { return true }
+    if before.forecast.outlooks[i].is_within(running: running)
+        and not outlook.is_within(running: running) {
+      return true
+    }
   }
 
   false

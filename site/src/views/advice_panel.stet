@@ -5,7 +5,8 @@ import ../rules/advice { Choice }
 import ../rules/clock { period, time_text }
 import ../rules/figures { dollars, in_words }
 import ../rules/ground { Neighbor }
-import ../rules/machines { MachineSet }
+import ../rules/day { Orders }
+import ../rules/pauses { running_at }
 import ../rules/screens { Layout }
 import ./coming_up { ComingUp }
 import ./wording
@@ -33,7 +34,7 @@ task forget_removed_row {
 
 fn names_over() -> List<Text> {
   Neighbor.all
-    .filter(it => not console.forecast.outlooks[Int(it)].is_within(console.orders.running))
+    .filter(it => not console.forecast.outlooks[Int(it)].is_within())
     .map(it => "{it.label}")
 }
 
@@ -84,7 +85,7 @@ pub view AdvicePanel() {
     <ul tabindex="-1">
       <li class="own">
         <p class="steps">"Your plan"</p>
-        <Fleet running={console.orders.running}/>
+        <Fleet orders={console.orders}/>
         <strong class="loss">{dollars(console.loss)}</strong>
         if console.is_within {
           <span class="mark good">"Complies"</span>
@@ -116,7 +117,7 @@ view ChoiceRow(index: Int, choice: Choice) {
     if @has_no_margin {
       <p class="warning faint"><strong>"No margin"</strong>" {no_margin_warning}"</p>
     }
-    <Fleet running={choice.orders.running}/>
+    <Fleet orders={choice.orders}/>
     <strong class="loss">{dollars(choice.loss)}</strong>
     <button
       class="small"
@@ -137,9 +138,10 @@ view ChoiceRow(index: Int, choice: Choice) {
   </li>
 }
 
-view Fleet(running: MachineSet) {
+view Fleet(orders: Orders) {
+  live running = running_at(orders.pauses, console.day.minute)
   live machines = wording.machines_left(console.day.minute)
-  live names = in_words(wording.labels(@machines.filter(machine => running.has(machine))))
+  live names = in_words(wording.labels(@machines.filter(machine => @running.has(machine))))
 
   <p
     class="fleet"
@@ -147,7 +149,7 @@ view Fleet(running: MachineSet) {
     aria-label={if @names.is_empty() { "Nothing runs" } else { "Running: {@names}" }}
   >
     for machine in @machines {
-      <span class="tag-chip tone-{machine.name}" class.off={not running.has(machine)}>
+      <span class="tag-chip tone-{machine.name}" class.off={not @running.has(machine)}>
         {machine.tag}
       </span>
     }
@@ -169,7 +171,7 @@ view NothingToOffer() {
 // This isn't a choice, since it's projected to go over too.
 view PauseEverything() {
   <div class="last-resort" tabindex="-1">
-    if wording.machines_left(console.day.minute).any(it => console.orders.running.has(it)) {
+    if console.forecast.production.sum() > 0 {
       <button on.click={console.pause_everything()}>"Pause everything"</button>
     }
   </div>

@@ -1,9 +1,10 @@
 import test_tabs { BrowserTab, css, open_tab, wait }
-import ../reference { first_at_risk, last_minute_to_pause, projected_level, untouched_day }
+import ../reference { only, first_at_risk, last_minute_to_pause, projected_level, untouched_day }
 import ../resuming { open_diary }
 import ../rules/clock { at }
 import ../rules/day { Orders, first_orders }
 import ../rules/diary { Diary }
+import ../rules/machines
 
 with test_tabs
 
@@ -32,8 +33,8 @@ test "no set of pauses that's cheaper than the one offered leaves every neighbor
   day = untouched_day(90)
   minutes_left = [490, 470, 450, 500, 500, 440, 510, 450]
   for bits in 0..256 {
-    orders = Orders { ..first_orders, running: MachineSet { bits: u8(bits) } }
-    paused = wording.machines_left(90).filter(machine => not orders.running.has(machine))
+    orders = only(machines.MachineSet { bits: u8(bits) })
+    paused = wording.machines_left(90).filter(machine => orders.pause_of(machine) is not none)
     if paused.sum(machine => machine.earnings * minutes_left[Int(machine)]) >= 8420 { continue }
     expect Neighbor.all.any(
       it => projected_level(day, orders, it) > it.limit + 10.0 * F64(0.98).log10()
@@ -214,7 +215,7 @@ test "the time to act by follows the officer's pauses and screens" {
   tab = open_tab("/")
   tab.click("Pause Drill 1")
   tab.press_in("Screen A", "shift+right")
-  var orders = Orders { ..first_orders, running: first_orders.running.toggled(:drill_1) }
+  var orders = first_orders.pressed(:drill_1, 0)
   orders.layout[0].x += 5
   minute = last_minute_to_pause(untouched_day(90), orders) else panic("no time to act")
   expect time_text(minute) != "13:51" and tab.is_visible("Act by {time_text(minute)}")

@@ -45,7 +45,7 @@ fn minutes_ahead(now: Int) -> List<Int> {
 
 pub view AllowanceChart() {
   live outlook = console.forecast.outlooks[Int(console.selected)]
-  live projected = percent(@outlook.projected(console.orders.running), @outlook.allowance())
+  live projected = percent(@outlook.projected(), @outlook.allowance())
   live scale = Scale { low: 0, high: max(125.0, (@projected / 25.0).ceil() * 25.0) }
   live stacks = stacks_of(console.day.ledger(console.selected))
 

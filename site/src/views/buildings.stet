@@ -14,7 +14,7 @@ table footprint(neighbor: Neighbor) -> Area {
 
 pub view Building(neighbor: Neighbor) {
   live reading = console.day.ledger(neighbor).latest()
-  live is_within = console.forecast.outlooks[Int(neighbor)].is_within(console.orders.running)
+  live is_within = console.forecast.outlooks[Int(neighbor)].is_within()
 
   area = footprint(neighbor)
 

@@ -30,7 +30,7 @@ pub view ComingUp() {
     <div class="coming-up">
       <h3 class="faint">"Coming up"</h3>
       for (machine, stint) in @starts key (machine, stint.from) {
-        is_on = console.orders.running.has(machine)
+        is_on = console.running.has(machine)
         <p>
           <time>{time_text(stint.from)}</time>
           <span class="tag-chip tone-{machine.name}" class.off={not is_on} aria-hidden="true">

@@ -4,6 +4,7 @@ import extra/data_table { column }
 import ../console
 import ../rules/clock { period, time_text }
 import ../rules/figures { dollars, percent, share_text }
+import ../rules/forecast { unpaused_forecast }
 import ../rules/ledger { Shares }
 import ../rules/machines { Machine }
 import ../rules/schedule
@@ -16,18 +17,19 @@ Row is fields.Fields
 // A machine that's surely this many decibels above its plate is flagged as worn.
 const worn_margin = 1.5
 
+live unpaused = unpaused_forecast(console.day, console.orders.layout)
+
+// The other machines keep their bookings, and this one's is left out.
 fn row_for(machine: Machine, shares: Shares) -> Row {
   outlook = console.forecast.outlooks[Int(console.selected)]
-  running = console.orders.running
-  flipped = running.toggled(machine)
-  change =
-    sound.level(F64(outlook.projected(running))) - sound.level(F64(outlook.projected(flipped)))
+  without = outlook.projected() - outlook.machines[Int(machine)]
+  noise = @unpaused.outlooks[Int(console.selected)].machines[Int(machine)]
   Row {
     machine,
     power: console.day.estimate.power(machine),
     share: shares.of(machine),
-    relief: change.abs(),
-    cost: console.forecast.production[Int(machine)],
+    relief: sound.level(F64(without + noise)) - sound.level(F64(without)),
+    cost: @unpaused.production[Int(machine)],
   }
 }
 
@@ -70,7 +72,7 @@ pub view MachineTable() {
 }
 
 view Name(machine: Machine) {
-  live is_on = console.orders.running.has(machine)
+  live is_on = console.running.has(machine)
 
   <span class="name" tabindex="0" data-tip={activity(machine)}>
     <span class="tag-chip tone-{machine.name}" class.off={not @is_on}>{machine.tag}</span>
@@ -106,7 +108,7 @@ view Switch(machine: Machine) {
     type="checkbox"
     role="switch"
     aria-label="{machine.label} runs"
-    checked={console.orders.running.has(machine)}
+    checked={console.running.has(machine)}
     disabled={console.has_finished(machine)}
     on.change={console.toggle_machine(machine)}
   />

@@ -15,7 +15,7 @@ test "the table has each machine's share of the chosen neighbor's noise, and wha
   entries = day.ledger(neighbor).entries
   for i, machine in Machine.all {
     share = 100.0 * F64(entries.sum(it => it.blame[i])) / F64(entries.sum(it => it.charge))
-    paused = Orders { ..first_orders, running: first_orders.running.toggled(machine) }
+    paused = first_orders.pressed(machine, 0)
     relief = projected_level(day, first_orders, neighbor) - projected_level(day, paused, neighbor)
     expect tab.texts(css(".share"))[i] == "{share.to_fixed(0)}%"
     expect tab.texts(css(".relief"))[i] == "{relief.to_fixed(1)} dB"

@@ -16,8 +16,8 @@ pub view NeighborCards() {
 
 view Card(neighbor: Neighbor) {
   live outlook = console.forecast.outlooks[Int(neighbor)]
-  live projected = @outlook.projected(console.orders.running)
-  live is_within = @outlook.is_within(console.orders.running)
+  live projected = @outlook.projected()
+  live is_within = @outlook.is_within()
   live average = average_shown(@projected, period, @outlook.limit)
   live unknown_minutes = console.day.ledger(neighbor).unknown_minutes()
 
@@ -67,8 +67,7 @@ fn verdict(neighbor: Neighbor) -> Text {
 
 // The bar has what each source has used, and then, more faintly, what each is expected to add.
 view AllowanceBar(shares: Shares, outlook: Outlook) {
-  live running = console.orders.running
-  live whole = max(outlook.allowance(), outlook.projected(@running))
+  live whole = max(outlook.allowance(), outlook.projected())
 
   fn width(energy: Int) -> F64 { percent(energy, @whole).round_to(2) }
 
@@ -79,7 +78,7 @@ view AllowanceBar(shares: Shares, outlook: Outlook) {
     <span class="tone-street" style.width="{width(shares.street)}%"></span>
     <span class="tone-unknown" style.width="{width(shares.unknown)}%"></span>
     for machine in Machine.all {
-      if not @running.has(machine) { continue }
+      if outlook.machines[Int(machine)] == 0 { continue }
       <span
         class="to-come tone-{machine.name}"
         style.width="{width(outlook.machines[Int(machine)])}%"

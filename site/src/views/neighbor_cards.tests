@@ -1,5 +1,5 @@
 import test_tabs { BrowserTab, css, open_tab }
-import ../reference { allowance, projected_level, running_totals, untouched_day }
+import ../reference { only, allowance, projected_level, running_totals, untouched_day }
 import ../rules/day { Orders, first_orders }
 import ../rules/machines { no_machines }
 
@@ -24,8 +24,7 @@ test "pausing a machine and moving a screen change the projections at once" {
   tab = open_tab("/")
   tab.click("Pause Breaker 1")
   for _ in 0..3 { tab.press_in("Screen C", "shift+up") }
-  var orders = first_orders
-  orders.running = orders.running.toggled(:breaker_1)
+  var orders = first_orders.pressed(:breaker_1, 90)
   orders.layout[2].y = 61
   levels = Neighbor.all.map(neighbor => projected_level(untouched_day(90), orders, neighbor))
   expect tab.texts(css(".average")) == levels.map(level => level.to_fixed(1))
@@ -64,10 +63,10 @@ test "a bar's parts are each source's energy, with the limit's mark at the allow
   expect bar_width(tab, ".tone-street:not(.to-come)").is_near(street / whole, 0.002)
 
   // What's to come from a source is what the projection would lose without it.
-  silent = running_totals(day, Orders { ..first_orders, running: no_machines }, :birch)
+  silent = running_totals(day, only(no_machines), :birch)
   expect bar_width(tab, ".tone-street.to-come").is_near((silent[600] - silent[90]) / whole, 0.002)
   for machine in Machine.all {
-    paused = Orders { ..first_orders, running: first_orders.running.toggled(machine) }
+    paused = first_orders.pressed(machine, 0)
     to_come = whole - running_totals(day, paused, :birch)[600]
     expect bar_width(tab, ".tone-{machine.name}.to-come").is_near(to_come / whole, 0.002)
   }

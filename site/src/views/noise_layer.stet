@@ -14,9 +14,8 @@ table Band | level: F64 | color: Literal {
 }
 
 pub view NoiseLayer() {
-  live map = NoiseMap(
-    console.day.estimate, console.day.minute, console.orders.running, console.orders.layout,
-  )
+  live map =
+    NoiseMap(console.day.estimate, console.day.minute, console.running, console.orders.layout)
 
   <g class="noise" aria-hidden="true">
     for band in Band.all {

@@ -7,7 +7,7 @@ import ../rules/schedule
 
 pub view MachineMarker(machine: Machine) {
   live minute = console.day.minute
-  live is_paused = not console.orders.running.has(machine) and not console.has_finished(machine)
+  live is_paused = not console.running.has(machine) and not console.has_finished(machine)
   live is_working = not @is_paused and schedule.is_due(machine, @minute)
   live is_parked = machine.kind == :truck and not @is_working
   live place = if @is_parked { parking(machine) } else { schedule.place(machine, @minute) }

@@ -1,7 +1,6 @@
 import test_tabs { BrowserTab, css, open_tab, role }
-import ../reference { set_of, untouched_day }
+import ../reference { only, set_of, untouched_day }
 import ../resuming { open_diary }
-import ../rules/day { Orders, first_orders }
 import ../rules/diary { Change, Diary }
 
 with test_tabs
@@ -32,7 +31,7 @@ test "a day that's left alone ends over every limit, with all its production" {
 }
 
 test "a day that ends a hair over one limit is reported as over that one, and no other" {
-  orders = Orders { ..first_orders, running: set_of([:breaker_1, :breaker_3, :drill_1, :drill_2]) }
+  orders = only(set_of([:breaker_1, :breaker_3, :drill_1, :drill_2]))
   diary = Diary { minute: 600, changes: [Change { minute: 90, orders }] }
   school = diary.replay().ledger(:school)
   expect (F64(school.used) / F64(school.allowance())).is_near(1.0005, 0.0001)

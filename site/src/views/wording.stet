@@ -1,4 +1,6 @@
 // Sentences about plans.
+import ../rules/clock { Minute }
+import ../rules/pauses { running_at }
 import ../rules/day { Orders }
 import ../rules/figures { in_words }
 import ../rules/ground { Neighbor }
@@ -8,18 +10,19 @@ import ../rules/schedule
 import ../rules/screens
 
 // The machines that still have work to do.
-pub fn machines_left(minute: Int) -> List<Machine> {
+pub fn machines_left(minute: Minute) -> List<Machine> {
   Machine.all.filter(machine => schedule.minutes_left(machine, minute) > 0)
 }
 
 // What has to be done to get from one set of orders to another.
-pub fn changes(from: Orders, to: Orders, minute: Int) -> Text {
+pub fn changes(from: Orders, to: Orders, minute: Minute) -> Text {
   moved = List.filled_by(screens.screen_count, i => i).filter(i => from.layout[i] != to.layout[i])
-  changed = machines_left(minute).filter(it => from.running.has(it) != to.running.has(it))
+  (ran, runs) = (running_at(from.pauses, minute), running_at(to.pauses, minute))
+  changed = machines_left(minute).filter(it => ran.has(it) != runs.has(it))
   steps = [
     step(if moved.size == 1 { "Move screen" } else { "Move screens" }, moved.map(screens.letter)),
-    step("Pause", labels(changed.filter(it => from.running.has(it)))),
-    step("Restart", labels(changed.filter(it => to.running.has(it)))),
+    step("Pause", labels(changed.filter(it => ran.has(it)))),
+    step("Restart", labels(changed.filter(it => runs.has(it)))),
   ]
 
   steps.filter(text => not text.is_empty()).join(" ")

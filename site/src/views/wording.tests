@@ -1,10 +1,9 @@
-import ../reference { set_of }
+import ../reference { only, set_of }
 import ../rules/clock { at }
-import ../rules/day { first_orders }
 
 test "a change of orders is put in words, leaving out machines whose day is done" {
-  from = Orders { ..first_orders, running: set_of([:breaker_1, :drill_1, :drill_3]) }
-  var to = Orders { ..first_orders, running: set_of([:drill_1, :truck_1, :truck_2]) }
+  from = only(set_of([:breaker_1, :drill_1, :drill_3]))
+  var to = only(set_of([:drill_1, :truck_1, :truck_2]))
   to.layout[1].x += 1
   expect changes(from, to, at(12))
     == "Move screen B. Pause Breaker 1 and Drill 3. Restart Truck 1 and Truck 2."
