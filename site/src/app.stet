@@ -12,6 +12,7 @@ import ./views/meter_chart { MeterChart }
 import ./views/neighbor_cards { NeighborCards }
 import ./views/report { Report }
 import ./views/site_map { SiteMap }
+import ./views/strips { Strips }
 import ./views/top_bar { TopBar }
 
 // Proposals that were used by themselves could lose a cheaper layout that had been found before.
@@ -27,6 +28,7 @@ view Page() {
       </div>
       <div class="desk-column">
         if console.day.is_over() { <Report/> } else { <AdvicePanel/> }
+        <Strips/>
         <MachineTable/>
       </div>
       <div class="charts"><AllowanceChart/><MeterChart/></div>

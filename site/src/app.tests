@@ -135,3 +135,15 @@ test "whatever has a tooltip can be reached by Tab, during the day and after it"
   reachable = css("[data-tip]:is(button:enabled, input:enabled, [tabindex='0'])")
   expect tab.count(reachable) > 0 and tab.count(reachable) == tab.count(css("[data-tip]"))
 }
+
+test "however long the list of choices is, there's no hole under the map or the desk" {
+  set_time_limit(120s)
+  tab = open_diary(Diary { minute: each(at(9, minutes: 30), at(15), at(18)) })
+  for width in [1200, 1440, 1920] {
+    tab.resize(width, 900)
+    (map, chart) = (tab.bounding_box(css(".map")), tab.bounding_box(css(".allowance-chart")))
+    (last, table) = (tab.bounding_box(css(".meter-chart")), tab.bounding_box(css(".machines")))
+    expect chart.y.is_near(map.y + map.height + 12.0, 1.0)
+    expect (last.y + last.height).is_near(table.y + table.height, 1.0)
+  }
+}

@@ -6,7 +6,7 @@ import ./rules/day { Orders }
 import ./rules/diary { Diary }
 import ./rules/ground { Neighbor }
 import ./rules/machines { Machine, no_machines }
-import ./rules/pauses
+import ./rules/pauses { Pause }
 import ./rules/placing
 import ./rules/schedule
 import ./rules/screens { Layout, Screen }
@@ -138,6 +138,8 @@ pub fn give(chosen: Orders) {
 }
 
 pub fn has_finished(machine: Machine) -> Bool { schedule.minutes_left(machine, @day.minute) == 0 }
+
+pub fn booking(machine: Machine) -> Pause? { pauses.left_of(@orders.pause_of(machine), @day.minute) }
 
 pub fn toggle_machine(machine: Machine) {
   if has_finished(machine) { return }

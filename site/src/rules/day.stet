@@ -51,6 +51,8 @@ pub type Day {
   pub readonly ledgers: List<Ledger>,
   // Where the screens stood in the latest minute.
   pub readonly layout: Layout,
+  // The machines that weren't paused, in each minute so far.
+  pub readonly unpaused: List<MachineSet>,
   pub readonly lost_to_pauses: Int,
   pub readonly screens_moved: Int,
 }
@@ -72,6 +74,7 @@ pub fn Day.new(seed: Int) -> Day {
     estimate: Estimate(),
     ledgers: Neighbor.all.map(neighbor => Ledger(neighbor.limit_energy())),
     layout: first_layout,
+    unpaused: [],
     lost_to_pauses: 0,
     screens_moved: 0,
   }
@@ -85,6 +88,21 @@ pub fn Day.lost(self) -> Int {
   claim result == @lost_to_pauses + 120 * @screens_moved
 
   @lost_to_pauses + @screens_moved * move_cost
+}
+
+// Each run of minutes so far in which a machine was paused.
+pub fn Day.past_pauses(self, machine: Machine) -> List<Pause> {
+  var runs = List<Pause>()
+  for minute, running in @unpaused {
+    if running.has(machine) { continue }
+    if runs.last()?.until == minute {
+      runs[runs.size - 1].until += 1
+    } else {
+      runs.push(Pause { from: minute, until: minute + 1 })
+    }
+  }
+
+  runs
 }
 
 // How many screens would have to be moved. Until the clock goes on, trying a layout is free.
@@ -152,7 +170,9 @@ pub fn Day.advance(edit self, orders: Orders) {
   @lost_to_pauses += idle_cost(orders.pauses, @minute)
 
   walls = walls_of(orders.layout)
-  seen = @world.observe(@minute, pauses.running_at(orders.pauses, @minute), walls)
+  running = pauses.running_at(orders.pauses, @minute)
+  @unpaused.push(running)
+  seen = @world.observe(@minute, running, walls)
   @estimate.age()
   for i in 0..neighbor_count {
     take_reading(edit @ledgers[i], edit @estimate, Neighbor.all[i], seen, walls)

@@ -25,6 +25,12 @@ pub fn running_at(pauses: Pauses, minute: Int) -> MachineSet {
   running
 }
 
+// The part of a pause that's still to come.
+pub fn left_of(pause: Pause?, now: Minute) -> Pause? {
+  Pause { from, until } = try pause
+  if until <= now { none } else { Pause { from: max(from, now), until } }
+}
+
 pub fn rest_of_day(now: Minute) -> Pause? {
   if now == period { none } else { Pause { from: now, until: period } }
 }

@@ -7,7 +7,6 @@ import ../rules/figures { dollars, in_words }
 import ../rules/ground { Neighbor }
 import ../rules/day { Orders }
 import ../rules/pauses { running_at }
-import ../rules/screens { Layout }
 import ./coming_up { ComingUp }
 import ./wording
 
@@ -23,7 +22,7 @@ var pointed_at: Int? = none
 // Nothing stays pointed at once its row has gone, or the next choice there would be previewed.
 tested claim if @pointed_at is some(index) { index < @listed.size }
 
-pub live previewed: Layout? = @listed.get(try @pointed_at)?.orders.layout
+pub live previewed: Orders? = @listed.get(try @pointed_at)?.orders
 
 // A row that's removed hears neither the focus nor the pointer leave it.
 task forget_removed_row {

@@ -1,5 +1,5 @@
-.plot { position: relative; height: 220px; margin: 24px 14px 26px 42px }
-svg { display: block; width: 100%; height: 100%; overflow: visible }
+.plot { position: relative; flex: 1; min-height: 180px; margin: 24px 14px 26px 42px }
+svg { position: absolute; width: 100%; height: 100%; overflow: visible }
 svg :global(path) { vector-effect: non-scaling-stroke; stroke-linejoin: round }
 .grid { stroke: var(--line) }
 .limit-line { stroke: var(--bad); stroke-width: 1.5; stroke-dasharray: 6 4 }

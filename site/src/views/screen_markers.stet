@@ -64,7 +64,7 @@ fn nudge(index: Int, event: KeyEvent) {
 
 // Where the screens would go, for the choice that the officer is looking at.
 pub view Preview() {
-  layout = advice_panel.previewed else return
+  layout = advice_panel.previewed?.layout else return
 
   for index, screen in layout key index {
     if screen == console.orders.layout[index] { continue }

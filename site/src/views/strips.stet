@@ -1,0 +1,73 @@
+// Each machine's day from left to right, with its working hours and its pauses.
+import ../console
+import ../rules/clock { Minute, period, time_text }
+import ../rules/figures { in_words, percent }
+import ../rules/machines { Machine }
+import ../rules/pauses { Pause }
+import ../rules/schedule
+import ./advice_panel
+
+fn across(minutes: Int) -> F64 { percent(minutes, period).round_to(2) }
+
+pub view Strips() {
+  <section class="panel strips" aria-label="Each machine's day">
+    <header>
+      <h2>"Each machine's day"</h2>
+      <ul class="chart-key">
+        <li class="key-due">"Due"</li>
+        <li class="key-past">"Was paused"</li>
+        <li class="key-booked">"Booked"</li>
+        <li class="key-offered">"Choice"</li>
+      </ul>
+    </header>
+    <div class="rows">
+      for machine in Machine.all {
+        <span class="tag-chip tone-{machine.name}" aria-hidden="true">{machine.tag}</span>
+        <Strip machine={machine} offered={advice_panel.previewed?.pause_of(machine)}/>
+      }
+      <div class="hours faint" aria-hidden="true">
+        for minute in 0..=period by 120 {
+          <span style.left="{across(minute)}%">{time_text(minute)}</span>
+        }
+      </div>
+    </div>
+  </section>
+}
+
+// `offered` is the pause that a choice would give the machine.
+view Strip(machine: Machine, offered: Pause?) {
+  live past = console.day.past_pauses(machine)
+  live booking = console.booking(machine)
+
+  <div
+    class="strip tone-{machine.name}"
+    class.previewing={advice_panel.previewed is not none}
+    role="img"
+    aria-label={description(machine, @past, @booking)}
+  >
+    for it in schedule.stints(machine) key it.from {
+      <Span class="due" from={it.from} until={it.until}/>
+    }
+    for it in @past key it.from { <Span class="past" from={it.from} until={it.until}/> }
+    if @booking is some(it) { <Span class="booked" from={it.from} until={it.until}/> }
+    if offered is some(it) { <Span class="offered" from={it.from} until={it.until}/> }
+    <span class="present" style.left="{across(console.day.minute)}%"></span>
+  </div>
+}
+
+view Span(from: Minute, until: Minute, ...span) {
+  <span style.left="{across(from)}%" style.width="{across(until - from)}%" ...></span>
+}
+
+fn description(machine: Machine, past: [Pause], booking: Pause?) -> Text {
+  hours = schedule.stints(machine).map(it => times(it.from, it.until))
+  var text = "{machine.label} is due {in_words(hours)}."
+  if not past.is_empty() {
+    text += " It was paused {in_words(past.map(it => times(it.from, it.until)))}."
+  }
+
+  if booking is some(it) { text += " It's booked to pause {times(it.from, it.until)}." }
+  text
+}
+
+fn times(from: Minute, until: Minute) -> Text { "from {time_text(from)} until {time_text(until)}" }
