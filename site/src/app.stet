@@ -6,6 +6,7 @@ import ./keys
 import ./rules/placing
 import ./views/advice_panel { AdvicePanel }
 import ./views/allowance_chart { AllowanceChart }
+import ./views/booking { Booking }
 import ./views/help { Help }
 import ./views/machine_table { MachineTable }
 import ./views/meter_chart { MeterChart }
@@ -33,6 +34,7 @@ view Page() {
       </div>
       <div class="charts"><AllowanceChart/><MeterChart/></div>
     </main>
+    <Booking/>
     <Help/>
     <dialog.ConfirmDialog/>
     <toasts.ToastList/>

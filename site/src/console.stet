@@ -141,6 +141,9 @@ pub fn has_finished(machine: Machine) -> Bool { schedule.minutes_left(machine, @
 
 pub fn booking(machine: Machine) -> Pause? { pauses.left_of(@orders.pause_of(machine), @day.minute) }
 
+// With none, this cancels the machine's booking.
+pub fn book(machine: Machine, pause: Pause?) { set_orders(@orders.with_pause(machine, pause)) }
+
 pub fn toggle_machine(machine: Machine) {
   if has_finished(machine) { return }
   set_orders(@orders.pressed(machine, @day.minute))

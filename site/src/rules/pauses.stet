@@ -7,6 +7,8 @@ import ./machines { Machine, MachineSet, PerMachine, machine_count, no_machines,
 pub data Pause { from: Minute, until: Minute } where from < until
 pub Pause is Json
 
+pub type Refusal = no_time | no_work_left | starts_too_soon | ends_too_soon | ends_too_late
+
 pub type Pauses = PerMachine<Pause?>
 
 pub const no_pauses: Pauses = [none; machine_count]

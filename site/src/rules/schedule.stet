@@ -3,7 +3,7 @@ import math { tau }
 import ./clock { Minute, at, period }
 import ./ground { Point, point }
 import ./machines { Machine }
-import ./pauses { Pause }
+import ./pauses { Pause, Refusal }
 
 // A spell of work. A breaker or a drill has a spot, and a truck drives laps of the haul road.
 pub data Stint { from: Minute, until: Minute, spot: Point? }
@@ -58,6 +58,18 @@ pub fn work_left(machine: Machine, now: Minute, pause: Pause?) -> List<Stint> {
 
 pub fn minutes_left(machine: Machine, now: Minute, pause: Pause? = none) -> Size {
   work_left(machine, now, pause).sum(it => it.until - it.from)
+}
+
+// The pause with these times, if it can be booked.
+pub fn pause_for(machine: Machine, now: Minute, from: Int, until: Int) -> Pause {
+  claim succeeds == (minutes_left(machine, now) > 0 and now <= from < until <= 600)
+  claim if succeeds { result.from == from and result.until == until }
+
+  if minutes_left(machine, now) == 0 { fail Refusal.no_work_left }
+  if from < now { fail Refusal.starts_too_soon }
+  if until <= from { fail Refusal.ends_too_soon }
+  if until > period { fail Refusal.ends_too_late }
+  Pause { from, until }
 }
 
 // The production that a pause loses from now on.

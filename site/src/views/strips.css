@@ -1,7 +1,7 @@
-.strips {
+.strips { padding-block: 12px 6px }
+.strips, .strip {
   --past: repeating-linear-gradient(90deg, #6b778a 0 1px, #0d1016 1px 3px);
   --booked: repeating-linear-gradient(135deg, #ffc933 0 1.5px, #0d1016 1.5px 5px);
-  padding-block: 12px 6px;
 }
 header { display: flex; flex-wrap: wrap; justify-content: space-between; align-items: baseline; gap: 0 12px; margin-bottom: 6px }
 .key-due { --tone: linear-gradient(90deg, #ff8a5c 50%, #5aa9ff 0) }
@@ -9,8 +9,11 @@ header { display: flex; flex-wrap: wrap; justify-content: space-between; align-i
 .key-booked { --tone: var(--booked) }
 .key-offered::before { border: 2px solid var(--screen) }
 
-.rows { display: grid; grid-template-columns: auto minmax(0, 1fr); align-items: center; gap: 2px 8px }
-.hours { grid-column: 2; position: relative; height: 1.2rem; font-size: 0.75rem }
+.rows { display: grid; grid-template-columns: auto minmax(0, 1fr) auto; align-items: center; gap: 2px 8px }
+.rows button { min-height: 24px; height: auto; padding: 0 8px; font-size: 0.85rem }
+.rows .has-booking { color: var(--hi-vis) }
+.axis { grid-column: 2 }
+.hours { position: relative; height: 1.2rem; font-size: 0.75rem }
 .hours span { position: absolute; translate: -50% 0 }
 
 .strip { position: relative; height: 14px; background: var(--raised) }
@@ -21,3 +24,5 @@ header { display: flex; flex-wrap: wrap; justify-content: space-between; align-i
 .previewing .booked { opacity: 0.35 }
 .offered { background: #0d1016d0; outline: 2px solid var(--screen); outline-offset: -1px; border-radius: 2px }
 .strip > .present { inset-block: -5px; translate: -1px 0; background: white }
+
+@media (pointer: coarse) { .rows button { min-height: 36px } }

@@ -6,6 +6,7 @@ import ../rules/machines { Machine }
 import ../rules/pauses { Pause }
 import ../rules/schedule
 import ./advice_panel
+import ./booking
 
 fn across(minutes: Int) -> F64 { percent(minutes, period).round_to(2) }
 
@@ -20,36 +21,58 @@ pub view Strips() {
         <li class="key-offered">"Choice"</li>
       </ul>
     </header>
-    <div class="rows">
+    <div class="rows" class.previewing={advice_panel.previewed is not none}>
       for machine in Machine.all {
         <span class="tag-chip tone-{machine.name}" aria-hidden="true">{machine.tag}</span>
         <Strip machine={machine} offered={advice_panel.previewed?.pause_of(machine)}/>
+        <BookButton machine={machine}/>
       }
-      <div class="hours faint" aria-hidden="true">
-        for minute in 0..=period by 120 {
-          <span style.left="{across(minute)}%">{time_text(minute)}</span>
-        }
-      </div>
+      <div class="axis"><Hours/></div>
     </div>
   </section>
 }
 
-// `offered` is the pause that a choice would give the machine.
-view Strip(machine: Machine, offered: Pause?) {
+pub view Hours() {
+  <div class="hours faint" aria-hidden="true">
+    for minute in 0..=period by 120 {
+      <span style.left="{across(minute)}%">{time_text(minute)}</span>
+    }
+  </div>
+}
+
+view BookButton(machine: Machine) {
+  live booked = console.booking(machine).map(it => "{time_text(it.from)}–{time_text(it.until)}")
+
+  <button
+    class="small"
+    class.has-booking={@booked is not none}
+    aria-label={match @booked {
+      some(text) => "Change {machine.label}'s pause, {text}"
+      none => "Book a pause for {machine.label}"
+    }}
+    aria-haspopup="dialog"
+    disabled={console.has_finished(machine)}
+    on.click={booking.open(machine)}
+  >
+    {@booked else "Book a pause"}
+  </button>
+}
+
+// `offered` is the pause that a choice or a draft would give the machine.
+pub view Strip(machine: Machine, offered: Pause?) {
   live past = console.day.past_pauses(machine)
-  live booking = console.booking(machine)
+  live booked = console.booking(machine)
 
   <div
     class="strip tone-{machine.name}"
-    class.previewing={advice_panel.previewed is not none}
     role="img"
-    aria-label={description(machine, @past, @booking)}
+    aria-label={description(machine, @past, @booked)}
   >
     for it in schedule.stints(machine) key it.from {
       <Span class="due" from={it.from} until={it.until}/>
     }
     for it in @past key it.from { <Span class="past" from={it.from} until={it.until}/> }
-    if @booking is some(it) { <Span class="booked" from={it.from} until={it.until}/> }
+    if @booked is some(it) { <Span class="booked" from={it.from} until={it.until}/> }
     if offered is some(it) { <Span class="offered" from={it.from} until={it.until}/> }
     <span class="present" style.left="{across(console.day.minute)}%"></span>
   </div>
@@ -59,14 +82,14 @@ view Span(from: Minute, until: Minute, ...span) {
   <span style.left="{across(from)}%" style.width="{across(until - from)}%" ...></span>
 }
 
-fn description(machine: Machine, past: [Pause], booking: Pause?) -> Text {
+fn description(machine: Machine, past: [Pause], booked: Pause?) -> Text {
   hours = schedule.stints(machine).map(it => times(it.from, it.until))
   var text = "{machine.label} is due {in_words(hours)}."
   if not past.is_empty() {
     text += " It was paused {in_words(past.map(it => times(it.from, it.until)))}."
   }
 
-  if booking is some(it) { text += " It's booked to pause {times(it.from, it.until)}." }
+  if booked is some(it) { text += " It's booked to pause {times(it.from, it.until)}." }
   text
 }
 
