@@ -46,6 +46,7 @@ button.primary { background: var(--hi-vis); border-color: var(--hi-vis); color: 
   display: inline-block; min-width: 1.9rem; padding: 0 3px; border: 1px solid var(--tone); border-radius: 5px;
   background: var(--tone); color: #0d1016; font-size: 0.78rem; font-weight: 700; line-height: 1.3rem; text-align: center;
 }
+.tag-chip.part { background: linear-gradient(0deg, var(--tone) 22%, transparent 0); color: var(--tone) }
 .tag-chip.off { background: none; border: 1px dashed #5a667a; color: var(--faint); text-decoration: line-through; font-weight: 500 }
 
 /* Toasts stay clear of the advice and the switches. */

@@ -6,7 +6,8 @@ import ../rules/clock { period, time_text }
 import ../rules/figures { dollars, in_words }
 import ../rules/ground { Neighbor }
 import ../rules/day { Orders }
-import ../rules/pauses { running_at }
+import ../rules/machines { Machine }
+import ../rules/schedule
 import ./coming_up { ComingUp }
 import ./wording
 
@@ -96,7 +97,7 @@ pub view AdvicePanel() {
     </ul>
     if console.choices.is_empty() { <NothingToOffer/> }
     if console.standing == :beyond_help { <PauseEverything/> }
-    if console.choices.size <= 1 { <ComingUp/> }
+    if console.choices.size <= 1 or coming_up.has_bookings { <ComingUp/> }
   </section>
 }
 
@@ -137,18 +138,29 @@ view ChoiceRow(index: Int, choice: Choice) {
   </li>
 }
 
-view Fleet(orders: Orders) {
-  live running = running_at(orders.pauses, console.day.minute)
-  live machines = wording.machines_left(console.day.minute)
-  live names = in_words(wording.labels(@machines.filter(machine => @running.has(machine))))
+// How much of its remaining work a machine does.
+type Workload = full | part | off
 
-  <p
-    class="fleet"
-    role="img"
-    aria-label={if @names.is_empty() { "Nothing runs" } else { "Running: {@names}" }}
-  >
-    for machine in @machines {
-      <span class="tag-chip tone-{machine.name}" class.off={not @running.has(machine)}>
+fn workload(orders: Orders, machine: Machine) -> Workload {
+  minutes = schedule.minutes_left(machine, console.day.minute, pause: orders.pause_of(machine))
+  if minutes == 0 { return :off }
+  if minutes < schedule.minutes_left(machine, console.day.minute) { :part } else { :full }
+}
+
+fn fleet_label(orders: Orders) -> Text {
+  var parts = List<Text>()
+  for (load, lead) in [(Workload.full, "Running"), (Workload.part, "Running part of the time")] {
+    machines = Machine.all.filter(machine => workload(orders, machine) == load)
+    if not machines.is_empty() { parts.push("{lead}: {in_words(wording.labels(machines))}") }
+  }
+
+  if parts.is_empty() { "Nothing runs" } else { parts.join(". ") }
+}
+
+view Fleet(orders: Orders) {
+  <p class="fleet" role="img" aria-label={fleet_label(orders)}>
+    for machine in wording.machines_left(console.day.minute) {
+      <span class="tag-chip tone-{machine.name} {workload(orders, machine).name}">
         {machine.tag}
       </span>
     }

@@ -1,6 +1,6 @@
 import test_tabs { BrowserTab, css, open_tab, wait }
 import ../reference { only, first_at_risk, last_minute_to_pause, projected_level, untouched_day }
-import ../resuming { open_diary }
+import ../resuming { book, open_diary }
 import ../rules/clock { at }
 import ../rules/day { Orders, first_orders }
 import ../rules/diary { Diary }
@@ -255,4 +255,27 @@ test "the A key passes over the choice with no margin, and a plan that complies 
   tab.press("a")
   expect tab.texts(css(".own .loss")) == ["$4,370"] and not tab.is_visible("No margin")
   expect headline_of(tab) == "On course for every limit" and tab.count(css(".ghost-screen")) == 0
+}
+
+test "a tag shows whether its machine does all of its remaining work, part of it or none" {
+  tab = open_tab("/")
+  book(tab, :breaker_1, "11:00", "13:00")
+
+  // These two cover all of Drill 3's work, and none of Breaker 3's.
+  book(tab, :drill_3, "09:30", "17:00")
+  book(tab, :breaker_3, "09:30", "10:20")
+  expect tab.texts(css(".own .part")) == ["B1"] and tab.texts(css(".own .off")) == ["D3"]
+  expect tab.attribute(css(".own .fleet"), "aria-label")
+    == "Running: Breaker 2, Breaker 3, Drill 1, Drill 2, Truck 1 and Truck 2. Running part of the time: Breaker 1"
+}
+
+test "applying a choice replaces all bookings, as its words say" {
+  tab = open_tab("/")
+  book(tab, :breaker_1, "11:00", "13:00")
+  book(tab, :truck_1, "12:00", "12:30")
+  expect tab.texts(css(".choice .steps")).last()
+    == "Pause Breaker 3 and Drill 3. Cancel Truck 1's pause. Pause Breaker 1 from now until 18:00 (not from 11:00 until 13:00)."
+  tab.click(css(".choice:last-child button"))
+  expect tab.texts(css(".own .loss")) == ["$8,420"]
+  expect tab.texts(css(".has-booking")) == List.filled(3, "09:30–18:00")
 }

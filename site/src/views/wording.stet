@@ -1,6 +1,6 @@
 // Sentences about plans.
-import ../rules/clock { Minute }
-import ../rules/pauses { running_at }
+import ../rules/clock { Minute, time_text }
+import ../rules/pauses { Pause, is_paused, left_of, rest_of_day }
 import ../rules/day { Orders }
 import ../rules/figures { in_words }
 import ../rules/ground { Neighbor }
@@ -14,18 +14,45 @@ pub fn machines_left(minute: Minute) -> List<Machine> {
   Machine.all.filter(machine => schedule.minutes_left(machine, minute) > 0)
 }
 
-// What has to be done to get from one set of orders to another.
-pub fn changes(from: Orders, to: Orders, minute: Minute) -> Text {
+// What has to be done to get from one set of orders to another. If `is_timed`, every pause is given
+// with its times, even one that stays as it is.
+pub fn changes(from: Orders, to: Orders, now: Minute, is_timed: Bool = false) -> Text {
   moved = List.filled_by(screens.screen_count, i => i).filter(i => from.layout[i] != to.layout[i])
-  (ran, runs) = (running_at(from.pauses, minute), running_at(to.pauses, minute))
-  changed = machines_left(minute).filter(it => ran.has(it) != runs.has(it))
+  var paused = List<Text>(), restarted = List<Text>(), cancelled = List<Text>()
+  var booked = List<Text>(), kept = List<Text>()
+  for machine in machines_left(now) {
+    (had, gets) = (left_of(from.pause_of(machine), now), left_of(to.pause_of(machine), now))
+    is_restart = is_paused(had, now) and not is_paused(gets, now)
+    if is_restart { restarted.push(machine.label) }
+
+    // A restart ends the old pause, so there's no more to say of it.
+    match (if is_restart { none } else { had }, gets) {
+      (none, none) => {}
+      (some(_), none) => cancelled.push("{machine.label}'s pause")
+      (none, some(next)) if next == rest_of_day(now) and not is_timed => paused.push(machine.label)
+      (none, some(next)) => booked.push("{machine.label} {times(next, now)}")
+      (some(last), some(next)) if last != next =>
+        booked.push("{machine.label} {times(next, now)} (not {times(last, now)})")
+      (some(_), some(next)) => if is_timed {
+        kept.push("{machine.label} paused {times(next, now)}")
+      }
+    }
+  }
+
   steps = [
     step(if moved.size == 1 { "Move screen" } else { "Move screens" }, moved.map(screens.letter)),
-    step("Pause", labels(changed.filter(it => ran.has(it)))),
-    step("Restart", labels(changed.filter(it => runs.has(it)))),
+    step("Pause", paused),
+    step("Restart", restarted),
+    step("Cancel", cancelled),
+    step("Pause", booked),
+    step("Keep", kept),
   ]
 
   steps.filter(text => not text.is_empty()).join(" ")
+}
+
+fn times(pause: Pause, now: Minute) -> Text {
+  "from {if pause.from == now { "now" } else { time_text(pause.from) }} until {time_text(pause.until)}"
 }
 
 fn step(verb: Str, names: [Text]) -> Text {
