@@ -139,7 +139,9 @@ pub fn give(chosen: Orders) {
 
 pub fn has_finished(machine: Machine) -> Bool { schedule.minutes_left(machine, @day.minute) == 0 }
 
-pub fn booking(machine: Machine) -> Pause? { pauses.left_of(@orders.pause_of(machine), @day.minute) }
+pub fn booking(machine: Machine) -> Pause? {
+  pauses.left_of(@orders.pause_of(machine), @day.minute)
+}
 
 // With none, this cancels the machine's booking.
 pub fn book(machine: Machine, pause: Pause?) { set_orders(@orders.with_pause(machine, pause)) }

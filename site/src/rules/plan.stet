@@ -87,10 +87,18 @@ pub fn sum_over(set: MachineSet, amounts: PerMachine<Size>) -> Int {
 // one that leaves this many minutes' allowance to spare, which is 2%, or about 0.1 dB.
 const spare_minutes = 12
 
+pub fn Outlook.allowance_with_margin(self) -> Int { @limit * (period - spare_minutes) }
+
 pub spec fn leaves_margin(forecast: Forecast, running: MachineSet) -> Bool {
   every outlook in forecast.outlooks {
     total_with(outlook, running) * 100 <= outlook.limit * period * 98
   }
+}
+
+pub fn Forecast.has_margin(self) -> Bool {
+  claim result == leaves_margin(self, all_machines)
+
+  @leaves(spare_minutes, all_machines)
 }
 
 // The cheapest set that leaves a margin, or failing that, the cheapest that keeps the limits at

@@ -1,0 +1,75 @@
+// What a timed plan has to be, whatever the search proposes.
+import ./clock { Minute }
+import ./day { Day, Orders }
+import ./forecast { forecast_for }
+import ./machines { Machine, all_machines }
+import ./pauses { Pause }
+import ./plan { leaves_margin }
+import ./screens { Layout }
+import ./timing { mark_minutes }
+
+// These spec functions state the rule for the claims, with its figures written out.
+pub spec fn is_on_marks(orders: Orders, now: Minute) -> Bool {
+  every machine: Machine {
+    if orders.pause_of(machine) is some(it) {
+      (it.from == now or (it.from > now and it.from % 10 == 0)) and it.until % 10 == 0
+    }
+  }
+}
+
+pub spec fn has_margin(day: Day, orders: Orders) -> Bool {
+  leaves_margin(forecast_for(day, orders), all_machines)
+}
+
+// No pause could be dropped, or shortened to the next mark at either end, and leave the margin.
+pub spec fn is_needed(day: Day, orders: Orders) -> Bool {
+  every machine: Machine {
+    if orders.pause_of(machine) is some(it) {
+      (second, last) = (it.from - it.from % 10 + 10, it.until - 10)
+      not has_margin(day, orders.with_pause(machine, none))
+        and (second >= it.until
+          or not has_margin(day, orders.with_pause(machine, Pause { ..it, from: second })))
+        and (last <= it.from
+          or not has_margin(day, orders.with_pause(machine, Pause { ..it, until: last })))
+    }
+  }
+}
+
+// The cheapest timed orders that are found for any of these layouts.
+pub fn orders_for(day: Day, layouts: [Layout]) -> Orders? {
+  claim if result is some(orders) {
+    has_margin(day, orders) and is_on_marks(orders, day.minute) and is_needed(day, orders)
+  }
+
+  trimmed(day, try timing.search(day, layouts))
+}
+
+// The search has rounded its sums, so the forecast itself has the last word.
+fn trimmed(day: Day, proposed: Orders) -> Orders? {
+  if not forecast_for(day, proposed).has_margin() { return none }
+  var orders = copy proposed
+  while shortened(day, orders) is some(shorter) { orders = shorter }
+  orders
+}
+
+// These orders with one pause dropped or shortened, if that leaves the margin.
+fn shortened(day: Day, orders: Orders) -> Orders? {
+  for machine in Machine.all {
+    pause = orders.pause_of(machine) else continue
+    next_mark = (pause.from / mark_minutes + 1) * mark_minutes
+    for shorter in [
+      none,
+      between(next_mark, pause.until),
+      between(pause.from, pause.until - mark_minutes),
+    ] {
+      other = orders.with_pause(machine, shorter)
+      if forecast_for(day, other).has_margin() { return other }
+    }
+  }
+
+  none
+}
+
+fn between(from: Int, until: Int) -> Pause? {
+  if from < until { Pause { from, until } } else { none }
+}
