@@ -1,6 +1,6 @@
 import test_tabs { BrowserTab, becomes_true, css, open_tab, role, wait }
 import ./reference { only, allowance, first_at_risk, projected_level, untouched_day }
-import ./resuming { open_diary }
+import ./resuming { go_on_to, open_diary }
 import ./rules/advice
 import ./rules/clock { at }
 import ./rules/day { Orders, first_orders }
@@ -25,8 +25,8 @@ test "the clock stops at the very minute when a plan that only just complies goe
   expect time_text(day.minute) == "09:33"
 
   tab = open_diary(Diary { day: 2 })
-  for label in ["Apply choice 1", "Restart Drill 3", "Pause Truck 1"] { tab.click(label) }
-  expect tab.texts(css(".advice h2")) == ["On course for every limit"]
+  for label in ["Apply choice 2", "Restart Drill 3", "Pause Truck 1"] { tab.click(label) }
+  expect tab.texts(css(".own .mark")) == ["Complies"]
   tab.click(each("Run clock", "+30 min"))
   wait(2s)
   expect tab.texts(role(:timer)) == ["09:33"] and tab.is_visible("Run clock")
@@ -39,18 +39,22 @@ test "the clock stops at the very minute when a plan that only just complies goe
   expect tab.texts(css(".neighbor.over .average")) == over.map(it => (it.limit + 0.1).to_fixed(1))
 }
 
-test "the clock stops for a saving of just over $300, and not for one of just under" {
-  tab = open_diary(Diary { day: 19 })
+test "the clock stops for a timed choice's saving of $300, and not for a smaller one" {
+  tab = open_tab("/")
   tab.click("Apply choice 1")
-  for _ in 0..6 { _ = skip(tab) }
-  expect skip(tab) == "12:40" and tab.texts(css(".advice h2")) == ["You could lose $310 less"]
-  expect skip(tab) == "12:47" and tab.texts(css(".advice h2")) == ["You could lose $303 less"]
+  go_on_to(tab, "10:23")
+  expect tab.texts(css(".own .loss, .choice .loss")) == ["$1,770", "$1,500"]
+  expect tab.count(css(".toast")) == 0
+  expect skip(tab) == "10:24" and tab.texts(css(".advice h2")) == ["You could lose $300 less"]
+  expect tab.has_text(css(".best .steps"), "Timed")
 
-  // The saving is $299 at 12:51, and shrinks until the search at 13:00 finds a better one.
-  expect skip(tab) == "13:00" and tab.texts(css(".advice h2")) == ["You could lose $610 less"]
+  // The saving shrinks, and then grows again.
+  expect skip(tab) == "10:54" and tab.texts(css(".advice h2")) == ["On course for every limit"]
+  expect skip(tab) == "11:02" and tab.texts(css(".advice h2")) == ["You could lose $302 less"]
 }
 
 test "the clock stops when a cheaper choice turns up, and goes on if that's ignored" {
+  set_time_limit(120s)
   tab = open_tab("/")
   tab.click("Apply choice 1")
   tab.click("Fast")
@@ -67,12 +71,12 @@ test "the clock stops when a cheaper choice turns up, and goes on if that's igno
 }
 
 test "a running clock stops at once if the officer's own order calls for it" {
-  (order, reason) = each(
-    ("Restart Drill 3", "your plan now goes over a limit"),
-    ("Pause Breaker 1", "there's a cheaper way to keep the limits"),
+  (choice, order, reason) = each(
+    (2, "Restart Drill 3", "your plan now goes over a limit"),
+    (1, "Pause Breaker 1", "there's a cheaper way to keep the limits"),
   )
   tab = open_tab("/")
-  tab.click("Apply choice 1")
+  tab.click("Apply choice {choice}")
   tab.click("Run clock")
   wait(1100ms)
   tab.click(order)
@@ -96,6 +100,7 @@ test "a running clock goes on when an order brings the plan within the limits" {
 }
 
 test "skipping ahead stops short at the minute when a limit comes to be at risk" {
+  set_time_limit(120s)
   tab = open_tab("/")
   for _ in 0..13 { tab.click("+30 min") }
   stopped_at = time_text(first_at_risk().0)
@@ -137,7 +142,7 @@ test "the clock stops for each limit that comes to be at risk, and not just for 
 
 test "the clock stops when an order sends a second neighbor over" {
   tab = open_tab("/")
-  for label in ["Apply choice 1", "Restart Drill 3", "Run clock"] { tab.click(label) }
+  for label in ["Apply choice 2", "Restart Drill 3", "Run clock"] { tab.click(label) }
   wait(1100ms)
   expect tab.count(css(".neighbor.over")) == 1
   tab.click("Restart Breaker 3")

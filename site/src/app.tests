@@ -51,7 +51,7 @@ test "a reload keeps the day's number, and time that passed with no new orders" 
 
 test "a reload brings back the day, and a move that hasn't been paid for yet" {
   tab = open_tab("/")
-  tab.click("Apply choice 2")
+  tab.click("Apply choice 3")
   tab.click("+30 min")
   tab.click("Pause Truck 1")
   tab.press_in("Screen A", "right")

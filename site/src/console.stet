@@ -11,6 +11,7 @@ import ./rules/placing
 import ./rules/schedule
 import ./rules/screens { Layout, Screen }
 import ./rules/stopping
+import ./rules/timing
 
 const minutes_between_searches = 10
 
@@ -37,8 +38,9 @@ pub live running = pauses.running_at(@orders.pauses, @day.minute)
 // Searching for layouts is slow, so it's done only now and then. Whether they keep the limits is
 // worked out afresh after every change.
 var proposed: List<Layout> = placing.search(@day, @orders.layout, @saved.value.proposed)
+var timed_layout = best_timed_layout(@saved.value.timed_layout else @day.layout)
 
-live review = advice.review(@day, @orders, @proposed)
+live review = advice.review(@day, @orders, @proposed, @timed_layout)
 
 pub live forecast = @review.forecast
 pub live is_within = @review.is_within
@@ -49,13 +51,14 @@ pub live standing = @review.standing
 pub live act_by = @review.act_by
 
 task save {
-  restart on @day.minute, @day.world.seed, @changes, @proposed
+  restart on @day.minute, @day.world.seed, @changes, @proposed, @timed_layout
 
   @saved.set(Diary {
     day: @day.world.seed,
     minute: @day.minute,
     changes: @changes,
     proposed: @proposed,
+    timed_layout: @timed_layout,
   })
 }
 
@@ -104,7 +107,15 @@ fn stop_for_news(before: Review) -> Bool {
   true
 }
 
-fn search_layouts() { @proposed = placing.search(@day, @orders.layout, @proposed) }
+fn search_layouts() {
+  @proposed = placing.search(@day, @orders.layout, @proposed)
+  @timed_layout = best_timed_layout(@timed_layout)
+}
+
+// The one that was `found` before is tried again, so that a search can't lose it.
+fn best_timed_layout(found: Layout) -> Layout {
+  timing.search(@day, [found] + @proposed)?.layout else found
+}
 
 action search_layouts_soon() {
   restart if running
@@ -173,6 +184,7 @@ pub fn start_day(number: Int) {
   @day = Diary { day: number }.replay()
   @changes = []
   @proposed = []
+  @timed_layout = @day.layout
   alerts.withdraw_dangers()
   search_layouts()
 }

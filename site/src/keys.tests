@@ -31,8 +31,8 @@ test "holding N down doesn't carry the day on past a stop" {
   for key in ["a", "n"] { tab.press(key) }
   tab.key_down("n")
   for _ in 0..3 { tab.key_repeat("n") }
-  expect tab.is_visible("Stopped at 10:20: there's a cheaper way to keep the limits.")
-  expect tab.texts(role(:timer)) == ["10:20"]
+  expect tab.is_visible("Stopped at 10:24: there's a cheaper way to keep the limits.")
+  expect tab.texts(role(:timer)) == ["10:24"]
 }
 
 test "a held key does its work once, whichever shortcut or control it's for" {

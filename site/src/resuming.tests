@@ -1,7 +1,7 @@
-// Lets a page test begin at any moment of any day, and go on to any other.
+// What the page tests share, such as beginning at any moment of any day.
 import json
 import test_tabs { BrowserTab, css, open_tab, role, wait }
-import ./rules/clock { read_time }
+import ./rules/clock { read_time, time_text }
 import ./rules/diary { Diary }
 import ./rules/machines { Machine }
 
@@ -36,4 +36,16 @@ pub fn book(tab: BrowserTab, machine: Machine, from: Str, until: Str) {
   tab.type("From", from)
   tab.type("Until", until)
   tab.click("Book pause")
+}
+
+// The times at which each part of this kind on a strip is drawn to start and to end.
+pub fn drawn(tab: BrowserTab, machine: Machine, kind: Str) -> List<Text> {
+  strip = ".strips .strip.tone-{machine.name}"
+  whole = tab.bounding_box(css(strip))
+  List.filled_by(tab.count(css("{strip} .{kind}")), i => {
+    part = tab.bounding_box(css("{strip} :nth-child({i + 1} of .{kind})"))
+    [part.x, part.x + part.width]
+      .map(x => time_text(((x - whole.x) * 600.0 / whole.width).round().to_int_clamped(0, 600)))
+      .join("-")
+  })
 }

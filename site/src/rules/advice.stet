@@ -9,6 +9,7 @@ import ./pauses
 import ./plan { Forecast, keeps_limits, production_lost }
 import ./schedule { pause_cost }
 import ./screens { Layout }
+import ./timed
 
 // Orders that can be recommended, and their forecast. `loss` is the production that they'd lose
 // from now on.
@@ -16,6 +17,7 @@ pub type Choice {
   pub readonly orders: Orders,
   pub readonly forecast: Forecast,
   pub readonly loss: Int,
+  pub readonly is_timed: Bool = false,
 }
   claim keeps_limits(@forecast, all_machines)
 
@@ -36,6 +38,7 @@ pub fn choice_with(day: Day, layout: Layout) -> Choice? {
   claim (result is none) == (best is none)
   claim if result is some(choice) {
     best is some(running)
+      and not choice.is_timed
       and choice.orders == whole_day(day, layout, running)
       and choice.forecast == forecast_for(day, choice.orders)
       and choice.loss == loss_of(day, choice.orders)
@@ -45,14 +48,29 @@ pub fn choice_with(day: Day, layout: Layout) -> Choice? {
   Choice { orders, forecast: forecast_for(day, orders), loss: loss_of(day, orders) }
 }
 
+// The best that has been found for pauses of any length, with the screens in one of these layouts.
+pub fn timed_choice(day: Day, layouts: [Layout]) -> Choice? {
+  claim if result is some(choice) {
+    choice.is_timed
+      and choice.forecast == forecast_for(day, choice.orders)
+      and choice.loss == loss_of(day, choice.orders)
+      and timed.has_margin(day, choice.orders)
+      and timed.is_on_marks(choice.orders, day.minute)
+      and timed.is_needed(day, choice.orders)
+  }
+
+  orders = try timed.orders_for(day, layouts)
+  Choice { orders, forecast: forecast_for(day, orders), loss: loss_of(day, orders), is_timed: true }
+}
+
 pub spec fn is_cheapest_first(listed: [Choice]) -> Bool {
   every later in 0..listed.size {
     every earlier in 0..later { listed[earlier].loss < listed[later].loss }
   }
 }
 
-// The choices, with the cheapest first. `layouts` should begin with the present one and go on to
-// those that move more screens. Each is offered only if it's cheaper than all before it.
+// The whole-day choices, with the cheapest first. `layouts` should begin with the present one and
+// go on to those that move more screens. Each is offered only if it's cheaper than all before it.
 pub fn choices(day: Day, layouts: [Layout]) -> List<Choice> {
   claim every choice in result { keeps_limits(forecast_for(day, choice.orders), all_machines) }
 
@@ -78,27 +96,26 @@ pub fn choices(day: Day, layouts: [Layout]) -> List<Choice> {
 // A saving of less than this many dollars isn't worth a stop, or doing without the margin.
 const worthwhile_saving = 300
 
-// The cheapest set that keeps the limits with the first choice's screens, if it saves enough.
-pub fn without_margin(day: Day, first: Choice) -> Choice? {
+// The cheapest set that keeps the limits with these screens, if it costs enough less than `least`.
+pub fn without_margin(day: Day, layout: Layout, least: Int) -> Choice? {
   claim if result is some(choice) {
-    choice.orders.layout == first.orders.layout
+    choice.orders.layout == layout
       and choice.forecast == forecast_for(day, choice.orders)
       and choice.loss == loss_of(day, choice.orders)
-      and choice.loss <= first.loss - 300
+      and choice.loss <= least - 300
   }
 
   claim every running: MachineSet {
-    other = whole_day(day, first.orders.layout, running)
+    other = whole_day(day, layout, running)
     loss = loss_of(day, other)
-    if keeps_limits(forecast_for(day, other), all_machines) and loss <= first.loss - 300 {
+    if keeps_limits(forecast_for(day, other), all_machines) and loss <= least - 300 {
       result is some(choice) and choice.loss <= loss
     }
   }
 
-  layout = first.orders.layout
   orders = whole_day(day, layout, try unpaused_forecast(day, layout).cheapest_set())
   loss = loss_of(day, orders)
-  if first.loss - loss < worthwhile_saving { return none }
+  if least - loss < worthwhile_saving { return none }
   Choice { orders, forecast: forecast_for(day, orders), loss }
 }
 
@@ -140,16 +157,18 @@ pub type Review {
   claim (@act_by is not none) == (@standing == :over)
   claim if @act_by is not none { @choices.size > 0 }
 
-// The choices have the screens where the orders put them, where they stand, or as `proposed`.
-pub fn review(day: Day, orders: Orders, proposed: [Layout]) -> Review {
+// The choices have the screens where the orders put them, where they stand, or as they've been
+// proposed: `proposed` is for the whole-day choices, and `timed_layout` for the timed one.
+pub fn review(day: Day, orders: Orders, proposed: [Layout], timed_layout: Layout) -> Review {
   spec layouts = [orders.layout, day.layout] + proposed
+  spec timed_plan = timed_choice(day, [orders.layout, day.layout, timed_layout])
   claim result.forecast == forecast_for(day, orders)
   claim result.is_within == keeps_limits(result.forecast, all_machines)
   claim result.loss == loss_of(day, orders)
   claim result.minute == day.minute and result.act_by == deadline.act_by(day, orders)
 
   claim every choice in result.choices {
-    choice_with(day, choice.orders.layout) == choice
+    choice == (if choice.is_timed { timed_plan } else { choice_with(day, choice.orders.layout) })
       and keeps_limits(forecast_for(day, choice.orders), all_machines)
       and (choice.loss < result.loss or not result.is_within)
   }
@@ -162,8 +181,21 @@ pub fn review(day: Day, orders: Orders, proposed: [Layout]) -> Review {
     }
   }
 
+  // The timed plan is listed exactly when it beats all the others, and then it comes first.
+  claim every i in 1..result.choices.size { not result.choices[i].is_timed }
+  claim if timed_plan is some(plan) {
+    (result.choices.first() == plan)
+      == ((plan.loss < result.loss or not result.is_within) and every layout in layouts {
+        if choice_with(day, layout) is some(other) { plan.loss < other.loss }
+      })
+  }
+
   claim result.no_margin
-    == if result.standing == :over { without_margin(day, result.choices[0]) } else { none }
+    == if result.standing == :over {
+      without_margin(day, choices(day, layouts)[0].orders.layout, result.choices[0].loss)
+    } else {
+      none
+    }
 
   // The harm: doing without the margin never means going over a limit.
   claim if result.no_margin is some(choice) {
@@ -182,9 +214,10 @@ pub fn review(day: Day, orders: Orders, proposed: [Layout]) -> Review {
 
   forecast = forecast_for(day, orders)
   (is_within, loss) = (forecast.is_within(), loss_of(day, orders))
+  whole_days = choices(day, [orders.layout, day.layout] + proposed)
 
   // While the officer's own plan keeps the limits, only a cheaper one is worth offering.
-  offered = choices(day, [orders.layout, day.layout] + proposed)
+  offered = with_timed(whole_days, timed_choice(day, [orders.layout, day.layout, timed_layout]))
     .filter(choice => not is_within or choice.loss < loss)
   prove every choice in offered { keeps_limits(forecast, no_machines) } by {
     silence_would_do(choice.forecast, all_machines, forecast)
@@ -200,9 +233,21 @@ pub fn review(day: Day, orders: Orders, proposed: [Layout]) -> Review {
     is_within,
     loss,
     choices: offered,
-    no_margin: if is_within or offered.is_empty() { none } else { without_margin(day, offered[0]) },
+    no_margin: if is_within or whole_days.is_empty() {
+      none
+    } else {
+      without_margin(day, whole_days[0].orders.layout, offered[0].loss)
+    },
     standing: standing(is_within, loss, offered),
     act_by: deadline.act_by(day, orders),
+  }
+}
+
+fn with_timed(whole_days: [Choice], found: Choice?) -> List<Choice> {
+  if found is some(choice) and whole_days.all(other => choice.loss < other.loss) {
+    [choice] + whole_days
+  } else {
+    whole_days
   }
 }
 

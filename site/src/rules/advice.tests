@@ -4,14 +4,18 @@ import ./day { first_orders }
 import ./ground { Neighbor }
 import ./placing
 import ./screens { first_layout }
+import ./timing
 
 fn offered_now(day: Day, layout: Layout) -> List<Choice> {
   choices(day, placing.proposals(day, layout))
 }
 
-fn standing_of(day: Day, orders: Orders) -> Standing {
-  review(day, orders, placing.proposals(day, orders.layout)).standing
+fn review_of(day: Day, orders: Orders) -> Review {
+  proposed = placing.proposals(day, orders.layout)
+  review(day, orders, proposed, timing.search(day, proposed)?.layout else day.layout)
 }
+
+fn standing_of(day: Day, orders: Orders) -> Standing { review_of(day, orders).standing }
 
 test "moving screens saves production, and pausing alone is offered for comparison" {
   day = untouched_day(at(9, minutes: 30))
@@ -23,7 +27,8 @@ test "a plan is over, or wasteful, or as good as the advice" {
   day = untouched_day(at(9, minutes: 30))
   expect standing_of(day, first_orders) == :over
   expect standing_of(day, only(no_machines)) == :could_save
-  expect standing_of(day, offered_now(day, first_layout)[0].orders) == :within
+  expect standing_of(day, offered_now(day, first_layout)[0].orders) == :could_save
+  expect standing_of(day, review_of(day, first_orders).choices[0].orders) == :within
 }
 
 test "a saving is worth stopping for from $300" {
@@ -40,7 +45,7 @@ test "nothing is offered once even a silent site is projected over" {
 
 test "a choice that's left to stand loses just what it said, and keeps every limit" {
   var day = untouched_day(at(11), seed: each(1..=3))
-  choice = offered_now(day, first_layout)[0]
+  choice = review_of(day, first_orders).choices[each(0, 1)]
   while not day.is_over() { day.advance(choice.orders) }
   expect day.lost() == choice.loss
   expect day.ledgers.all(ledger => ledger.used <= ledger.allowance())
@@ -48,9 +53,16 @@ test "a choice that's left to stand loses just what it said, and keeps every lim
 
 test "an officer who takes the advice every half hour ends within every limit" {
   var day = untouched_day(at(9, minutes: 30), seed: each(1..=12)), orders = first_orders
+  takes_timed = each(false, true)
   while not day.is_over() {
     if day.minute % 30 == 0 and standing_of(day, orders) != :within {
-      orders = offered_now(day, orders.layout)[0].orders
+      offered = if takes_timed {
+        review_of(day, orders).choices
+      } else {
+        offered_now(day, orders.layout)
+      }
+
+      orders = offered[0].orders
     }
 
     day.advance(orders)
@@ -61,9 +73,9 @@ test "an officer who takes the advice every half hour ends within every limit" {
 }
 
 test "the choice with no margin is the cheapest that the slow sums allow, if that saves $300" {
-  day = untouched_day(each(at(9, minutes: 30), at(13)), seed: each(1..=6))
-  found = review(day, first_orders, placing.proposals(day, first_layout))
-  first = found.choices[0]
+  day = untouched_day(each(at(9, minutes: 30), at(13), at(13, minutes: 10)), seed: each(1..=8))
+  found = review_of(day, first_orders)
+  first = offered_now(day, first_layout)[0]
   var least = first.loss
   for bits in 0..256 {
     orders = whole_day(day, first.orders.layout, MachineSet { bits: u8(bits) })
@@ -73,12 +85,13 @@ test "the choice with no margin is the cheapest that the slow sums allow, if tha
     }
   }
 
-  expect found.no_margin?.loss == if first.loss - least >= 300 { some(least) } else { none }
+  saves_enough = found.choices.all(choice => choice.loss - least >= 300)
+  expect found.no_margin?.loss == if saves_enough { some(least) } else { none }
 }
 
 test "doing without the margin is offered from a saving of $300" {
   day = untouched_day(at(9, minutes: 30), seed: 2)
   first = offered_now(day, first_layout)[0]
-  expect without_margin(day, Choice { ..first, loss: 3510 + 299 }) is none
-  expect without_margin(day, Choice { ..first, loss: 3510 + 300 })?.loss == 3510
+  expect without_margin(day, first.orders.layout, 3510 + 299) is none
+  expect without_margin(day, first.orders.layout, 3510 + 300)?.loss == 3510
 }

@@ -10,16 +10,18 @@ pub const arrival = at(9, minutes: 30)
 pub data Change { minute: Minute, orders: Orders }
 pub Change is Json
 
-// `proposed` has the layouts on offer, which a new search might not find again.
+// `proposed` and `timed_layout` are the layouts on offer, which a new search might not find again.
 pub data Diary {
   day: Int = 1,
   minute: Minute = arrival,
   changes: List<Change> = [],
   proposed: List<Layout> = [],
+  timed_layout: Layout? = none,
 }
   where minute >= arrival
     and changes.all(change => change.minute <= minute and is_on_site(change.orders.layout))
     and proposed.all(is_on_site)
+    and (timed_layout.map(is_on_site) else true)
 
 pub Diary is Json { is_saved = true }
 

@@ -33,8 +33,18 @@ type Noise = [F64; neighbor_count]
 // What a machine will have earned and added by the start of a slot, if it isn't paused.
 data Tally { earnings: Int = 0, noise: Noise = [0.0; neighbor_count] }
 
-// Each machine's tallies, up to one for the period's end.
-type Tallies = List<List<Tally>>
+// One machine's work from now on. The last tally is for the period's end.
+data Work { tallies: List<Tally>, stints: List<Slots> }
+
+fn Work.whole_day(self) -> Slots { Slots { until: @tallies.size - 1 } }
+
+fn Work.earnings(self, slots: Slots) -> Int {
+  @tallies[slots.until].earnings - @tallies[slots.from].earnings
+}
+
+fn Work.noise(self, slots: Slots, neighbor: Int) -> F64 {
+  @tallies[slots.until].noise[neighbor] - @tallies[slots.from].noise[neighbor]
+}
 
 // `excess` is the noise that has still to be saved to leave the margin.
 data Draft {
@@ -57,32 +67,32 @@ pub fn search(day: Day, layouts: [Layout]) -> Orders? {
 fn pauses_for(day: Day, layout: Layout) -> Pauses? {
   forecast = unpaused_forecast(day, layout)
   running = try forecast.recommended_set()
-  tallies = Machine.all.map(machine => tallies_of(day, layout, machine))
+  site = Machine.all.map(machine => work_of(day, layout, machine))
   var unpaused = Draft {}
   for i, outlook in forecast.outlooks {
     room = outlook.allowance_with_margin() - outlook.projected(running: no_machines)
     if room < 0 { return none }
     unpaused.excess[i] = -F64(room) / F64(outlook.allowance())
-    for tally in tallies { unpaused.excess[i] += tally[tally.size - 1].noise[i] }
+    for work in site { unpaused.excess[i] += work.noise(work.whole_day(), i) }
   }
 
   // The search starts once from no pauses, and once from the best whole-day ones.
   var whole_day = copy unpaused
   for i, machine in Machine.all {
-    if running.has(machine) { continue }
-    whole_day.set(tallies, i, Slots { until: tallies[i].size - 1 })
+    if not running.has(machine) { whole_day.set(site, i, site[i].whole_day()) }
   }
 
-  drafts = [unpaused, whole_day].filter_map(it => it.settled(tallies, day.minute))
+  drafts = [unpaused, whole_day].filter_map(it => it.settled(site))
   best = try drafts.min_by(it => it.loss)
   per_machine(machine => best.paused[Int(machine)].pause(day.minute))
 }
 
 // Each slot's noise is rounded up, so a draft is never thought quieter than its forecast.
-fn tallies_of(day: Day, layout: Layout, machine: Machine) -> List<Tally> {
+fn work_of(day: Day, layout: Layout, machine: Machine) -> Work {
+  first_slot = day.minute / mark_minutes
   walls = walls_of(layout)
   var tallies: List<Tally> = [Tally {}]
-  for slot in 0..period / mark_minutes - day.minute / mark_minutes {
+  for slot in 0..period / mark_minutes - first_slot {
     from = slot_start(day.minute, slot)
     afterward = rest_of_day(slot_start(day.minute, slot + 1))
     sources = sources_left(day.estimate, machine, from, afterward)
@@ -95,37 +105,35 @@ fn tallies_of(day: Day, layout: Layout, machine: Machine) -> List<Tally> {
     tallies.push(tally)
   }
 
-  tallies
-}
+  stints = schedule.work_left(machine, day.minute, none).map(it => Slots {
+    from: it.from / mark_minutes - first_slot,
+    until: it.until.ceil_div(mark_minutes) - first_slot,
+  })
 
-fn earnings_in(slots: Slots, tally: [Tally]) -> Int {
-  tally[slots.until].earnings - tally[slots.from].earnings
-}
-
-fn noise_in(slots: Slots, tally: [Tally], neighbor: Int) -> F64 {
-  tally[slots.until].noise[neighbor] - tally[slots.from].noise[neighbor]
+  Work { tallies, stints }
 }
 
 fn Draft.fits(self) -> Bool { @excess.all(it => it <= 0.0) }
 
-fn Draft.set(edit self, tallies: Tallies, machine: Int, slots: Slots) {
-  (was, tally) = (@paused[machine], tallies[machine])
-  @loss += earnings_in(slots, tally) - earnings_in(was, tally)
-  for i in 0..neighbor_count { @excess[i] -= noise_in(slots, tally, i) - noise_in(was, tally, i) }
+fn Draft.set(edit self, site: [Work], machine: Int, slots: Slots) {
+  (was, work) = (@paused[machine], site[machine])
+  @loss += work.earnings(slots) - work.earnings(was)
+  for i in 0..neighbor_count { @excess[i] -= work.noise(slots, i) - work.noise(was, i) }
+
   @paused[machine] = slots
 }
 
 // Makes the draft fit, and then changes one pause at a time and mends the rest, for as long as that
 // makes it cheaper.
-fn Draft.settled(self, tallies: Tallies, now: Minute) -> Draft? {
-  var best = try @mended(tallies, none)
+fn Draft.settled(self, site: [Work]) -> Draft? {
+  var best = try @mended(site, none)
   loop {
     before = best.loss
-    for i, machine in Machine.all {
-      for slots in cuts(best.paused[i]) + whole_stints(machine, now) {
+    for i, work in site {
+      for slots in cuts(best.paused[i]) + work.whole_stints() {
         var changed = copy best
-        changed.set(tallies, i, slots)
-        if changed.mended(tallies, i) is some(other) and other.loss < best.loss { best = other }
+        changed.set(site, i, slots)
+        if changed.mended(site, i) is some(other) and other.loss < best.loss { best = other }
       }
     }
 
@@ -146,17 +154,11 @@ fn cuts(slots: Slots) -> List<Slots> {
   found
 }
 
-// The pauses that cover one of a machine's stints, or several in a row.
-fn whole_stints(machine: Machine, now: Minute) -> List<Slots> {
-  stints = schedule.work_left(machine, now, none)
+// The pauses that cover one stint, or several in a row.
+fn Work.whole_stints(self) -> List<Slots> {
   var found = List<Slots>()
-  for i, first in stints {
-    for last in stints[i..] {
-      found.push(Slots {
-        from: first.from / mark_minutes - now / mark_minutes,
-        until: last.until.ceil_div(mark_minutes) - now / mark_minutes,
-      })
-    }
+  for i, first in @stints {
+    for last in @stints[i..] { found.push(Slots { from: first.from, until: last.until }) }
   }
 
   found
@@ -164,56 +166,63 @@ fn whole_stints(machine: Machine, now: Minute) -> List<Slots> {
 
 // Lengthens pauses until the draft fits, and then takes back what wasn't needed. The `held`
 // machine's pause is never lengthened, and is the last to be shortened.
-fn Draft.mended(take self, tallies: Tallies, held: Int?) -> Draft? {
+fn Draft.mended(take self, site: [Work], held: Int?) -> Draft? {
   while not @fits() {
-    (machine, slots) = try @best_step(tallies, held)
-    @set(tallies, machine, slots)
+    (machine, slots) = try @best_step(site, held)
+    @set(site, machine, slots)
   }
 
   for machine in 0..machine_count {
-    if machine != held { @shorten(tallies, machine) }
+    if machine != held { @shorten(site, machine) }
   }
 
-  if held is some(machine) { @shorten(tallies, machine) }
+  if held is some(machine) { @shorten(site, machine) }
   self
 }
 
-// Slots in one place differ by rounding, so those that are this close count as equally good.
-const near_tie = 0.9999
-
-// The pause that takes in one more slot of work, and does the most good for each dollar. A later
-// slot wins a tie, since the forecast leans loud and a late pause may turn out not to be needed.
-fn Draft.best_step(self, tallies: Tallies, held: Int?) -> (Int, Slots)? {
+// The pause that takes in one more slot of work, and does the most good for each dollar.
+fn Draft.best_step(self, site: [Work], held: Int?) -> (Int, Slots)? {
   var best: (Int, Slots)? = none, most = 0.0
-  for machine, tally in tallies {
+  for machine, work in site {
     if machine == held { continue }
     was = @paused[machine]
-    already_lost = earnings_in(was, tally)
-    for slot in 0..tally.size - 1 {
-      step = Slots { from: slot, until: slot + 1 }
-      longer = if was.is_empty() { step } else { Slots { from: min(was.from, slot), until: max(was.until, slot + 1) } }
-      cost = earnings_in(step, tally)
-      if cost == 0 or earnings_in(longer, tally) != already_lost + cost { continue }
+    for stint in work.stints {
+      longer = lengthened(was, stint) else continue
+      cost = F64(work.earnings(longer) - work.earnings(was))
 
       // The farther over a neighbor is, the more their relief counts.
       var good = 0.0
       for i, excess in @excess {
-        if excess > 0.0 { good += excess * min(excess, noise_in(step, tally, i)) / F64(cost) }
+        if excess > 0.0 {
+          good += excess * min(excess, work.noise(longer, i) - work.noise(was, i))
+        }
       }
 
-      if good >= most * near_tie { (best, most) = ((machine, longer), good) }
+      if good > most * cost { (best, most) = ((machine, longer), good / cost) }
     }
   }
 
   best
 }
 
-fn Draft.shorten(edit self, tallies: Tallies, machine: Int) {
+// The pause with one more slot of this stint, if there is one. It grows from the stint's end, since
+// the forecast leans loud and a late pause may turn out not to be needed.
+fn lengthened(was: Slots, stint: Slots) -> Slots? {
+  if was.is_empty() { return Slots { ..stint, from: stint.until - 1 } }
+  if stint.from < was.from { return Slots { ..was, from: min(was.from, stint.until) - 1 } }
+  if stint.until > was.until {
+    return Slots { ..was, until: max(was.until, stint.from) + 1 }
+  }
+
+  none
+}
+
+fn Draft.shorten(edit self, site: [Work], machine: Int) {
   for (later, sooner) in [(1, 0), (0, 1)] {
     while not @paused[machine].is_empty() {
       was = @paused[machine]
       var shorter = copy self
-      shorter.set(tallies, machine, Slots { from: was.from + later, until: was.until - sooner })
+      shorter.set(site, machine, Slots { from: was.from + later, until: was.until - sooner })
       if not shorter.fits() { break }
       self = shorter
     }

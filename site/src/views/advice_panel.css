@@ -20,6 +20,7 @@ li {
 .choice:hover { border-color: var(--screen) }
 .best { background: #ffc93314; border-color: #ffc93366 }
 .steps { grid-area: steps; font-size: 0.93rem; line-height: 1.3 }
+.timed { padding: 0 6px; border-radius: 4px; background: #6ff0ff26; color: var(--screen) }
 .warning { grid-area: 3 / 1 / auto / -1; font-size: 0.85rem }
 .warning strong { margin-right: 4px; color: var(--hi-vis) }
 .fleet { grid-area: fleet; display: flex; flex-wrap: wrap; gap: 3px }

@@ -97,14 +97,15 @@ pub view AdvicePanel() {
     </ul>
     if console.choices.is_empty() { <NothingToOffer/> }
     if console.standing == :beyond_help { <PauseEverything/> }
-    if console.choices.size <= 1 or coming_up.has_bookings { <ComingUp/> }
+    if console.choices.count(it => not it.is_timed) <= 1 or coming_up.has_bookings { <ComingUp/> }
   </section>
 }
 
 const no_margin_warning = "It only just fits, so a loud minute could send it over again."
 
 view ChoiceRow(index: Int, choice: Choice) {
-  live steps = wording.changes(console.orders, choice.orders, console.day.minute)
+  live steps =
+    wording.changes(console.orders, choice.orders, console.day.minute, is_timed: choice.is_timed)
   live has_no_margin = index == console.choices.size
 
   <li
@@ -113,7 +114,10 @@ view ChoiceRow(index: Int, choice: Choice) {
     on.pointerenter={@pointed_at = index}
     on.pointerleave={@pointed_at = none}
   >
-    <p class="steps">{@steps}</p>
+    <p class="steps">
+      if choice.is_timed { <strong class="timed">"Timed"</strong>" " }
+      {@steps}
+    </p>
     if @has_no_margin {
       <p class="warning faint"><strong>"No margin"</strong>" {no_margin_warning}"</p>
     }
@@ -124,7 +128,13 @@ view ChoiceRow(index: Int, choice: Choice) {
       class.primary={index == 0}
       aria-label="Apply choice {index + 1}"
       aria-description={
-        if @has_no_margin { "{@steps} No margin. {no_margin_warning}" } else { @steps }
+        if @has_no_margin {
+          "{@steps} No margin. {no_margin_warning}"
+        } else if choice.is_timed {
+          "Timed. {@steps}"
+        } else {
+          @steps
+        }
       }
       on.focus={@pointed_at = index}
       on.blur={@pointed_at = none}

@@ -1,6 +1,6 @@
 import test_tabs { BrowserTab, css, open_tab, wait }
 import ../reference { only, first_at_risk, last_minute_to_pause, projected_level, untouched_day }
-import ../resuming { book, open_diary }
+import ../resuming { book, drawn, open_diary }
 import ../rules/clock { at }
 import ../rules/day { Orders, first_orders }
 import ../rules/diary { Diary }
@@ -14,6 +14,7 @@ test "the choices come cheapest first, and each costs what its words add up to" 
   tab = open_tab("/")
   expect headline_of(tab) == "4 neighbors are heading over their limits"
   expect tab.texts(css(".choice .steps")) == [
+    "Timed Move screens A, B and C. Pause Breaker 3 from 14:10 until 18:00, Drill 3 from 11:00 until 13:30 and Truck 2 from 16:50 until 17:00.",
     "Move screens A, B and C. Pause Breaker 3 and Drill 3.",
     "Move screens B and C. Pause Breaker 2 and Breaker 3.",
     "Move screen B. Pause Breaker 1 and Breaker 3.",
@@ -22,10 +23,12 @@ test "the choices come cheapest first, and each costs what its words add up to" 
 
   // From 09:30, these machines have this many minutes of work, at so many dollars each.
   (b1, b2, b3, d3) = (490 * 9, 470 * 7, 450 * 5, 440 * 4)
+  timed = 360 + 230 * 5 + 150 * 4 + 10 * 2
   expect tab.texts(css(".choice .loss"))
-    == [360 + b3 + d3, 240 + b2 + b3, 120 + b1 + b3, b1 + b3 + d3].map(dollars)
-  expect tab.texts(css(".best .tag-chip.off")) == ["B3", "D3"]
-  expect tab.attribute(css(".best .fleet"), "aria-label")
+    == [timed, 360 + b3 + d3, 240 + b2 + b3, 120 + b1 + b3, b1 + b3 + d3].map(dollars)
+  expect tab.texts(css(".best .tag-chip.part")) == ["B3", "D3", "T2"]
+  expect tab.texts(css(".best + li .tag-chip.off")) == ["B3", "D3"]
+  expect tab.attribute(css(".best + li .fleet"), "aria-label")
     == "Running: Breaker 1, Breaker 2, Drill 1, Drill 2, Truck 1 and Truck 2"
 }
 
@@ -46,7 +49,7 @@ test "no set of pauses that's cheaper than the one offered leaves every neighbor
 
 test "each choice brings every neighbor within their limit, for the price that it showed" {
   tab = open_tab("/")
-  number = each(1..=4)
+  number = each(1..=5)
   price = tab.texts(css(".choice .loss"))[number - 1]
   tab.click("Apply choice {number}")
   for i, average in tab.texts(css(".average")) {
@@ -59,32 +62,34 @@ test "each choice brings every neighbor within their limit, for the price that i
 
 test "a wasteful plan is told what it could save, and one that's over is told who suffers" {
   tab = open_tab("/")
-  tab.click("Apply choice 4")
-  expect headline_of(tab) == "You could lose $4,050 less"
-  tab.click("Apply choice 1")
-  expect headline_of(tab) == "On course for every limit" and tab.count(css(".choice")) == 0
+  tab.click("Apply choice 5")
+  expect headline_of(tab) == "You could lose $6,290 less"
+  tab.click("Apply choice 2")
+  expect headline_of(tab) == "You could lose $2,240 less"
+  expect tab.count(css(".choice")) == 1 and tab.count(css(".timed")) == 1
   tab.click("Restart Drill 3")
   expect headline_of(tab) == "Birch House is heading over its limit"
+  tab.click("Apply choice 1")
+  expect headline_of(tab) == "On course for every limit" and tab.count(css(".choice")) == 0
 }
 
 test "pointing at a choice shows where its screens would go, and moves nothing" {
   tab = open_tab("/")
-  tab.hover("Apply choice 2")
-  expect tab.count(css(".ghost-screen")) == 2 and tab.count(css(".was")) == 0
   tab.hover("Apply choice 3")
+  expect tab.count(css(".ghost-screen")) == 2 and tab.count(css(".was")) == 0
+  tab.hover("Apply choice 4")
   ghost = tab.attribute(css(".ghost-screen"), "transform")
-  tab.click("Apply choice 3")
+  tab.click("Apply choice 4")
   expect tab.attribute("Screen B", "transform") == ghost and tab.count(css(".ghost-screen")) == 0
 }
 
-test "a choice's screens aren't shown once its row has gone, even when a new row takes its place" {
+test "a choice isn't previewed once its row has gone, even when a new row takes its place" {
   tab = open_tab("/")
   tab.focus("Apply choice 1")
   expect tab.count(css(".ghost-screen")) == 3
   for key in ["a", "n", "n"] { tab.press(key) }
-  expect tab.has_text(css(".best .steps"), "Move screen A.")
-    and not tab.is_focused("Apply choice 1")
-  expect tab.count(css(".ghost-screen")) == 0
+  expect tab.has_text(css(".best .steps"), "Pause") and not tab.is_focused("Apply choice 1")
+  expect tab.count(css(".ghost-screen, .offered")) == 0
 }
 
 test "a screen that's been tried somewhere is paid for, unless the choice puts it back" {
@@ -100,12 +105,13 @@ test "a screen that's been tried somewhere is paid for, unless the choice puts i
 
 // A reload searches afresh, so it shows what the choices should be.
 test "the search for screen places begins again from a layout that's been tried or applied" {
+  set_time_limit(120s)
   tab = open_tab("/")
   if each(true, false) {
     for _ in 0..3 { tab.press_in("Screen A", "shift+right") }
   } else {
     for _ in 0..7 { tab.click("+30 min") }
-    tab.click("Apply choice 2")
+    tab.click("Apply choice 3")
   }
 
   wait(1s)
@@ -115,6 +121,7 @@ test "the search for screen places begins again from a layout that's been tried 
 }
 
 test "nothing is recommended once a limit is at risk" {
+  set_time_limit(120s)
   tab = open_tab("/")
   for _ in 0..13 { tab.click("+30 min") }
   expect headline_of(tab) == "{first_at_risk().1.label} is at risk"
@@ -123,31 +130,31 @@ test "nothing is recommended once a limit is at risk" {
 
 test "the cheapest choice is still offered after a dearer one has been tried, and after a reload" {
   tab = open_tab("/")
-  expect tab.texts(css(".choice .loss"))[0] == "$4,370"
-  tab.click("Apply choice 3")
+  expect tab.texts(css(".choice .loss"))[..2] == ["$2,130", "$4,370"]
+  tab.click("Apply choice 4")
   if each(false, true) { tab.reload() }
-  expect headline_of(tab) == "You could lose $2,410 less"
-  expect tab.texts(css(".choice .loss"))[0] == "$4,370"
+  expect headline_of(tab) == "You could lose $4,650 less"
+  expect tab.texts(css(".choice .loss"))[..2] == ["$2,130", "$4,370"]
 }
 
 test "starting a day over forgets the layouts that were found, and offers what it did at first" {
   tab = open_diary(Diary { day: 7 })
-  expect tab.texts(css(".choice .loss"))[0] == "$4,370"
-  tab.click("Apply choice 1")
-  expect tab.texts(css(".choice .loss"))[0] == "$3,510"
+  expect tab.texts(css(".choice .loss"))[..2] == ["$3,090", "$4,370"]
+  tab.click("Apply choice 2")
+  expect tab.texts(css(".choice .loss")) == ["$2,310", "$3,510"]
   tab.click("How it works")
   tab.click("Start this day over")
   tab.click("Start over")
-  expect tab.texts(css(".choice .loss"))[0] == "$4,370"
+  expect tab.texts(css(".choice .loss"))[..2] == ["$3,090", "$4,370"]
 }
 
 test "the console doesn't say that nothing is cheaper when only its margin rules a plan out" {
-  tab = open_diary(Diary { day: 2 })
+  tab = open_tab("/")
   tab.click("Apply choice 1")
-  expect tab.texts(css(".own .loss")) == ["$4,370"]
+  expect tab.texts(css(".own .loss")) == ["$2,130"]
   expect tab.has_text(css(".nothing"), "nothing cheaper that leaves everyone 2% to spare.")
-  for label in ["Restart Drill 3", "Pause Truck 1"] { tab.click(label) }
-  expect tab.texts(css(".own .loss, .own .mark")) == ["$4,140", "Complies"]
+  for label in ["Change Truck 2's pause, 16:50–17:00", "Cancel pause"] { tab.click(label) }
+  expect tab.texts(css(".own .loss, .own .mark")) == ["$2,110", "Complies"]
 }
 
 test "an officer who's told of a risk is also told that pausing may yet keep the limit" {
@@ -206,7 +213,7 @@ test "everything can be paused only when nothing is recommended, and there's wor
 test "a plan that's over shows the time to act by, for as long as there's a choice" {
   tab = open_tab("/")
   expect tab.texts(css(".deadline strong")) == ["Act by 13:51"]
-  tab.click("Apply choice 1")
+  tab.click("Apply choice 2")
   expect tab.count(css(".deadline")) == 0
   expect open_diary(Diary { minute: at(15, minutes: 35) }).count(css(".deadline")) == 0
 }
@@ -221,24 +228,48 @@ test "the time to act by follows the officer's pauses and screens" {
   expect time_text(minute) != "13:51" and tab.is_visible("Act by {time_text(minute)}")
 }
 
+test "A applies the timed choice, with the pauses that its words and the strips showed" {
+  tab = open_tab("/")
+  tab.hover("Apply choice 1")
+  expect drawn(tab, :drill_3, "offered") == ["11:00-13:30"] and tab.count(css(".offered")) == 3
+  tab.press("a")
+  expect tab.texts(css(".own .loss, .own .mark")) == ["$2,130", "Complies"]
+  expect tab.texts(css(".has-booking")) == ["14:10–18:00", "11:00–13:30", "16:50–17:00"]
+}
+
+test "the timed choice is first at other times too, and leaves no call for doing without a margin" {
+  tab = open_diary(Diary { day: 2 })
+  expect tab.texts(css(".choice .loss")) == ["$2,670", "$4,370", "$5,780", "$6,250"]
+  expect tab.count(css(".best .timed")) == 1 and not tab.is_visible("No margin")
+  later = open_diary(Diary { minute: at(14, minutes: 20) })
+  expect later.texts(css(".best .timed, .best .loss")) == ["Timed", "$1,590"]
+}
+
+test "there's no timed choice when even a silent site wouldn't leave 2%" {
+  tab = open_diary(Diary { minute: at(15, minutes: 25) })
+  expect tab.count(css(".choice")) == 3 and tab.count(css(".timed")) == 0
+}
+
+const narrow_day = Diary { minute: at(15, minutes: 10) }
+
 test "a much cheaper set that only just complies is listed last, and marked" {
   expect not open_tab("/").is_visible("No margin")
-  tab = open_diary(Diary { day: 2 })
-  expect tab.texts(css(".choice .loss")) == ["$4,370", "$5,780", "$6,250", "$3,510"]
+  tab = open_diary(narrow_day)
+  expect tab.texts(css(".choice .loss")) == ["$4,480", "$4,890", "$5,160", "$6,180", "$3,650"]
   expect tab.count(css(".warning")) == 1
   expect tab.texts(css(".choice:last-child .steps, .choice:last-child .warning")) == [
-    "Move screens A, B and C. Pause Breaker 3 and Truck 2.",
+    "Move screens A, B and C. Pause Breaker 2, Breaker 3, Drill 2 and Drill 3.",
     "No margin It only just fits, so a loud minute could send it over again.",
   ]
 
-  tab.hover("Apply choice 1")
+  tab.hover("Apply choice 2")
   first_places = ghost_places(tab)
   tab.hover("Apply choice 3")
   expect ghost_places(tab) != first_places
-  tab.hover("Apply choice 4")
+  tab.hover(css(".choice:last-child"))
   expect tab.count(css(".ghost-screen")) == 3 and ghost_places(tab) == first_places
-  tab.click("Apply choice 4")
-  expect tab.texts(css(".own .loss, .own .mark")) == ["$3,510", "Complies"]
+  tab.click(css(".choice:last-child button"))
+  expect tab.texts(css(".own .loss, .own .mark")) == ["$3,650", "Complies"]
   expect not tab.is_visible("No margin") and tab.count(css(".ghost-screen")) == 0
 }
 
@@ -250,10 +281,10 @@ fn ghost_places(tab: BrowserTab) -> List<Text?> {
 }
 
 test "the A key passes over the choice with no margin, and a plan that complies isn't offered it" {
-  tab = open_diary(Diary { day: 2 })
-  tab.focus("Apply choice 4")
+  tab = open_diary(narrow_day)
+  tab.focus(css(".choice:last-child button"))
   tab.press("a")
-  expect tab.texts(css(".own .loss")) == ["$4,370"] and not tab.is_visible("No margin")
+  expect tab.texts(css(".own .loss")) == ["$4,480"] and not tab.is_visible("No margin")
   expect headline_of(tab) == "On course for every limit" and tab.count(css(".ghost-screen")) == 0
 }
 

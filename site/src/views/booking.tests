@@ -56,7 +56,7 @@ test "when an allowance runs out follows a booking, but a machine's own Saves an
 test "two short pauses start and end by themselves, outlast a reload, and keep every limit" {
   set_time_limit(120s)
   tab = open_tab("/")
-  tab.click("Apply choice 1")
+  tab.click("Apply choice 2")
   book(tab, :drill_3, "11:00", "13:30")
   book(tab, :breaker_3, "14:10", "18:00")
   expect tab.is_checked("Drill 3 runs") and tab.is_checked("Breaker 3 runs")

@@ -3,7 +3,7 @@ import ../resuming { book }
 
 test "the next three starts are listed, with the nearest neighbor" with test_tabs {
   tab = open_tab("/")
-  tab.click("Apply choice 1")
+  tab.click("Apply choice 2")
   expect tab.texts(css(".coming-up time")) == ["10:20", "11:40", "12:40"]
   expect tab.texts(css(".coming-up .what")) == [
     "Breaker 3 would start 33 m from Linnet School",

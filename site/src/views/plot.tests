@@ -79,7 +79,7 @@ test "the layers stack up to what's been used, and the projection goes on from t
 
 test "a recommended choice brings the projection under the limit's line" {
   tab = open_tab("/")
-  tab.click("Apply choice 1")
+  tab.click("Apply choice 2")
   expect tab.attribute(css(".allowance-chart .limit-line"), "d") == "M 0 40 H 600"
   expect lines_of(tab, ".projection")[0].all(at => at.y > 40.0)
 }

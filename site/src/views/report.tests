@@ -49,7 +49,7 @@ test "a day that ends a hair over one limit is reported as over that one, and no
 test "a choice that's left to stand ends within every limit, for the price that it showed" {
   set_time_limit(120s)
   tab = open_tab("/")
-  tab.click("Apply choice 1")
+  tab.click("Apply choice 2")
   finish_day(tab)
   expect tab.texts(css(".report h2")) == ["Day 1 ended within every limit"]
 
@@ -70,7 +70,7 @@ test "nothing can be changed after the end, and a new day starts afresh" {
   set_time_limit(120s)
   tab = open_tab("/")
   first_averages = tab.texts(css(".average"))
-  tab.click("Apply choice 1")
+  tab.click("Apply choice 2")
   finish_day(tab)
   tab.press_in("Screen A", "up")
   expect tab.count(css(".was")) == 0 and tab.is_disabled("Run clock")

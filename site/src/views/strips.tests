@@ -1,22 +1,10 @@
-import test_tabs { BrowserTab, css, open_tab }
-import ../resuming { open_diary }
+import test_tabs { css, open_tab }
+import ../resuming { drawn, open_diary }
 import ../rules/clock { at }
 import ../rules/day { first_orders }
 import ../rules/diary { Change, Diary }
 
 with test_tabs
-
-// The times at which each part of this kind is drawn to start and to end.
-pub fn drawn(tab: BrowserTab, machine: Machine, kind: Str) -> List<Text> {
-  strip = ".strips .strip.tone-{machine.name}"
-  whole = tab.bounding_box(css(strip))
-  List.filled_by(tab.count(css("{strip} .{kind}")), i => {
-    part = tab.bounding_box(css("{strip} :nth-child({i + 1} of .{kind})"))
-    [part.x, part.x + part.width]
-      .map(x => time_text(((x - whole.x) * 600.0 / whole.width).round().to_int_clamped(0, 600)))
-      .join("-")
-  })
-}
 
 test "a strip has the working hours, the past pauses, the booking and the present time" {
   changes = [
