@@ -17,6 +17,7 @@
   --good: #5ddb9a;
   --bad: #ff7a70;
   --screen: #6ff0ff;
+  --message-row: 50px;
 }
 
 html, body { background: var(--page); color: var(--text); font-variant-numeric: tabular-nums }
@@ -49,8 +50,22 @@ button.primary { background: var(--hi-vis); border-color: var(--hi-vis); color: 
 .tag-chip.part { background: linear-gradient(0deg, var(--tone) 22%, transparent 0); color: var(--tone) }
 .tag-chip.off { background: none; border: 1px dashed #5a667a; color: var(--faint); text-decoration: line-through; font-weight: 500 }
 
-/* Toasts stay clear of the advice and the switches. */
-.toasts { --toasts-inset: auto auto 1.5rem 1.5rem }
+/* Toasts stand side by side in the top bar's first row, newest first, so that they cover nothing on the page. */
+.toasts {
+  --side: max(16px, 50% - 824px);
+  --toasts-inset: 0 var(--side) auto calc(var(--side) + 410px);
+  display: flex; flex-direction: row; align-items: center; gap: 6px;
+  width: auto; max-width: none; height: auto; min-height: var(--message-row); padding: 0; overflow: auto hidden; scrollbar-width: none;
+}
+.toast { flex: 0 1 auto; width: auto; min-width: min(28rem, 94%); min-height: 0; margin: 0; padding: 2px 4px 2px 10px; gap: 4px; font-size: 0.9rem; line-height: 1.15; box-shadow: none }
+
+/* There's no room beside the title, so they take its place. */
+@media (max-width: 1180px) { .toasts { --toasts-inset: 0 8px auto 8px } }
+@media (max-width: 720px) {
+  .toast { font-size: 0.8rem; line-height: 1.1 }
+  .toast button { padding-inline: 6px }
+  .toast kbd { display: none }
+}
 
 .chart-key { display: flex; flex-wrap: wrap; gap: 2px 12px; margin: 4px 0 0; padding: 0; list-style: none; color: var(--faint); font-size: 0.85rem }
 .chart-key li { display: flex; align-items: center; gap: 5px; margin: 0 }

@@ -263,3 +263,21 @@ test "a plan that goes over with little time left makes one stop, which gives bo
   wait(1100ms)
   expect tab.texts(role(:timer)) == ["15:27"] and tab.count(css(".toast")) == 1
 }
+
+test "messages stay in the top bar, above the clock, with the newest in full view" {
+  set_time_limit(120s)
+  tab = open_diary(Diary { day: 2, minute: 530 })
+  for _ in 0..3 { tab.press("n") }
+  expect tab.count(css(".toast")) == 3
+  for width in [375, 820, 1200, 1920] {
+    tab.resize(width, 800)
+    for scroll in [0.0, 600.0] {
+      tab.scroll_by(css("html"), 0.0, scroll)
+      list = tab.bounding_box(css(".toasts"))
+      expect list.y >= 0.0 and list.y + list.height <= tab.bounding_box(css(".period")).y
+      newest = tab.bounding_box(css(".toast", showing: "Stopped at 17:17"))
+      expect newest.x >= list.x and newest.x + newest.width <= list.x + list.width
+      expect newest.y >= list.y and newest.y + newest.height <= list.y + list.height
+    }
+  }
+}

@@ -5,7 +5,7 @@ main { display: grid; grid-template: "site desk" auto "charts desk" 1fr / minmax
 .site-column, .desk-column { display: grid; gap: 12px; grid-template-columns: minmax(0, 1fr) }
 .site-column { grid-area: site }
 .desk-column { grid-area: desk; grid-template-rows: minmax(26rem, 1fr) auto auto }
-.charts { grid-area: charts; display: grid; grid-template-columns: repeat(auto-fit, minmax(min(100%, 26rem), 1fr)); gap: 12px }
+.charts { grid-area: charts; display: grid; grid-template-columns: repeat(auto-fit, minmax(min(100%, 19rem), 1fr)); gap: 12px }
 .charts > :global(section) { display: flex; flex-direction: column }
 
 @media (max-width: 1180px) {
@@ -13,8 +13,8 @@ main { display: grid; grid-template: "site desk" auto "charts desk" 1fr / minmax
   .desk-column { grid-template: none / minmax(0, 1fr) }
 }
 
-@media (900px <= width <= 1180px) {
-  .desk-column { grid-template: auto 1fr / repeat(2, minmax(0, 1fr)) }
+@media (1000px <= width <= 1180px) {
+  .desk-column { grid-template: auto 1fr / minmax(0, 1fr) 520px }
   .desk-column > :global(:first-child) { grid-row: span 2 }
 }
 

@@ -108,7 +108,7 @@ test "a day that was saved before pauses had times still opens" {
 
 test "the page fits a phone, a tablet and a laptop, and no table is cut off" {
   tab = open_tab("/")
-  tab.resize(each(375, 820, 1200), 800)
+  tab.resize(each(375, 820, 1000, 1200), 800)
   expect not tab.overflows_horizontally(css("html"))
   (panel, switch) = (tab.bounding_box(css(".machines")), tab.bounding_box("Truck 2 runs"))
   expect switch.x + switch.width <= panel.x + panel.width

@@ -34,6 +34,12 @@ pub view Help() {
         <Topic title="Screens and pauses">
           "A screen takes off up to 10 dB, and does most right beside a machine. Trying places is free until the clock goes on, and then each move costs ${move_cost}. Every choice that's offered keeps all four projections within their limits."
         </Topic>
+        <Topic title="Booking a pause">
+          "Each machine can have one pause, which you book beside its strip. It stops and restarts by itself. Pressing a machine restarts it if it's paused, and otherwise pauses it until 18:00."
+        </Topic>
+        <Topic title="The timed choice">
+          "It pauses machines for just as long as it takes to leave everyone 2% to spare. A tag that's only underlined in color is a machine that does part of its work. Applying any choice replaces all your bookings."
+        </Topic>
       </div>
       <h3>"Keys"</h3>
       <shortcuts.Sheet class="key-list" commands={keys.commands}/>

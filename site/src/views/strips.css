@@ -26,3 +26,4 @@ header { display: flex; flex-wrap: wrap; justify-content: space-between; align-i
 .strip > .present { inset-block: -5px; translate: -1px 0; background: white }
 
 @media (pointer: coarse) { .rows button { min-height: 36px } }
+@media (max-width: 520px) { .axis .hours span:nth-child(even) { display: none } }

@@ -1,9 +1,9 @@
 header {
   position: sticky; top: 0; z-index: 2;
-  display: flex; flex-wrap: wrap; align-items: center; gap: 8px 24px;
-  padding: 10px 0; background: var(--page);
+  display: flex; flex-wrap: wrap; align-items: center; gap: 0 24px;
+  padding: 0 0 8px; background: var(--page);
 }
-.title { display: flex; align-items: center; gap: 10px }
+.title { flex-basis: 100%; height: var(--message-row); display: flex; align-items: center; gap: 10px }
 .title p { margin: 0; font-size: 0.8rem; line-height: 1.2 }
 h1 { margin: 0; font-size: 1.1rem; line-height: 1.25 }
 .title :global(svg) { flex: none; width: 34px; height: 34px; padding: 5px; border-radius: 7px; background: var(--hi-vis); color: #191400 }
@@ -15,12 +15,9 @@ h1 { margin: 0; font-size: 1.1rem; line-height: 1.25 }
 .run { min-width: 7.6rem }
 .lost { margin: 0; min-width: 8.6rem; white-space: nowrap }
 
-@media (max-width: 1340px) { .title p { display: none } }
-
-/* On a phone, the title scrolls away and the clock stays. */
 @media (max-width: 720px) {
-  header { top: -48px; gap: 8px 12px }
-  .title { flex-basis: 100% }
+  header { gap: 4px 12px }
+  .title p { display: none }
   .period { flex-basis: 9rem }
   .period .faint { display: none }
   .lost { min-width: 0 }
