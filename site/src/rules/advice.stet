@@ -1,13 +1,13 @@
 // The choices that the console recommends, and how the officer's own plan compares with them.
-import ./clock { Minute }
-import ./day { Day, Orders, move_cost }
+import ./clock { Minute, period }
+import ./day { Day, Orders, earnings_missed, move_cost }
 import ./deadline
-import ./forecast { forecast_for, unpaused_forecast }
+import ./forecast { forecast_for, silence_would_do, unpaused_forecast }
 import ./ground { neighbor_count }
 import ./machines { Machine, MachineSet, all_machines, no_machines }
-import ./pauses
-import ./plan { Forecast, keeps_limits, production_lost }
-import ./schedule { pause_cost }
+import ./pauses { Pauses, is_paused, rest_of_day }
+import ./plan { Forecast, keeps_limits, production_lost, total_with }
+import ./schedule { idle_earnings, is_due, pause_cost }
 import ./screens { Layout }
 import ./timed
 
@@ -23,6 +23,12 @@ pub type Choice {
 
 // What these orders lose if they stand until the period ends, with the screens that they move.
 pub fn loss_of(day: Day, orders: Orders) -> Int {
+  // It's what the day would be charged, a minute at a time.
+  claim result
+    == range_list(day.minute, period).sum(minute => earnings_missed(orders.pauses, minute))
+      + 120 * day.moves_to(orders.layout)
+
+  proof costs_add_up(orders.pauses, day.minute)
   Machine.all.sum(it => pause_cost(it, day.minute, orders.pause_of(it)))
     + day.moves_to(orders.layout) * move_cost
 }
@@ -33,25 +39,62 @@ pub fn whole_day(day: Day, layout: Layout, running: MachineSet) -> Orders {
 }
 
 // The best that whole-day pauses can do with the screens in this layout.
-pub fn choice_with(day: Day, layout: Layout) -> Choice? {
-  spec best = unpaused_forecast(day, layout).recommended_set()
+pub fn choice_with(day: Day, layout: Layout, wants_margin: Bool = true) -> Choice? {
+  spec ahead = unpaused_forecast(day, layout)
+  spec best = if wants_margin { ahead.recommended_set() } else { ahead.cheapest_set() }
   claim (result is none) == (best is none)
+  claim (result is none) == not silence_would_do(day)
   claim if result is some(choice) {
-    best is some(running)
+    best is some(set)
       and not choice.is_timed
-      and choice.orders == whole_day(day, layout, running)
+      and choice.orders == whole_day(day, layout, set)
       and choice.forecast == forecast_for(day, choice.orders)
       and choice.loss == loss_of(day, choice.orders)
+      and choice.loss == production_lost(ahead, set) + day.moves_to(layout) * move_cost
   }
 
-  orders = whole_day(day, layout, try unpaused_forecast(day, layout).recommended_set())
-  Choice { orders, forecast: forecast_for(day, orders), loss: loss_of(day, orders) }
+  unpaused = unpaused_forecast(day, layout)
+  running = try (if wants_margin { unpaused.recommended_set() } else { unpaused.cheapest_set() })
+  orders = whole_day(day, layout, running)
+  forecast = forecast_for(day, orders)
+
+  // Whole-day pauses are forecast and priced just as the set that they leave running is.
+  prove every m: Machine {
+    orders.pause_of(m) == if running.has(m) { none } else { rest_of_day(day.minute) }
+  }
+
+  prove every m: Machine {
+    running.has(m) or schedule.work_left(m, day.minute, orders.pause_of(m)).is_empty()
+  }
+
+  prove every i, outlook in forecast.outlooks {
+    every m: Machine {
+      outlook.machines[Int(m)]
+        == if running.has(m) { unpaused.outlooks[i].machines[Int(m)] } else { 0 }
+    }
+  }
+
+  prove every i, outlook in forecast.outlooks {
+    total_with(outlook, all_machines) == total_with(unpaused.outlooks[i], running)
+  }
+
+  prove every m: Machine {
+    pause_cost(m, day.minute, orders.pause_of(m))
+      == if running.has(m) { 0 } else { unpaused.production[Int(m)] }
+  }
+
+  prove keeps_limits(forecast, all_machines)
+  prove keeps_limits(forecast, no_machines)
+  prove Machine.all.sum(m => pause_cost(m, day.minute, orders.pause_of(m)))
+    == production_lost(unpaused, running)
+  Choice { orders, forecast, loss: loss_of(day, orders) }
 }
 
 // The best that has been found for pauses of any length, with the screens in one of these layouts.
 pub fn timed_choice(day: Day, layouts: [Layout]) -> Choice? {
   claim if result is some(choice) {
     choice.is_timed
+      and silence_would_do(day)
       and choice.forecast == forecast_for(day, choice.orders)
       and choice.loss == loss_of(day, choice.orders)
       and timed.has_margin(day, choice.orders)
@@ -79,6 +122,7 @@ pub fn choices(day: Day, layouts: [Layout]) -> List<Choice> {
     layouts.has(choice.orders.layout) and choice_with(day, choice.orders.layout) == choice
   }
 
+  claim result.is_empty() == (layouts.is_empty() or not silence_would_do(day))
   claim is_cheapest_first(result)
   claim every layout in layouts {
     if choice_with(day, layout) is some(other) { result.size > 0 and result[0].loss <= other.loss }
@@ -102,21 +146,20 @@ pub fn without_margin(day: Day, layout: Layout, least: Int) -> Choice? {
     choice.orders.layout == layout
       and choice.forecast == forecast_for(day, choice.orders)
       and choice.loss == loss_of(day, choice.orders)
+      and keeps_limits(choice.forecast, all_machines)
       and choice.loss <= least - 300
   }
 
   claim every running: MachineSet {
-    other = whole_day(day, layout, running)
-    loss = loss_of(day, other)
-    if keeps_limits(forecast_for(day, other), all_machines) and loss <= least - 300 {
+    ahead = unpaused_forecast(day, layout)
+    loss = production_lost(ahead, running) + day.moves_to(layout) * move_cost
+    if keeps_limits(ahead, running) and loss <= least - 300 {
       result is some(choice) and choice.loss <= loss
     }
   }
 
-  orders = whole_day(day, layout, try unpaused_forecast(day, layout).cheapest_set())
-  loss = loss_of(day, orders)
-  if least - loss < worthwhile_saving { return none }
-  Choice { orders, forecast: forecast_for(day, orders), loss }
+  choice = try choice_with(day, layout, wants_margin: false)
+  if least - choice.loss < worthwhile_saving { none } else { choice }
 }
 
 pub type Standing = within | could_save | over | beyond_help
@@ -217,15 +260,11 @@ pub fn review(day: Day, orders: Orders, proposed: [Layout], timed_layout: Layout
   whole_days = choices(day, [orders.layout, day.layout] + proposed)
 
   // While the officer's own plan keeps the limits, only a cheaper one is worth offering.
-  offered = with_timed(whole_days, timed_choice(day, [orders.layout, day.layout, timed_layout]))
-    .filter(choice => not is_within or choice.loss < loss)
-  prove every choice in offered { keeps_limits(forecast, no_machines) } by {
-    silence_would_do(choice.forecast, all_machines, forecast)
-  }
-
-  prove if is_within { keeps_limits(forecast, no_machines) } by {
-    if is_within { silence_would_do(forecast, all_machines, forecast) }
-  }
+  offered = listed(
+    whole_days,
+    timed_choice(day, [orders.layout, day.layout, timed_layout]),
+    if is_within { loss } else { none },
+  )
 
   Review {
     minute: day.minute,
@@ -243,22 +282,51 @@ pub fn review(day: Day, orders: Orders, proposed: [Layout], timed_layout: Layout
   }
 }
 
-fn with_timed(whole_days: [Choice], found: Choice?) -> List<Choice> {
-  if found is some(choice) and whole_days.all(other => choice.loss < other.loss) {
-    [choice] + whole_days
-  } else {
-    whole_days
+// The choices to list, if they have to cost less than `ceiling`.
+fn listed(whole_days: [Choice], found: Choice?, ceiling: Int?) -> List<Choice> {
+  proved require is_cheapest_first(whole_days) and every it in whole_days { not it.is_timed }
+  proved require if found is some(plan) { plan.is_timed }
+  claim is_cheapest_first(result)
+  claim every it in result {
+    is_under(it, ceiling) and if it.is_timed { found == it } else { whole_days.has(it) }
   }
+
+  claim every it in whole_days {
+    if is_under(it, ceiling) { result.size > 0 and result[0].loss <= it.loss }
+  }
+
+  claim every i in 1..result.size { not result[i].is_timed }
+  claim if found is some(plan) {
+    (result.first() == plan)
+      == (is_under(plan, ceiling) and every it in whole_days { plan.loss < it.loss })
+  }
+
+  var offered = whole_days.filter(it => is_under(it, ceiling))
+  if found is some(plan) and is_under(plan, ceiling) and whole_days.all(it => plan.loss < it.loss) {
+    offered.insert(0, plan)
+  }
+
+  offered
 }
 
-// A silent site is the quietest, and it's as quiet wherever the screens stand.
-proof fn silence_would_do(known: Forecast, running: MachineSet, other: Forecast) {
-  require keeps_limits(known, running)
-  require known.outlooks.size == other.outlooks.size
-  require every i, it in known.outlooks {
-    (it.limit, it.used, it.street)
-      == (other.outlooks[i].limit, other.outlooks[i].used, other.outlooks[i].street)
-  }
+fn is_under(choice: Choice, ceiling: Int?) -> Bool {
+  if ceiling is some(most) { choice.loss < most } else { true }
+}
 
-  claim keeps_limits(other, no_machines)
+// Adding up a machine at a time gives the same as a minute at a time.
+proof fn costs_add_up(booked: Pauses, now: Minute) {
+  claim Machine.all.sum(m => idle_earnings(m, now, booked[Int(m)]))
+    == range_list(now, period).sum(minute => earnings_missed(booked, minute))
+
+  sum_by_rows_or_columns(
+    Machine.all,
+    range_list(now, period),
+    (m, minute) => if is_due(m, minute) and is_paused(booked[Int(m)], minute) {
+      m.earnings
+    } else {
+      0
+    },
+    m => idle_earnings(m, now, booked[Int(m)]),
+    minute => earnings_missed(booked, minute),
+  )
 }

@@ -33,6 +33,11 @@ pub const first_orders = Orders { pauses: no_pauses, layout: first_layout }
 pub fn Orders.pause_of(self, machine: Machine) -> Pause? { @pauses[Int(machine)] }
 
 pub fn Orders.with_pause(self, machine: Machine, pause: Pause?) -> Orders {
+  claim result.layout == @layout
+  claim every other: Machine {
+    result.pause_of(other) == if other == machine { pause } else { @pause_of(other) }
+  }
+
   var changed = copy self
   changed.pauses[Int(machine)] = pause
   changed
@@ -40,6 +45,10 @@ pub fn Orders.with_pause(self, machine: Machine, pause: Pause?) -> Orders {
 
 // Restarts a machine that's paused now, and pauses any other for the rest of the day.
 pub fn Orders.pressed(self, machine: Machine, now: Minute) -> Orders {
+  claim every minute in now..period {
+    is_paused(result.pause_of(machine), minute) != is_paused(@pause_of(machine), now)
+  }
+
   is_restart = is_paused(@pause_of(machine), now)
   @with_pause(machine, if is_restart { none } else { pauses.rest_of_day(now) })
 }
@@ -128,20 +137,21 @@ pub spec fn earnings_missed(booked: Pauses, minute: Int) -> Int {
 // Works one minute under these orders.
 pub fn Day.advance(edit self, orders: Orders) {
   spec now = old @minute
-  spec unpaused = pauses.running_at(orders.pauses, now)
+  spec running_now = pauses.running_at(orders.pauses, now)
   claim @minute == min(now + 1, period) and identical(@world, old @world)
   claim if now == period { identical(self, old self) }
 
   // A move is counted once, when the clock goes on, and a pause loses what would have been earned.
   claim if now < period {
     @layout == orders.layout
+      and @unpaused == old @unpaused + [running_now]
       and @lost_to_pauses == old @lost_to_pauses + earnings_missed(orders.pauses, now)
       and @screens_moved == old @screens_moved + old @moves_to(orders.layout)
   }
 
   // Each account gains just what its own meter reported, and its past stays as it was.
   claim if now < period {
-    reported = @world.observe(now, unpaused, walls_of(orders.layout)).readings
+    reported = @world.observe(now, running_now, walls_of(orders.layout)).readings
     every i, ledger in @ledgers {
       ledger.entries[now].reading == reported[i]
         and ledger.entries[..now] == (old @ledgers)[i].entries
@@ -159,7 +169,7 @@ pub fn Day.advance(edit self, orders: Orders) {
   // teaches the estimate.
   claim before take_reading(seen: given, walls: standing) {
     identical(standing, walls_of(orders.layout))
-      and identical(given, (old @world).observe(now, unpaused, standing))
+      and identical(given, (old @world).observe(now, running_now, standing))
   }
 
   claim never uses Estimate.learn except [take_reading]

@@ -36,6 +36,10 @@ pub fn act_by(day: Day, orders: Orders) -> Minute? {
     noise_left(day, orders, Neighbor.all[i], day.minute) == outlook.machines
   }
 
+  prove every outlook in forecast.outlooks {
+    total_with(outlook, all_machines) - outlook.machines.sum() == total_with(outlook, no_machines)
+  }
+
   prove can_wait_until(day, orders, day.minute)
 
   var in_time = day.minute, missed: Minute = period

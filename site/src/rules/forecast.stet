@@ -4,9 +4,9 @@ import ./clock { Minute, period }
 import ./day { Day, Orders }
 import ./estimate { Estimate }
 import ./ground { Neighbor, Point, neighbor_count }
-import ./machines { Machine, PerMachine, machine_count, per_machine }
+import ./machines { Machine, PerMachine, machine_count, no_machines, per_machine }
 import ./pauses { Pause, no_pauses }
-import ./plan { Forecast, Outlook }
+import ./plan { Forecast, Outlook, keeps_limits }
 import ./schedule
 import ./screens { Layout, Wall, walls_of }
 import ./sound
@@ -51,12 +51,40 @@ pub fn arriving(sources: [Source], neighbor: Neighbor, walls: [Wall]) -> Size {
   rounded_up(energy)
 }
 
+// Each machine's sources under these orders, from some minute on.
+fn site_sources(day: Day, orders: Orders, from: Minute) -> List<List<Source>> {
+  Machine.all.map(it => sources_left(day.estimate, it, from, orders.pause_of(it)))
+}
+
+fn arriving_from_each(
+  sources: [List<Source>],
+  neighbor: Neighbor,
+  walls: [Wall],
+) -> PerMachine<Size> {
+  claim every i in 0..machine_count { result[i] == arriving(sources[i], neighbor, walls) }
+
+  var energies: PerMachine<Size> = [0; machine_count]
+  for i in 0..machine_count { energies[i] = arriving(sources[i], neighbor, walls) }
+  energies
+}
+
 // What each machine will add to a neighbor's energy under these orders, from some minute on.
 pub fn noise_left(day: Day, orders: Orders, neighbor: Neighbor, from: Minute) -> PerMachine<Size> {
-  walls = walls_of(orders.layout)
-  per_machine(machine => {
-    arriving(sources_left(day.estimate, machine, from, orders.pause_of(machine)), neighbor, walls)
-  })
+  claim result
+    == arriving_from_each(site_sources(day, orders, from), neighbor, walls_of(orders.layout))
+  claim every machine: Machine {
+    sources = sources_left(day.estimate, machine, from, orders.pause_of(machine))
+    result[Int(machine)] == arriving(sources, neighbor, walls_of(orders.layout))
+  }
+
+  // A machine with no working minute left adds nothing.
+  claim every machine: Machine {
+    if schedule.work_left(machine, from, orders.pause_of(machine)).is_empty() {
+      result[Int(machine)] == 0
+    }
+  }
+
+  arriving_from_each(site_sources(day, orders, from), neighbor, walls_of(orders.layout))
 }
 
 fn rounded_up(energy: F64) -> Size { energy.ceil().to_int_clamped(0, sound.max_energy * period) }
@@ -64,6 +92,13 @@ fn rounded_up(energy: F64) -> Size { energy.ceil().to_int_clamped(0, sound.max_e
 fn from_street(estimate: Estimate, neighbor: Neighbor, now: Minute) -> Size {
   offset = estimate.street_offset(neighbor) + street_caution
   rounded_up(traffic.usual_energy_left(neighbor, now) * sound.ratio(offset))
+}
+
+// Every limit is projected to be kept if nothing runs from now on.
+pub spec fn silence_would_do(day: Day) -> Bool {
+  every i, ledger in day.ledgers {
+    ledger.used + from_street(day.estimate, Neighbor.all[i], day.minute) <= ledger.limit * period
+  }
 }
 
 // The forecast if these orders stand from now on.
@@ -80,15 +115,29 @@ pub fn forecast_for(day: Day, orders: Orders) -> Forecast {
       and outlook.machines == noise_left(day, orders, Neighbor.all[i], day.minute)
   }
 
-  walls = walls_of(orders.layout)
-  sources = Machine.all.map(it => sources_left(day.estimate, it, day.minute, orders.pause_of(it)))
+  claim every i, outlook in result.outlooks {
+    every machine: Machine {
+      sources = sources_left(day.estimate, machine, day.minute, orders.pause_of(machine))
+      outlook.machines[Int(machine)] == arriving(sources, Neighbor.all[i], walls_of(orders.layout))
+    }
+  }
+
+  claim every machine: Machine {
+    minutes = schedule.minutes_left(machine, day.minute, pause: orders.pause_of(machine))
+    result.production[Int(machine)] == machine.earnings * minutes
+  }
+
+  // A silent site is as quiet whatever the orders are.
+  claim keeps_limits(result, no_machines) == silence_would_do(day)
+
+  (sources, walls) = (site_sources(day, orders, day.minute), walls_of(orders.layout))
   var outlooks = List<Outlook>()
   for i, ledger in day.ledgers {
     outlooks.push(Outlook {
       limit: ledger.limit,
       used: ledger.used,
       street: from_street(day.estimate, Neighbor.all[i], day.minute),
-      machines: per_machine(it => arriving(sources[Int(it)], Neighbor.all[i], walls)),
+      machines: arriving_from_each(sources, Neighbor.all[i], walls),
     })
   }
 
@@ -101,6 +150,17 @@ pub fn forecast_for(day: Day, orders: Orders) -> Forecast {
 
 // The forecast with the screens in this layout, if no machine is paused.
 pub fn unpaused_forecast(day: Day, layout: Layout) -> Forecast {
+  claim every i, outlook in result.outlooks {
+    every machine: Machine {
+      sources = sources_left(day.estimate, machine, day.minute, none)
+      outlook.machines[Int(machine)] == arriving(sources, Neighbor.all[i], walls_of(layout))
+    }
+  }
+
+  claim every machine: Machine {
+    result.production[Int(machine)] == machine.earnings * schedule.minutes_left(machine, day.minute)
+  }
+
   forecast_for(day, Orders { pauses: no_pauses, layout })
 }
 

@@ -19,6 +19,10 @@ pub fn is_paused(pause: Pause?, minute: Int) -> Bool {
 
 // The machines that aren't paused in this minute, whether or not they're due.
 pub fn running_at(pauses: Pauses, minute: Int) -> MachineSet {
+  claim every machine: Machine {
+    result.has(machine) != is_paused(pauses[Int(machine)], minute)
+  }
+
   var running = no_machines
   for machine in Machine.all {
     if not is_paused(pauses[Int(machine)], minute) { running = running.toggled(machine) }
@@ -29,15 +33,25 @@ pub fn running_at(pauses: Pauses, minute: Int) -> MachineSet {
 
 // The part of a pause that's still to come.
 pub fn left_of(pause: Pause?, now: Minute) -> Pause? {
+  claim every minute: Minute {
+    is_paused(result, minute) == (minute >= now and is_paused(pause, minute))
+  }
+
   Pause { from, until } = try pause
   if until <= now { none } else { Pause { from: max(from, now), until } }
 }
 
 pub fn rest_of_day(now: Minute) -> Pause? {
+  claim every minute: Minute { is_paused(result, minute) == (now <= minute < 600) }
+
   if now == period { none } else { Pause { from: now, until: period } }
 }
 
 // Pauses every machine but these, from now until the period ends.
 pub fn all_but(running: MachineSet, now: Minute) -> Pauses {
+  claim every machine: Machine {
+    result[Int(machine)] == if running.has(machine) { none } else { rest_of_day(now) }
+  }
+
   per_machine(machine => if running.has(machine) { none } else { rest_of_day(now) })
 }

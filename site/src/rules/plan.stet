@@ -63,6 +63,9 @@ pub fn Outlook.prospect(self) -> Prospect {
 pub fn Forecast.is_within(self, running: MachineSet = all_machines) -> Bool {
   claim result == keeps_limits(self, running)
 
+  // A silent site is the quietest.
+  claim if result { keeps_limits(self, no_machines) }
+
   @outlooks.all(outlook => outlook.is_within(running: running))
 }
 

@@ -3,7 +3,7 @@ import math { tau }
 import ./clock { Minute, at, period }
 import ./ground { Point, point }
 import ./machines { Machine }
-import ./pauses { Pause, Refusal }
+import ./pauses { Pause, Refusal, is_paused }
 
 // A spell of work. A breaker or a drill has a spot, and a truck drives laps of the haul road.
 pub data Stint { from: Minute, until: Minute, spot: Point? }
@@ -42,9 +42,24 @@ pub fn next_stint(machine: Machine, minute: Int) -> Stint? {
   stints(machine).first_where(it => it.from > minute)
 }
 
+pub spec fn works(machine: Machine, pause: Pause?, minute: Int) -> Bool {
+  is_due(machine, minute) and not is_paused(pause, minute)
+}
+
 // The parts of a machine's stints that are still to come, and that its pause leaves it. Both the
 // forecast of its noise and the price of its pause are worked out from these.
 pub fn work_left(machine: Machine, now: Minute, pause: Pause?) -> List<Stint> {
+  // A minute is in just one part if the machine will work then, and otherwise in none.
+  claim every minute: Minute {
+    result.count(it => it.from <= minute < it.until)
+      == if minute >= now and works(machine, pause, minute) { 1 } else { 0 }
+  }
+
+  claim every it in result { now <= it.from < it.until }
+  claim if now == period or (pause is some(it) and it.from <= now and it.until == period) {
+    result.is_empty()
+  }
+
   (stop, restart) = if pause is some(it) { (it.from, it.until) } else { (period, period) }
   var parts = List<Stint>()
   for it in stints(machine) {
@@ -57,7 +72,37 @@ pub fn work_left(machine: Machine, now: Minute, pause: Pause?) -> List<Stint> {
 }
 
 pub fn minutes_left(machine: Machine, now: Minute, pause: Pause? = none) -> Size {
-  work_left(machine, now, pause).sum(it => it.until - it.from)
+  claim result == range_list(now, period).count(minute => works(machine, pause, minute))
+
+  parts = work_left(machine, now, pause)
+  proof parts_add_up(parts, machine, pause, now)
+  parts.sum(it => it.until - it.from)
+}
+
+spec fn length_from(part: Stint, start: Int) -> Int { max(part.until - max(part.from, start), 0) }
+
+// Parts that have each working minute once are as long as there are such minutes.
+proof fn parts_add_up(parts: [Stint], machine: Machine, pause: Pause?, start: Minute) {
+  require every minute in start..period {
+    parts.count(it => it.from <= minute < it.until)
+      == if works(machine, pause, minute) { 1 } else { 0 }
+  }
+
+  claim parts.sum(it => length_from(it, start))
+    == range_list(start, period).count(minute => works(machine, pause, minute))
+  decreases period - start
+
+  if start < period {
+    parts_add_up(parts, machine, pause, start + 1)
+    a_minute_less(parts, start)
+    range_list_join(start, start + 1, period)
+  }
+}
+
+proof fn a_minute_less(parts: [Stint], minute: Int) {
+  claim parts.sum(it => length_from(it, minute))
+    == parts.sum(it => length_from(it, minute + 1))
+      + parts.count(it => it.from <= minute < it.until)
 }
 
 // The pause with these times, if it can be booked.
@@ -72,8 +117,21 @@ pub fn pause_for(machine: Machine, now: Minute, from: Int, until: Int) -> Pause 
   Pause { from, until }
 }
 
+pub spec fn idle_earnings(machine: Machine, now: Minute, pause: Pause?) -> Int {
+  range_list(now, period).sum(minute => if is_due(machine, minute) and is_paused(pause, minute) {
+    machine.earnings
+  } else {
+    0
+  })
+}
+
 // The production that a pause loses from now on.
 pub fn pause_cost(machine: Machine, now: Minute, pause: Pause?) -> Int {
+  claim result == idle_earnings(machine, now, pause)
+
+  prove idle_earnings(machine, now, pause)
+    == machine.earnings * range_list(now, period)
+      .count(minute => is_due(machine, minute) and is_paused(pause, minute))
   machine.earnings * (minutes_left(machine, now) - minutes_left(machine, now, pause: pause))
 }
 
@@ -104,12 +162,21 @@ pub data Visit { place: Point, minutes: Int }
 // All the work that a machine has left. A truck's minutes are gathered by their place in the lap.
 pub fn visits_left(machine: Machine, now: Minute, pause: Pause?) -> List<Visit> {
   claim if work_left(machine, now, pause).is_empty() { result.is_empty() }
+  claim result.sum(visit => visit.minutes)
+    == work_left(machine, now, pause).sum(it => it.until - it.from)
 
   var visits = List<Visit>()
-  for it in work_left(machine, now, pause) {
+  parts = work_left(machine, now, pause)
+  for i, it in parts {
+    invariant visits.sum(visit => visit.minutes) == parts[..i].sum(part => part.until - part.from)
+
     minutes = it.until - it.from
     lap = if it.spot is none { lap_minutes } else { 1 }
+    spec before = visits.sum(visit => visit.minutes)
     for step in 0..min(lap, minutes) {
+      invariant visits.sum(visit => visit.minutes)
+        == before + step * (minutes / lap) + min(step, minutes % lap)
+
       visits.push(Visit {
         place: place(machine, it.from + step),
         minutes: (minutes - step).ceil_div(lap),

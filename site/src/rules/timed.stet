@@ -46,6 +46,12 @@ pub fn orders_for(day: Day, layouts: [Layout]) -> Orders? {
 
 // The search has rounded its sums, so the forecast itself has the last word.
 fn trimmed(day: Day, proposed: Orders) -> Orders? {
+  claim if result is some(orders) {
+    has_margin(day, orders)
+      and is_needed(day, orders)
+      and if is_on_marks(proposed, day.minute) { is_on_marks(orders, day.minute) }
+  }
+
   if not forecast_for(day, proposed).has_margin() { return none }
   var orders = copy proposed
   while shortened(day, orders) is some(shorter) { orders = shorter }
@@ -54,6 +60,12 @@ fn trimmed(day: Day, proposed: Orders) -> Orders? {
 
 // These orders with one pause dropped or shortened, if that leaves the margin.
 fn shortened(day: Day, orders: Orders) -> Orders? {
+  claim match result {
+    some(shorter) => has_margin(day, shorter)
+      and if is_on_marks(orders, day.minute) { is_on_marks(shorter, day.minute) }
+    none => is_needed(day, orders)
+  }
+
   for machine in Machine.all {
     pause = orders.pause_of(machine) else continue
     next_mark = (pause.from / mark_minutes + 1) * mark_minutes

@@ -9,6 +9,7 @@ import ./machines { Machine, PerMachine, machine_count, no_machines, per_machine
 import ./pauses { Pause, Pauses, rest_of_day }
 import ./schedule
 import ./screens { Layout, walls_of }
+import ./timed { is_on_marks }
 
 pub const mark_minutes = 10
 
@@ -55,6 +56,8 @@ data Draft {
 
 // The cheapest orders that are found for any of these layouts. An earlier layout wins a tie.
 pub fn search(day: Day, layouts: [Layout]) -> Orders? {
+  claim if result is some(orders) { is_on_marks(orders, day.minute) }
+
   var found = List<Orders>()
   for i, layout in layouts {
     if layouts[..i].has(layout) { continue }
@@ -65,6 +68,8 @@ pub fn search(day: Day, layouts: [Layout]) -> Orders? {
 }
 
 fn pauses_for(day: Day, layout: Layout) -> Pauses? {
+  claim if result is some(pauses) { is_on_marks(Orders { pauses, layout }, day.minute) }
+
   forecast = unpaused_forecast(day, layout)
   running = try forecast.recommended_set()
   site = Machine.all.map(machine => work_of(day, layout, machine))

@@ -57,6 +57,12 @@ pub fn World.observe(self, minute: Minute, running: MachineSet, walls: [Wall]) -
     (reading == :unknown) == @is_out(Neighbor.all[i], minute)
   }
 
+  // A machine makes noise just when it's due and isn't paused.
+  claim every machine: Machine {
+    (result.duties[Int(machine)] != 0.0)
+      == (running.has(machine) and schedule.is_due(machine, minute))
+  }
+
   var rng = random.new(i128(@seed) * 1000 + minute + 1_000_000)
   duties = per_machine(machine => {
     duty = (machine.kind.duty + 0.45 * (rng.float() - rng.float())).clamp(0.1, 1.0)
