@@ -95,7 +95,6 @@ proof fn parts_add_up(parts: [Stint], machine: Machine, pause: Pause?, start: Mi
   if start < period {
     parts_add_up(parts, machine, pause, start + 1)
     a_minute_less(parts, start)
-    range_list_join(start, start + 1, period)
   }
 }
 
