@@ -21,18 +21,20 @@ pub spec fn has_margin(day: Day, orders: Orders) -> Bool {
   leaves_margin(forecast_for(day, orders), all_machines)
 }
 
-// No pause could be dropped, or shortened to the next mark at either end, and leave the margin.
-pub spec fn is_needed(day: Day, orders: Orders) -> Bool {
-  every machine: Machine {
-    if orders.pause_of(machine) is some(it) {
-      (second, last) = (it.from - it.from % 10 + 10, it.until - 10)
-      not has_margin(day, orders.with_pause(machine, none))
-        and (second >= it.until
-          or not has_margin(day, orders.with_pause(machine, Pause { ..it, from: second })))
-        and (last <= it.from
-          or not has_margin(day, orders.with_pause(machine, Pause { ..it, until: last })))
-    }
+// The pause couldn't be dropped, or shortened to the next mark at either end, and leave the margin.
+pub spec fn needs_pause(day: Day, orders: Orders, machine: Machine) -> Bool {
+  if orders.pause_of(machine) is some(it) {
+    (second, last) = (it.from - it.from % 10 + 10, it.until - 10)
+    not has_margin(day, orders.with_pause(machine, none))
+      and (second >= it.until
+        or not has_margin(day, orders.with_pause(machine, Pause { ..it, from: second })))
+      and (last <= it.from
+        or not has_margin(day, orders.with_pause(machine, Pause { ..it, until: last })))
   }
+}
+
+pub spec fn is_needed(day: Day, orders: Orders) -> Bool {
+  every machine: Machine { needs_pause(day, orders, machine) }
 }
 
 // The cheapest timed orders that are found for any of these layouts.
@@ -66,14 +68,13 @@ fn shortened(day: Day, orders: Orders) -> Orders? {
     none => is_needed(day, orders)
   }
 
-  for machine in Machine.all {
+  for i, machine in Machine.all {
+    invariant every done in Machine.all[..i] { needs_pause(day, orders, done) }
+
     pause = orders.pause_of(machine) else continue
-    next_mark = (pause.from / mark_minutes + 1) * mark_minutes
-    for shorter in [
-      none,
-      between(next_mark, pause.until),
-      between(pause.from, pause.until - mark_minutes),
-    ] {
+    later = between((pause.from / mark_minutes + 1) * mark_minutes, pause.until)
+    sooner = between(pause.from, pause.until - mark_minutes)
+    for shorter in [none, later, sooner] {
       other = orders.with_pause(machine, shorter)
       if forecast_for(day, other).has_margin() { return other }
     }
