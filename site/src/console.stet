@@ -5,7 +5,7 @@ import ./rules/advice { Review }
 import ./rules/day { Orders }
 import ./rules/diary { Diary }
 import ./rules/ground { Neighbor }
-import ./rules/machines { Machine, no_machines }
+import ./rules/machines { Machine, per_machine }
 import ./rules/pauses { Pause }
 import ./rules/placing
 import ./rules/schedule
@@ -163,7 +163,9 @@ pub fn toggle_machine(machine: Machine) {
 }
 
 pub fn pause_everything() {
-  set_orders(advice.whole_day(@day, @orders.layout, no_machines))
+  rest = pauses.rest_of_day(@day.minute)
+  booked = per_machine(machine => if has_finished(machine) { none } else { rest })
+  set_orders(Orders { ..@orders, pauses: booked })
 }
 
 // The clock stops, so that trying a screen in several places is paid for as one move.

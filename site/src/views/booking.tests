@@ -164,6 +164,8 @@ test "pausing everything replaces all bookings, and is offered while any machine
 test "a machine with no work left can't be booked" {
   tab = open_diary(Diary { minute: at(17) })
   expect tab.is_disabled("Book a pause for Truck 2") and tab.is_enabled("Book a pause for Truck 1")
+  tab.click("Pause everything")
+  expect tab.count(css(".has-booking")) == 6 and tab.is_disabled("Book a pause for Truck 2")
 }
 
 test "the keyboard can book a pause, and the focus comes back" {
