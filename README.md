@@ -13,7 +13,10 @@ It's written in Stet, whose pages are experimental. It has been tried only in Ch
 ## Using it
 
 - **Apply a choice,** or make your own. Drag a screen, turn it by its knob, or press a machine to
-  pause it. The projections follow at once. Pointing at a choice shows where its screens would go.
+  pause it. The projections follow at once. Pointing at a choice shows where its screens would go, and
+  its pauses on the strips.
+- **Book a pause** with the button beside a machine's strip, which also changes or cancels it. In a
+  plan's tags, a machine that does only part of its remaining work is only partly filled.
 - **Run the clock.** It stops when your plan sends any neighbor over, for a last warning, when even a
   silent site comes to be projected over any limit, when all can be kept after all, or when another
   choice would save $300 or more.
@@ -78,20 +81,26 @@ It's written in Stet, whose pages are experimental. It has been tried only in Ch
   the charts mark the gap.
 
 **A recommended set keeps every neighbor's projected average within their limit.**
-- Proved: every choice does, with or without a margin, by a forecast for its own screens that has all
-  four neighbors, their limits and all that they've been charged. For a given layout, a set is
-  recommended whenever any set keeps the limits. It's the cheapest that leaves everyone 2% to spare,
-  or if none does, the cheapest that keeps the limits. No machine is paused that could run and still
-  leave the 2%.
-- Proved: the ordinary choices are listed cheapest first, and the first is the cheapest for the screens
-  as you have them, as they stand, or as the search proposes. Searching again never makes the cheapest
-  proposal dearer. While your plan complies, only cheaper choices are listed. A plan that's over is
-  never said to comply, and always comes with a choice unless even a silent site is projected over.
+- Proved: every choice does, timed or not, with or without a margin, by a forecast for its own screens
+  and pauses that has all four neighbors, their limits and all that they've been charged.
+- Proved: a timed choice leaves the 2%, keeps to now and the ten-minute marks, and has no pause that
+  could be dropped or shortened by a mark. A plan that the search finds is listed exactly when its rule
+  says so. The 2% is checked on every call, and a proposal that fails it isn't offered.
+- Proved: of the whole-day sets for a given layout, one is recommended whenever any set keeps the
+  limits. It's the cheapest that leaves everyone 2% to spare, or if none does, the cheapest that keeps
+  the limits. No machine is paused that could run and still leave the 2%.
+- Proved: the ordinary choices are listed cheapest first, and no whole-day choice beats the first, with
+  the screens as you have them, as they stand, or as the search proposes. Searching again never makes
+  the cheapest whole-day proposal dearer. While your plan complies, only cheaper choices are listed. A
+  plan that's over is never said to comply, and always comes with a choice unless even a silent site is
+  projected over.
 - Proved: there's a "No margin" choice exactly when its rule says so, and no set that keeps the limits
   with those screens is cheaper.
-- Only tested: the forecast of the noise and the production still to come, and the search for
-  places to put the screens, which tries a few dozen and may miss a better one. A projection isn't
-  a promise, though taking the advice from 09:30 keeps every limit on the twelve days that are tested.
+- Only tested: the forecast of the noise still to come, and both searches. The one for places to put the
+  screens tries a few dozen, and may miss a better one. The one for a timed plan changes one pause at a
+  time, tries only the layouts found for whole-day choices and your own, and may miss a cheaper plan. A
+  projection isn't a promise, though taking the advice from 09:30 keeps every limit on the twelve days
+  that are tested.
 
 **The clock stops when you're needed.**
 - Proved: a plan is found to be over, over even with a silent site, or $300 or more dearer than the best
@@ -108,12 +117,20 @@ It's written in Stet, whose pages are experimental. It has been tried only in Ch
 - Only tested: the noise that each machine has left at a given minute, that no later minute would do
   either, and that the advice and the clock's message name the right neighbors.
 
+**A machine makes noise and earns in just the minutes when it's due and not paused.**
+- Proved: in the simulation, it runs in just those minutes, and a pause loses its earnings for just the
+  minutes when it's due. A plan's price is what those minutes would lose, one by one, and $120 for each
+  screen that it moves. The spells of work that its projection starts from have each such minute once,
+  and no other. A pause's times are accepted exactly when the rule for a booking allows them.
+- Only tested: turning those spells into noise at each meter, reading the times that you type, the
+  strips, the tags, "Coming up" and the words of a choice.
+
 **Production is counted once, and the past stays as it was.**
-- Proved: a pause loses the machine's earnings for just the minutes when it's due, and a screen costs
-  $120 in the minute that it's moved. A new order changes none that an earlier minute ran under, and a
-  saved day holds none that has yet to take effect.
-- Only tested: the timetable, that a reload brings back the same day and its best layout, and that
-  starting over asks first.
+- Proved: a screen costs $120 in the minute that it's moved. A new order, such as booking, changing or
+  cancelling a pause, changes none that an earlier minute ran under. A saved day holds no order that
+  has yet to be given.
+- Only tested: the timetable, that a reload brings back the same day and its best layouts, that a day
+  saved before pauses had times still opens, and that starting over asks first.
 
 The proofs cover calls that return, and stop at the rules. What console.stet passes to them and all
 that's drawn are only tested: page tests read back the figures, the bars and the charts, and compare
@@ -126,20 +143,26 @@ them with slower sums of their own. The rule for a saved day is checked at run t
 - The forecast leans loud. It adds its doubt and 0.2 dB to each machine, and 1 dB to the street.
 - Any change to a pause or a screen counts as an order, even one that you take back.
 - A choice is priced as if it stood until 18:00. Once no set can keep every limit, none is offered.
+- Opening a machine's booking stops the clock, so that a start which is now stays now. A pause can be
+  booked for minutes when its machine isn't due, and costs nothing then.
+- "Coming up" has the next three starts on the timetable, and the next three booked stops and restarts.
+  It gives way to a list of several whole-day choices, unless such a stop or restart is ahead.
+- Messages stand in the top bar, newest first. Those that don't fit can be scrolled to sideways.
 - Moving a screen stops the clock, and costs $120 when the clock goes on. You can put one anywhere
   inside the fence, and it never blocks a machine.
 - An average that's over its limit by any amount is shown at least 0.1 dB over.
 
 ## The code
 
-site/src/rules/ has no vars or views. Begin with ledger.stet, day.stet, plan.stet, advice.stet,
-deadline.stet and stopping.stet, which have most of the claims. world.stet is the simulation, and
-estimate.stet is the Kalman filter that has to discover it. site/src/console.stet has the page's
-state, and site/src/views/ draws it.
+site/src/rules/ has no vars or views. Begin with ledger.stet, day.stet, schedule.stet, plan.stet,
+advice.stet, timed.stet, deadline.stet and stopping.stet, which have most of the claims. world.stet is
+the simulation, and estimate.stet is the Kalman filter that has to discover it. placing.stet and
+timing.stet are the searches. site/src/console.stet has the page's state, and site/src/views/ draws it.
 
 The page uses Stet's look, data table, dialog, toasts, tooltips, shortcuts and icons. It leaves out
 extra/zoomable, since the whole site fits and dragging moves the screens; extra/panes, since the map's
-shape sets the layout; tabs, since all four neighbors have to stay in view; and extra/undo, since
-orders are free to change until the clock goes on. Stet has no part for charts.
+shape sets the layout; tabs, since all four neighbors have to stay in view; extra/undo, since
+orders are free to change until the clock goes on; and range_slider, since it can't pick one of 600
+minutes on a phone, and would read out bare numbers. Stet has no part for charts or for the strips.
 
     stet prove --thorough && stet test --thorough --scripts
