@@ -1,9 +1,10 @@
 // These read both charts back from the page. A chart is 200 units high, and a minute is 1 wide.
 import test_tabs { BrowserTab, css, open_tab }
 import ../reference { allowance, running_totals, untouched_day }
-import ../resuming { open_diary }
+import ../resuming { book, open_diary }
 import ../rules/day { first_orders }
 import ../rules/diary { Diary }
+import ../rules/pauses { Pause }
 
 with test_tabs
 
@@ -75,6 +76,15 @@ test "the layers stack up to what's been used, and the projection goes on from t
   two_breakers = day.ledger(:birch).entries.sum(entry => entry.blame[0] + entry.blame[1])
   expect is_at_share(lines_of(tab, ".layer.tone-breaker_2")[0][9], F64(two_breakers))
   expect tab.attribute(css(".allowance-chart .limit-line"), "d") == "M 0 66.7 H 600"
+}
+
+test "the projection follows a booked pause" {
+  tab = open_tab("/")
+  book(tab, :breaker_3, "15:00", "16:05")
+  orders = first_orders.with_pause(:breaker_3, Pause { from: 420, until: 485 })
+  totals = running_totals(untouched_day(90), orders, :birch)
+  line = lines_of(tab, ".projection")[0]
+  expect line.size == 52 and line.all(at => is_at_share(at, totals[at.x.to_int_clamped()]))
 }
 
 test "a recommended choice brings the projection under the limit's line" {
