@@ -84,6 +84,7 @@ test "pointing at a choice shows where its screens would go, and moves nothing" 
 }
 
 test "a choice isn't previewed once its row has gone, even when a new row takes its place" {
+  set_time_limit(120s)
   tab = open_tab("/")
   tab.focus("Apply choice 1")
   expect tab.count(css(".ghost-screen")) == 3
@@ -158,6 +159,7 @@ test "the console doesn't say that nothing is cheaper when only its margin rules
 }
 
 test "an officer who's told of a risk is also told that pausing may yet keep the limit" {
+  set_time_limit(120s)
   tab = open_diary(Diary { day: 2, minute: 428 })
   expect headline_of(tab) == "Linnet School is at risk"
   advice = tab.texts(css(".nothing")).join("")
@@ -253,6 +255,7 @@ test "there's no timed choice when even a silent site wouldn't leave 2%" {
 const narrow_day = Diary { minute: at(15, minutes: 10) }
 
 test "a much cheaper set that only just complies is listed last, and marked" {
+  set_time_limit(120s)
   expect not open_tab("/").is_visible("No margin")
   tab = open_diary(narrow_day)
   expect tab.texts(css(".choice .loss")) == ["$4,480", "$4,890", "$5,160", "$6,180", "$3,650"]

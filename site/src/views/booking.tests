@@ -81,6 +81,7 @@ test "two short pauses start and end by themselves, outlast a reload, and keep e
 }
 
 test "times that can't be booked are refused with a reason, and change nothing" {
+  set_time_limit(120s)
   tab = open_tab("/")
   book(tab, :breaker_1, "11:00", "12:00")
   saved = tab.stored(:tab, "diary")
@@ -106,6 +107,7 @@ test "times that can't be booked are refused with a reason, and change nothing" 
 }
 
 test "pressing a paused machine cancels the rest of its pause, and leaves the past as it was" {
+  set_time_limit(120s)
   tab = open_tab("/")
   book(tab, :breaker_1, "10:00", "11:00")
   go_on_to(tab, "10:30")

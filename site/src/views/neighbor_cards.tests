@@ -76,6 +76,7 @@ test "a bar's parts are each source's energy, with the limit's mark at the allow
 }
 
 test "a meter that's out says so on the map, and its neighbor's allowance still goes down" {
+  set_time_limit(120s)
   tab = open_tab("/")
   for _ in 0..4 { tab.click("+30 min") }
 

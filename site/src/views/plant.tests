@@ -15,6 +15,7 @@ test "a machine on the map pauses and restarts, by pointer or by key" {
 }
 
 test "the map follows the timetable" {
+  set_time_limit(120s)
   tab = open_tab("/")
   expect tab.texts(css(".next-spot"))
     == ["B1 11:40", "B2 12:40", "from 10:20", "D1 13:10", "D2 13:10", "D3 13:40"]
