@@ -40,6 +40,11 @@ It's written in Stet, whose pages are experimental. It has been tried only in Ch
   or shortened to the next mark, and still leave the 2%. It's listed first if it's cheaper than every
   ordinary whole-day choice, and than your plan if that complies. It's an ordinary choice, so A applies
   it and it can stop the clock. Applying any choice replaces all bookings, as its text says.
+- **"Needed."** Any machines with work left can be marked. The advice at once finds its choices, and
+  places for the screens, by the usual rules among the plans that give those machines no pause, and the
+  $300 stop counts from those choices. A mark isn't an order: it costs nothing, changes no pause, and
+  doesn't make starting over ask. You can still pause a needed machine, which keeps its mark, and "Pause
+  everything" and "Act by" still mean every machine. Marks outlast a reload, and starting a day clears them.
 - **"Act by"** shows while your plan is over and a choice is on offer. It's the latest minute until
   which your orders could stand, with every machine paused from then on, and still keep all four
   limits, by the usual forecast. The clock stops with a last warning, which gives that time, when it
@@ -124,6 +129,9 @@ It's written in Stet, whose pages are experimental. It has been tried only in Ch
   and no other. A pause's times are accepted exactly when the rule for a booking allows them.
 - Only tested: turning those spells into noise at each meter, reading the times that you type, the
   strips, the tags, "Coming up" and the words of a choice.
+
+**A mark steers the advice, and nothing else.** Marking or unmarking never changes what a machine does,
+or the projections and price of your own plan. With no machine marked, the advice has its usual rules.
 
 **Production is counted once, and the past stays as it was.**
 - Proved: a screen costs $120 in the minute that it's moved. A new order, such as booking, changing or
