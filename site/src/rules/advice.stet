@@ -38,14 +38,28 @@ pub fn whole_day(day: Day, layout: Layout, running: MachineSet) -> Orders {
   Orders { pauses: pauses.all_but(running, day.minute), layout }
 }
 
-// The best that whole-day pauses can do with the screens in this layout.
-pub fn choice_with(day: Day, layout: Layout, wants_margin: Bool = true) -> Choice? {
+// The best that whole-day pauses can do with the screens in this layout, and none for the needed
+// machines.
+pub fn choice_with(
+  day: Day,
+  layout: Layout,
+  needed: MachineSet = no_machines,
+  wants_margin: Bool = true,
+) -> Choice? {
   spec ahead = unpaused_forecast(day, layout)
-  spec best = if wants_margin { ahead.recommended_set() } else { ahead.cheapest_set() }
+  spec best = if wants_margin {
+    ahead.recommended_set(needed: needed)
+  } else {
+    ahead.cheapest_set(needed)
+  }
+
   claim (result is none) == (best is none)
-  claim (result is none) == not silence_would_do(day)
+  claim (result is none) == not keeps_limits(ahead, needed)
+  claim if needed == no_machines { (result is none) == not silence_would_do(day) }
   claim if result is some(choice) {
     best is some(set)
+      and silence_would_do(day)
+      and choice.orders.spares(needed)
       and not choice.is_timed
       and choice.orders == whole_day(day, layout, set)
       and choice.forecast == forecast_for(day, choice.orders)
@@ -54,7 +68,12 @@ pub fn choice_with(day: Day, layout: Layout, wants_margin: Bool = true) -> Choic
   }
 
   unpaused = unpaused_forecast(day, layout)
-  running = try (if wants_margin { unpaused.recommended_set() } else { unpaused.cheapest_set() })
+  running = try (if wants_margin {
+    unpaused.recommended_set(needed: needed)
+  } else {
+    unpaused.cheapest_set(needed)
+  })
+
   orders = whole_day(day, layout, running)
   forecast = forecast_for(day, orders)
 
@@ -114,23 +133,31 @@ pub spec fn is_cheapest_first(listed: [Choice]) -> Bool {
 
 // The whole-day choices, with the cheapest first. `layouts` should begin with the present one and
 // go on to those that move more screens. Each is offered only if it's cheaper than all before it.
-pub fn choices(day: Day, layouts: [Layout]) -> List<Choice> {
+pub fn choices(day: Day, layouts: [Layout], needed: MachineSet = no_machines) -> List<Choice> {
   claim every choice in result { keeps_limits(forecast_for(day, choice.orders), all_machines) }
 
   // Each is the best for one of these layouts, at its true price.
   claim every choice in result {
-    layouts.has(choice.orders.layout) and choice_with(day, choice.orders.layout) == choice
+    layouts.has(choice.orders.layout)
+      and choice_with(day, choice.orders.layout, needed: needed) == choice
   }
 
-  claim result.is_empty() == (layouts.is_empty() or not silence_would_do(day))
+  claim result.is_empty()
+    == every layout in layouts { not keeps_limits(unpaused_forecast(day, layout), needed) }
+  claim if needed == no_machines {
+    result.is_empty() == (layouts.is_empty() or not silence_would_do(day))
+  }
+
   claim is_cheapest_first(result)
   claim every layout in layouts {
-    if choice_with(day, layout) is some(other) { result.size > 0 and result[0].loss <= other.loss }
+    if choice_with(day, layout, needed: needed) is some(other) {
+      result.size > 0 and result[0].loss <= other.loss
+    }
   }
 
   var found = List<Choice>()
   for layout in layouts {
-    choice = choice_with(day, layout) else continue
+    choice = choice_with(day, layout, needed: needed) else continue
     if found.is_empty() or choice.loss < found[0].loss { found.insert(0, choice) }
   }
 
@@ -141,9 +168,15 @@ pub fn choices(day: Day, layouts: [Layout]) -> List<Choice> {
 const worthwhile_saving = 300
 
 // The cheapest set that keeps the limits with these screens, if it costs enough less than `least`.
-pub fn without_margin(day: Day, layout: Layout, least: Int) -> Choice? {
+pub fn without_margin(
+  day: Day,
+  layout: Layout,
+  least: Int,
+  needed: MachineSet = no_machines,
+) -> Choice? {
   claim if result is some(choice) {
     choice.orders.layout == layout
+      and choice.orders.spares(needed)
       and choice.forecast == forecast_for(day, choice.orders)
       and choice.loss == loss_of(day, choice.orders)
       and keeps_limits(choice.forecast, all_machines)
@@ -153,12 +186,12 @@ pub fn without_margin(day: Day, layout: Layout, least: Int) -> Choice? {
   claim every running: MachineSet {
     ahead = unpaused_forecast(day, layout)
     loss = production_lost(ahead, running) + day.moves_to(layout) * move_cost
-    if keeps_limits(ahead, running) and loss <= least - 300 {
+    if running.has_all(needed) and keeps_limits(ahead, running) and loss <= least - 300 {
       result is some(choice) and choice.loss <= loss
     }
   }
 
-  choice = try choice_with(day, layout, wants_margin: false)
+  choice = try choice_with(day, layout, needed: needed, wants_margin: false)
   if least - choice.loss < worthwhile_saving { none } else { choice }
 }
 

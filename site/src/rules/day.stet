@@ -43,6 +43,13 @@ pub fn Orders.with_pause(self, machine: Machine, pause: Pause?) -> Orders {
   changed
 }
 
+// None of these machines has any pause.
+pub fn Orders.spares(self, needed: MachineSet) -> Bool {
+  claim result == every machine: Machine { not needed.has(machine) or @pause_of(machine) is none }
+
+  Machine.all.all(machine => not needed.has(machine) or @pause_of(machine) is none)
+}
+
 // Restarts a machine that's paused now, and pauses any other for the rest of the day.
 pub fn Orders.pressed(self, machine: Machine, now: Minute) -> Orders {
   claim every minute in now..period {

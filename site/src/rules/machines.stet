@@ -49,6 +49,12 @@ pub fn MachineSet.toggled(self, machine: Machine) -> MachineSet {
   MachineSet { bits: @bits ^ bit(machine) }
 }
 
+pub fn MachineSet.has_all(self, others: MachineSet) -> Bool {
+  claim result == every machine: Machine { @has(machine) or not others.has(machine) }
+
+  (@bits & others.bits) == others.bits
+}
+
 // The claims about plans call `has` too, so here's what they take for granted of it.
 pub proof fn sets_are_their_members(a: MachineSet, b: MachineSet) {
   claim every machine: Machine { all_machines.has(machine) and not no_machines.has(machine) }

@@ -4,7 +4,8 @@ import ./advice { choice_with }
 import ./day { Day, move_cost }
 import ./forecast { unpaused_forecast }
 import ./ground { Neighbor, Point, point }
-import ./machines { Machine }
+import ./machines { Machine, MachineSet, all_machines, no_machines }
+import ./plan { Forecast }
 import ./schedule { haul_middle, haul_radii }
 import ./screens { Layout, Screen, screen_at, screen_count }
 
@@ -32,16 +33,16 @@ pub fn search(day: Day, start: Layout, found: [Layout]) -> List<Layout> {
 }
 
 // The given layout, and then layouts that each move one more screen to where it helps most.
-pub fn proposals(day: Day, start: Layout) -> List<Layout> {
+pub fn proposals(day: Day, start: Layout, needed: MachineSet = no_machines) -> List<Layout> {
   spots = work_spots(day.minute)
   places = places_to_try(spots)
   var layouts: List<Layout> = [start], latest = start
   for _ in 0..screen_count {
     earlier = screen_indexes.filter(i => latest[i] != start[i])
-    latest = best_move(day, latest, screen_indexes.filter(i => not earlier.has(i)), places)
+    latest = best_move(day, needed, latest, screen_indexes.filter(i => not earlier.has(i)), places)
 
     // With the new screen's help, one that was placed earlier may do more good somewhere else.
-    for i in earlier { latest = best_move(day, latest, [i], places) }
+    for i in earlier { latest = best_move(day, needed, latest, [i], places) }
     layouts.push(latest)
   }
 
@@ -49,7 +50,13 @@ pub fn proposals(day: Day, start: Layout) -> List<Layout> {
 }
 
 // The best layout in which one of the movable screens is at one of the places.
-fn best_move(day: Day, layout: Layout, movable: [Int], places: [Screen]) -> Layout {
+fn best_move(
+  day: Day,
+  needed: MachineSet,
+  layout: Layout,
+  movable: [Int],
+  places: [Screen],
+) -> Layout {
   var tries = List<Layout>()
   for i in movable {
     for place in places {
@@ -60,20 +67,33 @@ fn best_move(day: Day, layout: Layout, movable: [Int], places: [Screen]) -> Layo
     }
   }
 
-  tries.min_by(moved => score(day, moved)) else layout
+  tries.min_by(moved => score(day, needed, moved)) else layout
 }
+
+// What the best set of machines does for the limits. Only needed machines can make this depend on
+// the layout.
+type Fit = with_margin | narrow | over
 
 // Lower is better. Production is lost a whole machine at a time, so many layouts tie, and then the
 // one that most relieves the hardest-pressed neighbors wins.
-fn score(day: Day, layout: Layout) -> (Int, Int) {
+fn score(day: Day, needed: MachineSet, layout: Layout) -> (Int, Int, Int) {
   forecast = unpaused_forecast(day, layout)
-  running = forecast.recommended_set() else return (Int.max_value(), 0)
-  var pressure = 0.0
+
+  // It may take several screens to make room for the needed machines, so getting nearer counts.
+  running = forecast.recommended_set(needed: needed)
+    else return (Int(Fit.over), 0, pressure(forecast, needed))
+  fit: Fit = if forecast.has_margin(running: running) { :with_margin } else { :narrow }
+  loss = forecast.loss(running) + day.moves_to(layout) * move_cost
+  (Int(fit), loss, pressure(forecast, all_machines))
+}
+
+fn pressure(forecast: Forecast, running: MachineSet) -> Int {
+  var total = 0.0
   for outlook in forecast.outlooks {
-    pressure += (F64(outlook.projected()) / F64(outlook.allowance())).powi(4)
+    total += (F64(outlook.projected(running: running)) / F64(outlook.allowance())).powi(4)
   }
 
-  (forecast.loss(running) + day.moves_to(layout) * move_cost, (pressure * 1e6).to_int_clamped())
+  (total * 1e6).to_int_clamped()
 }
 
 // Everywhere that a breaker or a drill has still to work.

@@ -98,19 +98,23 @@ pub spec fn leaves_margin(forecast: Forecast, running: MachineSet) -> Bool {
   }
 }
 
-pub fn Forecast.has_margin(self) -> Bool {
-  claim result == leaves_margin(self, all_machines)
+pub fn Forecast.has_margin(self, running: MachineSet = all_machines) -> Bool {
+  claim result == leaves_margin(self, running)
 
-  @leaves(spare_minutes, all_machines)
+  @leaves(spare_minutes, running)
 }
 
-// The cheapest set that leaves a margin, or failing that, the cheapest that keeps the limits at
-// all.
-pub fn Forecast.recommended_set(self) -> MachineSet? {
-  claim if result is some(best) { keeps_limits(self, best) }
-  claim every other: MachineSet { not keeps_limits(self, other) or result is not none }
+// Of the sets that have the needed machines, the cheapest that leaves a margin, or failing that,
+// the cheapest that keeps the limits at all.
+pub fn Forecast.recommended_set(self, needed: MachineSet = no_machines) -> MachineSet? {
+  claim if result is some(best) { best.has_all(needed) and keeps_limits(self, best) }
+  claim (result is none) == not keeps_limits(self, needed)
   claim every other: MachineSet {
-    not leaves_margin(self, other)
+    not (other.has_all(needed) and keeps_limits(self, other)) or result is not none
+  }
+
+  claim every other: MachineSet {
+    not (other.has_all(needed) and leaves_margin(self, other))
       or (result is some(best)
         and leaves_margin(self, best)
         and production_lost(self, best) <= production_lost(self, other))
@@ -119,7 +123,8 @@ pub fn Forecast.recommended_set(self) -> MachineSet? {
   // Even where no set leaves the margin, it's the cheapest that keeps the limits.
   claim if result is some(best) and not leaves_margin(self, best) {
     every other: MachineSet {
-      not keeps_limits(self, other) or production_lost(self, best) <= production_lost(self, other)
+      not (other.has_all(needed) and keeps_limits(self, other))
+        or production_lost(self, best) <= production_lost(self, other)
     }
   }
 
@@ -133,18 +138,19 @@ pub fn Forecast.recommended_set(self) -> MachineSet? {
   // The harm: nothing is recommended once a neighbor has had more than a whole period's noise.
   claim if @outlooks.any(outlook => outlook.used > outlook.limit * period) { result is none }
 
-  if @best_set(spare_minutes) is some(best) { best } else { @cheapest_set() }
+  if @best_set(spare_minutes, needed) is some(best) { best } else { @cheapest_set(needed) }
 }
 
-// The cheapest set that keeps the limits, however narrowly.
-pub fn Forecast.cheapest_set(self) -> MachineSet? {
-  claim if result is some(best) { keeps_limits(self, best) }
+// The cheapest set that has the needed machines and keeps the limits, however narrowly.
+pub fn Forecast.cheapest_set(self, needed: MachineSet) -> MachineSet? {
+  claim if result is some(best) { best.has_all(needed) and keeps_limits(self, best) }
+  claim (result is none) == not keeps_limits(self, needed)
   claim every other: MachineSet {
-    not keeps_limits(self, other)
+    not (other.has_all(needed) and keeps_limits(self, other))
       or (result is some(best) and production_lost(self, best) <= production_lost(self, other))
   }
 
-  @best_set(0)
+  @best_set(0, needed)
 }
 
 // Whether every neighbor is left with this many minutes' allowance.
@@ -154,17 +160,21 @@ fn Forecast.leaves(self, spare: u8, running: MachineSet) -> Bool {
   )
 }
 
-fn Forecast.best_set(self, spare: u8) -> MachineSet? {
-  claim if result is some(best) { @leaves(spare, best) }
+fn Forecast.allows(self, spare: u8, needed: MachineSet, running: MachineSet) -> Bool {
+  running.has_all(needed) and @leaves(spare, running)
+}
+
+fn Forecast.best_set(self, spare: u8, needed: MachineSet) -> MachineSet? {
+  claim if result is some(best) { @allows(spare, needed, best) }
   claim every other: MachineSet {
-    not @leaves(spare, other)
+    not @allows(spare, needed, other)
       or (result is some(best) and production_lost(self, best) <= production_lost(self, other))
   }
 
   claim if result is some(best) {
     every other: MachineSet {
       other.bits <= best.bits
-        or not @leaves(spare, other)
+        or not @allows(spare, needed, other)
         or production_lost(self, best) < production_lost(self, other)
     }
   }
@@ -173,28 +183,28 @@ fn Forecast.best_set(self, spare: u8) -> MachineSet? {
   var best: MachineSet? = none, least = Int.max_value()
   for bits in 0..256 {
     invariant if best is some(found) {
-      @leaves(spare, found) and least == production_lost(self, found)
+      @allows(spare, needed, found) and least == production_lost(self, found)
     } else {
       least == Int.max_value()
     }
 
     invariant every other: MachineSet {
       other.bits >= bits
-        or not @leaves(spare, other)
+        or not @allows(spare, needed, other)
         or (best is not none and least <= production_lost(self, other))
     }
 
     invariant if best is some(found) {
       found.bits < bits and every other: MachineSet {
         not (found.bits < other.bits < bits)
-          or not @leaves(spare, other)
+          or not @allows(spare, needed, other)
           or least < production_lost(self, other)
       }
     }
 
     running = MachineSet { bits: u8(bits) }
     loss = @loss(running)
-    if loss <= least and @leaves(spare, running) { (best, least) = (running, loss) }
+    if loss <= least and @allows(spare, needed, running) { (best, least) = (running, loss) }
   }
 
   best

@@ -8,8 +8,8 @@ fn outlook(used: Size, machines: PerMachine<Size>) -> Outlook {
 
 const production: PerMachine<Size> = [90, 70, 50, 0, 0, 0, 0, 0]
 
-fn paused_by_best(outlooks: List<Outlook>) -> List<Machine>? {
-  best = try Forecast { outlooks, production }.recommended_set()
+fn paused_by_best(outlooks: List<Outlook>, needed: List<Machine> = []) -> List<Machine>? {
+  best = try Forecast { outlooks, production }.recommended_set(needed: set_of(needed))
   Machine.all.filter(machine => not best.has(machine))
 }
 
@@ -48,4 +48,12 @@ test "the projection and the loss count just the right machines" {
   expect forecast.outlooks[0].projected(running: running) == 237
   expect forecast.loss(running) == 140
   expect forecast.loss(all_machines) == 0 and forecast.loss(no_machines) == 210
+}
+
+test "a needed machine keeps running, at the cost of dearer pauses and then of the margin" {
+  loud = outlook(100, [300, 150, 20, 0, 0, 0, 0, 0])
+  expect paused_by_best([loud], needed: [:breaker_2]) == some([:breaker_1])
+  expect paused_by_best([loud], needed: [:breaker_1, :breaker_2]) is none
+  narrow = outlook(190, [300, 150, 5, 0, 0, 0, 0, 0])
+  expect paused_by_best([narrow], needed: [:breaker_1]) == some([:breaker_2])
 }
