@@ -110,18 +110,19 @@ pub fn choice_with(
 }
 
 // The best that has been found for pauses of any length, with the screens in one of these layouts.
-pub fn timed_choice(day: Day, layouts: [Layout]) -> Choice? {
+pub fn timed_choice(day: Day, layouts: [Layout], needed: MachineSet = no_machines) -> Choice? {
   claim if result is some(choice) {
     choice.is_timed
+      and choice.orders.spares(needed)
       and silence_would_do(day)
       and choice.forecast == forecast_for(day, choice.orders)
       and choice.loss == loss_of(day, choice.orders)
       and timed.has_margin(day, choice.orders)
       and timed.is_on_marks(choice.orders, day.minute)
-      and timed.is_needed(day, choice.orders)
+      and timed.has_nothing_to_spare(day, choice.orders)
   }
 
-  orders = try timed.orders_for(day, layouts)
+  orders = try timed.orders_for(day, layouts, needed: needed)
   Choice { orders, forecast: forecast_for(day, orders), loss: loss_of(day, orders), is_timed: true }
 }
 

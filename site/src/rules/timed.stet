@@ -2,7 +2,7 @@
 import ./clock { Minute }
 import ./day { Day, Orders }
 import ./forecast { forecast_for }
-import ./machines { Machine, all_machines }
+import ./machines { Machine, MachineSet, all_machines, no_machines }
 import ./pauses { Pause }
 import ./plan { leaves_margin }
 import ./screens { Layout }
@@ -33,24 +33,34 @@ pub spec fn needs_pause(day: Day, orders: Orders, machine: Machine) -> Bool {
   }
 }
 
-pub spec fn is_needed(day: Day, orders: Orders) -> Bool {
+pub spec fn has_nothing_to_spare(day: Day, orders: Orders) -> Bool {
   every machine: Machine { needs_pause(day, orders, machine) }
 }
 
+spec fn adds_no_pause(before: Orders, after: Orders) -> Bool {
+  every machine: Machine {
+    if before.pause_of(machine) is none { after.pause_of(machine) is none }
+  }
+}
+
 // The cheapest timed orders that are found for any of these layouts.
-pub fn orders_for(day: Day, layouts: [Layout]) -> Orders? {
+pub fn orders_for(day: Day, layouts: [Layout], needed: MachineSet = no_machines) -> Orders? {
+  claim if result is some(orders) { orders.spares(needed) }
   claim if result is some(orders) {
-    has_margin(day, orders) and is_on_marks(orders, day.minute) and is_needed(day, orders)
+    has_margin(day, orders)
+      and is_on_marks(orders, day.minute)
+      and has_nothing_to_spare(day, orders)
   }
 
-  trimmed(day, try timing.search(day, layouts))
+  trimmed(day, try timing.search(day, layouts, needed: needed))
 }
 
 // The search has rounded its sums, so the forecast itself has the last word.
 fn trimmed(day: Day, proposed: Orders) -> Orders? {
+  claim if result is some(orders) { adds_no_pause(proposed, orders) }
   claim if result is some(orders) {
     has_margin(day, orders)
-      and is_needed(day, orders)
+      and has_nothing_to_spare(day, orders)
       and if is_on_marks(proposed, day.minute) { is_on_marks(orders, day.minute) }
   }
 
@@ -62,10 +72,11 @@ fn trimmed(day: Day, proposed: Orders) -> Orders? {
 
 // These orders with one pause dropped or shortened, if that leaves the margin.
 fn shortened(day: Day, orders: Orders) -> Orders? {
+  claim if result is some(shorter) { adds_no_pause(orders, shorter) }
   claim match result {
     some(shorter) => has_margin(day, shorter)
       and if is_on_marks(orders, day.minute) { is_on_marks(shorter, day.minute) }
-    none => is_needed(day, orders)
+    none => has_nothing_to_spare(day, orders)
   }
 
   for i, machine in Machine.all {

@@ -30,6 +30,14 @@ test "the search finds plans as cheap as the owner asks" {
   expect spares_two_percent(day, best_for(day)) and price(day, best_for(day)) <= most
 }
 
+test "with Drill 3 needed, the search finds a plan as cheap as the owner asks" {
+  (day, needed) = (untouched_day(at(9, minutes: 30)), reference.set_of([:drill_3]))
+  layouts = placing.proposals(day, first_layout, needed: needed)
+  orders = orders_for(day, layouts, needed: needed) else panic("nothing was found")
+  expect orders.pause_of(:drill_3) is none
+  expect spares_two_percent(day, orders) and price(day, orders) <= 4200
+}
+
 // These prices come from a branch-and-bound search of the same layouts, which was run by hand.
 test "the search comes within $50 of the cheapest plan on days that trap a greedy one" {
   (seed, now, least) = each((4, 90, 4020), (7, 203, 1688), (12, 300, 1510), (24, 90, 4340))
@@ -44,15 +52,19 @@ test "by the slow sums, a timed plan leaves 2%, is on the marks and has nothing 
   seed: Seed,
   now: Workday,
   places: [(u8, u8, u8); 3],
+  marked: [Machine; 2],
 ) {
   set_time_limit(120s)
   day = untouched_day(now, seed: seed)
   layout = any_orders([none; 8], places).layout
-  found = orders_for(day, [layout])
-  expect (found is not none) == spares_two_percent(day, advice.whole_day(day, layout, no_machines))
+  needed = each(no_machines, reference.set_of(marked))
+  found = orders_for(day, [layout], needed: needed)
+  expect (found is not none) == spares_two_percent(day, advice.whole_day(day, layout, needed))
   orders = found else return
+  expect Machine.all.all(it => not needed.has(it) or orders.pause_of(it) is none)
   expect spares_two_percent(day, orders) and price(day, orders) == advice.loss_of(day, orders)
-  expect advice.choice_with(day, layout) is some(whole_day) and price(day, orders) <= whole_day.loss
+  expect advice.choice_with(day, layout, needed: needed) is some(whole_day)
+    and price(day, orders) <= whole_day.loss
 
   marks = List.filled_by(period + 1, i => i).filter(it => it == now or (it > now and it % 10 == 0))
   for machine in Machine.all {

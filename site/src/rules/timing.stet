@@ -5,7 +5,7 @@ import ./clock { Minute, period }
 import ./day { Day, Orders }
 import ./forecast { arriving, sources_left, unpaused_forecast }
 import ./ground { Neighbor, neighbor_count }
-import ./machines { Machine, PerMachine, machine_count, no_machines, per_machine }
+import ./machines { Machine, MachineSet, PerMachine, machine_count, no_machines, per_machine }
 import ./pauses { Pause, Pauses, rest_of_day }
 import ./schedule
 import ./screens { Layout, walls_of }
@@ -34,7 +34,8 @@ type Noise = [F64; neighbor_count]
 // What a machine will have earned and added by the start of a slot, if it isn't paused.
 data Tally { earnings: Int = 0, noise: Noise = [0.0; neighbor_count] }
 
-// One machine's work from now on. The last tally is for the period's end.
+// One machine's work from now on. The last tally is for the period's end, and `stints` are those
+// that may be paused.
 data Work { tallies: List<Tally>, stints: List<Slots> }
 
 fn Work.whole_day(self) -> Slots { Slots { until: @tallies.size - 1 } }
@@ -55,24 +56,25 @@ data Draft {
 }
 
 // The cheapest orders that are found for any of these layouts. An earlier layout wins a tie.
-pub fn search(day: Day, layouts: [Layout]) -> Orders? {
-  claim if result is some(orders) { is_on_marks(orders, day.minute) }
+pub fn search(day: Day, layouts: [Layout], needed: MachineSet = no_machines) -> Orders? {
+  claim if result is some(orders) { is_on_marks(orders, day.minute) and orders.spares(needed) }
 
   var found = List<Orders>()
   for i, layout in layouts {
     if layouts[..i].has(layout) { continue }
-    if pauses_for(day, layout) is some(pauses) { found.push(Orders { pauses, layout }) }
+    if pauses_for(day, layout, needed) is some(pauses) { found.push(Orders { pauses, layout }) }
   }
 
   found.min_by(orders => loss_of(day, orders))
 }
 
-fn pauses_for(day: Day, layout: Layout) -> Pauses? {
+fn pauses_for(day: Day, layout: Layout, needed: MachineSet) -> Pauses? {
   claim if result is some(pauses) { is_on_marks(Orders { pauses, layout }, day.minute) }
+  claim if result is some(pauses) { Orders { pauses, layout }.spares(needed) }
 
   forecast = unpaused_forecast(day, layout)
-  running = try forecast.recommended_set()
-  site = Machine.all.map(machine => work_of(day, layout, machine))
+  running = try forecast.recommended_set(needed: needed)
+  site = Machine.all.map(machine => work_of(day, layout, machine, needed))
   var unpaused = Draft {}
   for i, outlook in forecast.outlooks {
     room = outlook.allowance_with_margin() - outlook.projected(running: no_machines)
@@ -89,11 +91,11 @@ fn pauses_for(day: Day, layout: Layout) -> Pauses? {
 
   drafts = [unpaused, whole_day].filter_map(it => it.settled(site))
   best = try drafts.min_by(it => it.loss)
-  per_machine(machine => best.paused[Int(machine)].pause(day.minute))
+  per_machine(it => if needed.has(it) { none } else { best.paused[Int(it)].pause(day.minute) })
 }
 
 // Each slot's noise is rounded up, so a draft is never thought quieter than its forecast.
-fn work_of(day: Day, layout: Layout, machine: Machine) -> Work {
+fn work_of(day: Day, layout: Layout, machine: Machine, needed: MachineSet) -> Work {
   first_slot = day.minute / mark_minutes
   walls = walls_of(layout)
   var tallies: List<Tally> = [Tally {}]
@@ -110,6 +112,7 @@ fn work_of(day: Day, layout: Layout, machine: Machine) -> Work {
     tallies.push(tally)
   }
 
+  if needed.has(machine) { return Work { tallies, stints: [] } }
   stints = schedule.work_left(machine, day.minute, none).map(it => Slots {
     from: it.from / mark_minutes - first_slot,
     until: it.until.ceil_div(mark_minutes) - first_slot,
