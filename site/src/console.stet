@@ -5,7 +5,7 @@ import ./rules/advice { Review }
 import ./rules/day { Orders }
 import ./rules/diary { Diary }
 import ./rules/ground { Neighbor }
-import ./rules/machines { Machine, per_machine }
+import ./rules/machines { Machine, no_machines, per_machine }
 import ./rules/pauses { Pause }
 import ./rules/placing
 import ./rules/schedule
@@ -37,10 +37,10 @@ pub live running = pauses.running_at(@orders.pauses, @day.minute)
 
 // Searching for layouts is slow, so it's done only now and then. Whether they keep the limits is
 // worked out afresh after every change.
-var proposed: List<Layout> = placing.search(@day, @orders.layout, @saved.value.proposed)
+var proposed: List<Layout> = placing.search(@day, @orders.layout, @saved.value.proposed, no_machines)
 var timed_layout = best_timed_layout(@saved.value.timed_layout else @day.layout)
 
-live review = advice.review(@day, @orders, @proposed, @timed_layout)
+live review = advice.review(@day, @orders, no_machines, @proposed, @timed_layout)
 
 pub live forecast = @review.forecast
 pub live is_within = @review.is_within
@@ -108,7 +108,7 @@ fn stop_for_news(before: Review) -> Bool {
 }
 
 fn search_layouts() {
-  @proposed = placing.search(@day, @orders.layout, @proposed)
+  @proposed = placing.search(@day, @orders.layout, @proposed, no_machines)
   @timed_layout = best_timed_layout(@timed_layout)
 }
 

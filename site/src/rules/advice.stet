@@ -165,6 +165,34 @@ pub fn choices(day: Day, layouts: [Layout], needed: MachineSet = no_machines) ->
   found
 }
 
+spec fn can_spare(day: Day, layouts: [Layout], machines: MachineSet) -> Bool {
+  any layout in layouts { keeps_limits(unpaused_forecast(day, layout), machines) }
+}
+
+// The needed machines that the advice can leave without a pause. If these layouts have no room for
+// them all, they're taken in the order of the strips, and each is kept if it still fits.
+pub fn sparable(day: Day, layouts: [Layout], needed: MachineSet) -> MachineSet {
+  claim needed.has_all(result)
+  claim if can_spare(day, layouts, needed) { result == needed }
+  claim result == no_machines or can_spare(day, layouts, result)
+
+  // The harm: no mark is set aside that could have been kept along with the rest.
+  claim every machine: Machine {
+    if needed.has(machine) and not result.has(machine) {
+      not can_spare(day, layouts, result.toggled(machine))
+    }
+  }
+
+  var spared = no_machines
+  for machine in Machine.all {
+    if not needed.has(machine) { continue }
+    more = spared.toggled(machine)
+    if layouts.any(it => unpaused_forecast(day, it).is_within(running: more)) { spared = more }
+  }
+
+  spared
+}
+
 // A saving of less than this many dollars isn't worth a stop, or doing without the margin.
 const worthwhile_saving = 300
 
@@ -236,23 +264,40 @@ pub type Review {
 
 // The choices have the screens where the orders put them, where they stand, or as they've been
 // proposed: `proposed` is for the whole-day choices, and `timed_layout` for the timed one.
-pub fn review(day: Day, orders: Orders, proposed: [Layout], timed_layout: Layout) -> Review {
+pub fn review(
+  day: Day,
+  orders: Orders,
+  needed: MachineSet,
+  proposed: [Layout],
+  timed_layout: Layout,
+) -> Review {
   spec layouts = [orders.layout, day.layout] + proposed
-  spec timed_plan = timed_choice(day, [orders.layout, day.layout, timed_layout])
+  spec unpaused = if keeps_limits(forecast_for(day, orders), all_machines) {
+    needed
+  } else {
+    sparable(day, layouts, needed)
+  }
+
+  spec timed_plan = timed_choice(day, [orders.layout, day.layout, timed_layout], needed: unpaused)
   claim result.forecast == forecast_for(day, orders)
   claim result.is_within == keeps_limits(result.forecast, all_machines)
   claim result.loss == loss_of(day, orders)
   claim result.minute == day.minute and result.act_by == deadline.act_by(day, orders)
 
   claim every choice in result.choices {
-    choice == (if choice.is_timed { timed_plan } else { choice_with(day, choice.orders.layout) })
+    choice
+        == (if choice.is_timed {
+          timed_plan
+        } else {
+          choice_with(day, choice.orders.layout, needed: unpaused)
+        })
       and keeps_limits(forecast_for(day, choice.orders), all_machines)
       and (choice.loss < result.loss or not result.is_within)
   }
 
   claim is_cheapest_first(result.choices)
   claim every layout in layouts {
-    if choice_with(day, layout) is some(other)
+    if choice_with(day, layout, needed: unpaused) is some(other)
         and (other.loss < result.loss or not result.is_within) {
       result.choices.size > 0 and result.choices[0].loss <= other.loss
     }
@@ -263,16 +308,28 @@ pub fn review(day: Day, orders: Orders, proposed: [Layout], timed_layout: Layout
   claim if timed_plan is some(plan) {
     (result.choices.first() == plan)
       == ((plan.loss < result.loss or not result.is_within) and every layout in layouts {
-        if choice_with(day, layout) is some(other) { plan.loss < other.loss }
+        if choice_with(day, layout, needed: unpaused) is some(other) { plan.loss < other.loss }
       })
   }
 
   claim result.no_margin
     == if result.standing == :over {
-      without_margin(day, choices(day, layouts)[0].orders.layout, result.choices[0].loss)
+      without_margin(
+        day,
+        choices(day, layouts, needed: unpaused)[0].orders.layout,
+        result.choices[0].loss,
+        needed: unpaused,
+      )
     } else {
       none
     }
+
+  // The harm: no choice pauses a needed machine, unless that's the only way out of a plan that's
+  // over.
+  claim if result.is_within or can_spare(day, layouts, needed) {
+    (every choice in result.choices { choice.orders.spares(needed) })
+      and if result.no_margin is some(choice) { choice.orders.spares(needed) }
+  }
 
   // The harm: doing without the margin never means going over a limit.
   claim if result.no_margin is some(choice) {
@@ -291,12 +348,16 @@ pub fn review(day: Day, orders: Orders, proposed: [Layout], timed_layout: Layout
 
   forecast = forecast_for(day, orders)
   (is_within, loss) = (forecast.is_within(), loss_of(day, orders))
-  whole_days = choices(day, [orders.layout, day.layout] + proposed)
+  tried = [orders.layout, day.layout] + proposed
+
+  // A plan that's over has to be shown a way out, even if no way out spares every needed machine.
+  spared = if is_within { needed } else { sparable(day, tried, needed) }
+  whole_days = choices(day, tried, needed: spared)
 
   // While the officer's own plan keeps the limits, only a cheaper one is worth offering.
   offered = listed(
     whole_days,
-    timed_choice(day, [orders.layout, day.layout, timed_layout]),
+    timed_choice(day, [orders.layout, day.layout, timed_layout], needed: spared),
     if is_within { loss } else { none },
   )
 
@@ -309,7 +370,7 @@ pub fn review(day: Day, orders: Orders, proposed: [Layout], timed_layout: Layout
     no_margin: if is_within or whole_days.is_empty() {
       none
     } else {
-      without_margin(day, whole_days[0].orders.layout, offered[0].loss)
+      without_margin(day, whole_days[0].orders.layout, offered[0].loss, needed: spared)
     },
     standing: standing(is_within, loss, offered),
     act_by: deadline.act_by(day, orders),

@@ -1,7 +1,8 @@
-import ../reference { lost_to_pauses, only, projected_level, set_of, untouched_day }
+import ../reference { any_orders, lost_to_pauses, only, projected_level, set_of, untouched_day }
 import ./clock { at }
 import ./day { first_orders }
 import ./ground { Neighbor }
+import ./machines { PerMachine }
 import ./placing
 import ./screens { first_layout }
 import ./timing
@@ -10,9 +11,10 @@ fn offered_now(day: Day, layout: Layout) -> List<Choice> {
   choices(day, placing.proposals(day, layout))
 }
 
-fn review_of(day: Day, orders: Orders) -> Review {
-  proposed = placing.proposals(day, orders.layout)
-  review(day, orders, proposed, timing.search(day, proposed)?.layout else day.layout)
+fn review_of(day: Day, orders: Orders, needed: MachineSet = no_machines) -> Review {
+  proposed = placing.proposals(day, orders.layout, needed: needed)
+  found = timing.search(day, proposed, needed: sparable(day, proposed, needed))
+  review(day, orders, needed, proposed, found?.layout else day.layout)
 }
 
 fn standing_of(day: Day, orders: Orders) -> Standing { review_of(day, orders).standing }
@@ -113,4 +115,50 @@ test "with machines needed, a whole-day choice is the cheapest that the slow sum
   least = if with_margin.is_empty() { within.min() } else { with_margin.min() }
   expect choice_with(day, first_layout, needed: set_of(needed))?.loss == least
   expect without_margin(day, first_layout, 99999, needed: set_of(needed))?.loss == within.min()
+}
+
+fn paused_by(choice: Choice) -> List<Machine> {
+  Machine.all.filter(it => choice.orders.pause_of(it) is not none)
+}
+
+test "a mark gives way only to a plan that's over, and only as far as it has to" {
+  day = untouched_day(at(9, minutes: 30))
+  needed = set_of([:breaker_1, :breaker_2, :breaker_3, :truck_2])
+  found = review_of(day, first_orders, needed: needed)
+  expect found.standing == :over and found.act_by == at(13, minutes: 51)
+  expect found.choices.size > 0
+  for choice in found.choices {
+    expect paused_by(choice).filter(it => needed.has(it)) == [:breaker_3]
+  }
+
+  // There are cheaper plans than a silent site, but none that spares the marks.
+  silent = review_of(day, only(no_machines), needed: needed)
+  expect silent.standing == :within and silent.choices.is_empty()
+}
+
+type Seed = Int where 1 <= it <= 50
+type Workday = Int where 90 <= it <= 600
+
+test "whatever is marked, the officer's own figures stand, and a plan that's over has a way out" (
+  seed: Seed,
+  now: Workday,
+  needed: MachineSet,
+  times: PerMachine<(Minute, Minute)?>,
+  places: [(u8, u8, u8); 3],
+) {
+  set_time_limit(120s)
+  (day, orders) = (untouched_day(now, seed: seed), any_orders(times, places))
+  (plain, marked) = (review_of(day, orders), review_of(day, orders, needed: needed))
+  expect (marked.forecast, marked.loss, marked.act_by) == (plain.forecast, plain.loss, plain.act_by)
+  expect (marked.standing == :over) == (plain.standing == :over)
+  if marked.standing == :over { expect marked.choices.size > 0 }
+
+  fits = placing.proposals(day, orders.layout, needed: needed).any(layout => {
+    Neighbor.all.all(it => projected_level(day, whole_day(day, layout, needed), it) <= it.limit)
+  })
+
+  for choice in marked.choices + [marked.no_margin].filter_map(it => it) {
+    expect Neighbor.all.all(it => projected_level(day, choice.orders, it) <= it.limit)
+    if fits or marked.is_within { expect not paused_by(choice).any(it => needed.has(it)) }
+  }
 }

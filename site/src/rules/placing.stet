@@ -17,19 +17,30 @@ const clearance = 3.0
 const screen_indexes: List<Int> = List.filled_by(screen_count, i => i)
 
 // The layouts to offer from now on: new proposals, and the best of those that were `found` before.
-pub fn search(day: Day, start: Layout, found: [Layout]) -> List<Layout> {
+pub fn search(day: Day, start: Layout, found: [Layout], needed: MachineSet) -> List<Layout> {
   // The harm: searching again never makes the cheapest choice dearer, wherever it starts from.
-  claim every earlier in found {
-    if choice_with(day, earlier) is some(known) {
-      any layout in result {
-        choice_with(day, layout) is some(choice) and choice.loss <= known.loss
+  claim is_no_dearer(day, result, found, needed)
+
+  // Nor does putting marks on and taking them all off again.
+  claim is_no_dearer(day, result, found, no_machines)
+
+  var layouts = proposals(day, start, needed: needed)
+  if advice.choices(day, found, needed: needed).first() is some(best) { layouts.push(best.orders.layout) }
+  if needed != no_machines and advice.choices(day, found).first() is some(best) {
+    layouts.push(best.orders.layout)
+  }
+
+  layouts
+}
+
+spec fn is_no_dearer(day: Day, layouts: [Layout], found: [Layout], needed: MachineSet) -> Bool {
+  every earlier in found {
+    if choice_with(day, earlier, needed: needed) is some(known) {
+      any layout in layouts {
+        choice_with(day, layout, needed: needed) is some(choice) and choice.loss <= known.loss
       }
     }
   }
-
-  var layouts = proposals(day, start)
-  if advice.choices(day, found).first() is some(best) { layouts.push(best.orders.layout) }
-  layouts
 }
 
 // The given layout, and then layouts that each move one more screen to where it helps most.
