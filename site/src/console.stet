@@ -35,12 +35,15 @@ pub live orders = diary.orders_at(@changes, @day.minute)
 // The machines that aren't paused in this minute.
 pub live running = pauses.running_at(@orders.pauses, @day.minute)
 
+// The machines that the advice plans around. A mark isn't an order, so it's not among the changes.
+var needed = @saved.value.needed
+
 // Searching for layouts is slow, so it's done only now and then. Whether they keep the limits is
 // worked out afresh after every change.
-var proposed: List<Layout> = placing.search(@day, @orders.layout, @saved.value.proposed, no_machines)
+var proposed: List<Layout> = placing.search(@day, @orders.layout, @saved.value.proposed, @needed)
 var timed_layout = best_timed_layout(@saved.value.timed_layout else @day.layout)
 
-live review = advice.review(@day, @orders, no_machines, @proposed, @timed_layout)
+live review = advice.review(@day, @orders, @needed, @proposed, @timed_layout)
 
 pub live forecast = @review.forecast
 pub live is_within = @review.is_within
@@ -51,7 +54,7 @@ pub live standing = @review.standing
 pub live act_by = @review.act_by
 
 task save {
-  restart on @day.minute, @day.world.seed, @changes, @proposed, @timed_layout
+  restart on @day.minute, @day.world.seed, @changes, @proposed, @timed_layout, @needed
 
   @saved.set(Diary {
     day: @day.world.seed,
@@ -59,6 +62,7 @@ task save {
     changes: @changes,
     proposed: @proposed,
     timed_layout: @timed_layout,
+    needed: @needed,
   })
 }
 
@@ -108,13 +112,14 @@ fn stop_for_news(before: Review) -> Bool {
 }
 
 fn search_layouts() {
-  @proposed = placing.search(@day, @orders.layout, @proposed, no_machines)
+  @proposed = placing.search(@day, @orders.layout, @proposed, @needed)
   @timed_layout = best_timed_layout(@timed_layout)
 }
 
 // The one that was `found` before is tried again, so that a search can't lose it.
 fn best_timed_layout(found: Layout) -> Layout {
-  timing.search(@day, [found] + @proposed)?.layout else found
+  spared = advice.sparable(@day, @proposed, @needed)
+  timing.search(@day, [found] + @proposed, needed: spared)?.layout else found
 }
 
 action search_layouts_soon() {
@@ -162,6 +167,17 @@ pub fn toggle_machine(machine: Machine) {
   set_orders(@orders.pressed(machine, @day.minute))
 }
 
+pub fn is_needed(machine: Machine) -> Bool { @needed.has(machine) }
+
+// A machine that has finished can't be marked, but its mark can still be taken off.
+pub fn can_toggle_needed(machine: Machine) -> Bool { is_needed(machine) or not has_finished(machine) }
+
+pub fn toggle_needed(machine: Machine) {
+  if not can_toggle_needed(machine) { return }
+  @needed = @needed.toggled(machine)
+  search_layouts()
+}
+
 pub fn pause_everything() {
   rest = pauses.rest_of_day(@day.minute)
   booked = per_machine(machine => if has_finished(machine) { none } else { rest })
@@ -185,6 +201,7 @@ pub fn start_day(number: Int) {
   @is_running = false
   @day = Diary { day: number }.replay()
   @changes = []
+  @needed = no_machines
   @proposed = []
   @timed_layout = @day.layout
   alerts.withdraw_dangers()

@@ -2,6 +2,7 @@
 import json { Json }
 import ./clock { Minute, at }
 import ./day { Day, Orders, first_orders }
+import ./machines { MachineSet, no_machines }
 import ./screens { Layout, screen_at }
 
 // The officer arrives when the meters already have something to say.
@@ -17,6 +18,7 @@ pub data Diary {
   changes: List<Change> = [],
   proposed: List<Layout> = [],
   timed_layout: Layout? = none,
+  needed: MachineSet = no_machines,
 }
   where minute >= arrival
     and changes.all(change => change.minute <= minute and is_on_site(change.orders.layout))

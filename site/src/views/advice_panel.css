@@ -7,6 +7,7 @@ header { display: flex; gap: 10px; align-items: center; margin-bottom: 4px }
 header :global(svg) { flex: none; width: 30px; height: 30px; color: var(--state) }
 .advice h2 { color: var(--state); font-size: 1.15rem }
 .deadline { display: flex; flex-wrap: wrap; gap: 0 10px; margin: -8px 0 0 40px }
+.unspared { color: var(--hi-vis) }
 .legend { display: flex; justify-content: space-between; gap: 12px; font-size: 0.8rem }
 
 ul { display: grid; gap: 5px; margin: 0; padding: 0; list-style: none; outline: none }

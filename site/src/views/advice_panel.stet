@@ -50,9 +50,16 @@ fn headline() -> Text {
   }
 }
 
+// The needed machines that some choice pauses all the same.
+live unspared = Machine.all.filter(
+  it => console.is_needed(it) and @listed.any(choice => choice.orders.pause_of(it) is not none)
+)
+
 fn explanation() -> Text {
   match console.standing {
     :within | :could_save => "Your plan keeps every neighbor within their limit."
+    :over if not @unspared.is_empty() =>
+      "The console has found no way to keep the limits without pausing a needed machine, so these choices pause {in_words(wording.labels(@unspared))}."
     :over => "Apply a choice below, or try your own on the map."
     :beyond_help =>
       "Even a silent site is projected to end over the limit, so nothing is recommended."
@@ -71,7 +78,10 @@ pub view AdvicePanel() {
       } else {
         <Icon name={icons.triangle_alert}/>
       }
-      <div><h2>{headline()}</h2><p class="faint">{explanation()}</p></div>
+      <div>
+        <h2>{headline()}</h2>
+        <p class={if @unspared.is_empty() { "faint" } else { "unspared" }}>{explanation()}</p>
+      </div>
     </header>
     if console.act_by is some(minute) {
       <p class="deadline">
@@ -183,6 +193,8 @@ view NothingToOffer() {
       "The projection leans loud, so pausing now may yet keep a limit whose allowance isn't overspent, but that's no promise. It also keeps any excess small, and protects the other neighbors."
     } else if console.loss == 0 {
       "Every machine can work to the end of its shift."
+    } else if wording.machines_left(console.day.minute).any(it => console.is_needed(it)) {
+      "The console has found nothing cheaper that leaves everyone 2% to spare and pauses no needed machine."
     } else {
       "The console has found nothing cheaper that leaves everyone 2% to spare. As the day goes on, there's often room to restart a machine."
     }

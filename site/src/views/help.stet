@@ -40,6 +40,9 @@ pub view Help() {
         <Topic title="The timed choice">
           "It pauses machines for just as long as it takes to leave everyone 2% to spare. A tag that's only underlined in color is a machine that does part of its work. Applying any choice replaces all your bookings."
         </Topic>
+        <Topic title="Needed machines">
+          "Mark a machine as needed with the star beside its strip, and the advice plans around it. If it finds no way to keep the limits without pausing one, it says so. A mark isn't an order, and you can still pause the machine yourself."
+        </Topic>
       </div>
       <h3>"Keys"</h3>
       <shortcuts.Sheet class="key-list" commands={keys.commands}/>

@@ -10,11 +10,12 @@
 .tool { stroke: #0d1016; stroke-width: 0.7; stroke-linejoin: round }
 .hole { fill: #0d1016; fill-opacity: 0.55; stroke: none }
 
-.tag { pointer-events: none }
+.tag, .needed { pointer-events: none }
 .tag rect { fill: #0d1016; stroke: var(--tone); stroke-width: 0.25 }
 .tag text { fill: var(--tone); font-size: 2.1px; font-weight: 700; text-anchor: middle }
-.paused circle { fill: white }
+.paused circle, .needed circle { fill: white }
 .paused path { stroke: #0d1016; stroke-width: 0.55 }
+.needed path { fill: #0d1016 }
 
 .pulse { fill: none; stroke: var(--tone); stroke-width: 0.35; opacity: 0; pointer-events: none }
 .moving .pulse { animation: pulse 1.1s ease-out infinite }

@@ -21,6 +21,7 @@ pub view MachineMarker(machine: Machine) {
     role="button"
     tabindex="0"
     aria-label="{if @is_paused { "Restart" } else { "Pause" }} {machine.label}"
+    aria-description={if console.is_needed(machine) { some("Needed") } else { none }}
     aria-disabled={console.has_finished(machine)}
     on.click={console.toggle_machine(machine)}
     on.keydown.enter={if not event.repeat { console.toggle_machine(machine) }}
@@ -33,6 +34,12 @@ pub view MachineMarker(machine: Machine) {
       <rect x="-2.6" y="-1.5" width="5.2" height="3" rx="1"/>
       <text y="0.75">{machine.tag}</text>
     </g>
+    if console.is_needed(machine) {
+      <g class="needed" transform="translate(-2.8 -2.8)">
+        <circle r="1.8"/>
+        <path d="M 0 -1.4 L 0.82 1.13 L -1.33 -0.43 H 1.33 L -0.82 1.13 z"/>
+      </g>
+    }
     if @is_paused {
       <g class="paused" transform="translate(2.8 -2.8)">
         <circle r="1.8"/>

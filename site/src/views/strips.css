@@ -8,10 +8,15 @@ header { display: flex; flex-wrap: wrap; justify-content: space-between; align-i
 .key-past { --tone: var(--past) }
 .key-booked { --tone: var(--booked) }
 .key-offered::before { border: 2px solid var(--screen) }
+.chart-key .key-needed, .chart-key .key-needed::before { display: none }
 
-.rows { display: grid; grid-template-columns: auto minmax(0, 1fr) auto; align-items: center; gap: 2px 8px }
+.rows { display: grid; grid-template-columns: auto minmax(0, 1fr) auto auto; align-items: center; gap: 2px 8px }
 .rows button { min-height: 24px; height: auto; padding: 0 8px; font-size: 0.85rem }
 .rows .has-booking { color: var(--hi-vis) }
+.needed { gap: 4px; color: var(--faint) }
+.needed[aria-pressed="true"] { background: var(--text); color: var(--page); font-weight: inherit }
+.needed :global(svg), .key-needed :global(svg) { width: 13px; height: 13px }
+.needed[aria-pressed="true"] :global(svg), .key-needed :global(svg) { fill: currentColor }
 .axis { grid-column: 2 }
 .hours { position: relative; height: 1.2rem; font-size: 0.75rem }
 .hours span { position: absolute; translate: -50% 0 }
@@ -26,4 +31,11 @@ header { display: flex; flex-wrap: wrap; justify-content: space-between; align-i
 .strip > .present { inset-block: -5px; translate: -1px 0; background: white }
 
 @media (pointer: coarse) { .rows button { min-height: 36px } }
-@media (max-width: 520px) { .axis .hours span:nth-child(even) { display: none } }
+
+/* The strips need the room, so the word moves from each star to the key. */
+@media (max-width: 520px) {
+  .axis .hours span:nth-child(even), .needed span { display: none }
+  .rows { column-gap: 5px }
+  .rows .needed { width: 36px }
+  .chart-key .key-needed { display: flex }
+}

@@ -1,4 +1,5 @@
 // Each machine's day from left to right, with its working hours and its pauses.
+import icons { Icon }
 import ../console
 import ../rules/clock { Minute, period, time_text }
 import ../rules/figures { in_words, percent }
@@ -19,6 +20,7 @@ pub view Strips() {
         <li class="key-past">"Was paused"</li>
         <li class="key-booked">"Booked"</li>
         <li class="key-offered">"Choice"</li>
+        <li class="key-needed"><Icon name={icons.star}/>"Needed"</li>
       </ul>
     </header>
     <div class="rows" class.previewing={advice_panel.previewed is not none}>
@@ -26,6 +28,7 @@ pub view Strips() {
         <span class="tag-chip tone-{machine.name}" aria-hidden="true">{machine.tag}</span>
         <Strip machine={machine} offered={advice_panel.previewed?.pause_of(machine)}/>
         <BookButton machine={machine}/>
+        <NeededButton machine={machine}/>
       }
       <div class="axis"><Hours/></div>
     </div>
@@ -55,6 +58,18 @@ view BookButton(machine: Machine) {
     on.click={booking.open(machine)}
   >
     {@booked else "Book a pause"}
+  </button>
+}
+
+view NeededButton(machine: Machine) {
+  <button
+    class="small needed"
+    aria-label="{machine.label} needed"
+    aria-pressed={console.is_needed(machine)}
+    disabled={not console.can_toggle_needed(machine)}
+    on.click={console.toggle_needed(machine)}
+  >
+    <Icon name={icons.star}/><span>"Needed"</span>
   </button>
 }
 
