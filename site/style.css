@@ -59,12 +59,17 @@ button.primary { background: var(--hi-vis); border-color: var(--hi-vis); color: 
 }
 .toast { flex: 0 1 auto; width: auto; min-width: min(28rem, 94%); min-height: 0; margin: 0; padding: 2px 4px 2px 10px; gap: 4px; font-size: 0.9rem; line-height: 1.15; box-shadow: none }
 
-/* There's no room beside the title, so they take its place. */
-@media (max-width: 1180px) { .toasts { --toasts-inset: 0 8px auto 8px } }
+/* There's no room beside the title, so they take its place, after the logo. */
+@media (max-width: 1180px) {
+  .toasts { --toasts-inset: 0 8px auto 60px }
+  :root:has(.toast) .title > div { opacity: 0 }
+}
 @media (max-width: 720px) {
+  .toasts { --toasts-inset: 0 8px auto 46px }
   .toast { font-size: 0.8rem; line-height: 1.1 }
   .toast button { padding-inline: 6px }
-  .toast kbd { display: none }
+  /* A message that has "OK" needs no second button to close it. */
+  .toast kbd, .toast button ~ button { display: none }
 }
 
 .chart-key { display: flex; flex-wrap: wrap; gap: 2px 12px; margin: 4px 0 0; padding: 0; list-style: none; color: var(--faint); font-size: 0.85rem }

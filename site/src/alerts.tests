@@ -1,4 +1,4 @@
-import test_tabs { BrowserTab, becomes_true, css, open_tab, role, wait }
+import test_tabs { BrowserTab, becomes_true, css, open_blank_tab, open_tab, role, wait }
 import ./reference { only, allowance, first_at_risk, projected_level, untouched_day }
 import ./resuming { go_on_to, open_diary }
 import ./rules/advice
@@ -279,5 +279,21 @@ test "messages stay in the top bar, above the clock, with the newest in full vie
       expect newest.x >= list.x and newest.x + newest.width <= list.x + list.width
       expect newest.y >= list.y and newest.y + newest.height <= list.y + list.height
     }
+  }
+}
+
+test "on a phone or a tablet, a message leaves the logo whole, and still fits above the clock" {
+  set_time_limit(120s)
+  tab = open_blank_tab()
+  tab.add_touch_screen()
+  tab.visit("/")
+  tab.store(:tab, "diary", `{"day":2,"minute":550}`, is_heard: false)
+  tab.reload()
+  tab.press("n")
+  for width in [360, 375, 820] {
+    tab.resize(width, 800)
+    (logo, list) = (tab.bounding_box(css(".title svg")), tab.bounding_box(css(".toasts")))
+    expect tab.has_text(css(".toast"), "Stopped at 17:17") and logo.x + logo.width <= list.x
+    expect list.y + list.height <= tab.bounding_box(css(".period")).y
   }
 }
