@@ -4,6 +4,7 @@ import ../rules/clock { time_text }
 import ../rules/ground { Point, point }
 import ../rules/machines { Kind, Machine }
 import ../rules/schedule
+import ../rules/screens
 
 pub view MachineMarker(machine: Machine) {
   live minute = console.day.minute
@@ -91,10 +92,24 @@ pub view NextSpot(machine: Machine) {
 
   <g class="next-spot tone-{machine.name}" transform="translate({spot.x} {spot.y})">
     if is_there {
-      <text y="8.8">"from {time_text(next.from)}"</text>
+      <text y={label_offset(spot, 8.8, -5.0)}>"from {time_text(next.from)}"</text>
     } else {
       <circle r="1.3"/>
-      <text y="3.9">"{machine.tag} {time_text(next.from)}"</text>
+      <text y={label_offset(spot, 3.9, -2.4)}>"{machine.tag} {time_text(next.from)}"</text>
     }
   </g>
+}
+
+// A label goes below its spot, unless a screen would cover it there and not above.
+fn label_offset(spot: Point, below: F64, above: F64) -> F64 {
+  [below, above].first_where(it => not is_covered(spot + point(0, it))) else below
+}
+
+// Whether any screen, with its letter and knob, reaches a label that's written on this point.
+fn is_covered(baseline: Point) -> Bool {
+  middle = baseline - point(0, 0.7)
+  screens.walls_of(console.orders.layout).any(wall => {
+    gaps = List.filled_by(15, i => wall.start + wall.span * (F64(i) / 14.0) - middle)
+    gaps.any(gap => gap.x.abs() < 6.0 and gap.y.abs() < 2.6)
+  })
 }

@@ -31,3 +31,14 @@ test "a machine whose day is done can't be paused" {
   tab.press_in("Pause Truck 1", "enter")
   expect tab.is_checked("Truck 2 runs") and not tab.is_checked("Truck 1 runs")
 }
+
+test "a label moves out of a screen's way" {
+  tab = open_tab("/")
+  tab.resize(1440, 900)
+  (label, spot) = (css(".next-spot.tone-breaker_2 text"), css(".next-spot.tone-breaker_2 circle"))
+  expect tab.bounding_box(label).y > tab.bounding_box(spot).y
+  tab.press("a")
+  words = tab.bounding_box(label)
+  expect tab.texts(label) == ["B2 12:40"]
+    and words.y + words.height <= tab.bounding_box("Screen A").y
+}
