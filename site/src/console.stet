@@ -170,9 +170,14 @@ pub fn toggle_machine(machine: Machine) {
 pub fn is_needed(machine: Machine) -> Bool { @needed.has(machine) }
 
 // A machine that has finished can't be marked, but its mark can still be taken off.
-pub fn can_toggle_needed(machine: Machine) -> Bool { is_needed(machine) or not has_finished(machine) }
+pub fn can_toggle_needed(machine: Machine) -> Bool {
+  is_needed(machine) or not has_finished(machine)
+}
 
 pub fn toggle_needed(machine: Machine) {
+  // The harm: a mark never gives an order.
+  claim never uses diary.note
+
   if not can_toggle_needed(machine) { return }
   @needed = @needed.toggled(machine)
   search_layouts()

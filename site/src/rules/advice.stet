@@ -106,7 +106,10 @@ pub fn choice_with(
   prove keeps_limits(forecast, no_machines)
   prove Machine.all.sum(m => pause_cost(m, day.minute, orders.pause_of(m)))
     == production_lost(unpaused, running)
-  Choice { orders, forecast, loss: loss_of(day, orders) }
+  loss = loss_of(day, orders)
+  prove loss == production_lost(unpaused, running) + day.moves_to(layout) * move_cost
+  prove orders.spares(needed)
+  Choice { orders, forecast, loss }
 }
 
 // The best that has been found for pauses of any length, with the screens in one of these layouts.
@@ -145,6 +148,7 @@ pub fn choices(day: Day, layouts: [Layout], needed: MachineSet = no_machines) ->
 
   claim result.is_empty()
     == every layout in layouts { not keeps_limits(unpaused_forecast(day, layout), needed) }
+  claim result.is_empty() or silence_would_do(day)
   claim if needed == no_machines {
     result.is_empty() == (layouts.is_empty() or not silence_would_do(day))
   }
@@ -169,8 +173,8 @@ spec fn can_spare(day: Day, layouts: [Layout], machines: MachineSet) -> Bool {
   any layout in layouts { keeps_limits(unpaused_forecast(day, layout), machines) }
 }
 
-// The needed machines that the advice can leave without a pause. If these layouts have no room for
-// them all, they're taken in the order of the strips, and each is kept if it still fits.
+// The needed machines that the advice can leave without a pause. That's all of them, unless none of
+// these layouts has room for that.
 pub fn sparable(day: Day, layouts: [Layout], needed: MachineSet) -> MachineSet {
   claim needed.has_all(result)
   claim if can_spare(day, layouts, needed) { result == needed }
@@ -183,14 +187,8 @@ pub fn sparable(day: Day, layouts: [Layout], needed: MachineSet) -> MachineSet {
     }
   }
 
-  var spared = no_machines
-  for machine in Machine.all {
-    if not needed.has(machine) { continue }
-    more = spared.toggled(machine)
-    if layouts.any(it => unpaused_forecast(day, it).is_within(running: more)) { spared = more }
-  }
-
-  spared
+  if needed == no_machines { return needed }
+  plan.fitting(layouts.map(it => unpaused_forecast(day, it)), needed)
 }
 
 // A saving of less than this many dollars isn't worth a stop, or doing without the margin.
@@ -279,6 +277,8 @@ pub fn review(
   }
 
   spec timed_plan = timed_choice(day, [orders.layout, day.layout, timed_layout], needed: unpaused)
+
+  // The marks have no say in the figures of the officer's own plan.
   claim result.forecast == forecast_for(day, orders)
   claim result.is_within == keeps_limits(result.forecast, all_machines)
   claim result.loss == loss_of(day, orders)
@@ -353,6 +353,8 @@ pub fn review(
   // A plan that's over has to be shown a way out, even if no way out spares every needed machine.
   spared = if is_within { needed } else { sparable(day, tried, needed) }
   whole_days = choices(day, tried, needed: spared)
+  prove if not is_within and silence_would_do(day) { can_spare(day, tried, spared) }
+  prove if not is_within { whole_days.is_empty() == not silence_would_do(day) }
 
   // While the officer's own plan keeps the limits, only a cheaper one is worth offering.
   offered = listed(

@@ -25,7 +25,10 @@ pub fn search(day: Day, start: Layout, found: [Layout], needed: MachineSet) -> L
   claim is_no_dearer(day, result, found, no_machines)
 
   var layouts = proposals(day, start, needed: needed)
-  if advice.choices(day, found, needed: needed).first() is some(best) { layouts.push(best.orders.layout) }
+  if advice.choices(day, found, needed: needed).first() is some(best) {
+    layouts.push(best.orders.layout)
+  }
+
   if needed != no_machines and advice.choices(day, found).first() is some(best) {
     layouts.push(best.orders.layout)
   }

@@ -138,7 +138,29 @@ pub fn Forecast.recommended_set(self, needed: MachineSet = no_machines) -> Machi
   // The harm: nothing is recommended once a neighbor has had more than a whole period's noise.
   claim if @outlooks.any(outlook => outlook.used > outlook.limit * period) { result is none }
 
-  if @best_set(spare_minutes, needed) is some(best) { best } else { @cheapest_set(needed) }
+  if @best_set(spare_minutes, needed) is some(best) {
+    prove every machine: Machine {
+      best.has(machine) or not @allows(spare_minutes, needed, best.toggled(machine))
+    } by {
+      restarting_wins(self, best, machine)
+    }
+
+    prove every machine: Machine { best.has(machine) or best.toggled(machine).has_all(needed) }
+    return best
+  }
+
+  narrow = try @cheapest_set(needed)
+  prove every machine: Machine {
+    narrow.has(machine) or narrow.toggled(machine).has_all(needed)
+  }
+
+  narrow
+}
+
+proof fn restarting_wins(forecast: Forecast, set: MachineSet, machine: Machine) {
+  claim set.has(machine) or set.toggled(machine).bits > set.bits
+  claim set.has(machine)
+    or production_lost(forecast, set.toggled(machine)) <= production_lost(forecast, set)
 }
 
 // The cheapest set that has the needed machines and keeps the limits, however narrowly.
@@ -208,4 +230,58 @@ fn Forecast.best_set(self, spare: u8, needed: MachineSet) -> MachineSet? {
   }
 
   best
+}
+
+spec fn fits(forecasts: [Forecast], running: MachineSet) -> Bool {
+  any forecast in forecasts { keeps_limits(forecast, running) }
+}
+
+// Takes the wanted machines in order, and keeps each that one of the forecasts still has room for.
+pub fn fitting(forecasts: [Forecast], wanted: MachineSet) -> MachineSet {
+  claim wanted.has_all(result)
+  claim if fits(forecasts, wanted) { result == wanted }
+  claim result == no_machines or fits(forecasts, result)
+  claim every it: Machine {
+    if wanted.has(it) and not result.has(it) { not fits(forecasts, result.toggled(it)) }
+  }
+
+  var kept = no_machines
+  for i, machine in Machine.all {
+    invariant every it: Machine {
+      if kept.has(it) { wanted.has(it) and Int(it) < i }
+    }
+
+    invariant kept == no_machines or fits(forecasts, kept)
+    invariant every it: Machine {
+      if Int(it) < i and wanted.has(it) and not kept.has(it) {
+        not fits(forecasts, kept.toggled(it))
+      }
+    }
+
+    more = kept.toggled(machine)
+    if wanted.has(machine) and forecasts.any(it => it.is_within(running: more)) {
+      prove every it: Machine {
+        if not more.has(it) and fits(forecasts, more.toggled(it)) {
+          fits(forecasts, kept.toggled(it))
+        }
+      } by {
+        fewer_fit_too(forecasts, kept.toggled(it), more.toggled(it))
+      }
+
+      kept = more
+    }
+  }
+
+  prove every it: Machine {
+    if wanted.has(it) and not kept.has(it) { not fits(forecasts, wanted) }
+  } by {
+    fewer_fit_too(forecasts, kept.toggled(it), wanted)
+  }
+
+  proof machines.sets_are_their_members(kept, wanted)
+  kept
+}
+
+proof fn fewer_fit_too(forecasts: [Forecast], fewer: MachineSet, more: MachineSet) {
+  claim if more.has_all(fewer) and fits(forecasts, more) { fits(forecasts, fewer) }
 }

@@ -58,8 +58,7 @@ live unspared = Machine.all.filter(
 fn explanation() -> Text {
   match console.standing {
     :within | :could_save => "Your plan keeps every neighbor within their limit."
-    :over if not @unspared.is_empty() =>
-      "The console has found no way to keep the limits without pausing a needed machine, so these choices pause {in_words(wording.labels(@unspared))}."
+    :over if not @unspared.is_empty() => "The console has found no way to keep the limits without pausing a needed machine, so these choices pause {in_words(wording.labels(@unspared))}."
     :over => "Apply a choice below, or try your own on the map."
     :beyond_help =>
       "Even a silent site is projected to end over the limit, so nothing is recommended."
@@ -80,7 +79,9 @@ pub view AdvicePanel() {
       }
       <div>
         <h2>{headline()}</h2>
-        <p class={if @unspared.is_empty() { "faint" } else { "unspared" }}>{explanation()}</p>
+        <p class={if @unspared.is_empty() { "faint" } else { "unspared" }}>
+          {explanation()}
+        </p>
       </div>
     </header>
     if console.act_by is some(minute) {
