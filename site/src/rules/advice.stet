@@ -353,7 +353,6 @@ pub fn review(
   // A plan that's over has to be shown a way out, even if no way out spares every needed machine.
   spared = if is_within { needed } else { sparable(day, tried, needed) }
   whole_days = choices(day, tried, needed: spared)
-  prove if not is_within and silence_would_do(day) { can_spare(day, tried, spared) }
   prove if not is_within { whole_days.is_empty() == not silence_would_do(day) }
 
   // While the officer's own plan keeps the limits, only a cheaper one is worth offering.

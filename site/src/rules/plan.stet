@@ -251,6 +251,7 @@ pub fn fitting(forecasts: [Forecast], wanted: MachineSet) -> MachineSet {
       if kept.has(it) { wanted.has(it) and Int(it) < i }
     }
 
+    // What's been kept fits, and nothing that's been passed over could be added to it.
     invariant kept == no_machines or fits(forecasts, kept)
     invariant every it: Machine {
       if Int(it) < i and wanted.has(it) and not kept.has(it) {
@@ -274,8 +275,6 @@ pub fn fitting(forecasts: [Forecast], wanted: MachineSet) -> MachineSet {
 
   prove every it: Machine {
     if wanted.has(it) and not kept.has(it) { not fits(forecasts, wanted) }
-  } by {
-    fewer_fit_too(forecasts, kept.toggled(it), wanted)
   }
 
   proof machines.sets_are_their_members(kept, wanted)
