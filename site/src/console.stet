@@ -43,6 +43,9 @@ var needed = @saved.value.needed
 var proposed: List<Layout> = placing.search(@day, @orders.layout, @saved.value.proposed, @needed)
 var timed_layout = best_timed_layout(@saved.value.timed_layout else @day.layout)
 
+// The timed layout from before the first mark, which comes back when the last is taken off.
+var unmarked_layout = @timed_layout
+
 live review = advice.review(@day, @orders, @needed, @proposed, @timed_layout)
 
 pub live forecast = @review.forecast
@@ -179,7 +182,9 @@ pub fn toggle_needed(machine: Machine) {
   claim never uses diary.note
 
   if not can_toggle_needed(machine) { return }
+  if @needed == no_machines { @unmarked_layout = @timed_layout }
   @needed = @needed.toggled(machine)
+  if @needed == no_machines { @timed_layout = @unmarked_layout }
   search_layouts()
 }
 

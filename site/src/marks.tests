@@ -57,6 +57,14 @@ test "marks add up, and taking them off brings the usual advice back" {
   expect last_choice(tab)[1] == "$8,420" and first_price(tab) <= 2130 and marked(tab).is_empty()
 }
 
+test "trying a mark doesn't lose a cheap choice that an earlier search had found" {
+  tab = open_tab("/")
+  for _ in 0..2 { tab.click("+30 min") }
+  before = first_price(tab)
+  for _ in 0..2 { tab.click("Breaker 3 needed") }
+  expect first_price(tab) <= before
+}
+
 test "a mark restarts nothing" {
   tab = open_tab("/")
   for label in ["Apply choice 2", "Drill 3 needed"] { tab.click(label) }
