@@ -17,6 +17,8 @@ It's written in Stet, whose pages are experimental. It has been tried only in Ch
   its pauses on the strips.
 - **Book a pause** with the button beside a machine's strip, which also changes or cancels it. In a
   plan's tags, a machine that does only part of its remaining work is only partly filled.
+- **Mark a machine as needed** with the star beside its strip, and the advice plans around it. The star
+  shows on the map too.
 - **Run the clock.** It stops when your plan sends any neighbor over, for a last warning, when even a
   silent site comes to be projected over any limit, when all can be kept after all, or when another
   choice would save $300 or more.
@@ -63,8 +65,9 @@ It's written in Stet, whose pages are experimental. It has been tried only in Ch
   day again" and "Next day" don't ask. Day 1 follows day 9223372036854775807.
 - **Each tab has its own day,** which goes when the tab is closed. A saved day is dropped if its clock
   isn't between 09:30 and 18:00, it has an order later than its clock, or a screen outside the fence.
-- **Three limits.** The search for screen places may miss a better one, the search for a timed choice
-  may miss a cheaper plan, and a gap's charge may fall short of the real noise.
+- **Three limits.** The search for screen places may miss a better one, even the only one with room for
+  the needed machines. The search for a timed choice may miss a cheaper plan, and a gap's charge may
+  fall short of the real noise.
 
 ## The rules that it keeps
 
@@ -91,16 +94,16 @@ It's written in Stet, whose pages are experimental. It has been tried only in Ch
 - Proved: a timed choice leaves the 2%, keeps to now and the ten-minute marks, and has no pause that
   could be dropped or shortened by a mark. A plan that the search finds is listed exactly when its rule
   says so. The 2% is checked on every call, and a proposal that fails it isn't offered.
-- Proved: of the whole-day sets for a given layout, one is recommended whenever any set keeps the
-  limits. It's the cheapest that leaves everyone 2% to spare, or if none does, the cheapest that keeps
-  the limits. No machine is paused that could run and still leave the 2%.
-- Proved: the ordinary choices are listed cheapest first, and no whole-day choice beats the first, with
-  the screens as you have them, as they stand, or as the search proposes. Searching again never makes
-  the cheapest whole-day proposal dearer. While your plan complies, only cheaper choices are listed. A
-  plan that's over is never said to comply, and always comes with a choice unless even a silent site is
-  projected over.
-- Proved: there's a "No margin" choice exactly when its rule says so, and no set that keeps the limits
-  with those screens is cheaper.
+- Proved: of the whole-day sets that spare the needed machines, with a given layout, one is recommended
+  whenever any keeps the limits. It's the cheapest that leaves everyone 2% to spare, or if none does, the
+  cheapest that keeps the limits. No machine is paused that could run and still leave the 2%.
+- Proved: the ordinary choices are listed cheapest first, and no whole-day choice that spares the same
+  machines beats the first, with the screens as you have them, as they stand, or as the search proposes.
+  Searching again never makes the cheapest whole-day proposal dearer, with the present marks or with
+  none. While your plan complies, only cheaper choices are listed. A plan that's over is never said to
+  comply, and always comes with a choice unless even a silent site is projected over, whatever is marked.
+- Proved: there's a "No margin" choice exactly when its rule says so, and no set that spares the same
+  machines and keeps the limits with those screens is cheaper.
 - Only tested: the forecast of the noise still to come, and both searches. The one for places to put the
   screens tries a few dozen, and may miss a better one. The one for a timed plan changes one pause at a
   time, tries only the layouts found for whole-day choices and your own, and may miss a cheaper plan. A
@@ -130,8 +133,14 @@ It's written in Stet, whose pages are experimental. It has been tried only in Ch
 - Only tested: turning those spells into noise at each meter, reading the times that you type, the
   strips, the tags, "Coming up" and the words of a choice.
 
-**A mark steers the advice, and nothing else.** Marking or unmarking never changes what a machine does,
-or the projections and price of your own plan. With no machine marked, the advice has its usual rules.
+**A mark steers the advice, and nothing else.**
+- Proved: your own plan's projections and price, and "Act by", come from the day and your orders alone.
+  The compiler checks that marking never records an order.
+- Proved: no choice gives a needed machine any pause, unless your plan is over and none of the layouts
+  tried for whole-day choices has room for them all. Then a mark gives way only if none of those has
+  room for it along with the marks that are kept. With no machine marked, the rules above cover every set.
+- Only tested: that marking leaves the machines as they are, that the searches follow the marks at once,
+  the stars, the words for a mark that gives way, and that marks outlast a reload but not a new day.
 
 **Production is counted once, and the past stays as it was.**
 - Proved: a screen costs $120 in the minute that it's moved. A new order, such as booking, changing or
@@ -151,11 +160,20 @@ them with slower sums of their own. The rule for a saved day is checked at run t
 - The forecast leans loud. It adds its doubt and 0.2 dB to each machine, and 1 dB to the street.
 - Any change to a pause or a screen counts as an order, even one that you take back.
 - A choice is priced as if it stood until 18:00. Once no set can keep every limit, none is offered.
+- **If no plan is found that spares every needed machine,** a plan that's over still gets its choices,
+  "Act by" and its last warning. The marks are taken in the strips' order, each is kept if it still
+  fits, and the advice names the needed machines that its choices pause. A applies the first as usual.
+  The clock doesn't stop when that begins. A plan that complies is never offered such a choice.
+- Needed machines may leave the 2% with one layout and not with another. The search prefers layouts that
+  do, but a choice that can't leave it with its own screens is still an ordinary one.
+- A mark stays when its machine finishes, and can still be taken off.
 - Opening a machine's booking stops the clock, so that a start which is now stays now. A pause can be
   booked for minutes when its machine isn't due, and costs nothing then.
 - "Coming up" has the next three starts on the timetable, and the next three booked stops and restarts.
   It gives way to a list of several whole-day choices, unless such a stop or restart is ahead.
-- Messages stand in the top bar, newest first. Those that don't fit can be scrolled to sideways.
+- Messages stand in the top bar, newest first. Those that don't fit can be scrolled to sideways. In a
+  narrow window they take the title's place, beside the logo.
+- A label on the map moves above its spot if a screen would cover it below and not above.
 - Moving a screen stops the clock, and costs $120 when the clock goes on. You can put one anywhere
   inside the fence, and it never blocks a machine.
 - An average that's over its limit by any amount is shown at least 0.1 dB over.
