@@ -71,6 +71,8 @@ It's written in Stet, whose pages are experimental. It has been tried only in Ch
 
 ## The rules that it keeps
 
+A *layout* is where the three screens stand. A *whole-day* choice pauses machines from now until 18:00.
+
 **Noise is combined as energy.** Sources and minutes are never added or averaged as decibels.
 - Proved: what a neighbor has used is the sum of their minutes' energy, and a projection is that plus
   the street's and each running machine's forecast energy. A reading is divided among the machines in
@@ -92,23 +94,26 @@ It's written in Stet, whose pages are experimental. It has been tried only in Ch
 - Proved: every choice does, timed or not, with or without a margin, by a forecast for its own screens
   and pauses that has all four neighbors, their limits and all that they've been charged.
 - Proved: a timed choice leaves the 2%, keeps to now and the ten-minute marks, and has no pause that
-  could be dropped or shortened by a mark. A plan that the search finds is listed exactly when its rule
-  says so. The 2% is checked on every call, and a proposal that fails it isn't offered.
-- Proved: of the whole-day sets that spare the needed machines, with a given layout, one is recommended
-  whenever any keeps the limits. It's the cheapest that leaves everyone 2% to spare, or if none does, the
-  cheapest that keeps the limits. No machine is paused that could run and still leave the 2%.
-- Proved: the ordinary choices are listed cheapest first, and no whole-day choice that spares the same
-  machines beats the first, with the screens as you have them, as they stand, or as the search proposes.
-  Searching again never makes the cheapest whole-day proposal dearer, with the present marks or with
-  none. While your plan complies, only cheaper choices are listed. A plan that's over is never said to
-  comply, and always comes with a choice unless even a silent site is projected over, whatever is marked.
+  could be dropped, or shortened to the next of those, and still leave it. A plan that the search finds is
+  listed exactly when its rule says so. The 2% is checked on every call, and a plan that fails isn't offered.
+- Proved: for any one layout, the whole-day choice is the cheapest that spares the needed machines and
+  leaves everyone 2% to spare. If none leaves that, it's the cheapest that spares them and keeps the
+  limits. It pauses no machine that could run and still leave the 2%. This goes a layout at a time, so
+  with marks, the first choice may lack the 2% though a dearer one has it.
+- Proved: the ordinary choices are listed cheapest first. No whole-day choice that spares the same
+  machines beats the first, with any layout that's tried: yours, the one that's standing, or one that the
+  search proposes. While your plan complies, only cheaper choices are listed.
+- Proved: a plan that's over is never said to comply. Whatever is marked, it comes with a choice unless
+  even a silent site is projected over.
 - Proved: there's a "No margin" choice exactly when its rule says so, and no set that spares the same
   machines and keeps the limits with those screens is cheaper.
-- Only tested: the forecast of the noise still to come, and both searches. The one for places to put the
-  screens tries a few dozen, and may miss a better one. The one for a timed plan changes one pause at a
-  time, tries only the layouts found for whole-day choices and your own, and may miss a cheaper plan. A
-  projection isn't a promise, though taking the advice from 09:30 keeps every limit on the twelve days
-  that are tested.
+- Proved: searching again never makes the cheapest whole-day proposal dearer, whether that spares all the
+  needed machines or ignores the marks. This isn't proved when only some of them can be spared, or of the
+  timed choice, which can get dearer when a mark is taken off (a bug in REVIEWS.md).
+- Only tested: the forecast of the noise still to come, and both searches. The one for layouts tries a
+  few dozen places, and may miss a better one. The one for a timed plan changes one pause at a time,
+  tries only a few layouts, and may miss a cheaper plan. A projection isn't a promise, though with no
+  marks, taking the advice from 09:30 keeps every limit on the twelve days that are tested.
 
 **The clock stops when you're needed.**
 - Proved: a plan is found to be over, over even with a silent site, or $300 or more dearer than the best
@@ -136,9 +141,11 @@ It's written in Stet, whose pages are experimental. It has been tried only in Ch
 **A mark steers the advice, and nothing else.**
 - Proved: your own plan's projections and price, and "Act by", come from the day and your orders alone.
   The compiler checks that marking never records an order.
-- Proved: no choice gives a needed machine any pause, unless your plan is over and none of the layouts
-  tried for whole-day choices has room for them all. Then a mark gives way only if none of those has
-  room for it along with the marks that are kept. With no machine marked, the rules above cover every set.
+- Proved: no choice pauses a needed machine, unless your plan is over and no layout that's tried has room
+  for them all. Even then, a needed machine is paused only if none of those layouts has room for it
+  beside the ones that are spared.
+- Not proved: that no other layout has room. The advice can say that it has found no way when a new
+  search would find one (a bug in REVIEWS.md).
 - Only tested: that marking leaves the machines as they are, that the searches follow the marks at once,
   the stars, the words for a mark that gives way, and that marks outlast a reload but not a new day.
 
