@@ -1,6 +1,6 @@
 // What the page tests share, such as beginning at any moment of any day.
 import json
-import test_tabs { BrowserTab, css, open_tab, role, wait }
+import test_tabs { BrowserTab, css, open_blank_tab, open_tab, role, wait }
 import ./rules/clock { read_time, time_text }
 import ./rules/diary { Diary }
 import ./rules/machines { Machine }
@@ -9,6 +9,16 @@ pub fn open_diary(diary: Diary) -> BrowserTab {
   tab = open_tab("/")
   tab.store(:tab, "diary", json.encode(diary), is_heard: false)
   tab.reload()
+  tab
+}
+
+// The same with a touch screen of this size.
+pub fn open_phone(width: Int, height: Int, diary: Diary = Diary {}) -> BrowserTab {
+  tab = open_blank_tab()
+  tab.add_touch_screen()
+  tab.resize(width, height)
+  tab.store(:tab, "diary", json.encode(diary), is_heard: false)
+  tab.visit("/")
   tab
 }
 
