@@ -1,5 +1,13 @@
-import test_tabs { BrowserTab, css, open_blank_tab, open_tab, role }
-import ../resuming { open_phone }
+import random
+import test_tabs { BrowserTab, css, open_tab, role }
+import ../resuming { open_diary, open_phone }
+import ../rules/day { first_orders }
+import ../rules/diary { Change, Diary }
+import ../rules/ground { Point, point }
+import ../rules/machines { MachineSet }
+import ../rules/pauses
+import ../rules/schedule
+import ../rules/screens { screen_at }
 
 with test_tabs
 
@@ -54,4 +62,138 @@ test "of two screens side by side, a finger moves or turns the one that it's on"
   tab = open_phone(390, 844)
   swipe(tab, from, to)
   expect places(tab)[1..] == [b, c]
+}
+
+// A plain model of what's drawn, in meters. Each `answer` is what pressing the shape should do.
+// Its edge is somewhere between `inner` and `outer`, which are half a rectangle's sides.
+data Shape { answer: Text, middle: Point, degrees: F64 = 0.0, inner: Point, outer: Point }
+
+fn turned(it: Point, degrees: F64) -> Point {
+  (sin, cos) = (degrees.to_radians().sin(), degrees.to_radians().cos())
+  point(it.x * cos - it.y * sin, it.x * sin + it.y * cos)
+}
+
+fn Shape.gap(self, from: Point, half: Point) -> F64 {
+  offset = turned(from - @middle, -@degrees)
+  point(max(offset.x.abs() - half.x, 0.0), max(offset.y.abs() - half.y, 0.0)).length()
+}
+
+fn disk(answer: Str, middle: Point, radius: F64) -> Shape {
+  Shape { answer, middle, inner: point(0.65, 0.65) * radius, outer: point(1.15, 1.15) * radius }
+}
+
+fn numbers_in(text: Text?) -> List<F64> {
+  var plain = text else panic("it isn't there")
+  for mark in ["(", ")", "px", ";"] { plain = plain.replace(mark, " ") }
+  plain.words().list().filter_map(it => it.to_float())
+}
+
+// From the bottom up. A phone draws the machines at a larger `scale`.
+fn shapes(tab: BrowserTab, scale: F64) -> List<Shape> {
+  var found = List<Shape>()
+  for letter in ["A", "B", "C"] {
+    [x, y, degrees] = numbers_in(tab.attribute("Screen {letter}", "transform")) else panic("lost")
+    (answer, middle) = ("move {letter}", point(x, y))
+    found.push(Shape { answer, middle, degrees, inner: point(6.8, 0.5), outer: point(7.1, 0.7) })
+    found.push(disk(answer, middle, 1.6))
+    found.push(disk("turn {letter}", middle + turned(point(7, 0), degrees), 1.2))
+  }
+
+  for machine in Machine.all {
+    marker = ".machine.tone-{machine.name}"
+    [x, y] = numbers_in(tab.attribute(css(marker), "style")) else panic("lost")
+    degrees = numbers_in(tab.attribute(css("{marker} .body"), "transform"))[0]
+    has_finished = tab.attribute(css(marker), "aria-disabled") == "true"
+    (answer, place) = (if has_finished { "nothing" } else { "press {machine.tag}" }, point(x, y))
+    (middle, inner) = (place + turned(point(-1.1, 0), degrees) * scale, point(1.5, 1.1) * scale)
+    found.push(Shape { answer, middle, degrees, inner, outer: point(5.4, 2.2) * scale })
+    found.push(Shape {
+      answer,
+      middle: place + point(0, 4.9) * scale,
+      inner: point(2.2, 1.2) * scale,
+      outer: point(2.8, 1.7) * scale,
+    })
+
+    for (badge, east) in [("needed", -2.8), ("paused", 2.8)] {
+      if tab.count(css("{marker} .{badge}")) == 0 { continue }
+      found.push(disk(answer, place + point(east, -2.8) * scale, 1.8 * scale))
+    }
+  }
+
+  found
+}
+
+// The top shape at a point answers. If there's none, the nearest may, unless it's far off.
+fn fair_answers(drawn: [Shape], aim: Point, pixel: F64) -> List<Text> {
+  var answers = List<Text>()
+  for shape in reverse drawn {
+    if shape.gap(aim, shape.outer) <= pixel { answers.push(shape.answer) }
+    if shape.gap(aim, shape.inner) == 0.0 { return answers }
+  }
+
+  nearest = drawn.map(it => it.gap(aim, it.inner)).min() else panic("nothing is drawn")
+  reach = min(nearest + 1.5 * pixel, 16.0 * pixel)
+  drawn.filter(it => it.gap(aim, it.outer) <= reach).map(it => it.answer) + ["nothing"]
+}
+
+// Presses a point, says what that did, and undoes it.
+fn answer_at(tab: BrowserTab, aim: Point, is_touch: Bool) -> Text {
+  (site, before, was_paused) = (role(:group, "The site"), places(tab), paused(tab))
+  if is_touch {
+    touch(tab, aim.x, aim.y)
+  } else {
+    tab.point_at(site, aim.x, aim.y)
+    tab.pointer_down()
+  }
+
+  var done = List<Text>()
+  for letter in tab.texts(css(".screen.held")) {
+    degrees = numbers_in(tab.attribute("Screen {letter}", "transform"))[2]
+    to = aim + turned(point(0, 9), degrees)
+    if is_touch { tab.finger_move(site, to.x, to.y) } else { tab.point_at(site, to.x, to.y) }
+    has_turned = numbers_in(tab.attribute("Screen {letter}", "transform"))[2] != degrees
+    done.push("{if has_turned { "turn" } else { "move" }} {letter}")
+    tab.press("escape")
+  }
+
+  if is_touch { tab.finger_up() } else { tab.pointer_up() }
+  is_paused = paused(tab)
+  for machine in Machine.all.filter(it => was_paused.has(it.tag) != is_paused.has(it.tag)) {
+    done.push("press {machine.tag}")
+    tab.press_in(css(".machine.tone-{machine.name}"), "enter")
+  }
+
+  expect places(tab) == before
+  if done.is_empty() { "nothing" } else { done.join(" and ") }
+}
+
+test "on any crowded map, what's drawn on top answers, and a near miss goes only to the nearest" {
+  set_time_limit(120s)
+  (seed, width, is_touch) =
+    each((1, 390, true), (2, 320, true), (3, 390, true), (4, 820, true), (5, 1440, false))
+  var rng = random.new(seed)
+  minute = [90, 200, 560, 380, 550][seed - 1]
+  running = MachineSet { bits: u8(rng.below(256)) }
+  var orders = first_orders
+  orders.pauses = pauses.all_but(running, minute)
+
+  // The screens are heaped up beside one machine.
+  heap = schedule.place(Machine.all[rng.below(6)], minute)
+  for edit screen in orders.layout {
+    screen =
+      screen_at(heap + point(rng.float() - 0.5, rng.float() - 0.5) * 14.0, rng.float() * 180.0)
+  }
+
+  needed = MachineSet { bits: u8(rng.below(256)) }
+  diary = Diary { minute, changes: [Change { minute, orders }], needed }
+  tab = if is_touch { open_phone(width, 900, diary: diary) } else { open_diary(diary) }
+  tab.resize(width, 900)
+  pixel = district.width() / tab.bounding_box(role(:group, "The site")).width
+  drawn = shapes(tab, if width <= 720 { 1.5 } else { 1.0 })
+  for shape in drawn {
+    if shape.answer.starts_with("press") and rng.below(3) > 0 { continue }
+    miss = point(rng.float() - 0.5, rng.float() - 0.5) * (if rng.below(2) == 0 { 1.5 } else { 9.0 })
+    aim = shape.middle + miss
+    expect fair_answers(drawn, aim, pixel).has(answer_at(tab, aim, is_touch))
+  }
 }
