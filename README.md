@@ -37,6 +37,10 @@ It's written in Stet, whose pages are experimental. It has been tried only in Ch
   it from now until 18:00, in place of its booking.
 - **The figures follow the bookings,** except for "Saves" and "Costs", which compare no pause with one
   from now until 18:00.
+- **On the map,** the screen, knob or machine that's drawn under a finger or the pointer answers, and
+  the top one where they overlap. A machine's label and badges count as the machine, and one that has
+  finished answers by doing nothing. Where none is drawn, a miss of up to 12 px by a finger, or 7 px by a
+  mouse, goes to the nearest.
 - **"Timed."** The advice looks for the cheapest plan with at most one pause for each machine that
   leaves everyone 2% to spare. Its times are now or on ten-minute marks, and no pause could be dropped,
   or shortened to the next mark, and still leave the 2%. It's listed first if it's cheaper than every

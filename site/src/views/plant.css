@@ -1,8 +1,11 @@
 .machine { cursor: pointer; outline: none }
-.machine[aria-disabled="true"] { pointer-events: none }
+.machine[aria-disabled="true"] { cursor: default }
 .machine.moving { transition: translate 170ms linear }
-.target { fill: transparent; stroke-width: 0.35 }
-.machine:hover .target, .machine:focus-visible .target { fill: #ffffff22; stroke: white }
+.target { fill: transparent; stroke-width: 0.35; pointer-events: none }
+.machine:focus-visible .target { fill: #ffffff22; stroke: white }
+
+/* After a tap, the browser may think that a neighbor is hovered over. */
+@media (hover: hover) { .machine[aria-disabled="false"]:hover .target { fill: #ffffff22; stroke: white } }
 
 .body { fill: var(--tone); stroke: #0d1016; stroke-width: 0.3; opacity: 0.5 }
 .working .body { opacity: 1 }
@@ -10,7 +13,6 @@
 .tool { stroke: #0d1016; stroke-width: 0.7; stroke-linejoin: round }
 .hole { fill: #0d1016; fill-opacity: 0.55; stroke: none }
 
-.tag, .needed { pointer-events: none }
 .tag rect { fill: #0d1016; stroke: var(--tone); stroke-width: 0.25 }
 .tag text { fill: var(--tone); font-size: 2.1px; font-weight: 700; text-anchor: middle }
 .paused circle, .needed circle { fill: white }
@@ -18,7 +20,7 @@
 .needed path { fill: #0d1016 }
 
 .pulse { fill: none; stroke: var(--tone); stroke-width: 0.35; opacity: 0; pointer-events: none }
-.moving .pulse { animation: pulse 1.1s ease-out infinite }
+.working.moving .pulse { animation: pulse 1.1s ease-out infinite }
 @keyframes pulse { from { scale: 0.4; opacity: 1 } to { scale: 1.2; opacity: 0 } }
 
 .next-spot { pointer-events: none }
@@ -27,7 +29,7 @@
 
 @media (prefers-reduced-motion: reduce) {
   .machine.moving { transition: none }
-  .moving .pulse { animation: none }
+  .working.moving .pulse { animation: none }
 }
 
 @media (max-width: 720px) {

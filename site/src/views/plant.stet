@@ -24,12 +24,13 @@ pub view MachineMarker(machine: Machine) {
     aria-label="{if @is_paused { "Restart" } else { "Pause" }} {machine.label}"
     aria-description={if console.is_needed(machine) { some("Needed") } else { none }}
     aria-disabled={console.has_finished(machine)}
-    on.click={console.toggle_machine(machine)}
+    data-machine={machine.name}
     on.keydown.enter={if not event.repeat { console.toggle_machine(machine) }}
     on.keydown.space.prevent={if not event.repeat { console.toggle_machine(machine) }}
   >
     <circle class="target" r="3.4"/>
-    if @is_working { <circle class="pulse" r="7"/> }
+    // Seen or not, this keeps the button's middle on the body, where a screen reader may press it.
+    <circle class="pulse" r="7"/>
     <g class="body" transform="rotate({@heading.to_fixed(0)})"><Body kind={machine.kind}/></g>
     <g class="tag" transform="translate(0 4.9)">
       <rect x="-2.6" y="-1.5" width="5.2" height="3" rx="1"/>

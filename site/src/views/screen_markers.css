@@ -2,7 +2,7 @@
 .panel-grip { cursor: grab }
 .turn-grip { cursor: crosshair }
 .held .panel-grip { cursor: grabbing }
-.reach { fill: transparent }
+.reach { fill: transparent; pointer-events: none }
 .screen:hover .reach, .held .reach { fill: #6ff0ff26 }
 .screen:focus-visible .panel-grip .reach { stroke: white; stroke-width: 0.3 }
 .board { fill: var(--screen) }
@@ -12,6 +12,3 @@
 .pending { display: flex; align-items: center; gap: 10px; margin: 0 }
 .route { stroke: var(--screen); stroke-width: 0.3; stroke-dasharray: 1 1; pointer-events: none }
 .ghost-screen { fill: #6ff0ff55; stroke: white; stroke-width: 0.35; pointer-events: none }
-
-/* A finger needs more to hold than a mouse does. */
-@media (pointer: coarse) { .reach { stroke: transparent; stroke-width: 4 } }

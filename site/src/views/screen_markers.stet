@@ -24,17 +24,16 @@ pub view ScreenMarker(index: Int) {
     tabindex="0"
     aria-label="Screen {screens.letter(index)}"
     aria-description="Arrow keys move it, R turns it, and T turns it a little."
+    data-screen={index}
     on.keydown={nudge(index, event)}
-    on.pointerup={dragging.drop(event)}
-    on.pointercancel={dragging.cancel()}
   >
-    <g class="panel-grip" on.pointerdown={dragging.grab(index, :middle, event)} on.pointermove={}>
+    <g class="panel-grip">
       <rect class="reach" x={-half} y="-2" width={screen_length} height="4" rx="1"/>
       <rect class="board" x={-half} y="-0.6" width={screen_length} height="1.2" rx="0.3"/>
       <circle class="board" r="1.6"/>
       <text y="0.72" transform="rotate({-@screen.turn})">{screens.letter(index)}</text>
     </g>
-    <g class="turn-grip" on.pointerdown={dragging.grab(index, :end, event)} on.pointermove={}>
+    <g class="turn-grip">
       <circle class="reach" cx={half} r="2.2"/>
       <circle class="knob" cx={half} r="1"/>
     </g>
