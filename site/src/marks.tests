@@ -1,6 +1,6 @@
 // Marking machines as needed, on the whole page.
 import test_tabs { BrowserTab, css, open_blank_tab, open_tab, role, wait }
-import ./resuming { book, open_diary }
+import ./resuming { book, go_on_to, open_diary }
 import ./rules/clock { at }
 import ./rules/diary { Diary }
 import ./rules/machines { Machine }
@@ -150,6 +150,7 @@ test "the clock stops for a saving only if it's from a choice that spares the ma
 test "when no plan spares every mark, the advice still has a way out, and says whom it pauses" {
   tab = open_tab("/")
   for number in 1..=3 { tab.click("Breaker {number} needed") }
+  if each(false, true) { tab.reload() }
   expect tab.texts(css(".advice h2, .deadline strong, .unspared")) == [
     "4 neighbors are heading over their limits",
     "The console has found no way to keep the limits without pausing a needed machine, so these choices pause Breaker 3.",
@@ -193,4 +194,27 @@ test "a finger can mark a machine on a phone" {
   (star, panel) = (tab.bounding_box("Drill 3 needed"), tab.bounding_box(css(".strips")))
   expect marked(tab) == ["D3"] and star.width >= 36.0 and star.height >= 36.0
   expect star.x + star.width <= panel.x + panel.width
+}
+
+test "between two searches, the advice doesn't give up on marks that it can spare" {
+  set_time_limit(120s)
+  tab = open_diary(Diary { day: 5 })
+  for label in ["Breaker 2 needed", "Breaker 3 needed"] { tab.click(label) }
+  for time in ["10:15", "10:20", "10:21"] {
+    tab.press("a")
+    while not tab.screen().contains("Stopped at {time}") { tab.click("+30 min") }
+  }
+
+  expect tab.texts(role(:timer)) == ["10:21"] and plan_of(tab) == ["$2,424", "Over"]
+  expect tab.count(css(".choice")) > 0 and tab.count(css(".unspared")) == 0
+  expect choices_pausing(tab, :breaker_2) == 0 and choices_pausing(tab, :breaker_3) == 0
+}
+
+test "a mark is still spared shortly before the time to act by" {
+  set_time_limit(120s)
+  tab = open_tab("/")
+  tab.set_frame_rate(10)
+  tab.click("Breaker 1 needed")
+  go_on_to(tab, "15:27")
+  expect tab.count(css(".choice")) > 0 and choices_pausing(tab, :breaker_1) == 0
 }
