@@ -56,6 +56,14 @@ pub live no_margin = @review.no_margin
 pub live standing = @review.standing
 pub live act_by = @review.act_by
 
+// The harm: however the page came to this moment, its choices pause no needed machine that a search
+// from here would spare.
+tested claim if not @choices.all(it => it.orders.spares(@needed)) {
+  searched = placing.search(@day, @orders.layout, @proposed, @needed)
+  spared = advice.sparable(@day, searched + [@day.layout, @timed_layout], @needed)
+  @choices.all(it => it.orders.spares(spared))
+}
+
 task save {
   restart on @day.minute, @day.world.seed, @changes, @proposed, @timed_layout, @needed
 

@@ -1,4 +1,5 @@
 // Marking machines as needed, on the whole page.
+import random
 import test_tabs { BrowserTab, css, open_blank_tab, open_tab, role, wait }
 import ./resuming { book, go_on_to, open_diary }
 import ./rules/clock { at }
@@ -217,4 +218,34 @@ test "a mark is still spared shortly before the time to act by" {
   tab.click("Breaker 1 needed")
   go_on_to(tab, "15:27")
   expect tab.count(css(".choice")) > 0 and choices_pausing(tab, :breaker_1) == 0
+}
+
+test "whenever the advice says that it has found no way, a reload says the same" {
+  set_time_limit(120s)
+  (day, minute) = each((1, at(15, minutes: 21)), (2, at(14, minutes: 51)), (5, at(10, minutes: 11)))
+  var rng = random.new(day), times_said = 0
+  tab = open_diary(Diary { day, minute })
+  tab.set_frame_rate(4)
+  tab.click("Slow")
+  for _ in 0..16 {
+    machine = Machine.all[rng.below(5)]
+    match rng.below(5) {
+      0 | 1 => tab.click("{machine.label} needed")
+      2 => tab.press_in("Screen {["A", "B", "C"][rng.below(3)]}", "shift+up")
+      else => {
+        tab.press("c")
+        wait(1s)
+        if tab.is_visible("Stop clock") { tab.press("c") }
+      }
+    }
+
+    said = tab.texts(css(".unspared"))
+    if said.is_empty() { continue }
+    times_said += 1
+    tab.reload()
+    expect tab.texts(css(".unspared")) == said
+    tab.click("Slow")
+  }
+
+  expect times_said > 0
 }
