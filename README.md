@@ -148,8 +148,8 @@ A *layout* is where the three screens stand. A *whole-day* choice pauses machine
 - Proved: no choice pauses a needed machine, unless your plan is over and no layout that's tried has room
   for them all. Even then, a needed machine is paused only if none of those layouts has room for it
   beside the ones that are spared.
-- Not proved: that no other layout has room. The advice can say that it has found no way when a new
-  search would find one (a bug in REVIEWS.md).
+- Only tested: that the advice says it has found no way only after a search for this minute and these
+  orders, so that a reload finds none either. The search may still miss a layout that has room.
 - Only tested: that marking leaves the machines as they are, that the searches follow the marks at once,
   the stars, the words for a mark that gives way, and that marks outlast a reload but not a new day.
 

@@ -56,12 +56,23 @@ pub live no_margin = @review.no_margin
 pub live standing = @review.standing
 pub live act_by = @review.act_by
 
+live pauses_a_needed_machine = not @choices.all(it => it.orders.spares(@needed))
+
 // The harm: however the page came to this moment, its choices pause no needed machine that a search
 // from here would spare.
-tested claim if not @choices.all(it => it.orders.spares(@needed)) {
+tested claim if @pauses_a_needed_machine {
   searched = placing.search(@day, @orders.layout, @proposed, @needed)
   spared = advice.sparable(@day, searched + [@day.layout, @timed_layout], @needed)
   @choices.all(it => it.orders.spares(spared))
+}
+
+// A mark gives way only after a search for this very moment. The timed layout may have room too.
+task search_before_giving_way {
+  run while @pauses_a_needed_machine
+  restart on @day.minute, @orders.layout, @needed
+
+  @proposed.push(@timed_layout)
+  search_layouts()
 }
 
 task save {

@@ -4,7 +4,7 @@ import test_tabs { BrowserTab, css, open_blank_tab, open_tab, role, wait }
 import ./resuming { book, go_on_to, open_diary }
 import ./rules/clock { at }
 import ./rules/diary { Diary }
-import ./rules/machines { Machine }
+import ./rules/machines { Machine, all_machines, no_machines }
 
 with test_tabs
 
@@ -224,7 +224,8 @@ test "whenever the advice says that it has found no way, a reload says the same"
   set_time_limit(120s)
   (day, minute) = each((1, at(15, minutes: 21)), (2, at(14, minutes: 51)), (5, at(10, minutes: 11)))
   var rng = random.new(day), times_said = 0
-  tab = open_diary(Diary { day, minute })
+  needed = if minute < at(12) { all_machines } else { no_machines }
+  tab = open_diary(Diary { day, minute, needed })
   tab.set_frame_rate(4)
   tab.click("Slow")
   for _ in 0..16 {

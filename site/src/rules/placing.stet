@@ -25,7 +25,10 @@ pub fn search(day: Day, start: Layout, found: [Layout], needed: MachineSet) -> L
   claim is_no_dearer(day, result, found, no_machines)
 
   var layouts = proposals(day, start, needed: needed)
-  if advice.choices(day, found, needed: needed).first() is some(best) {
+
+  // If some marks have to give way, the room that was found for the others is kept.
+  spared = advice.sparable(day, layouts + found, needed)
+  if advice.choices(day, found, needed: spared).first() is some(best) {
     layouts.push(best.orders.layout)
   }
 
