@@ -14,7 +14,7 @@ It's written in Stet, whose pages are experimental. It has been tried only in Ch
 
 - **Apply a choice,** or make your own. Drag a screen, turn it by its knob, or press a machine to
   pause it. The projections follow at once. Pointing at a choice shows where its screens would go, and
-  its pauses on the strips.
+  its pauses on the strips. A double click or tap on "Apply" acts once.
 - **Book a pause** with the button beside a machine's strip, which also changes or cancels it. In a
   plan's tags, a machine that does only part of its remaining work is only partly filled.
 - **Mark a machine as needed** with the star beside its strip, and the advice plans around it. The star

@@ -4,7 +4,7 @@ import ../console
 import ../rules/advice { Choice }
 import ../rules/clock { period, time_text }
 import ../rules/figures { dollars, in_words }
-import ../rules/ground { Neighbor }
+import ../rules/ground { Neighbor, Point, point }
 import ../rules/day { Orders }
 import ../rules/machines { Machine }
 import ../rules/schedule
@@ -16,6 +16,10 @@ live listed = if console.no_margin is some(last) {
 } else {
   console.choices
 }
+
+// Applying a choice replaces every row, since Stet drops the rest of a double click only if another
+// control has taken the first one's place.
+var times_applied = 0
 
 // The position of the choice that has the pointer or the focus.
 var pointed_at: Int? = none
@@ -30,6 +34,19 @@ task forget_removed_row {
   restart on @listed.size
 
   if @previewed is none { @pointed_at = none }
+}
+
+// Stet allows half a second for a double tap, and a slow phone may spend that on the search. So the
+// place that was tapped is also covered for a moment, from when the new list is drawn.
+var covered: Point? = none
+
+action cover(place: Point) {
+  restart if running
+
+  @covered = place
+  _ = await Window.next_frame()
+  await sleep(550ms)
+  @covered = none
 }
 
 fn names_over() -> List<Text> {
@@ -104,11 +121,14 @@ pub view AdvicePanel() {
           <span class="mark bad">"Over"</span>
         }
       </li>
-      for i, choice in @listed key i { <ChoiceRow index={i} choice={choice}/> }
+      for i, choice in @listed key (i, @times_applied) { <ChoiceRow index={i} choice={choice}/> }
     </ul>
     if console.choices.is_empty() { <NothingToOffer/> }
     if console.standing == :beyond_help { <PauseEverything/> }
     if console.choices.count(it => not it.is_timed) <= 1 or coming_up.has_bookings { <ComingUp/> }
+    if @covered is some(it) {
+      <div class="cover" style.left="{it.x}px" style.top="{it.y}px"></div>
+    }
   </section>
 }
 
@@ -151,7 +171,9 @@ view ChoiceRow(index: Int, choice: Choice) {
       on.blur={@pointed_at = none}
       on.click={
         @pointed_at = none
+        @times_applied += 1
         console.give(choice.orders)
+        if event.touch { cover(point(event.client_x, event.client_y)) }
       }
     >
       "Apply"
