@@ -250,3 +250,28 @@ test "whenever the advice says that it has found no way, a reload says the same"
 
   expect times_said > 0
 }
+
+test "taking a mark off keeps the plan that was found with it, and so does a reload" {
+  set_time_limit(120s)
+  tab = open_diary(Diary { day: 6 })
+  tab.click("Drill 1 needed")
+  go_on_to(tab, "14:00")
+  before = first_price(tab)
+  expect tab.count(css(".best .timed")) == 1 and before <= 5680
+  tab.click("Drill 1 needed")
+  expect first_price(tab) <= before
+  tab.reload()
+  expect first_price(tab) <= before
+}
+
+test "trying a second mark is free, and so is reloading with a mark on" {
+  tab = open_tab("/")
+  for _ in 0..2 { tab.click("+30 min") }
+  expect first_price(tab) <= 1800
+  for number in [1, 3, 3] { tab.click("Breaker {number} needed") }
+  expect first_price(tab) <= 1800
+  for number in [1, 3] { tab.click("Breaker {number} needed") }
+  tab.reload()
+  tab.click("Breaker 3 needed")
+  expect first_price(tab) <= 1800
+}
