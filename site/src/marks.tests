@@ -275,3 +275,33 @@ test "trying a second mark is free, and so is reloading with a mark on" {
   tab.click("Breaker 3 needed")
   expect first_price(tab) <= 1800
 }
+
+test "through any marks and reloads, the first choice is no dearer than one that was shown" {
+  set_time_limit(120s)
+  (day, minute) =
+    each((1, at(10)), (3, at(11, minutes: 7)), (6, at(13, minutes: 30)), (7, at(9, minutes: 30)))
+  var rng = random.new(day)
+  tab = open_diary(Diary { day, minute })
+  tab.click("{Machine.all[rng.below(8)].label} needed")
+  for _ in 0..2 { tab.click("+30 min") }
+
+  // The price of each first choice, and the machines that it pauses. A timed one leaves the 2%.
+  var shown = List<(Int, List<Text>)>()
+  for _ in 0..24 {
+    if tab.count(css(".best .timed")) == 1 {
+      shown.push((first_price(tab), tab.texts(css(".best .tag-chip:not(.full)"))))
+    }
+
+    needed = Machine.all.filter(it => tab.attribute("{it.label} needed", "aria-pressed") == "true")
+    match rng.below(6) {
+      0 => tab.reload()
+      1..=3 if not needed.is_empty() => tab.click("{needed[rng.below(needed.size)].label} needed")
+      else => tab.click("{Machine.all[rng.below(6)].label} needed")
+    }
+
+    marks = marked(tab)
+    for (price, paused) in shown {
+      if not marks.any(it => paused.has(it)) { expect first_price(tab) <= price }
+    }
+  }
+}
