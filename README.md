@@ -51,6 +51,9 @@ It's written in Stet, whose pages are experimental. It has been tried only in Ch
   $300 stop counts from those choices. A mark isn't an order: it costs nothing, changes no pause, and
   doesn't make starting over ask. You can still pause a needed machine, which keeps its mark, and "Pause
   everything" and "Act by" still mean every machine. Marks outlast a reload, and starting a day clears them.
+- **Trying a mark is free.** Once a first choice that leaves the 2% has been shown, the first choice is no
+  dearer whenever that plan pauses no needed machine, through any marking, unmarking and reloading, until
+  the clock goes on.
 - **"Act by"** shows while your plan is over and a choice is on offer. It's the latest minute until
   which your orders could stand, with every machine paused from then on, and still keep all four
   limits, by the usual forecast. The clock stops with a last warning, which gives that time, when it
@@ -112,8 +115,10 @@ A *layout* is where the three screens stand. A *whole-day* choice pauses machine
 - Proved: there's a "No margin" choice exactly when its rule says so, and no set that spares the same
   machines and keeps the limits with those screens is cheaper.
 - Proved: searching again never makes the cheapest whole-day proposal dearer, whether that spares all the
-  needed machines or ignores the marks. This isn't proved when only some of them can be spared, or of the
-  timed choice, which can get dearer when a mark is taken off (a bug in REVIEWS.md).
+  needed machines or ignores the marks. This isn't proved when only some of them can be spared.
+- Proved: the first choice is no dearer than any timed plan that the advice is reminded of, if that still
+  fits the rule for a timed choice, spares the needed machines, and is cheaper than your plan or your
+  plan is over. Reminding it of each first choice and its layout, and saving those, is only tested.
 - Only tested: the forecast of the noise still to come, and both searches. The one for layouts tries a
   few dozen places, and may miss a better one. The one for a timed plan changes one pause at a time,
   tries only a few layouts, and may miss a cheaper plan. A projection isn't a promise, though with no

@@ -11,7 +11,6 @@ import ./rules/placing
 import ./rules/schedule
 import ./rules/screens { Layout, Screen }
 import ./rules/stopping
-import ./rules/timing
 
 const minutes_between_searches = 10
 
@@ -38,15 +37,20 @@ pub live running = pauses.running_at(@orders.pauses, @day.minute)
 // The machines that the advice plans around. A mark isn't an order, so it's not among the changes.
 var needed = @saved.value.needed
 
+// The first choices that were shown in this minute, before a mark, a search or a reload changed the
+// advice. They stay on offer, since a search may not find them again.
+var kept = @saved.value.shown
+
 // Searching for layouts is slow, so it's done only now and then. Whether they keep the limits is
 // worked out afresh after every change.
-var proposed: List<Layout> = placing.search(@day, @orders.layout, @saved.value.proposed, @needed)
+var proposed: List<Layout> = best_layouts(@saved.value.proposed)
 var timed_layout = best_timed_layout(@saved.value.timed_layout else @day.layout)
 
-// The timed layout from before the first mark, which comes back when the last is taken off.
+// The timed layout from before the first mark, which comes back when the last is taken off, even in
+// a later minute.
 var unmarked_layout = @timed_layout
 
-live review = advice.review(@day, @orders, @needed, @proposed, @timed_layout)
+live review = advice.review(@day, @orders, @needed, @proposed, @timed_layout, shown: @kept)
 
 pub live forecast = @review.forecast
 pub live is_within = @review.is_within
@@ -55,6 +59,11 @@ pub live choices = @review.choices
 pub live no_margin = @review.no_margin
 pub live standing = @review.standing
 pub live act_by = @review.act_by
+
+live shown = match @choices.first() {
+  some(best) if not @kept.has(best.orders) => @kept + [best.orders]
+  else => @kept
+}
 
 live pauses_a_needed_machine = not @choices.all(it => it.orders.spares(@needed))
 
@@ -76,7 +85,7 @@ task search_before_giving_way {
 }
 
 task save {
-  restart on @day.minute, @day.world.seed, @changes, @proposed, @timed_layout, @needed
+  restart on @day.minute, @day.world.seed, @changes, @proposed, @timed_layout, @needed, @shown
 
   @saved.set(Diary {
     day: @day.world.seed,
@@ -85,6 +94,7 @@ task save {
     proposed: @proposed,
     timed_layout: @timed_layout,
     needed: @needed,
+    shown: @shown,
   })
 }
 
@@ -115,6 +125,7 @@ task run_clock {
 fn work_a_minute() -> Bool {
   before = @review
   @day.advance(@orders)
+  @kept = []
   if @day.minute % minutes_between_searches == 0 { search_layouts() }
   alerts.announce_gaps(@day)
   not stop_for_news(before)
@@ -134,20 +145,26 @@ fn stop_for_news(before: Review) -> Bool {
 }
 
 fn search_layouts() {
-  @proposed = placing.search(@day, @orders.layout, @proposed, @needed)
+  @proposed = best_layouts(@proposed)
   @timed_layout = best_timed_layout(@timed_layout)
 }
 
-// The one that was `found` before is tried again, so that a search can't lose it.
+// What was `found` before is tried again by both searches, so that neither can lose it.
+fn best_layouts(found: [Layout]) -> List<Layout> {
+  placing.search(@day, @orders.layout, found + @kept.map(it => it.layout), @needed)
+}
+
 fn best_timed_layout(found: Layout) -> Layout {
   spared = advice.sparable(@day, @proposed, @needed)
-  timing.search(@day, [found] + @proposed, needed: spared)?.layout else found
+  advice.timed_choice(@day, [found] + @proposed, needed: spared, shown: @kept)?.orders.layout
+    else found
 }
 
 action search_layouts_soon() {
   restart if running
 
   await sleep(250ms)
+  @kept = @shown
   search_layouts()
 }
 
@@ -201,6 +218,7 @@ pub fn toggle_needed(machine: Machine) {
   claim never uses diary.note
 
   if not can_toggle_needed(machine) { return }
+  @kept = @shown
   if @needed == no_machines { @unmarked_layout = @timed_layout }
   @needed = @needed.toggled(machine)
   if @needed == no_machines { @timed_layout = @unmarked_layout }
@@ -231,6 +249,7 @@ pub fn start_day(number: Int) {
   @day = Diary { day: number }.replay()
   @changes = []
   @needed = no_machines
+  @kept = []
   @proposed = []
   @timed_layout = @day.layout
   alerts.withdraw_dangers()

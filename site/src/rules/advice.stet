@@ -112,8 +112,15 @@ pub fn choice_with(
   Choice { orders, forecast, loss }
 }
 
-// The best that has been found for pauses of any length, with the screens in one of these layouts.
-pub fn timed_choice(day: Day, layouts: [Layout], needed: MachineSet = no_machines) -> Choice? {
+// The best that has been found for pauses of any length, with the screens in one of these layouts,
+// or among the plans that were `shown` before. Other marks send the search another way, so it may
+// not find those again.
+pub fn timed_choice(
+  day: Day,
+  layouts: [Layout],
+  needed: MachineSet = no_machines,
+  shown: [Orders] = [],
+) -> Choice? {
   claim if result is some(choice) {
     choice.is_timed
       and choice.orders.spares(needed)
@@ -125,7 +132,26 @@ pub fn timed_choice(day: Day, layouts: [Layout], needed: MachineSet = no_machine
       and timed.has_nothing_to_spare(day, choice.orders)
   }
 
-  orders = try timed.orders_for(day, layouts, needed: needed)
+  claim every plan in shown {
+    if plan.spares(needed) and timed.is_timed_plan(day, plan) {
+      result is some(choice) and choice.loss <= loss_of(day, plan)
+    }
+  }
+
+  var best = timed.orders_for(day, layouts, needed: needed)
+  for i, plan in shown {
+    invariant if best is some(it) { it.spares(needed) and timed.is_timed_plan(day, it) }
+    invariant every earlier in shown[..i] {
+      if earlier.spares(needed) and timed.is_timed_plan(day, earlier) {
+        best is some(it) and loss_of(day, it) <= loss_of(day, earlier)
+      }
+    }
+
+    if best is some(it) and loss_of(day, it) <= loss_of(day, plan) { continue }
+    if plan.spares(needed) and timed.can_offer(day, plan) { best = plan }
+  }
+
+  orders = try best
   Choice { orders, forecast: forecast_for(day, orders), loss: loss_of(day, orders), is_timed: true }
 }
 
@@ -261,13 +287,15 @@ pub type Review {
   claim if @act_by is not none { @choices.size > 0 }
 
 // The choices have the screens where the orders put them, where they stand, or as they've been
-// proposed: `proposed` is for the whole-day choices, and `timed_layout` for the timed one.
+// proposed: `proposed` is for the whole-day choices, and `timed_layout` for the timed one. That may
+// also be one of the plans that were `shown` earlier in this minute.
 pub fn review(
   day: Day,
   orders: Orders,
   needed: MachineSet,
   proposed: [Layout],
   timed_layout: Layout,
+  shown: [Orders] = [],
 ) -> Review {
   spec layouts = [orders.layout, day.layout] + proposed
   spec unpaused = if keeps_limits(forecast_for(day, orders), all_machines) {
@@ -276,7 +304,8 @@ pub fn review(
     sparable(day, layouts, needed)
   }
 
-  spec timed_plan = timed_choice(day, [orders.layout, day.layout, timed_layout], needed: unpaused)
+  spec timed_plan =
+    timed_choice(day, [orders.layout, day.layout, timed_layout], needed: unpaused, shown: shown)
 
   // The marks have no say in the figures of the officer's own plan.
   claim result.forecast == forecast_for(day, orders)
@@ -331,6 +360,15 @@ pub fn review(
       and if result.no_margin is some(choice) { choice.orders.spares(needed) }
   }
 
+  // The harm: a timed plan that was shown isn't lost, so long as it spares the marks.
+  claim every plan in shown {
+    if plan.spares(needed)
+        and timed.is_timed_plan(day, plan)
+        and (loss_of(day, plan) < result.loss or not result.is_within) {
+      result.choices.size > 0 and result.choices[0].loss <= loss_of(day, plan)
+    }
+  }
+
   // The harm: doing without the margin never means going over a limit.
   claim if result.no_margin is some(choice) {
     keeps_limits(forecast_for(day, choice.orders), all_machines)
@@ -358,7 +396,7 @@ pub fn review(
   // While the officer's own plan keeps the limits, only a cheaper one is worth offering.
   offered = listed(
     whole_days,
-    timed_choice(day, [orders.layout, day.layout, timed_layout], needed: spared),
+    timed_choice(day, [orders.layout, day.layout, timed_layout], needed: spared, shown: shown),
     if is_within { loss } else { none },
   )
 

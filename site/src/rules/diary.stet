@@ -12,6 +12,7 @@ pub data Change { minute: Minute, orders: Orders }
 pub Change is Json
 
 // `proposed` and `timed_layout` are the layouts on offer, which a new search might not find again.
+// `shown` are the first choices that the officer has seen in this minute.
 pub data Diary {
   day: Int = 1,
   minute: Minute = arrival,
@@ -19,11 +20,13 @@ pub data Diary {
   proposed: List<Layout> = [],
   timed_layout: Layout? = none,
   needed: MachineSet = no_machines,
+  shown: List<Orders> = [],
 }
   where minute >= arrival
     and changes.all(change => change.minute <= minute and is_on_site(change.orders.layout))
     and proposed.all(is_on_site)
     and (timed_layout.map(is_on_site) else true)
+    and shown.all(orders => is_on_site(orders.layout))
 
 pub Diary is Json { is_saved = true }
 

@@ -10,7 +10,11 @@ test "a day with any number can be replayed" {
 
 test "a saved day is dropped if it proposes a screen outside the fence" {
   saved = json.encode(
-    each(Diary { proposed: [first_orders.layout] }, Diary { timed_layout: first_orders.layout })
+    each(
+      Diary { proposed: [first_orders.layout] },
+      Diary { timed_layout: first_orders.layout },
+      Diary { shown: [first_orders] },
+    )
   )
   expect json.try_decode<Diary>(saved) is not none
   expect json.try_decode<Diary>(saved.replace(`"x":70`, `"x":9000`)) is none

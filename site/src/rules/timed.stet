@@ -37,6 +37,10 @@ pub spec fn has_nothing_to_spare(day: Day, orders: Orders) -> Bool {
   every machine: Machine { needs_pause(day, orders, machine) }
 }
 
+pub spec fn is_timed_plan(day: Day, orders: Orders) -> Bool {
+  has_margin(day, orders) and is_on_marks(orders, day.minute) and has_nothing_to_spare(day, orders)
+}
+
 spec fn adds_no_pause(before: Orders, after: Orders) -> Bool {
   every machine: Machine {
     if before.pause_of(machine) is none { after.pause_of(machine) is none }
@@ -53,6 +57,20 @@ pub fn orders_for(day: Day, layouts: [Layout], needed: MachineSet = no_machines)
   }
 
   trimmed(day, try timing.search(day, layouts, needed: needed))
+}
+
+// Whether orders that don't come from the search, such as a saved day's, would do as a timed plan.
+pub fn can_offer(day: Day, orders: Orders) -> Bool {
+  claim result == is_timed_plan(day, orders)
+
+  Machine.all.all(it => keeps_to_marks(orders.pause_of(it), day.minute))
+    and forecast_for(day, orders).has_margin()
+    and shortened(day, orders) is none
+}
+
+fn keeps_to_marks(pause: Pause?, now: Minute) -> Bool {
+  Pause { from, until } = pause else return true
+  (from == now or (from > now and from % mark_minutes == 0)) and until % mark_minutes == 0
 }
 
 // The search has rounded its sums, so the forecast itself has the last word.
@@ -75,6 +93,7 @@ fn shortened(day: Day, orders: Orders) -> Orders? {
   claim if result is some(shorter) { adds_no_pause(orders, shorter) }
   claim match result {
     some(shorter) => has_margin(day, shorter)
+      and not has_nothing_to_spare(day, orders)
       and if is_on_marks(orders, day.minute) { is_on_marks(shorter, day.minute) }
     none => has_nothing_to_spare(day, orders)
   }
