@@ -1,8 +1,13 @@
 // The whole page on small touch screens.
 import test_tabs { BrowserTab, css, role }
+import ./reference { only, set_of }
 import ./resuming { open_phone }
 import ./rules/clock { at }
-import ./rules/diary { Diary }
+import ./rules/diary { Change, Diary }
+import ./rules/ground { district, point }
+import ./rules/machines { Machine, no_machines }
+import ./rules/schedule
+import ./rules/screens
 
 with test_tabs
 
@@ -12,9 +17,15 @@ fn scrolled(tab: BrowserTab) -> F64 { -tab.bounding_box(css("html")).y }
 
 // Swipes 20 m up the map, and returns the pixels by which that scrolled the page.
 fn swipe_up(tab: BrowserTab, x: F64, y: F64) -> F64 {
-  tab.finger_down(site, x, y)
+  (page, map) = (css("html"), tab.bounding_box(site))
+  scale = map.width / district.width()
+  (east, south) = (map.x + x * scale, scrolled(tab) + map.y + y * scale)
+
+  // The place is first brought well clear of the top bar.
+  tab.scroll_by(page, 0.0, south - scrolled(tab) - 300.0)
+  tab.finger_down(page, east, south)
   before = scrolled(tab)
-  tab.finger_move(site, x, y - 20.0)
+  tab.finger_move(page, east, south - 20.0 * scale)
   tab.finger_up()
   scrolled(tab) - before
 }
@@ -46,4 +57,56 @@ test "on a narrow phone, the last warning and the help button stay in view besid
   expect [css(".title svg"), css(".toast"), "How it works"].all(
     it => is_in_view(tab, it, width, 700)
   )
+}
+
+test "wherever on the map a swipe begins, it scrolls and gives no order, unless it's on a screen" {
+  set_time_limit(120s)
+  (width, height) = each((667, 375), (1024, 600), (320, 480))
+  tab = open_phone(width, height)
+  on_machines = Machine.all.map(it => schedule.place(it, at(9, minutes: 30)))
+  elsewhere = List.filled_by(8, i => point(10.0 + 22.0 * F64(i), 45.0 + F64(i * 17 % 50)))
+  walls = screens.walls_of(screens.first_layout)
+  for start in on_machines + elsewhere {
+    posts = walls.flat_map(it => [it.start, it.start + it.span * 0.5, it.start + it.span])
+    if posts.any(it => (it - start).length() < 9.0) { continue }
+    expect swipe_up(tab, start.x, start.y) > 10.0
+    expect tab.texts(css(".own .loss, [role=timer]")) == ["09:30", "$0"]
+  }
+}
+
+// Whether anything sticks out of the window's sides, or is cut off by the panel that it's in.
+fn is_too_wide(tab: BrowserTab) -> Bool {
+  tab.overflows_horizontally(css("html, header, .map, .panel, dialog"))
+}
+
+test "from 320 px up, the page fits, and the whole top bar stays in view with its message" {
+  set_time_limit(120s)
+
+  // These have the longest messages, the longest sum lost and the report.
+  silent = Change { minute: at(9, minutes: 30), orders: only(no_machines) }
+  quiet = Change { minute: at(15, minutes: 8), orders: only(set_of([:truck_1])) }
+  diary = each(
+    Diary { day: 2, minute: at(17, minutes: 10) },
+    Diary { day: 2, minute: quiet.minute, changes: [quiet] },
+    Diary { day: 100, minute: at(17, minutes: 50), changes: [silent] },
+  )
+  tab = open_phone(320, 700, diary: diary)
+  tab.press("n")
+  for width in [320, 340, 360, 375, 389, 390, 420, 521, 667, 721, 844, 1024] {
+    tab.resize(width, 700)
+    tab.scroll_by(css("html"), 300.0, 900.0)
+    expect not is_too_wide(tab)
+    expect is_in_view(tab, css(".console > header :is(svg, button, strong)"), width, 700)
+    if tab.count(css(".toast")) > 0 {
+      list = tab.bounding_box(css(".toasts"))
+      expect is_in_view(tab, css(".toast"), width, 700)
+      expect list.y + list.height <= tab.bounding_box(css(".period")).y
+    }
+  }
+}
+
+test "the dialogs fit the narrowest phone" {
+  tab = open_phone(320, 700)
+  tab.tap(each("How it works", "Book a pause for Drill 1"))
+  expect tab.count(role(:dialog)) == 1 and not is_too_wide(tab)
 }
