@@ -40,7 +40,8 @@ It's written in Stet, whose pages are experimental. It has been tried only in Ch
 - **On the map,** the screen, knob or machine that's drawn under a finger or the pointer answers, and
   the top one where they overlap. A machine's label and badges count as the machine, and one that has
   finished answers by doing nothing. Where none is drawn, a miss of up to 12 px by a finger, or 7 px by a
-  mouse, goes to the nearest.
+  mouse, goes to the nearest. A swipe that doesn't take hold of a screen scrolls the page.
+- **On a phone** from 320 px wide, the page fits, and the top bar and its message stay in view.
 - **"Timed."** The advice looks for the cheapest plan with at most one pause for each machine that
   leaves everyone 2% to spare. Its times are now or on ten-minute marks, and no pause could be dropped,
   or shortened to the next mark, and still leave the 2%. It's listed first if it's cheaper than every

@@ -71,6 +71,8 @@ button.primary { background: var(--hi-vis); border-color: var(--hi-vis); color: 
   /* A message that has "OK" needs no second button to close it. */
   .toast kbd, .toast button ~ button { display: none }
 }
+/* The longest messages fill three lines here, and may need a fourth. */
+@media (max-width: 389px) { :root { --message-row: 64px } }
 
 .chart-key { display: flex; flex-wrap: wrap; gap: 2px 12px; margin: 4px 0 0; padding: 0; list-style: none; color: var(--faint); font-size: 0.85rem }
 .chart-key li { display: flex; align-items: center; gap: 5px; margin: 0 }

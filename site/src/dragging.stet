@@ -1,4 +1,5 @@
 // Moving and turning a screen with the pointer.
+import browser
 import ./console
 import ./rules/ground { Point, district, point }
 import ./rules/screens { Screen, screen_at }
@@ -24,6 +25,12 @@ pub fn grab(index: Int, grip: Grip, event: PointerEvent) {
   hand = if grip == :middle { before.middle() } else { wall.start + wall.span }
   @drag = Drag { index, grip, pointer: event.id, before, hand }
   console.move_screen(index, before)
+}
+
+// A finger on the map scrolls the page, unless it has just taken hold of a screen. The touch-action
+// style couldn't tell, since a near miss takes hold too.
+pub fn hold_page_still(map: Element) {
+  map.on_touchstart(touch => if @is_active { touch.prevent_default() }, passive: false)
 }
 
 // This takes the events of the whole map, whose width gives the scale.

@@ -19,6 +19,10 @@ input { vertical-align: middle }
   .machines { padding-inline: 4px }
   .machines :global(th), .machines :global(td) { padding-inline: 3px }
   .label, .share::before, .machines :global(th svg) { display: none }
+  .machines :global(.data-table) { margin-inline: 0 }
   .share { width: auto }
   .worn { display: block }
+}
+@media (max-width: 389px) {
+  .machines :global(th), .machines :global(td) { padding-inline: 2px; font-size: 0.75rem }
 }

@@ -13,3 +13,9 @@ dd { font-size: 1.5rem; font-weight: 650 }
 ul { display: grid; grid-template-columns: repeat(8, 1fr); padding: 0; list-style: none }
 li { display: grid; justify-items: center; gap: 1px }
 footer { display: flex; flex-wrap: wrap; gap: 8px }
+
+@media (max-width: 389px) {
+  dl div { padding-inline: 6px }
+  dd { font-size: 1.2rem }
+  ul { grid-template-columns: repeat(4, 1fr); row-gap: 8px }
+}

@@ -1,4 +1,5 @@
 // The site from above.
+import browser
 import ../console
 import ../dragging
 import ../pointing
@@ -15,6 +16,7 @@ pub view SiteMap() {
   <section class="map" aria-label="Site map">
     <div
       role="presentation"
+      on.mount={dragging.hold_page_still(element)}
       on.pointerdown={pointing.press(event)}
       on.pointerup={pointing.release(event)}
       on.pointercancel={dragging.cancel()}

@@ -21,7 +21,15 @@ h1 { margin: 0; font-size: 1.1rem; line-height: 1.25 }
   .period { flex-basis: 9rem }
   .period .faint { display: none }
   .lost { min-width: 0 }
-  .controls { flex-basis: 100%; flex-wrap: nowrap; gap: 4px; font-size: 0.9rem }
+  .controls { flex-basis: 100%; gap: 4px; font-size: 0.9rem }
   .controls button { padding-inline: 6px; font-size: inherit }
   .run { flex: 1; min-width: 0 }
+}
+
+@media (max-width: 389px) {
+  .period { flex-basis: 7rem }
+  .controls { font-size: 0.8rem }
+  .controls button { padding-inline: 4px }
+  .controls .icon { width: 34px; min-width: 0 }
+  .run :global(svg) { display: none }
 }
