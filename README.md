@@ -73,9 +73,19 @@ It's written in Stet, whose pages are experimental. It has been tried only in Ch
   day again" and "Next day" don't ask. Day 1 follows day 9223372036854775807.
 - **Each tab has its own day,** which goes when the tab is closed. A saved day is dropped if its clock
   isn't between 09:30 and 18:00, it has an order later than its clock, or a screen outside the fence.
-- **Three limits.** The search for screen places may miss a better one, even the only one with room for
-  the needed machines. The search for a timed choice may miss a cheaper plan, and a gap's charge may
-  fall short of the real noise.
+
+## Its limits
+
+The owner has accepted each of these.
+
+- The search for screen places may miss a better one, even the only one with room for the needed
+  machines. The search for a timed choice may miss a cheaper plan.
+- "Act by" is a forecast with nothing to spare, so waiting for it can end over a limit.
+- The forecast doesn't allow for a gap going on. A gap's charge can break a limit even if everything is
+  paused. It may also fall short of the real noise.
+- The last chance to spare a needed machine can pass unannounced. A new mark doesn't offer a dearer plan
+  in place of one that complies, even if that one pauses the machine.
+- Where the 2% can't be left with its screens, a choice may lack it, unlabelled, and still stop the clock.
 
 ## The rules that it keeps
 
@@ -166,6 +176,10 @@ A *layout* is where the three screens stand. A *whole-day* choice pauses machine
 - Only tested: the timetable, that a reload brings back the same day and its best layouts, that a day
   saved before pauses had times still opens, and that starting over asks first.
 
+**A touch or a click gives only the order that you pointed at.**
+- Only tested: presses on crowded maps against a model of what's drawn, double clicks and taps on the
+  choices, swipes across the map, and the page's fit from 320 px up. Touch is emulated in Chromium.
+
 The proofs cover calls that return, and stop at the rules. What console.stet passes to them and all
 that's drawn are only tested: page tests read back the figures, the bars and the charts, and compare
 them with slower sums of their own. The rule for a saved day is checked at run time, as it's read.
@@ -200,7 +214,8 @@ them with slower sums of their own. The rule for a saved day is checked at run t
 site/src/rules/ has no vars or views. Begin with ledger.stet, day.stet, schedule.stet, plan.stet,
 advice.stet, timed.stet, deadline.stet and stopping.stet, which have most of the claims. world.stet is
 the simulation, and estimate.stet is the Kalman filter that has to discover it. placing.stet and
-timing.stet are the searches. site/src/console.stet has the page's state, and site/src/views/ draws it.
+timing.stet are the searches. site/src/console.stet has the page's state, site/src/views/ draws it, and
+site/src/pointing.stet decides what a press on the map is for.
 
 The page uses Stet's look, data table, dialog, toasts, tooltips, shortcuts and icons. It leaves out
 extra/zoomable, since the whole site fits and dragging moves the screens; extra/panes, since the map's
