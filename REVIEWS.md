@@ -1,5 +1,8 @@
 # Reviews
 
+The six bugs below have been fixed. The owner has settled the nine questions, and those rules stay as
+they are. README.md gives the limits that follow.
+
 ## 2027-01-09, after "Mark a machine as needed" (d9f920c)
 
 **Tried.** I drove the built page in Chromium by mouse, keys and touch: the ticket's seven cases, which
