@@ -1,6 +1,7 @@
-import test_tabs { BrowserTab, becomes_true, css, open_blank_tab, open_tab, role, wait }
-import ./reference { only, allowance, first_at_risk, projected_level, untouched_day }
-import ./resuming { go_on_to, open_diary }
+import test_tabs { BrowserTab, becomes_true, css, open_tab, role, wait }
+import ./reference { allowance, first_at_risk, projected_level }
+import ./page_helpers { go_on_to, open_diary, open_phone }
+import ./rule_helpers { only, untouched_day }
 import ./rules/advice
 import ./rules/clock { at }
 import ./rules/day { Orders, first_orders }
@@ -284,11 +285,7 @@ test "messages stay in the top bar, above the clock, with the newest in full vie
 
 test "on a phone or a tablet, a message leaves the logo whole, and still fits above the clock" {
   set_time_limit(120s)
-  tab = open_blank_tab()
-  tab.add_touch_screen()
-  tab.visit("/")
-  tab.store(:tab, "diary", `{"day":2,"minute":550}`, is_heard: false)
-  tab.reload()
+  tab = open_phone(360, 800, diary: Diary { day: 2, minute: 550 })
   tab.press("n")
   for width in [360, 375, 820] {
     tab.resize(width, 800)

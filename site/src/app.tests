@@ -1,5 +1,5 @@
 import test_tabs { css, open_tab, role, wait }
-import ./resuming { open_diary }
+import ./page_helpers { open_diary, reload_with }
 import ./rules/clock { at }
 import ./rules/day { Orders, first_orders }
 import ./rules/diary { Change, Diary }
@@ -69,11 +69,9 @@ test "a saved day that makes no sense is replaced by the first" {
     + screens
     + `}}]}`
   tab = open_tab("/")
-  tab.store(:tab, "diary", off_site.replace("9000", "110"), is_heard: false)
-  tab.reload()
+  reload_with(tab, off_site.replace("9000", "110"))
   expect tab.is_visible("Day 5 ends 18:00")
-  tab.store(:tab, "diary", each(off_site, `{"minute": 0}`, `{"minute": 601}`, "?"), is_heard: false)
-  tab.reload()
+  reload_with(tab, each(off_site, `{"minute": 0}`, `{"minute": 601}`, "?"))
   expect tab.texts(role(:timer)) == ["09:30"] and tab.is_visible("Day 1 ends 18:00")
 }
 
@@ -84,13 +82,7 @@ test "a saved day is dropped if it has an order later than its clock" {
 
   saved = tab.stored(:tab, "diary") else panic("nothing was saved")
   later = each(at(9, minutes: 31), at(11, minutes: 20))
-  tab.store(
-    :tab,
-    "diary",
-    saved.replace(`[{"minute":90`, `[{"minute":` + "{later}"),
-    is_heard: false,
-  )
-  tab.reload()
+  reload_with(tab, saved.replace(`[{"minute":90`, `[{"minute":` + "{later}"))
   expect tab.is_visible("Day 1 ends 18:00") and tab.texts(role(:timer)) == ["09:30"]
 }
 

@@ -1,5 +1,5 @@
 import test_tabs { BrowserTab, css, wait }
-import ./resuming { open_diary, open_phone }
+import ./page_helpers { dollars_in, open_diary, open_phone, plan_of, reload_with }
 import ./rules/clock { at }
 import ./rules/diary { Diary }
 
@@ -17,8 +17,7 @@ test "a double click applies just the choice that was clicked, and another can f
   expect tab.attribute("Screen A", "transform") == screen_a
   wait(1s)
   tab.click("Apply choice 1")
-  expect (tab.texts(css(".own .loss"))[0][1..].replace(",", "").to_int() else panic("no price"))
-    <= 2670
+  expect dollars_in(plan_of(tab)[0]) <= 2670
 }
 
 // Taps the place where a control is now, once for each of the waits that follow a tap.
@@ -37,11 +36,6 @@ fn tap_place(tab: BrowserTab, control: Str, waits: [Duration]) {
 // All that the page shows, and all that it has saved.
 fn outcome(tab: BrowserTab) -> (Text, Text?) { (tab.screen(), tab.stored(:tab, "diary")) }
 
-fn start_again(tab: BrowserTab, saved: Text?) {
-  tab.store(:tab, "diary", saved, is_heard: false)
-  tab.reload()
-}
-
 test "whichever choice it's on, a double click or tap does just what one does" {
   set_time_limit(120s)
   diary = each(Diary { day: 2 }, Diary { minute: at(11) }, Diary { minute: at(15, minutes: 10) })
@@ -51,10 +45,10 @@ test "whichever choice it's on, a double click or tap does just what one does" {
   saved = tab.stored(:tab, "diary")
   for number in 1..=tab.count(css(".choice")) {
     button = "Apply choice {number}"
-    start_again(tab, saved)
+    reload_with(tab, saved)
     tab.click(button)
     once = outcome(tab)
-    start_again(tab, saved)
+    reload_with(tab, saved)
     if is_phone {
       tap_place(tab, button, [if number % 2 == 0 { 100ms } else { 500ms }, 0s])
     } else {
@@ -75,7 +69,7 @@ test "a double click on a button that goes away does nothing to the control that
   saved = tab.stored(:tab, "diary")
   var outcomes = List<(Text, Text?)>()
   for is_double in [false, true] {
-    start_again(tab, saved)
+    reload_with(tab, saved)
     tab.click(opener)
     tab.hover(button)
     place = tab.bounding_box(button)

@@ -1,17 +1,11 @@
-import test_tabs { BrowserTab, css, open_tab, role, wait }
-import ./resuming { open_diary }
+import test_tabs { BrowserTab, css, open_tab, wait }
+import ./page_helpers { open_diary, place_of, point_on_map }
 import ./rules/day { first_orders }
 import ./rules/diary { Change, Diary }
 
 with test_tabs
 
 const a_at_first = "translate(70 33) rotate(0)"
-
-fn point_on_map(tab: BrowserTab, x: F64, y: F64) { tab.point_at(role(:group, "The site"), x, y) }
-
-fn place_of(tab: BrowserTab, screen: Str) -> Text {
-  tab.attribute(screen, "transform") else panic("the screen has no place")
-}
 
 fn start_drag(tab: BrowserTab, from: (F64, F64), to: (F64, F64)) {
   point_on_map(tab, from.0, from.1)

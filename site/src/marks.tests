@@ -1,34 +1,22 @@
 // Marking machines as needed, on the whole page.
 import random
-import test_tabs { BrowserTab, css, open_blank_tab, open_tab, role, wait }
-import ./resuming { book, go_on_to, open_diary }
+import test_tabs { BrowserTab, css, open_tab, role, wait }
+import ./page_helpers {
+  book, first_price, go_on_to, marked, open_diary, open_phone, plan_of, reload_with,
+}
 import ./rules/clock { at }
 import ./rules/diary { Diary }
 import ./rules/machines { Machine, all_machines, no_machines }
 
 with test_tabs
 
-// The marks, which have to be the same beside the strips and on the map.
-fn marked(tab: BrowserTab) -> List<Text> {
-  pressed = Machine.all.filter(it => tab.attribute("{it.label} needed", "aria-pressed") == "true")
-  tags = pressed.map(it => "{it.tag}")
-  expect tab.texts(css(".machine:has(.needed)")) == tags
-  tags
-}
-
 // How many choices take any work from the machine.
 fn choices_pausing(tab: BrowserTab, machine: Machine) -> Int {
   tab.count(css(".choice .tone-{machine.name}:not(.full)"))
 }
 
-fn plan_of(tab: BrowserTab) -> List<Text> { tab.texts(css(".own .loss, .own .mark")) }
-
 fn last_choice(tab: BrowserTab) -> List<Text> {
   tab.texts(css(".choice:last-child .steps, .choice:last-child .loss"))
-}
-
-fn first_price(tab: BrowserTab) -> Int {
-  tab.texts(css(".best .loss"))[0][1..].replace(",", "").to_int() else panic("not a price")
 }
 
 test "the advice plans around a mark at once, and the officer's own figures stand" {
@@ -133,8 +121,7 @@ test "only a machine with work left can be marked, and a new day begins with no 
 test "a day that was saved before there were marks opens with none" {
   tab = open_tab("/")
   saved = `{"day":2,"minute":120,"changes":[],"proposed":[],"timed_layout":null}`
-  tab.store(:tab, "diary", saved, is_heard: false)
-  tab.reload()
+  reload_with(tab, saved)
   expect tab.is_visible("Day 2 ends 18:00") and marked(tab).is_empty()
 }
 
@@ -187,10 +174,7 @@ test "the keyboard puts a mark on and takes it off, and a held key acts once" {
 }
 
 test "a finger can mark a machine on a phone" {
-  tab = open_blank_tab()
-  tab.add_touch_screen()
-  tab.resize(375, 700)
-  tab.visit("/")
+  tab = open_phone(375, 700)
   tab.tap("Drill 3 needed")
   (star, panel) = (tab.bounding_box("Drill 3 needed"), tab.bounding_box(css(".strips")))
   expect marked(tab) == ["D3"] and star.width >= 36.0 and star.height >= 36.0

@@ -1,7 +1,7 @@
 // The whole page on small touch screens.
 import test_tabs { BrowserTab, css, role }
-import ./reference { only, set_of }
-import ./resuming { open_phone }
+import ./page_helpers { map_picture, open_phone }
+import ./rule_helpers { only, set_of }
 import ./rules/clock { at }
 import ./rules/diary { Change, Diary }
 import ./rules/ground { district, point }
@@ -11,13 +11,11 @@ import ./rules/screens
 
 with test_tabs
 
-const site = role(:group, "The site")
-
 fn scrolled(tab: BrowserTab) -> F64 { -tab.bounding_box(css("html")).y }
 
 // Swipes 20 m up the map, and returns the pixels by which that scrolled the page.
 fn swipe_up(tab: BrowserTab, x: F64, y: F64) -> F64 {
-  (page, map) = (css("html"), tab.bounding_box(site))
+  (page, map) = (css("html"), tab.bounding_box(map_picture))
   scale = map.width / district.width()
   (east, south) = (map.x + x * scale, scrolled(tab) + map.y + y * scale)
 

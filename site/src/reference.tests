@@ -1,48 +1,14 @@
-// What the tests share, which is mostly slow, plain sums to compare the page with. Those walk
-// through every minute, and use none of the code in forecast.stet or plan.stet.
+// Slow, plain sums to compare the rules and the page with. They walk through every minute, and
+// must use none of the code in forecast.stet or plan.stet, or one slip would change both.
+import ./rule_helpers { only, untouched_day }
 import ./rules/clock { Minute, period }
 import ./rules/day { Day, Orders, first_orders }
-import ./rules/ground { Neighbor, point }
-import ./rules/machines { Machine, MachineSet, PerMachine, no_machines }
-import ./rules/pauses { Pause, all_but }
+import ./rules/ground { Neighbor }
+import ./rules/machines { Machine, no_machines }
+import ./rules/pauses { all_but }
 import ./rules/schedule
 import ./rules/screens
 import ./rules/traffic
-
-// A day with nothing done about the noise.
-pub fn untouched_day(minutes: Int, seed: Int = 1) -> Day {
-  var day = Day(seed)
-  for _ in 0..minutes { day.advance(first_orders) }
-  day
-}
-
-pub fn set_of(machines: [Machine]) -> MachineSet {
-  var set = no_machines
-  for machine in machines { set = set.toggled(machine) }
-  set
-}
-
-// The first orders, with all but these machines paused all day.
-pub fn only(running: MachineSet) -> Orders {
-  Orders { ..first_orders, pauses: all_but(running, 0) }
-}
-
-// Orders of any kind, from numbers that a test has generated.
-pub fn any_orders(times: PerMachine<(Minute, Minute)?>, places: [(u8, u8, u8); 3]) -> Orders {
-  var orders = first_orders
-  for i, pair in times {
-    (a, b) = pair else continue
-    if a != b {
-      orders.pauses[i] = Pause { from: min(a, b), until: max(a, b) }
-    }
-  }
-
-  for i, (x, y, turn) in places {
-    orders.layout[i] = screens.screen_at(point(F64(38 + x % 100), F64(26 + y % 60)), F64(turn))
-  }
-
-  orders
-}
 
 pub fn is_working(orders: Orders, machine: Machine, minute: Int) -> Bool {
   if not schedule.is_due(machine, minute) { return false }

@@ -1,4 +1,5 @@
-import ../reference { any_orders, lost_to_pauses, only, projected_level, set_of, untouched_day }
+import ../reference { lost_to_pauses, projected_level }
+import ../rule_helpers { Seed, any_orders, only, set_of, untouched_day }
 import ./clock { at }
 import ./day { first_orders }
 import ./ground { Neighbor }
@@ -136,7 +137,6 @@ test "a mark gives way only to a plan that's over, and only as far as it has to"
   expect silent.standing == :within and silent.choices.is_empty()
 }
 
-type Seed = Int where 1 <= it <= 50
 type Workday = Int where 90 <= it <= 600
 
 test "whatever is marked, the officer's own figures stand, and a plan that's over has a way out" (

@@ -1,4 +1,5 @@
-import ../reference { is_working, only, set_of }
+import ../reference { is_working }
+import ../rule_helpers { only, set_of }
 import ./clock { at }
 import ./machines { all_machines, no_machines }
 import ./screens { Screen }

@@ -1,9 +1,8 @@
-import ../reference { any_orders, last_minute_to_pause, untouched_day }
+import ../reference { last_minute_to_pause }
+import ../rule_helpers { Seed, any_orders, untouched_day }
 import ./clock { at }
 import ./day { first_orders }
 import ./machines { PerMachine }
-
-type Seed = Int where 1 <= it <= 50
 
 test "any orders can stand for as long as a walk through every minute says" (
   seed: Seed,

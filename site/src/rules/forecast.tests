@@ -1,4 +1,5 @@
-import ../reference { any_orders, is_working, running_totals, untouched_day }
+import ../reference { is_working, running_totals }
+import ../rule_helpers { Seed, any_orders, untouched_day }
 import ./clock { at }
 import ./day { first_orders }
 import ./screens { Screen, first_layout }
@@ -52,8 +53,6 @@ test "the allowance runs out at the first minute that's projected to pass it" {
     expect runs_out_at(day, first_orders, neighbor) == first
   }
 }
-
-type Seed = Int where 1 <= it <= 50
 
 test "any orders, at any time, are forecast as a walk through every minute says" (
   seed: Seed,

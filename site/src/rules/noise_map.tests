@@ -1,5 +1,6 @@
 import math
-import ../reference { from_decibels, set_of, untouched_day }
+import ../reference { from_decibels }
+import ../rule_helpers { set_of, untouched_day }
 import ./machines { no_machines }
 import ./screens { Screen, first_layout }
 

@@ -1,4 +1,4 @@
-import ../reference { set_of, untouched_day }
+import ../rule_helpers { set_of, untouched_day }
 import ./clock { at }
 import ./screens { first_layout }
 

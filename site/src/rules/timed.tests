@@ -1,4 +1,5 @@
-import ../reference { allowance, any_orders, lost_to_pauses, running_totals, untouched_day }
+import ../reference { allowance, lost_to_pauses, running_totals }
+import ../rule_helpers { Seed, any_orders, only, set_of, untouched_day }
 import ./clock { at, period }
 import ./day { first_orders }
 import ./ground { Neighbor }
@@ -31,7 +32,7 @@ test "the search finds plans as cheap as the owner asks" {
 }
 
 test "with Drill 3 needed, the search finds a plan as cheap as the owner asks" {
-  (day, needed) = (untouched_day(at(9, minutes: 30)), reference.set_of([:drill_3]))
+  (day, needed) = (untouched_day(at(9, minutes: 30)), set_of([:drill_3]))
   layouts = placing.proposals(day, first_layout, needed: needed)
   orders = orders_for(day, layouts, needed: needed) else panic("nothing was found")
   expect orders.pause_of(:drill_3) is none
@@ -45,19 +46,18 @@ test "the search comes within $50 of the cheapest plan on days that trap a greed
   expect price(day, best_for(day)) <= least + 50
 }
 
-type Seed = Int where 1 <= it <= 50
-type Workday = Int where 90 <= it <= 450
+type BeforeLateAfternoon = Int where 90 <= it <= 450
 
 test "by the slow sums, a timed plan leaves 2%, is on the marks and has nothing to spare" (
   seed: Seed,
-  now: Workday,
+  now: BeforeLateAfternoon,
   places: [(u8, u8, u8); 3],
   marked: [Machine; 2],
 ) {
   set_time_limit(120s)
   day = untouched_day(now, seed: seed)
   layout = any_orders([none; 8], places).layout
-  needed = each(no_machines, reference.set_of(marked))
+  needed = each(no_machines, set_of(marked))
   found = orders_for(day, [layout], needed: needed)
   expect (found is not none) == spares_two_percent(day, advice.whole_day(day, layout, needed))
   orders = found else return
@@ -93,6 +93,6 @@ test "a proposal is trimmed if it's wasteful, and turned down if it's too loud" 
 
 test "nothing is paused at the end of a day that has room to spare" {
   var day = Day(1)
-  for _ in 0..each(period - 1, period) { day.advance(reference.only(no_machines)) }
+  for _ in 0..each(period - 1, period) { day.advance(only(no_machines)) }
   expect orders_for(day, [first_layout])?.pauses == no_pauses
 }

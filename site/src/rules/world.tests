@@ -1,4 +1,4 @@
-import ../reference { set_of }
+import ../rule_helpers { set_of }
 import ./clock { period }
 import ./machines { all_machines, no_machines }
 

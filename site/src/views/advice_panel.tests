@@ -1,6 +1,7 @@
 import test_tabs { BrowserTab, css, open_tab, wait }
-import ../reference { only, first_at_risk, last_minute_to_pause, projected_level, untouched_day }
-import ../resuming { book, drawn, open_diary }
+import ../reference { first_at_risk, last_minute_to_pause, projected_level }
+import ../page_helpers { book, drawn, open_diary, plan_of }
+import ../rule_helpers { only, untouched_day }
 import ../rules/clock { at }
 import ../rules/day { Orders, first_orders }
 import ../rules/diary { Diary }
@@ -155,7 +156,7 @@ test "the console doesn't say that nothing is cheaper when only its margin rules
   expect tab.texts(css(".own .loss")) == ["$2,130"]
   expect tab.has_text(css(".nothing"), "nothing cheaper that leaves everyone 2% to spare.")
   for label in ["Change Truck 2's pause, 16:50–17:00", "Cancel pause"] { tab.click(label) }
-  expect tab.texts(css(".own .loss, .own .mark")) == ["$2,110", "Complies"]
+  expect plan_of(tab) == ["$2,110", "Complies"]
 }
 
 test "an officer who's told of a risk is also told that pausing may yet keep the limit" {
@@ -235,7 +236,7 @@ test "A applies the timed choice, with the pauses that its words and the strips 
   tab.hover("Apply choice 1")
   expect drawn(tab, :drill_3, "offered") == ["11:00-13:30"] and tab.count(css(".offered")) == 3
   tab.press("a")
-  expect tab.texts(css(".own .loss, .own .mark")) == ["$2,130", "Complies"]
+  expect plan_of(tab) == ["$2,130", "Complies"]
   expect tab.texts(css(".has-booking")) == ["14:10–18:00", "11:00–13:30", "16:50–17:00"]
 }
 
@@ -272,7 +273,7 @@ test "a much cheaper set that only just complies is listed last, and marked" {
   tab.hover(css(".choice:last-child"))
   expect tab.count(css(".ghost-screen")) == 3 and ghost_places(tab) == first_places
   tab.click(css(".choice:last-child button"))
-  expect tab.texts(css(".own .loss, .own .mark")) == ["$3,650", "Complies"]
+  expect plan_of(tab) == ["$3,650", "Complies"]
   expect not tab.is_visible("No margin") and tab.count(css(".ghost-screen")) == 0
 }
 

@@ -1,14 +1,13 @@
-import test_tabs { BrowserTab, css, open_blank_tab, open_tab, role, wait }
-import ../reference { projected_level, running_totals, allowance, untouched_day }
-import ../resuming { book, go_on_to, open_diary }
+import test_tabs { BrowserTab, css, open_tab, role, wait }
+import ../reference { projected_level, running_totals, allowance }
+import ../page_helpers { book, go_on_to, open_diary, open_phone, plan_of }
+import ../rule_helpers { untouched_day }
 import ../rules/clock { at }
 import ../rules/day { first_orders }
 import ../rules/diary { Diary }
 import ../rules/ground { Neighbor }
 
 with test_tabs
-
-fn plan_of(tab: BrowserTab) -> List<Text> { tab.texts(css(".own .loss, .own .mark")) }
 
 fn lost_of(tab: BrowserTab) -> Text { tab.texts(css(".lost strong")).join("") }
 
@@ -179,10 +178,7 @@ test "the keyboard can book a pause, and the focus comes back" {
 }
 
 test "a finger can book a pause on a phone" {
-  tab = open_blank_tab()
-  tab.add_touch_screen()
-  tab.resize(375, 700)
-  tab.visit("/")
+  tab = open_phone(375, 700)
   tab.tap("Book a pause for Truck 1")
   form = tab.bounding_box(css("dialog"))
   expect form.x >= 0.0 and form.x + form.width <= 375.0

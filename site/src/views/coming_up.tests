@@ -1,5 +1,5 @@
 import test_tabs { css, open_tab }
-import ../resuming { book }
+import ../page_helpers { book }
 
 test "the next three starts are listed, with the nearest neighbor" with test_tabs {
   tab = open_tab("/")

@@ -1,5 +1,6 @@
 import test_tabs { css, open_tab, role, wait }
-import ../reference { projected_level, untouched_day }
+import ../reference { projected_level }
+import ../rule_helpers { untouched_day }
 import ../rules/day { Orders, first_orders }
 import ../rules/ground { Neighbor }
 

@@ -1,5 +1,6 @@
 import test_tabs { BrowserTab, css, open_tab }
-import ../reference { only, allowance, projected_level, running_totals, untouched_day }
+import ../reference { allowance, projected_level, running_totals }
+import ../rule_helpers { only, untouched_day }
 import ../rules/day { Orders, first_orders }
 import ../rules/machines { no_machines }
 

@@ -1,5 +1,5 @@
 import test_tabs { css, open_tab }
-import ../resuming { open_diary }
+import ../page_helpers { open_diary }
 import ../rules/diary { Diary }
 
 with test_tabs

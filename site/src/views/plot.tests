@@ -1,7 +1,8 @@
 // These read both charts back from the page. A chart is 200 units high, and a minute is 1 wide.
 import test_tabs { BrowserTab, css, open_tab }
-import ../reference { allowance, running_totals, untouched_day }
-import ../resuming { book, open_diary }
+import ../reference { allowance, running_totals }
+import ../page_helpers { book, open_diary }
+import ../rule_helpers { untouched_day }
 import ../rules/day { first_orders }
 import ../rules/diary { Diary }
 import ../rules/pauses { Pause }

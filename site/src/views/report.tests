@@ -1,6 +1,6 @@
 import test_tabs { BrowserTab, css, open_tab, role }
-import ../reference { only, set_of, untouched_day }
-import ../resuming { open_diary }
+import ../page_helpers { open_diary }
+import ../rule_helpers { only, set_of, untouched_day }
 import ../rules/diary { Change, Diary }
 
 with test_tabs

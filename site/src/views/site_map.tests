@@ -1,6 +1,6 @@
 import random
-import test_tabs { BrowserTab, css, open_tab, role }
-import ../resuming { open_diary, open_phone }
+import test_tabs { BrowserTab, css, open_tab }
+import ../page_helpers { map_picture, open_diary, open_phone, place_of, plan_of, point_on_map }
 import ../rules/day { first_orders }
 import ../rules/diary { Change, Diary }
 import ../rules/ground { Point, point }
@@ -11,29 +11,25 @@ import ../rules/screens { screen_at }
 
 with test_tabs
 
-fn touch(tab: BrowserTab, x: F64, y: F64) { tab.finger_down(role(:group, "The site"), x, y) }
+fn touch(tab: BrowserTab, x: F64, y: F64) { tab.finger_down(map_picture, x, y) }
 
 fn swipe(tab: BrowserTab, from: (F64, F64), to: (F64, F64)) {
   touch(tab, from.0, from.1)
-  tab.finger_move(role(:group, "The site"), to.0, to.1)
+  tab.finger_move(map_picture, to.0, to.1)
   tab.finger_up()
 }
 
-fn places(tab: BrowserTab) -> List<Text> {
-  ["A", "B", "C"].map(it => tab.attribute("Screen {it}", "transform") else panic("no place"))
-}
+fn places(tab: BrowserTab) -> List<Text> { ["A", "B", "C"].map(it => place_of(tab, "Screen {it}")) }
 
 fn paused(tab: BrowserTab) -> List<Text> { tab.texts(css(".machine:has(.paused)")) }
-
-fn price(tab: BrowserTab) -> Text { tab.texts(css(".own .loss"))[0] }
 
 test "a screen's letter answers a finger, though a machine stands beside it" {
   tab = open_phone(390, 844)
   touch(tab, 70, 33)
   tab.finger_up()
-  expect paused(tab).is_empty() and price(tab) == "$0"
+  expect paused(tab).is_empty() and plan_of(tab)[0] == "$0"
   swipe(tab, (70, 33), (90, 50))
-  expect places(tab)[0] == "translate(90 50) rotate(0)" and price(tab) == "$120"
+  expect places(tab)[0] == "translate(90 50) rotate(0)" and plan_of(tab)[0] == "$120"
 }
 
 test "a machine's label counts as the machine, for a finger or a mouse" {
@@ -43,12 +39,12 @@ test "a machine's label counts as the machine, for a finger or a mouse" {
     touch(tab, 88, 75.4)
     tab.finger_up()
   } else {
-    tab.point_at(role(:group, "The site"), 88, 72.9)
+    point_on_map(tab, 88, 72.9)
     tab.pointer_down()
     tab.pointer_up()
   }
 
-  expect paused(tab) == ["T2"] and price(tab) == "$900"
+  expect paused(tab) == ["T2"] and plan_of(tab)[0] == "$900"
   expect tab.texts(css(".has-booking")) == ["09:30–18:00"]
 }
 
@@ -138,11 +134,11 @@ fn fair_answers(drawn: [Shape], aim: Point, pixel: F64) -> List<Text> {
 
 // Presses a point, says what that did, and undoes it.
 fn answer_at(tab: BrowserTab, aim: Point, is_touch: Bool) -> Text {
-  (site, before, was_paused) = (role(:group, "The site"), places(tab), paused(tab))
+  (before, was_paused) = (places(tab), paused(tab))
   if is_touch {
     touch(tab, aim.x, aim.y)
   } else {
-    tab.point_at(site, aim.x, aim.y)
+    point_on_map(tab, aim.x, aim.y)
     tab.pointer_down()
   }
 
@@ -150,7 +146,7 @@ fn answer_at(tab: BrowserTab, aim: Point, is_touch: Bool) -> Text {
   for letter in tab.texts(css(".screen.held")) {
     degrees = numbers_in(tab.attribute("Screen {letter}", "transform"))[2]
     to = aim + turned(point(0, 9), degrees)
-    if is_touch { tab.finger_move(site, to.x, to.y) } else { tab.point_at(site, to.x, to.y) }
+    if is_touch { tab.finger_move(map_picture, to.x, to.y) } else { point_on_map(tab, to.x, to.y) }
     has_turned = numbers_in(tab.attribute("Screen {letter}", "transform"))[2] != degrees
     done.push("{if has_turned { "turn" } else { "move" }} {letter}")
     tab.press("escape")
@@ -188,7 +184,7 @@ test "on any crowded map, what's drawn on top answers, and a near miss goes only
   diary = Diary { minute, changes: [Change { minute, orders }], needed }
   tab = if is_touch { open_phone(width, 900, diary: diary) } else { open_diary(diary) }
   tab.resize(width, 900)
-  pixel = district.width() / tab.bounding_box(role(:group, "The site")).width
+  pixel = district.width() / tab.bounding_box(map_picture).width
   drawn = shapes(tab, if width <= 720 { 1.5 } else { 1.0 })
   for shape in drawn {
     if shape.answer.starts_with("press") and rng.below(3) > 0 { continue }

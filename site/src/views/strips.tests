@@ -1,5 +1,5 @@
 import test_tabs { css, open_tab }
-import ../resuming { drawn, open_diary }
+import ../page_helpers { drawn, open_diary }
 import ../rules/clock { at }
 import ../rules/day { first_orders }
 import ../rules/diary { Change, Diary }

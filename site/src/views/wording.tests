@@ -1,4 +1,4 @@
-import ../reference { only, set_of }
+import ../rule_helpers { only, set_of }
 import ../rules/clock { at }
 import ../rules/day { first_orders }
 

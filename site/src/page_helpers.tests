@@ -1,14 +1,17 @@
-// What the page tests share, such as beginning at any moment of any day.
+// What the page tests share, for opening the page, acting on it and reading it back. A helper that
+// only one file uses stays in that file.
 import json
 import test_tabs { BrowserTab, css, open_blank_tab, open_tab, role, wait }
 import ./rules/clock { read_time, time_text }
 import ./rules/diary { Diary }
 import ./rules/machines { Machine }
 
+pub const map_picture = role(:group, "The site")
+
+// Opens the page at any moment of any day.
 pub fn open_diary(diary: Diary) -> BrowserTab {
   tab = open_tab("/")
-  tab.store(:tab, "diary", json.encode(diary), is_heard: false)
-  tab.reload()
+  reload_with(tab, json.encode(diary))
   tab
 }
 
@@ -20,6 +23,12 @@ pub fn open_phone(width: Int, height: Int, diary: Diary = Diary {}) -> BrowserTa
   tab.store(:tab, "diary", json.encode(diary), is_heard: false)
   tab.visit("/")
   tab
+}
+
+// Reloads the page as if this were the text that it had saved.
+pub fn reload_with(tab: BrowserTab, saved: Text?) {
+  tab.store(:tab, "diary", saved, is_heard: false)
+  tab.reload()
 }
 
 // Lets the day go on until this very minute, through any stops.
@@ -46,6 +55,31 @@ pub fn book(tab: BrowserTab, machine: Machine, from: Str, until: Str) {
   tab.type("From", from)
   tab.type("Until", until)
   tab.click("Book pause")
+}
+
+// Points on the map are in its own meters.
+pub fn point_on_map(tab: BrowserTab, x: F64, y: F64) { tab.point_at(map_picture, x, y) }
+
+// The price of "Your plan", and whether it complies.
+pub fn plan_of(tab: BrowserTab) -> List<Text> { tab.texts(css(".own .loss, .own .mark")) }
+
+pub fn dollars_in(price: Str) -> Int {
+  price[1..].replace(",", "").to_int() else panic("not a price")
+}
+
+// The price of the first choice.
+pub fn first_price(tab: BrowserTab) -> Int { dollars_in(tab.texts(css(".best .loss"))[0]) }
+
+// The marks, which have to be the same beside the strips and on the map.
+pub fn marked(tab: BrowserTab) -> List<Text> {
+  pressed = Machine.all.filter(it => tab.attribute("{it.label} needed", "aria-pressed") == "true")
+  tags = pressed.map(it => "{it.tag}")
+  expect tab.texts(css(".machine:has(.needed)")) == tags
+  tags
+}
+
+pub fn place_of(tab: BrowserTab, screen: Str) -> Text {
+  tab.attribute(screen, "transform") else panic("the screen has no place")
 }
 
 // The times at which each part of this kind on a strip is drawn to start and to end.
