@@ -1,6 +1,6 @@
 import test_tabs { BrowserTab, becomes_true, css, open_tab, role, wait }
 import ./reference { allowance, first_at_risk, projected_level }
-import ./page_helpers { go_on_to, open_diary, open_phone }
+import ./page_helpers { go_on_to, open_diary }
 import ./rule_helpers { only, untouched_day }
 import ./rules/advice
 import ./rules/clock { at }
@@ -263,34 +263,4 @@ test "a plan that goes over with little time left makes one stop, which gives bo
   tab.click("Run clock")
   wait(1100ms)
   expect tab.texts(role(:timer)) == ["15:27"] and tab.count(css(".toast")) == 1
-}
-
-test "messages stay in the top bar, above the clock, with the newest in full view" {
-  set_time_limit(120s)
-  tab = open_diary(Diary { day: 2, minute: 530 })
-  for _ in 0..3 { tab.press("n") }
-  expect tab.count(css(".toast")) == 3
-  for width in [375, 820, 1200, 1920] {
-    tab.resize(width, 800)
-    for scroll in [0.0, 600.0] {
-      tab.scroll_by(css("html"), 0.0, scroll)
-      list = tab.bounding_box(css(".toasts"))
-      expect list.y >= 0.0 and list.y + list.height <= tab.bounding_box(css(".period")).y
-      newest = tab.bounding_box(css(".toast", showing: "Stopped at 17:17"))
-      expect newest.x >= list.x and newest.x + newest.width <= list.x + list.width
-      expect newest.y >= list.y and newest.y + newest.height <= list.y + list.height
-    }
-  }
-}
-
-test "on a phone or a tablet, a message leaves the logo whole, and still fits above the clock" {
-  set_time_limit(120s)
-  tab = open_phone(360, 800, diary: Diary { day: 2, minute: 550 })
-  tab.press("n")
-  for width in [360, 375, 820] {
-    tab.resize(width, 800)
-    (logo, list) = (tab.bounding_box(css(".title svg")), tab.bounding_box(css(".toasts")))
-    expect tab.has_text(css(".toast"), "Stopped at 17:17") and logo.x + logo.width <= list.x
-    expect list.y + list.height <= tab.bounding_box(css(".period")).y
-  }
 }

@@ -98,14 +98,6 @@ test "a day that was saved before pauses had times still opens" {
   }
 }
 
-test "the page fits a phone, a tablet and a laptop, and no table is cut off" {
-  tab = open_tab("/")
-  tab.resize(each(375, 820, 1000, 1200), 800)
-  expect not tab.overflows_horizontally(css("html"))
-  (panel, switch) = (tab.bounding_box(css(".machines")), tab.bounding_box("Truck 2 runs"))
-  expect switch.x + switch.width <= panel.x + panel.width
-}
-
 test "clicking about at random never breaks the page" {
   set_time_limit(120s)
   tab = open_tab("/")

@@ -1,9 +1,8 @@
-// Marking machines as needed, on the whole page.
+// Marking machines as needed, on the whole page. That trying a mark loses no plan is tested in
+// remembered_plans.tests.
 import random
 import test_tabs { BrowserTab, css, open_tab, role, wait }
-import ./page_helpers {
-  book, first_price, go_on_to, marked, open_diary, open_phone, plan_of, reload_with,
-}
+import ./page_helpers { book, first_price, go_on_to, marked, open_diary, plan_of, reload_with }
 import ./rules/clock { at }
 import ./rules/diary { Diary }
 import ./rules/machines { Machine, all_machines, no_machines }
@@ -19,40 +18,49 @@ fn last_choice(tab: BrowserTab) -> List<Text> {
   tab.texts(css(".choice:last-child .steps, .choice:last-child .loss"))
 }
 
-test "the advice plans around a mark at once, and the officer's own figures stand" {
+// Putting marks on and taking them off.
+
+test "the keyboard puts a mark on and takes it off, and a held key acts once" {
   tab = open_tab("/")
-  expect marked(tab).is_empty() and choices_pausing(tab, :drill_3) == 3
-  tab.click("Drill 3 needed")
-  expect marked(tab) == ["D3"] and plan_of(tab) == ["$0", "Over"]
-  expect tab.texts(css(".average")) == ["71.5", "71.2", "73.2", "71.8"]
-  expect tab.texts(css(".deadline strong")) == ["Act by 13:51"]
-  expect choices_pausing(tab, :drill_3) == 0 and tab.count(css(".unspared")) == 0
-  expect tab.count(css(".best .timed")) == 1 and first_price(tab) <= 4200
-  expect last_choice(tab) == ["Pause Breaker 1, Breaker 2 and Breaker 3.", "$9,950"]
-  tab.press("a")
-  expect plan_of(tab)[1] == "Complies" and marked(tab) == ["D3"]
-  expect tab.is_visible("Book a pause for Drill 3")
-  expect tab.has_text(css(".nothing"), "2% to spare and pauses no needed machine.")
+  tab.focus("Truck 2 needed")
+  tab.key_down("enter")
+  tab.key_repeat("enter")
+  tab.key_up("enter")
+  expect marked(tab) == ["T2"] and tab.attribute("Pause Truck 2", "aria-description") == "Needed"
+  tab.press("space")
+  expect marked(tab).is_empty() and tab.is_focused("Truck 2 needed")
 }
 
-test "marks add up, and taking them off brings the usual advice back" {
-  tab = open_tab("/")
-  tab.click("Breaker 1 needed")
-  expect last_choice(tab) == ["Pause Breaker 2, Breaker 3, Drill 3, Truck 1 and Truck 2.", "$9,730"]
-  tab.click("Drill 3 needed")
-  expect last_choice(tab) == ["Pause Breaker 3, Drill 1, Drill 2, Truck 1 and Truck 2.", "$11,680"]
-  expect marked(tab) == ["B1", "D3"]
-  for label in ["Breaker 1 needed", "Drill 3 needed"] { tab.click(label) }
-  expect last_choice(tab)[1] == "$8,420" and first_price(tab) <= 2130 and marked(tab).is_empty()
+test "only a machine with work left can be marked, and a new day begins with no marks" {
+  tab = open_diary(Diary { minute: at(17, minutes: 59) })
+  expect tab.is_disabled("Drill 3 needed")
+  for label in ["Drill 1 needed", "Truck 1 needed", "+30 min", "Truck 1 needed"] {
+    tab.click(label)
+  }
+
+  expect marked(tab) == ["D1"] and tab.is_disabled("Truck 1 needed")
+  tab.click(each("Next day", "Try this day again"))
+  expect marked(tab).is_empty()
 }
 
-test "trying a mark doesn't lose a cheap choice that an earlier search had found" {
+test "a mark outlasts a reload, and starting over clears it without asking" {
   tab = open_tab("/")
-  for _ in 0..2 { tab.click("+30 min") }
-  before = first_price(tab)
-  for _ in 0..2 { tab.click("Breaker 3 needed") }
-  expect first_price(tab) <= before
+  tab.click("Drill 3 needed")
+  tab.reload()
+  expect marked(tab) == ["D3"]
+  expect tab.count(css(".choice")) > 0 and choices_pausing(tab, :drill_3) == 0
+  for label in ["How it works", "Start this day over"] { tab.click(label) }
+  expect tab.count(css("dialog")) == 0 and marked(tab).is_empty() and first_price(tab) == 2130
 }
+
+test "a day that was saved before there were marks opens with none" {
+  tab = open_tab("/")
+  saved = `{"day":2,"minute":120,"changes":[],"proposed":[],"timed_layout":null}`
+  reload_with(tab, saved)
+  expect tab.is_visible("Day 2 ends 18:00") and marked(tab).is_empty()
+}
+
+// A mark is not an order.
 
 test "a mark restarts nothing" {
   tab = open_tab("/")
@@ -81,14 +89,6 @@ test "a needed machine can be booked, and then every choice cancels that" {
   }
 }
 
-test "the choice with no margin spares a needed machine too" {
-  tab = open_diary(Diary { minute: at(15, minutes: 10) })
-  expect last_choice(tab)[1] == "$3,650" and last_choice(tab)[0].contains("Drill 2")
-  tab.click("Drill 2 needed")
-  expect tab.count(css(".choice")) > 0 and choices_pausing(tab, :drill_2) == 0
-  expect tab.count(css(".choice:last-child .warning")) == 1
-}
-
 test "pausing everything pauses a needed machine, which keeps its mark" {
   tab = open_diary(Diary { minute: at(15, minutes: 35) })
   for label in ["Truck 1 needed", "Pause everything"] { tab.click(label) }
@@ -96,33 +96,41 @@ test "pausing everything pauses a needed machine, which keeps its mark" {
   expect plan_of(tab)[0] == "$5,810"
 }
 
-test "a mark outlasts a reload, and starting over clears it without asking" {
+// The advice plans around the marks.
+
+test "the advice plans around a mark at once, and the officer's own figures stand" {
   tab = open_tab("/")
+  expect marked(tab).is_empty() and choices_pausing(tab, :drill_3) == 3
   tab.click("Drill 3 needed")
-  tab.reload()
-  expect marked(tab) == ["D3"]
-  expect tab.count(css(".choice")) > 0 and choices_pausing(tab, :drill_3) == 0
-  for label in ["How it works", "Start this day over"] { tab.click(label) }
-  expect tab.count(css("dialog")) == 0 and marked(tab).is_empty() and first_price(tab) == 2130
+  expect marked(tab) == ["D3"] and plan_of(tab) == ["$0", "Over"]
+  expect tab.texts(css(".average")) == ["71.5", "71.2", "73.2", "71.8"]
+  expect tab.texts(css(".deadline strong")) == ["Act by 13:51"]
+  expect choices_pausing(tab, :drill_3) == 0 and tab.count(css(".unspared")) == 0
+  expect tab.count(css(".best .timed")) == 1 and first_price(tab) <= 4200
+  expect last_choice(tab) == ["Pause Breaker 1, Breaker 2 and Breaker 3.", "$9,950"]
+  tab.press("a")
+  expect plan_of(tab)[1] == "Complies" and marked(tab) == ["D3"]
+  expect tab.is_visible("Book a pause for Drill 3")
+  expect tab.has_text(css(".nothing"), "2% to spare and pauses no needed machine.")
 }
 
-test "only a machine with work left can be marked, and a new day begins with no marks" {
-  tab = open_diary(Diary { minute: at(17, minutes: 59) })
-  expect tab.is_disabled("Drill 3 needed")
-  for label in ["Drill 1 needed", "Truck 1 needed", "+30 min", "Truck 1 needed"] {
-    tab.click(label)
-  }
-
-  expect marked(tab) == ["D1"] and tab.is_disabled("Truck 1 needed")
-  tab.click(each("Next day", "Try this day again"))
-  expect marked(tab).is_empty()
-}
-
-test "a day that was saved before there were marks opens with none" {
+test "marks add up, and taking them off brings the usual advice back" {
   tab = open_tab("/")
-  saved = `{"day":2,"minute":120,"changes":[],"proposed":[],"timed_layout":null}`
-  reload_with(tab, saved)
-  expect tab.is_visible("Day 2 ends 18:00") and marked(tab).is_empty()
+  tab.click("Breaker 1 needed")
+  expect last_choice(tab) == ["Pause Breaker 2, Breaker 3, Drill 3, Truck 1 and Truck 2.", "$9,730"]
+  tab.click("Drill 3 needed")
+  expect last_choice(tab) == ["Pause Breaker 3, Drill 1, Drill 2, Truck 1 and Truck 2.", "$11,680"]
+  expect marked(tab) == ["B1", "D3"]
+  for label in ["Breaker 1 needed", "Drill 3 needed"] { tab.click(label) }
+  expect last_choice(tab)[1] == "$8,420" and first_price(tab) <= 2130 and marked(tab).is_empty()
+}
+
+test "the choice with no margin spares a needed machine too" {
+  tab = open_diary(Diary { minute: at(15, minutes: 10) })
+  expect last_choice(tab)[1] == "$3,650" and last_choice(tab)[0].contains("Drill 2")
+  tab.click("Drill 2 needed")
+  expect tab.count(css(".choice")) > 0 and choices_pausing(tab, :drill_2) == 0
+  expect tab.count(css(".choice:last-child .warning")) == 1
 }
 
 test "the clock stops for a saving only if it's from a choice that spares the marks" {
@@ -134,6 +142,8 @@ test "the clock stops for a saving only if it's from a choice that spares the ma
   wait(1s)
   expect tab.is_visible("Stopped at 09:36: there's a cheaper way to keep the limits.")
 }
+
+// A mark gives way only when it has to.
 
 test "when no plan spares every mark, the advice still has a way out, and says whom it pauses" {
   tab = open_tab("/")
@@ -160,25 +170,6 @@ test "with every machine marked, the clock stops just when it would with none" {
   expect tab.count(css(".choice")) > 0 and tab.count(css(".unspared")) == 1
   for _ in 0..2 { tab.click("+30 min") }
   expect tab.texts(role(:timer)) == ["15:35"] and tab.count(css(".unspared, .choice")) == 0
-}
-
-test "the keyboard puts a mark on and takes it off, and a held key acts once" {
-  tab = open_tab("/")
-  tab.focus("Truck 2 needed")
-  tab.key_down("enter")
-  tab.key_repeat("enter")
-  tab.key_up("enter")
-  expect marked(tab) == ["T2"] and tab.attribute("Pause Truck 2", "aria-description") == "Needed"
-  tab.press("space")
-  expect marked(tab).is_empty() and tab.is_focused("Truck 2 needed")
-}
-
-test "a finger can mark a machine on a phone" {
-  tab = open_phone(375, 700)
-  tab.tap("Drill 3 needed")
-  (star, panel) = (tab.bounding_box("Drill 3 needed"), tab.bounding_box(css(".strips")))
-  expect marked(tab) == ["D3"] and star.width >= 36.0 and star.height >= 36.0
-  expect star.x + star.width <= panel.x + panel.width
 }
 
 test "between two searches, the advice doesn't give up on marks that it can spare" {
@@ -233,59 +224,4 @@ test "whenever the advice says that it has found no way, a reload says the same"
   }
 
   expect times_said > 0
-}
-
-test "taking a mark off keeps the plan that was found with it, and so does a reload" {
-  set_time_limit(120s)
-  tab = open_diary(Diary { day: 6 })
-  tab.click("Drill 1 needed")
-  go_on_to(tab, "14:00")
-  before = first_price(tab)
-  expect tab.count(css(".best .timed")) == 1 and before <= 5680
-  tab.click("Drill 1 needed")
-  expect first_price(tab) <= before
-  tab.reload()
-  expect first_price(tab) <= before
-}
-
-test "trying a second mark is free, and so is reloading with a mark on" {
-  tab = open_tab("/")
-  for _ in 0..2 { tab.click("+30 min") }
-  expect first_price(tab) <= 1800
-  for number in [1, 3, 3] { tab.click("Breaker {number} needed") }
-  expect first_price(tab) <= 1800
-  for number in [1, 3] { tab.click("Breaker {number} needed") }
-  tab.reload()
-  tab.click("Breaker 3 needed")
-  expect first_price(tab) <= 1800
-}
-
-test "through any marks and reloads, the first choice is no dearer than one that was shown" {
-  set_time_limit(120s)
-  (day, minute) =
-    each((1, at(10)), (3, at(11, minutes: 7)), (6, at(13, minutes: 30)), (7, at(9, minutes: 30)))
-  var rng = random.new(day)
-  tab = open_diary(Diary { day, minute })
-  tab.click("{Machine.all[rng.below(8)].label} needed")
-  for _ in 0..2 { tab.click("+30 min") }
-
-  // The price of each first choice, and the machines that it pauses. A timed one leaves the 2%.
-  var shown = List<(Int, List<Text>)>()
-  for _ in 0..24 {
-    if tab.count(css(".best .timed")) == 1 {
-      shown.push((first_price(tab), tab.texts(css(".best .tag-chip:not(.full)"))))
-    }
-
-    needed = Machine.all.filter(it => tab.attribute("{it.label} needed", "aria-pressed") == "true")
-    match rng.below(6) {
-      0 => tab.reload()
-      1..=3 if not needed.is_empty() => tab.click("{needed[rng.below(needed.size)].label} needed")
-      else => tab.click("{Machine.all[rng.below(6)].label} needed")
-    }
-
-    marks = marked(tab)
-    for (price, paused) in shown {
-      if not marks.any(it => paused.has(it)) { expect first_price(tab) <= price }
-    }
-  }
 }

@@ -60,6 +60,8 @@ pub fn book(tab: BrowserTab, machine: Machine, from: Str, until: Str) {
 // Points on the map are in its own meters.
 pub fn point_on_map(tab: BrowserTab, x: F64, y: F64) { tab.point_at(map_picture, x, y) }
 
+pub fn headline_of(tab: BrowserTab) -> Text { tab.texts(css(".advice h2")).join("") }
+
 // The price of "Your plan", and whether it complies.
 pub fn plan_of(tab: BrowserTab) -> List<Text> { tab.texts(css(".own .loss, .own .mark")) }
 

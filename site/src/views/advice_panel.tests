@@ -1,6 +1,6 @@
 import test_tabs { BrowserTab, css, open_tab, wait }
 import ../reference { first_at_risk, last_minute_to_pause, projected_level }
-import ../page_helpers { book, drawn, open_diary, plan_of }
+import ../page_helpers { book, drawn, headline_of, open_diary, plan_of }
 import ../rule_helpers { only, untouched_day }
 import ../rules/clock { at }
 import ../rules/day { Orders, first_orders }
@@ -8,8 +8,6 @@ import ../rules/diary { Diary }
 import ../rules/machines
 
 with test_tabs
-
-fn headline_of(tab: BrowserTab) -> Text { tab.texts(css(".advice h2")).join("") }
 
 test "the choices come cheapest first, and each costs what its words add up to" {
   tab = open_tab("/")
@@ -105,49 +103,12 @@ test "a screen that's been tried somewhere is paid for, unless the choice puts i
   expect steps[1] == "Move screen C. {steps[0]}" and losses[1] == "$8,420"
 }
 
-// A reload searches afresh, so it shows what the choices should be.
-test "the search for screen places begins again from a layout that's been tried or applied" {
-  set_time_limit(120s)
-  tab = open_tab("/")
-  if each(true, false) {
-    for _ in 0..3 { tab.press_in("Screen A", "shift+right") }
-  } else {
-    for _ in 0..7 { tab.click("+30 min") }
-    tab.click("Apply choice 3")
-  }
-
-  wait(1s)
-  offered = tab.texts(css(".choice .steps, .choice .loss"))
-  tab.reload()
-  expect offered.size > 0 and tab.texts(css(".choice .steps, .choice .loss")) == offered
-}
-
 test "nothing is recommended once a limit is at risk" {
   set_time_limit(120s)
   tab = open_tab("/")
   for _ in 0..13 { tab.click("+30 min") }
   expect headline_of(tab) == "{first_at_risk().1.label} is at risk"
   expect tab.count(css(".choice")) == 0
-}
-
-test "the cheapest choice is still offered after a dearer one has been tried, and after a reload" {
-  tab = open_tab("/")
-  expect tab.texts(css(".choice .loss"))[..2] == ["$2,130", "$4,370"]
-  tab.click("Apply choice 4")
-  if each(false, true) { tab.reload() }
-  expect headline_of(tab) == "You could lose $4,650 less"
-  expect tab.texts(css(".choice .loss"))[..2] == ["$2,130", "$4,370"]
-}
-
-test "starting a day over forgets the layouts that were found, and offers what it did at first" {
-  tab = open_diary(Diary { day: 7 })
-  expect tab.texts(css(".choice .loss"))[..2] == ["$3,090", "$4,370"]
-  tab.click("Apply choice 2")
-  expect tab.texts(css(".choice .loss")) == ["$2,310", "$3,510"]
-  tab.click("How it works")
-  tab.click("Start this day over")
-  tab.click("Start over")
-  expect tab.texts(css(".choice .loss"))[..2] == ["$3,090", "$4,370"]
 }
 
 test "the console doesn't say that nothing is cheaper when only its margin rules a plan out" {

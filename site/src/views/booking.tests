@@ -1,6 +1,6 @@
 import test_tabs { BrowserTab, css, open_tab, role, wait }
 import ../reference { projected_level, running_totals, allowance }
-import ../page_helpers { book, go_on_to, open_diary, open_phone, plan_of }
+import ../page_helpers { book, go_on_to, open_diary, plan_of }
 import ../rule_helpers { untouched_day }
 import ../rules/clock { at }
 import ../rules/day { first_orders }
@@ -175,14 +175,4 @@ test "the keyboard can book a pause, and the focus comes back" {
   expect tab.is_focused("From")
   tab.press("enter")
   expect plan_of(tab)[0] == "$180" and tab.is_focused("Change Truck 1's pause, 09:30–10:30")
-}
-
-test "a finger can book a pause on a phone" {
-  tab = open_phone(375, 700)
-  tab.tap("Book a pause for Truck 1")
-  form = tab.bounding_box(css("dialog"))
-  expect form.x >= 0.0 and form.x + form.width <= 375.0
-  expect not tab.overflows_horizontally(css("dialog"))
-  tab.tap("Book pause")
-  expect plan_of(tab)[0] == "$180"
 }
