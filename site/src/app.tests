@@ -1,10 +1,23 @@
 import test_tabs { css, open_tab, role, wait }
-import ./page_helpers { open_diary, reload_with }
+import ./page_helpers { first_price, open_diary, reload_with }
 import ./rules/clock { at }
 import ./rules/day { Orders, first_orders }
 import ./rules/diary { Change, Diary }
 
 with test_tabs
+
+test "README.md's example runs as it's shown" {
+  set_time_limit(120s)
+  tab = open_tab("/")
+  expect tab.texts(css(".neighbor.over .average")) == ["71.5", "71.2", "73.2", "71.8"]
+  expect first_price(tab) == 2130
+  tab.click("Apply choice 1")
+  expect tab.texts(css(".average")) == ["69.9", "68.9", "71.7", "69.9"]
+  while tab.is_enabled("+30 min") { tab.click("+30 min") }
+  expect tab.texts(css("[role=timer], .lost strong, .report h2"))
+    == ["18:00", "$2,130", "Day 1 ended within every limit"]
+  expect tab.texts(css(".average")) == ["69.1", "67.6", "70.8", "69.4"]
+}
 
 test "the clock waits at 09:30 until it's run, and goes at the chosen speed" {
   tab = open_tab("/")

@@ -1,5 +1,5 @@
-import test_tabs { BrowserTab, css, open_tab, wait }
-import ./page_helpers { open_diary, place_of, point_on_map }
+import test_tabs { BrowserTab, css, open_tab, role, wait }
+import ./page_helpers { map_picture, open_diary, open_phone, place_of, plan_of, point_on_map }
 import ./rules/day { first_orders }
 import ./rules/diary { Change, Diary }
 
@@ -46,6 +46,27 @@ test "Escape abandons a drag" {
   point_on_map(tab, 110, 50)
   tab.pointer_up()
   expect place_of(tab, "Screen A") == a_at_first
+}
+
+test "the shortcuts do nothing during a drag" {
+  tab = open_tab("/")
+  start_drag(tab, (70, 33), (90, 45))
+  for key in ["a", "n"] { tab.press(key) }
+  tab.pointer_up()
+  expect tab.texts(role(:timer)) == ["09:30"] and tab.count(css(".machine .paused")) == 0
+  expect plan_of(tab)[0] == "$120"
+}
+
+test "a second finger moves nothing while the first holds a screen" {
+  tab = open_phone(390, 844)
+  tab.finger_down(map_picture, 70, 33)
+  tab.finger_move(map_picture, 90, 45)
+  tab.finger_down(map_picture, 43, 76, finger: 2)
+  tab.finger_move(map_picture, 60, 60, finger: 2)
+  for finger in each([1, 2], [2, 1]) { tab.finger_up(finger: finger) }
+  expect place_of(tab, "Screen A") == "translate(90 45) rotate(0)"
+  expect place_of(tab, "Screen B") == "translate(43 76) rotate(90)"
+  expect place_of(tab, "Screen C") == "translate(47 76) rotate(90)" and plan_of(tab)[0] == "$120"
 }
 
 test "a touch that the browser takes over leaves the screen where it was" {

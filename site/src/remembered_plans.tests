@@ -1,7 +1,7 @@
 // What the console remembers of its searches, and when it forgets, on the whole page.
 import random
-import test_tabs { css, open_tab, wait }
-import ./page_helpers { first_price, go_on_to, headline_of, marked, open_diary }
+import test_tabs { css, open_tab, role, wait }
+import ./page_helpers { first_price, go_on_to, headline_of, marked, open_diary, reload_with }
 import ./rules/clock { at }
 import ./rules/diary { Diary }
 import ./rules/machines { Machine }
@@ -55,6 +55,42 @@ test "trying a mark doesn't lose a cheap choice that an earlier search had found
   before = first_price(tab)
   for _ in 0..2 { tab.click("Breaker 3 needed") }
   expect first_price(tab) <= before
+}
+
+test "the timed layout from before the first mark comes back with the last, even an hour later" {
+  set_time_limit(120s)
+  (day, with_mark) = each((1, "$2,260"), (5, "$2,830"))
+  tab = open_diary(Diary { day })
+  for label in ["Breaker 3 needed", "+30 min", "+30 min"] { tab.click(label) }
+  expect tab.texts(css("[role=timer], .best .timed, .best .loss")) == ["10:30", "Timed", with_mark]
+  tab.click("Breaker 3 needed")
+  expect first_price(tab) == 1800
+}
+
+// An earlier build of the page saved this on day 1, after "+30 min" twice and a mark on Breaker 3.
+const saved_with_a_mark = [
+  `{"day":1,"minute":150,"changes":[],"proposed":[`,
+  `[{"x":70,"y":33,"turn":0},{"x":43,"y":76,"turn":90},{"x":47,"y":76,"turn":90}],`,
+  `[{"x":70,"y":33,"turn":0},{"x":39,"y":52,"turn":90},{"x":47,"y":76,"turn":90}],`,
+  `[{"x":70,"y":33,"turn":0},{"x":39,"y":52,"turn":90},{"x":109,"y":83,"turn":15}],`,
+  `[{"x":137,"y":52,"turn":90},{"x":39,"y":52,"turn":90},{"x":91,"y":33,"turn":148}],`,
+  `[{"x":137,"y":52,"turn":90},{"x":91,"y":33,"turn":148},{"x":39,"y":52,"turn":90}],`,
+  `[{"x":137,"y":52,"turn":90},{"x":91,"y":33,"turn":148},{"x":39,"y":52,"turn":90}]],`,
+  `"timed_layout":[{"x":137,"y":52,"turn":90},{"x":39,"y":52,"turn":90},{"x":91,"y":33,"turn":148}],`,
+  `"needed":{"bits":4},"shown":[{"stet_version":2,`,
+  `"pauses":[null,null,{"from":440,"until":600},null,null,{"from":170,"until":330},null,null],`,
+  `"layout":[{"x":109,"y":83,"turn":15},{"x":82,"y":27,"turn":0},{"x":137,"y":52,"turn":90}]},`,
+  `{"stet_version":2,`,
+  `"pauses":[{"from":170,"until":210},{"from":350,"until":570},null,null,null,null,null,null],`,
+  `"layout":[{"x":137,"y":52,"turn":90},{"x":39,"y":52,"turn":90},{"x":91,"y":33,"turn":148}]}]}`,
+].join("")
+
+test "a day that an earlier build saved opens with its marks and its plans" {
+  tab = open_tab("/")
+  reload_with(tab, saved_with_a_mark)
+  expect tab.texts(role(:timer)) == ["10:30"] and marked(tab) == ["B3"] and first_price(tab) == 2260
+  tab.click("Breaker 3 needed")
+  expect first_price(tab) == 1800
 }
 
 test "taking a mark off keeps the plan that was found with it, and so does a reload" {

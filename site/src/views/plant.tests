@@ -1,5 +1,5 @@
 import test_tabs { css, open_tab }
-import ../page_helpers { open_diary }
+import ../page_helpers { open_diary, plan_of }
 import ../rules/diary { Diary }
 
 with test_tabs
@@ -22,6 +22,20 @@ test "the map follows the timetable" {
   expect (tab.attribute("Pause Breaker 1", "style") else "").contains("70px 38px")
   for _ in 0..5 { tab.click("+30 min") }
   expect (tab.attribute("Pause Breaker 1", "style") else "").contains("124px 44px")
+}
+
+test "a paused truck waits by the gate, and a pause that's taken back was still an order" {
+  tab = open_tab("/")
+  truck = css(".machine.tone-truck_1")
+  expect (tab.attribute(truck, "style") else "").contains("88px 48px")
+  for place in ["54px 78px", "88px 48px"] {
+    tab.click("Truck 1 runs")
+    expect (tab.attribute(truck, "style") else "").contains(place)
+  }
+
+  expect plan_of(tab)[0] == "$0"
+  for label in ["How it works", "Start this day over"] { tab.click(label) }
+  expect tab.is_visible("Start this day over?")
 }
 
 test "a machine whose day is done can't be paused" {

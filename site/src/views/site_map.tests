@@ -19,6 +19,13 @@ fn swipe(tab: BrowserTab, from: (F64, F64), to: (F64, F64)) {
   tab.finger_up()
 }
 
+fn press_and_let_go(tab: BrowserTab, down: (F64, F64), up: (F64, F64)) {
+  point_on_map(tab, down.0, down.1)
+  tab.pointer_down()
+  point_on_map(tab, up.0, up.1)
+  tab.pointer_up()
+}
+
 fn places(tab: BrowserTab) -> List<Text> { ["A", "B", "C"].map(it => place_of(tab, "Screen {it}")) }
 
 fn paused(tab: BrowserTab) -> List<Text> { tab.texts(css(".machine:has(.paused)")) }
@@ -39,9 +46,7 @@ test "a machine's label counts as the machine, for a finger or a mouse" {
     touch(tab, 88, 75.4)
     tab.finger_up()
   } else {
-    point_on_map(tab, 88, 72.9)
-    tab.pointer_down()
-    tab.pointer_up()
+    press_and_let_go(tab, (88, 72.9), (88, 72.9))
   }
 
   expect paused(tab) == ["T2"] and plan_of(tab)[0] == "$900"
@@ -58,6 +63,37 @@ test "of two screens side by side, a finger moves or turns the one that it's on"
   tab = open_phone(390, 844)
   swipe(tab, from, to)
   expect places(tab)[1..] == [b, c]
+}
+
+test "pressing a building looks at that neighbor, and gives no order" {
+  is_phone = each(true, false)
+  tab = if is_phone { open_phone(390, 844) } else { open_tab("/") }
+  if is_phone {
+    touch(tab, 162, 40)
+    tab.finger_up()
+  } else {
+    press_and_let_go(tab, (162, 40), (162, 40))
+  }
+
+  expect tab.texts(css(".machines h2, .charts h2")) == [
+    "Who has used Linnet School's allowance",
+    "Where Linnet School's allowance is going",
+    "What Linnet School's meter heard",
+  ]
+
+  expect plan_of(tab)[0] == "$0"
+}
+
+test "a machine is paused only by the main button, pressed and let go on that machine" {
+  tab = open_tab("/")
+
+  // Drill 1 is pressed, and the button is let go over empty ground, and then over Breaker 1.
+  press_and_let_go(tab, (106, 36), (125, 55))
+  press_and_let_go(tab, (106, 36), (70, 38))
+  tab.right_click("Pause Drill 1")
+  expect paused(tab).is_empty()
+  press_and_let_go(tab, (106, 36), (106, 36))
+  expect paused(tab) == ["D1"] and plan_of(tab)[0] == "$4,000"
 }
 
 // A plain model of what's drawn, in meters. Each `answer` is what pressing the shape should do.
