@@ -4,15 +4,14 @@ import ./alerts
 import ./rules/advice { Review }
 import ./rules/day { Orders }
 import ./rules/diary { Diary }
+import ./rules/findings { Findings }
 import ./rules/ground { Neighbor }
 import ./rules/machines { Machine, no_machines, per_machine }
 import ./rules/pauses { Pause }
 import ./rules/placing
 import ./rules/schedule
-import ./rules/screens { Layout, Screen }
+import ./rules/screens { Screen }
 import ./rules/stopping
-
-const minutes_between_searches = 10
 
 pub table Speed | label: Str | minutes_a_second: F64 {
   slow          | "Slow"     | 2.0
@@ -37,20 +36,17 @@ pub live running = pauses.running_at(@orders.pauses, @day.minute)
 // The machines that the advice plans around. A mark isn't an order, so it's not among the changes.
 var needed = @saved.value.needed
 
-// The first choices that were shown in this minute, before a mark, a search or a reload changed the
-// advice. They stay on offer, since a search may not find them again.
-var kept = @saved.value.shown
+// What the searches have found. The code below tells it what has happened, and it does the rest.
+var findings = Findings(@saved.value, @day)
 
-// Searching for layouts is slow, so it's done only now and then. Whether they keep the limits is
-// worked out afresh after every change.
-var proposed: List<Layout> = best_layouts(@saved.value.proposed)
-var timed_layout = best_timed_layout(@saved.value.timed_layout else @day.layout)
-
-// The timed layout from before the first mark, which comes back when the last is taken off, even in
-// a later minute.
-var unmarked_layout = @timed_layout
-
-live review = advice.review(@day, @orders, @needed, @proposed, @timed_layout, shown: @kept)
+live review = advice.review(
+  @day,
+  @orders,
+  @needed,
+  @findings.proposed,
+  @findings.timed_layout,
+  shown: @findings.shown,
+)
 
 pub live forecast = @review.forecast
 pub live is_within = @review.is_within
@@ -60,41 +56,42 @@ pub live no_margin = @review.no_margin
 pub live standing = @review.standing
 pub live act_by = @review.act_by
 
-live shown = match @choices.first() {
-  some(best) if not @kept.has(best.orders) => @kept + [best.orders]
-  else => @kept
-}
-
 live pauses_a_needed_machine = not @choices.all(it => it.orders.spares(@needed))
 
 // The harm: however the page came to this moment, its choices pause no needed machine that a search
 // from here would spare.
 tested claim if @pauses_a_needed_machine {
-  searched = placing.search(@day, @orders.layout, @proposed, @needed)
-  spared = advice.sparable(@day, searched + [@day.layout, @timed_layout], @needed)
+  searched = placing.search(@day, @orders.layout, @findings.proposed, @needed)
+  spared = advice.sparable(@day, searched + [@day.layout, @findings.timed_layout], @needed)
   @choices.all(it => it.orders.spares(spared))
 }
 
-// A mark gives way only after a search for this very moment. The timed layout may have room too.
 task search_before_giving_way {
   run while @pauses_a_needed_machine
   restart on @day.minute, @orders.layout, @needed
 
-  @proposed.push(@timed_layout)
-  search_layouts()
+  @findings.before_giving_way(@day, @orders.layout, @needed)
+}
+
+// A screen that's being dragged moves too often for a search at each step.
+action search_after_moving() {
+  restart if running
+
+  await sleep(250ms)
+  @findings.after_moving_screen(@day, @orders.layout, @needed, @choices.first())
 }
 
 task save {
-  restart on @day.minute, @day.world.seed, @changes, @proposed, @timed_layout, @needed, @shown
+  restart on @day.minute, @day.world.seed, @changes, @needed, @findings
 
   @saved.set(Diary {
     day: @day.world.seed,
     minute: @day.minute,
     changes: @changes,
-    proposed: @proposed,
-    timed_layout: @timed_layout,
+    proposed: @findings.proposed,
+    timed_layout: @findings.timed_layout,
     needed: @needed,
-    shown: @shown,
+    shown: @findings.shown_with(@choices.first()),
   })
 }
 
@@ -125,8 +122,7 @@ task run_clock {
 fn work_a_minute() -> Bool {
   before = @review
   @day.advance(@orders)
-  @kept = []
-  if @day.minute % minutes_between_searches == 0 { search_layouts() }
+  @findings.after_minute(@day, @orders.layout, @needed)
   alerts.announce_gaps(@day)
   not stop_for_news(before)
 }
@@ -142,30 +138,6 @@ fn stop_for_news(before: Review) -> Bool {
 
   @is_running = false
   true
-}
-
-fn search_layouts() {
-  @proposed = best_layouts(@proposed)
-  @timed_layout = best_timed_layout(@timed_layout)
-}
-
-// What was `found` before is tried again by both searches, so that neither can lose it.
-fn best_layouts(found: [Layout]) -> List<Layout> {
-  placing.search(@day, @orders.layout, found + @kept.map(it => it.layout), @needed)
-}
-
-fn best_timed_layout(found: Layout) -> Layout {
-  spared = advice.sparable(@day, @proposed, @needed)
-  advice.timed_choice(@day, [found] + @proposed, needed: spared, shown: @kept)?.orders.layout
-    else found
-}
-
-action search_layouts_soon() {
-  restart if running
-
-  await sleep(250ms)
-  @kept = @shown
-  search_layouts()
 }
 
 pub fn toggle_clock() { @is_running = not @is_running and not @day.is_over() }
@@ -189,7 +161,7 @@ fn set_orders(chosen: Orders) {
 
 pub fn give(chosen: Orders) {
   set_orders(chosen)
-  search_layouts()
+  @findings.search(@day, @orders.layout, @needed)
 }
 
 pub fn has_finished(machine: Machine) -> Bool { schedule.minutes_left(machine, @day.minute) == 0 }
@@ -218,11 +190,9 @@ pub fn toggle_needed(machine: Machine) {
   claim never uses diary.note
 
   if not can_toggle_needed(machine) { return }
-  @kept = @shown
-  if @needed == no_machines { @unmarked_layout = @timed_layout }
+  (was_needed, first) = (@needed, copy @choices.first())
   @needed = @needed.toggled(machine)
-  if @needed == no_machines { @timed_layout = @unmarked_layout }
-  search_layouts()
+  @findings.after_marking(@day, @orders.layout, @needed, was_needed, first)
 }
 
 pub fn pause_everything() {
@@ -237,7 +207,7 @@ pub fn move_screen(index: Int, screen: Screen) {
   var moved = copy @orders
   moved.layout[index] = screen
   set_orders(moved)
-  search_layouts_soon()
+  search_after_moving()
 }
 
 pub fn put_screens_back() { give(Orders { ..@orders, layout: @day.layout }) }
@@ -245,15 +215,13 @@ pub fn put_screens_back() { give(Orders { ..@orders, layout: @day.layout }) }
 pub fn has_begun() -> Bool { @day.minute > diary.arrival or not @changes.is_empty() }
 
 pub fn start_day(number: Int) {
+  blank = Diary { day: number }
   @is_running = false
-  @day = Diary { day: number }.replay()
+  @day = blank.replay()
   @changes = []
   @needed = no_machines
-  @kept = []
-  @proposed = []
-  @timed_layout = @day.layout
+  @findings = Findings(blank, @day)
   alerts.withdraw_dangers()
-  search_layouts()
 }
 
 // After the last day that can be numbered, the days begin again.

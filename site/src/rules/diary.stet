@@ -11,8 +11,8 @@ pub const arrival = at(9, minutes: 30)
 pub data Change { minute: Minute, orders: Orders }
 pub Change is Json
 
-// `proposed` and `timed_layout` are the layouts on offer, which a new search might not find again.
-// `shown` are the first choices that the officer has seen in this minute.
+// `proposed`, `timed_layout` and `shown` are what the searches have found, as findings.stet
+// explains.
 pub data Diary {
   day: Int = 1,
   minute: Minute = arrival,
