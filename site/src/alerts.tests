@@ -20,7 +20,7 @@ fn skip(tab: BrowserTab) -> Text {
 
 test "the clock stops at the very minute when a plan that only just complies goes over" {
   var day = untouched_day(90, seed: 2)
-  var orders = advice.choices(day, placing.proposals(day, first_layout))[0].orders
+  var orders = advice.whole_day_choices(day, placing.proposals(day, first_layout))[0].orders
   orders = orders.pressed(:drill_3, 90).pressed(:truck_1, 90)
   while Neighbor.all.all(it => projected_level(day, orders, it) <= it.limit) { day.advance(orders) }
   expect time_text(day.minute) == "09:33"

@@ -9,7 +9,7 @@ import ./pauses { Pauses, is_paused, rest_of_day }
 import ./plan { Forecast, keeps_limits, production_lost, total_with }
 import ./schedule { idle_earnings, is_due, pause_cost }
 import ./screens { Layout }
-import ./timed
+import ./timed_rule
 
 // Orders that can be recommended, and their forecast. `loss` is the production that they'd lose
 // from now on.
@@ -127,28 +127,28 @@ pub fn timed_choice(
       and silence_would_do(day)
       and choice.forecast == forecast_for(day, choice.orders)
       and choice.loss == loss_of(day, choice.orders)
-      and timed.has_margin(day, choice.orders)
-      and timed.is_on_marks(choice.orders, day.minute)
-      and timed.has_nothing_to_spare(day, choice.orders)
+      and timed_rule.has_margin(day, choice.orders)
+      and timed_rule.is_in_whole_slots(choice.orders, day.minute)
+      and timed_rule.needs_every_pause(day, choice.orders)
   }
 
   claim every plan in shown {
-    if plan.spares(needed) and timed.is_timed_plan(day, plan) {
+    if plan.spares(needed) and timed_rule.is_timed_plan(day, plan) {
       result is some(choice) and choice.loss <= loss_of(day, plan)
     }
   }
 
-  var best = timed.orders_for(day, layouts, needed: needed)
+  var best = timed_rule.orders_for(day, layouts, needed: needed)
   for i, plan in shown {
-    invariant if best is some(it) { it.spares(needed) and timed.is_timed_plan(day, it) }
+    invariant if best is some(it) { it.spares(needed) and timed_rule.is_timed_plan(day, it) }
     invariant every earlier in shown[..i] {
-      if earlier.spares(needed) and timed.is_timed_plan(day, earlier) {
+      if earlier.spares(needed) and timed_rule.is_timed_plan(day, earlier) {
         best is some(it) and loss_of(day, it) <= loss_of(day, earlier)
       }
     }
 
     if best is some(it) and loss_of(day, it) <= loss_of(day, plan) { continue }
-    if plan.spares(needed) and timed.can_offer(day, plan) { best = plan }
+    if plan.spares(needed) and timed_rule.can_offer(day, plan) { best = plan }
   }
 
   orders = try best
@@ -163,7 +163,11 @@ pub spec fn is_cheapest_first(listed: [Choice]) -> Bool {
 
 // The whole-day choices, with the cheapest first. `layouts` should begin with the present one and
 // go on to those that move more screens. Each is offered only if it's cheaper than all before it.
-pub fn choices(day: Day, layouts: [Layout], needed: MachineSet = no_machines) -> List<Choice> {
+pub fn whole_day_choices(
+  day: Day,
+  layouts: [Layout],
+  needed: MachineSet = no_machines,
+) -> List<Choice> {
   claim every choice in result { keeps_limits(forecast_for(day, choice.orders), all_machines) }
 
   // Each is the best for one of these layouts, at its true price.
@@ -298,14 +302,14 @@ pub fn review(
   shown: [Orders] = [],
 ) -> Review {
   spec layouts = [orders.layout, day.layout] + proposed
-  spec unpaused = if keeps_limits(forecast_for(day, orders), all_machines) {
+  spec spared = if keeps_limits(forecast_for(day, orders), all_machines) {
     needed
   } else {
     sparable(day, layouts, needed)
   }
 
   spec timed_plan =
-    timed_choice(day, [orders.layout, day.layout, timed_layout], needed: unpaused, shown: shown)
+    timed_choice(day, [orders.layout, day.layout, timed_layout], needed: spared, shown: shown)
 
   // The marks have no say in the figures of the officer's own plan.
   claim result.forecast == forecast_for(day, orders)
@@ -318,7 +322,7 @@ pub fn review(
         == (if choice.is_timed {
           timed_plan
         } else {
-          choice_with(day, choice.orders.layout, needed: unpaused)
+          choice_with(day, choice.orders.layout, needed: spared)
         })
       and keeps_limits(forecast_for(day, choice.orders), all_machines)
       and (choice.loss < result.loss or not result.is_within)
@@ -326,7 +330,7 @@ pub fn review(
 
   claim is_cheapest_first(result.choices)
   claim every layout in layouts {
-    if choice_with(day, layout, needed: unpaused) is some(other)
+    if choice_with(day, layout, needed: spared) is some(other)
         and (other.loss < result.loss or not result.is_within) {
       result.choices.size > 0 and result.choices[0].loss <= other.loss
     }
@@ -337,7 +341,7 @@ pub fn review(
   claim if timed_plan is some(plan) {
     (result.choices.first() == plan)
       == ((plan.loss < result.loss or not result.is_within) and every layout in layouts {
-        if choice_with(day, layout, needed: unpaused) is some(other) { plan.loss < other.loss }
+        if choice_with(day, layout, needed: spared) is some(other) { plan.loss < other.loss }
       })
   }
 
@@ -345,9 +349,9 @@ pub fn review(
     == if result.standing == :over {
       without_margin(
         day,
-        choices(day, layouts, needed: unpaused)[0].orders.layout,
+        whole_day_choices(day, layouts, needed: spared)[0].orders.layout,
         result.choices[0].loss,
-        needed: unpaused,
+        needed: spared,
       )
     } else {
       none
@@ -363,7 +367,7 @@ pub fn review(
   // The harm: a timed plan that was shown isn't lost, so long as it spares the marks.
   claim every plan in shown {
     if plan.spares(needed)
-        and timed.is_timed_plan(day, plan)
+        and timed_rule.is_timed_plan(day, plan)
         and (loss_of(day, plan) < result.loss or not result.is_within) {
       result.choices.size > 0 and result.choices[0].loss <= loss_of(day, plan)
     }
@@ -390,7 +394,7 @@ pub fn review(
 
   // A plan that's over has to be shown a way out, even if no way out spares every needed machine.
   spared = if is_within { needed } else { sparable(day, tried, needed) }
-  whole_days = choices(day, tried, needed: spared)
+  whole_days = whole_day_choices(day, tried, needed: spared)
   prove if not is_within { whole_days.is_empty() == not silence_would_do(day) }
 
   // While the officer's own plan keeps the limits, only a cheaper one is worth offering.

@@ -6,15 +6,15 @@ import ./ground { Neighbor }
 import ./machines { PerMachine }
 import ./placing
 import ./screens { first_layout }
-import ./timing
+import ./timed_search
 
 fn offered_now(day: Day, layout: Layout) -> List<Choice> {
-  choices(day, placing.proposals(day, layout))
+  whole_day_choices(day, placing.proposals(day, layout))
 }
 
 fn review_of(day: Day, orders: Orders, needed: MachineSet = no_machines) -> Review {
   proposed = placing.proposals(day, orders.layout, needed: needed)
-  found = timing.search(day, proposed, needed: sparable(day, proposed, needed))
+  found = timed_search.search(day, proposed, needed: sparable(day, proposed, needed))
   review(day, orders, needed, proposed, found?.layout else day.layout)
 }
 

@@ -68,7 +68,7 @@ pub type Day {
   // Where the screens stood in the latest minute.
   pub readonly layout: Layout,
   // The machines that weren't paused, in each minute so far.
-  pub readonly unpaused: List<MachineSet>,
+  pub readonly running_by_minute: List<MachineSet>,
   pub readonly lost_to_pauses: Int,
   pub readonly screens_moved: Int,
 }
@@ -76,7 +76,7 @@ pub type Day {
   claim @ledgers.size == neighbor_count
   claim every ledger in @ledgers { ledger.entries.size == @minute }
   claim every i, ledger in @ledgers { ledger.limit == Neighbor.all[i].limit_energy() }
-  // The minutes that are marked unknown are exactly those in which the meter was out.
+  // The unknown minutes are exactly those in which the meter was out.
   claim every i, ledger in @ledgers {
     every minute, entry in ledger.entries {
       (entry.reading == :unknown) == @world.is_out(Neighbor.all[i], minute)
@@ -90,7 +90,7 @@ pub fn Day.new(seed: Int) -> Day {
     estimate: Estimate(),
     ledgers: Neighbor.all.map(neighbor => Ledger(neighbor.limit_energy())),
     layout: first_layout,
-    unpaused: [],
+    running_by_minute: [],
     lost_to_pauses: 0,
     screens_moved: 0,
   }
@@ -109,7 +109,7 @@ pub fn Day.lost(self) -> Int {
 // Each run of minutes so far in which a machine was paused.
 pub fn Day.past_pauses(self, machine: Machine) -> List<Pause> {
   var runs = List<Pause>()
-  for minute, running in @unpaused {
+  for minute, running in @running_by_minute {
     if running.has(machine) { continue }
     if runs.last()?.until == minute {
       runs[runs.size - 1].until += 1
@@ -151,7 +151,7 @@ pub fn Day.advance(edit self, orders: Orders) {
   // A move is counted once, when the clock goes on, and a pause loses what would have been earned.
   claim if now < period {
     @layout == orders.layout
-      and @unpaused == old @unpaused + [running_now]
+      and @running_by_minute == old @running_by_minute + [running_now]
       and @lost_to_pauses == old @lost_to_pauses + earnings_missed(orders.pauses, now)
       and @screens_moved == old @screens_moved + old @moves_to(orders.layout)
   }
@@ -188,7 +188,7 @@ pub fn Day.advance(edit self, orders: Orders) {
 
   walls = walls_of(orders.layout)
   running = pauses.running_at(orders.pauses, @minute)
-  @unpaused.push(running)
+  @running_by_minute.push(running)
   seen = @world.observe(@minute, running, walls)
   @estimate.age()
   for i in 0..neighbor_count {

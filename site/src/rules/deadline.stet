@@ -9,8 +9,8 @@ import ./plan { Forecast, keeps_limits, total_with }
 // Every limit is projected to be kept if the orders stand until `pause`, and then nothing runs.
 pub spec fn can_wait_until(day: Day, orders: Orders, pause: Minute) -> Bool {
   every i, outlook in forecast_for(day, orders).outlooks {
-    spared = noise_left(day, orders, Neighbor.all[i], pause).sum()
-    total_with(outlook, all_machines) - spared <= outlook.limit * period
+    avoided = noise_left(day, orders, Neighbor.all[i], pause).sum()
+    total_with(outlook, all_machines) - avoided <= outlook.limit * period
   }
 }
 
@@ -59,8 +59,8 @@ fn is_in_time(day: Day, orders: Orders, forecast: Forecast, pause: Minute) -> Bo
   claim if pause == period { result == keeps_limits(forecast, all_machines) }
 
   for i, outlook in forecast.outlooks {
-    spared = noise_left(day, orders, Neighbor.all[i], pause).sum()
-    if outlook.projected() - spared > outlook.allowance() { return false }
+    avoided = noise_left(day, orders, Neighbor.all[i], pause).sum()
+    if outlook.projected() - avoided > outlook.allowance() { return false }
   }
 
   true

@@ -56,7 +56,7 @@ pub spec fn part_of(energy: Energy, estimate: Mix, machine: Int) -> Int {
   if whole == 0 { 0 } else { energy * estimate.machines[machine] / whole }
 }
 
-// Adds a minute. A gap in the record stays marked as one, and is charged as the loudest of the
+// Adds a minute. A gap in the record stays unknown, and is charged as the loudest of the
 // limit, the average so far and the console's own estimate.
 pub fn Ledger.record(edit self, reading: Reading, estimate: Mix) {
   spec minutes = old @entries.size

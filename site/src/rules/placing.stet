@@ -28,11 +28,11 @@ pub fn search(day: Day, start: Layout, found: [Layout], needed: MachineSet) -> L
 
   // If some marks have to give way, the room that was found for the others is kept.
   spared = advice.sparable(day, layouts + found, needed)
-  if advice.choices(day, found, needed: spared).first() is some(best) {
+  if advice.whole_day_choices(day, found, needed: spared).first() is some(best) {
     layouts.push(best.orders.layout)
   }
 
-  if needed != no_machines and advice.choices(day, found).first() is some(best) {
+  if needed != no_machines and advice.whole_day_choices(day, found).first() is some(best) {
     layouts.push(best.orders.layout)
   }
 

@@ -88,9 +88,9 @@ pub fn sum_over(set: MachineSet, amounts: PerMachine<Size>) -> Int {
 
 // A set that only just fits would be over again at the next loud minute. So the console recommends
 // one that leaves this many minutes' allowance to spare, which is 2%, or about 0.1 dB.
-const spare_minutes = 12
+const margin_minutes = 12
 
-pub fn Outlook.allowance_with_margin(self) -> Int { @limit * (period - spare_minutes) }
+pub fn Outlook.allowance_with_margin(self) -> Int { @limit * (period - margin_minutes) }
 
 pub spec fn leaves_margin(forecast: Forecast, running: MachineSet) -> Bool {
   every outlook in forecast.outlooks {
@@ -101,7 +101,7 @@ pub spec fn leaves_margin(forecast: Forecast, running: MachineSet) -> Bool {
 pub fn Forecast.has_margin(self, running: MachineSet = all_machines) -> Bool {
   claim result == leaves_margin(self, running)
 
-  @leaves(spare_minutes, running)
+  @leaves(margin_minutes, running)
 }
 
 // Of the sets that have the needed machines, the cheapest that leaves a margin, or failing that,
@@ -138,9 +138,9 @@ pub fn Forecast.recommended_set(self, needed: MachineSet = no_machines) -> Machi
   // The harm: nothing is recommended once a neighbor has had more than a whole period's noise.
   claim if @outlooks.any(outlook => outlook.used > outlook.limit * period) { result is none }
 
-  if @best_set(spare_minutes, needed) is some(best) {
+  if @best_set(margin_minutes, needed) is some(best) {
     prove every machine: Machine {
-      best.has(machine) or not @allows(spare_minutes, needed, best.toggled(machine))
+      best.has(machine) or not @allows(margin_minutes, needed, best.toggled(machine))
     } by {
       restarting_wins(self, best, machine)
     }
@@ -175,28 +175,28 @@ pub fn Forecast.cheapest_set(self, needed: MachineSet) -> MachineSet? {
   @best_set(0, needed)
 }
 
-// Whether every neighbor is left with this many minutes' allowance.
-fn Forecast.leaves(self, spare: u8, running: MachineSet) -> Bool {
+// Whether every neighbor is left with a margin of this many minutes' allowance.
+fn Forecast.leaves(self, margin: u8, running: MachineSet) -> Bool {
   @outlooks.all(
-    outlook => outlook.projected(running: running) <= outlook.limit * (period - Int(spare))
+    outlook => outlook.projected(running: running) <= outlook.limit * (period - Int(margin))
   )
 }
 
-fn Forecast.allows(self, spare: u8, needed: MachineSet, running: MachineSet) -> Bool {
-  running.has_all(needed) and @leaves(spare, running)
+fn Forecast.allows(self, margin: u8, needed: MachineSet, running: MachineSet) -> Bool {
+  running.has_all(needed) and @leaves(margin, running)
 }
 
-fn Forecast.best_set(self, spare: u8, needed: MachineSet) -> MachineSet? {
-  claim if result is some(best) { @allows(spare, needed, best) }
+fn Forecast.best_set(self, margin: u8, needed: MachineSet) -> MachineSet? {
+  claim if result is some(best) { @allows(margin, needed, best) }
   claim every other: MachineSet {
-    not @allows(spare, needed, other)
+    not @allows(margin, needed, other)
       or (result is some(best) and production_lost(self, best) <= production_lost(self, other))
   }
 
   claim if result is some(best) {
     every other: MachineSet {
       other.bits <= best.bits
-        or not @allows(spare, needed, other)
+        or not @allows(margin, needed, other)
         or production_lost(self, best) < production_lost(self, other)
     }
   }
@@ -205,28 +205,28 @@ fn Forecast.best_set(self, spare: u8, needed: MachineSet) -> MachineSet? {
   var best: MachineSet? = none, least = Int.max_value()
   for bits in 0..256 {
     invariant if best is some(found) {
-      @allows(spare, needed, found) and least == production_lost(self, found)
+      @allows(margin, needed, found) and least == production_lost(self, found)
     } else {
       least == Int.max_value()
     }
 
     invariant every other: MachineSet {
       other.bits >= bits
-        or not @allows(spare, needed, other)
+        or not @allows(margin, needed, other)
         or (best is not none and least <= production_lost(self, other))
     }
 
     invariant if best is some(found) {
       found.bits < bits and every other: MachineSet {
         not (found.bits < other.bits < bits)
-          or not @allows(spare, needed, other)
+          or not @allows(margin, needed, other)
           or least < production_lost(self, other)
       }
     }
 
     running = MachineSet { bits: u8(bits) }
     loss = @loss(running)
-    if loss <= least and @allows(spare, needed, running) { (best, least) = (running, loss) }
+    if loss <= least and @allows(margin, needed, running) { (best, least) = (running, loss) }
   }
 
   best

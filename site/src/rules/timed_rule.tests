@@ -48,7 +48,7 @@ test "the search comes within $50 of the cheapest plan on days that trap a greed
 
 type BeforeLateAfternoon = Int where 90 <= it <= 450
 
-test "by the slow sums, a timed plan leaves 2%, is on the marks and has nothing to spare" (
+test "by the slow sums, a timed plan leaves 2%, is in whole slots and needs every pause" (
   seed: Seed,
   now: BeforeLateAfternoon,
   places: [(u8, u8, u8); 3],
@@ -66,14 +66,14 @@ test "by the slow sums, a timed plan leaves 2%, is on the marks and has nothing 
   expect advice.choice_with(day, layout, needed: needed) is some(whole_day)
     and price(day, orders) <= whole_day.loss
 
-  marks = List.filled_by(period + 1, i => i).filter(it => it == now or (it > now and it % 10 == 0))
+  edges = List.filled_by(period + 1, i => i).filter(it => it == now or (it > now and it % 10 == 0))
   for machine in Machine.all {
     pause = orders.pause_of(machine) else continue
-    first = marks.find(pause.from) else panic("it starts off the marks")
-    last = marks.find(pause.until) else panic("it ends off the marks")
+    first = edges.find(pause.from) else panic("it starts inside a slot")
+    last = edges.find(pause.until) else panic("it ends inside a slot")
     for (from, until) in [(first, first), (first + 1, last), (first, last - 1)] {
       shorter = if from < until {
-        some(Pause { from: marks[from], until: marks[until] })
+        some(Pause { from: edges[from], until: edges[until] })
       } else {
         none
       }

@@ -1,5 +1,5 @@
 // Looks for cheap times to pause the machines. This only proposes orders, and may miss the best.
-// Whether they leave the margin is decided in timed.stet.
+// Whether they leave the margin is decided in timed_rule.stet.
 import ./advice { loss_of }
 import ./clock { Minute, period }
 import ./day { Day, Orders }
@@ -9,13 +9,10 @@ import ./machines { Machine, MachineSet, PerMachine, machine_count, no_machines,
 import ./pauses { Pause, Pauses, rest_of_day }
 import ./schedule
 import ./screens { Layout, walls_of }
-import ./timed { is_on_marks }
+import ./timed_rule { is_in_whole_slots, slot_minutes }
 
-pub const mark_minutes = 10
-
-// The rest of the day is cut into slots at the marks. The first slot begins now.
 fn slot_start(now: Minute, slot: Int) -> Minute {
-  max(now, (now / mark_minutes + slot) * mark_minutes)
+  max(now, (now / slot_minutes + slot) * slot_minutes)
 }
 
 // The slots in which a machine is paused, which may be none.
@@ -38,7 +35,7 @@ data Tally { earnings: Int = 0, noise: Noise = [0.0; neighbor_count] }
 // that may be paused.
 data Work { tallies: List<Tally>, stints: List<Slots> }
 
-fn Work.whole_day(self) -> Slots { Slots { until: @tallies.size - 1 } }
+fn Work.all_slots(self) -> Slots { Slots { until: @tallies.size - 1 } }
 
 fn Work.earnings(self, slots: Slots) -> Int {
   @tallies[slots.until].earnings - @tallies[slots.from].earnings
@@ -57,7 +54,9 @@ data Draft {
 
 // The cheapest orders that are found for any of these layouts. An earlier layout wins a tie.
 pub fn search(day: Day, layouts: [Layout], needed: MachineSet = no_machines) -> Orders? {
-  claim if result is some(orders) { is_on_marks(orders, day.minute) and orders.spares(needed) }
+  claim if result is some(orders) {
+    is_in_whole_slots(orders, day.minute) and orders.spares(needed)
+  }
 
   var found = List<Orders>()
   for i, layout in layouts {
@@ -69,37 +68,37 @@ pub fn search(day: Day, layouts: [Layout], needed: MachineSet = no_machines) -> 
 }
 
 fn pauses_for(day: Day, layout: Layout, needed: MachineSet) -> Pauses? {
-  claim if result is some(pauses) { is_on_marks(Orders { pauses, layout }, day.minute) }
+  claim if result is some(pauses) { is_in_whole_slots(Orders { pauses, layout }, day.minute) }
   claim if result is some(pauses) { Orders { pauses, layout }.spares(needed) }
 
   forecast = unpaused_forecast(day, layout)
   running = try forecast.recommended_set(needed: needed)
   site = Machine.all.map(machine => work_of(day, layout, machine, needed))
-  var unpaused = Draft {}
+  var from_none = Draft {}
   for i, outlook in forecast.outlooks {
     room = outlook.allowance_with_margin() - outlook.projected(running: no_machines)
     if room < 0 { return none }
-    unpaused.excess[i] = -F64(room) / F64(outlook.allowance())
-    for work in site { unpaused.excess[i] += work.noise(work.whole_day(), i) }
+    from_none.excess[i] = -F64(room) / F64(outlook.allowance())
+    for work in site { from_none.excess[i] += work.noise(work.all_slots(), i) }
   }
 
   // The search starts once from no pauses, and once from the best whole-day ones.
-  var whole_day = copy unpaused
+  var from_whole_day = copy from_none
   for i, machine in Machine.all {
-    if not running.has(machine) { whole_day.set(site, i, site[i].whole_day()) }
+    if not running.has(machine) { from_whole_day.set(site, i, site[i].all_slots()) }
   }
 
-  drafts = [unpaused, whole_day].filter_map(it => it.settled(site))
+  drafts = [from_none, from_whole_day].filter_map(it => it.settled(site))
   best = try drafts.min_by(it => it.loss)
   per_machine(it => if needed.has(it) { none } else { best.paused[Int(it)].pause(day.minute) })
 }
 
 // Each slot's noise is rounded up, so a draft is never thought quieter than its forecast.
 fn work_of(day: Day, layout: Layout, machine: Machine, needed: MachineSet) -> Work {
-  first_slot = day.minute / mark_minutes
+  first_slot = day.minute / slot_minutes
   walls = walls_of(layout)
   var tallies: List<Tally> = [Tally {}]
-  for slot in 0..period / mark_minutes - first_slot {
+  for slot in 0..period / slot_minutes - first_slot {
     from = slot_start(day.minute, slot)
     afterward = rest_of_day(slot_start(day.minute, slot + 1))
     sources = sources_left(day.estimate, machine, from, afterward)
@@ -114,8 +113,8 @@ fn work_of(day: Day, layout: Layout, machine: Machine, needed: MachineSet) -> Wo
 
   if needed.has(machine) { return Work { tallies, stints: [] } }
   stints = schedule.work_left(machine, day.minute, none).map(it => Slots {
-    from: it.from / mark_minutes - first_slot,
-    until: it.until.ceil_div(mark_minutes) - first_slot,
+    from: it.from / slot_minutes - first_slot,
+    until: it.until.ceil_div(slot_minutes) - first_slot,
   })
 
   Work { tallies, stints }
