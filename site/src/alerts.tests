@@ -2,13 +2,13 @@ import test_tabs { BrowserTab, becomes_true, css, open_tab, role, wait }
 import ./reference { allowance, first_at_risk, projected_level }
 import ./page_helpers { go_on_to, open_diary }
 import ./rule_helpers { only, untouched_day }
-import ./rules/advice
 import ./rules/clock { at }
 import ./rules/day { Orders, first_orders }
 import ./rules/diary { Diary }
 import ./rules/machines { Machine, no_machines }
 import ./rules/placing
 import ./rules/screens { first_layout }
+import ./rules/whole_day_advice { whole_day_choices }
 
 with test_tabs
 
@@ -20,7 +20,7 @@ fn skip(tab: BrowserTab) -> Text {
 
 test "the clock stops at the very minute when a plan that only just complies goes over" {
   var day = untouched_day(90, seed: 2)
-  var orders = advice.whole_day_choices(day, placing.proposals(day, first_layout))[0].orders
+  var orders = whole_day_choices(day, placing.proposals(day, first_layout))[0].orders
   orders = orders.pressed(:drill_3, 90).pressed(:truck_1, 90)
   while Neighbor.all.all(it => projected_level(day, orders, it) <= it.limit) { day.advance(orders) }
   expect time_text(day.minute) == "09:33"

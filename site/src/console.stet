@@ -11,6 +11,7 @@ import ./rules/pauses { Pause }
 import ./rules/placing
 import ./rules/schedule
 import ./rules/screens { Screen }
+import ./rules/sparing
 import ./rules/stopping
 
 pub table Speed | label: Str | minutes_a_second: F64 {
@@ -62,7 +63,7 @@ live pauses_a_needed_machine = not @choices.all(it => it.orders.spares(@needed))
 // from here would spare.
 tested claim if @pauses_a_needed_machine {
   searched = placing.search(@day, @orders.layout, @findings.proposed, @needed)
-  spared = advice.sparable(@day, searched + [@day.layout, @findings.timed_layout], @needed)
+  spared = sparing.sparable(@day, searched + [@day.layout, @findings.timed_layout], @needed)
   @choices.all(it => it.orders.spares(spared))
 }
 

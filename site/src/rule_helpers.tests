@@ -1,11 +1,14 @@
-// What the tests share for making days, orders and sets of machines. The helpers that drive the
+// What the tests share for making days, orders and choices. The helpers that drive the
 // page are in page_helpers.tests, and the slow sums are in reference.tests.
+import ./rules/choice { Choice }
 import ./rules/clock { Minute }
 import ./rules/day { Day, Orders, first_orders }
 import ./rules/ground { point }
 import ./rules/machines { Machine, MachineSet, PerMachine, no_machines }
 import ./rules/pauses { Pause, all_but }
-import ./rules/screens
+import ./rules/placing
+import ./rules/screens { Layout }
+import ./rules/whole_day_advice { whole_day_choices }
 
 // A day's number, for a test that generates one.
 pub type Seed = Int where 1 <= it <= 50
@@ -43,4 +46,9 @@ pub fn any_orders(times: PerMachine<(Minute, Minute)?>, places: [(u8, u8, u8); 3
   }
 
   orders
+}
+
+// The whole-day choices, for the layouts that one search from this one proposes.
+pub fn offered_now(day: Day, layout: Layout) -> List<Choice> {
+  whole_day_choices(day, placing.proposals(day, layout))
 }

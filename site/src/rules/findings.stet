@@ -3,12 +3,14 @@
 // A search is slow, and may not find the same plan twice, since other marks or screens send it
 // another way. So its findings are kept, and the advice judges them afresh after every change.
 // Nothing outside this file can change them, and starting a day forgets them all.
-import ./advice { Choice }
+import ./choice { Choice }
 import ./day { Day, Orders }
 import ./diary { Diary }
 import ./machines { MachineSet, no_machines }
 import ./placing
 import ./screens { Layout }
+import ./sparing { sparable }
+import ./timed_advice { timed_choice }
 
 const minutes_between_searches = 10
 
@@ -48,8 +50,8 @@ pub fn Findings.new(saved: Diary, day: Day) -> Findings {
 pub fn Findings.search(edit self, day: Day, start: Layout, needed: MachineSet) {
   found = @proposed + @shown.map(it => it.layout)
   @proposed = placing.search(day, start, found, needed)
-  spared = advice.sparable(day, @proposed, needed)
-  timed = advice.timed_choice(day, [@timed_layout] + @proposed, needed: spared, shown: @shown)
+  spared = sparable(day, @proposed, needed)
+  timed = timed_choice(day, [@timed_layout] + @proposed, needed: spared, shown: @shown)
   if timed is some(choice) { @timed_layout = choice.orders.layout }
 }
 

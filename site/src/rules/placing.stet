@@ -1,6 +1,5 @@
 // Looks for good places for the screens. This only proposes layouts, and may miss the best one.
-// Whether a layout keeps the limits is decided in advice.stet.
-import ./advice { choice_with }
+// Whether a layout keeps the limits is decided in whole_day_advice.stet.
 import ./day { Day, move_cost }
 import ./forecast { unpaused_forecast }
 import ./ground { Neighbor, Point, point }
@@ -8,6 +7,8 @@ import ./machines { Machine, MachineSet, all_machines, no_machines }
 import ./plan { Forecast }
 import ./schedule { haul_middle, haul_radii }
 import ./screens { Layout, Screen, screen_at, screen_count }
+import ./sparing { sparable }
+import ./whole_day_advice { choice_with, whole_day_choices }
 
 // These are in meters.
 const standoff = 5.0
@@ -27,12 +28,12 @@ pub fn search(day: Day, start: Layout, found: [Layout], needed: MachineSet) -> L
   var layouts = proposals(day, start, needed: needed)
 
   // If some marks have to give way, the room that was found for the others is kept.
-  spared = advice.sparable(day, layouts + found, needed)
-  if advice.whole_day_choices(day, found, needed: spared).first() is some(best) {
+  spared = sparable(day, layouts + found, needed)
+  if whole_day_choices(day, found, needed: spared).first() is some(best) {
     layouts.push(best.orders.layout)
   }
 
-  if needed != no_machines and advice.whole_day_choices(day, found).first() is some(best) {
+  if needed != no_machines and whole_day_choices(day, found).first() is some(best) {
     layouts.push(best.orders.layout)
   }
 

@@ -22,8 +22,7 @@ test "the screens make room for needed machines, even if no one screen can" {
 test "the screens go where the needed machines leave the margin, though it's cheaper without" {
   day = untouched_day(at(15, minutes: 10))
   needed = set_of([:drill_2])
-  found =
-    advice.whole_day_choices(day, proposals(day, first_layout, needed: needed), needed: needed)
+  found = whole_day_choices(day, proposals(day, first_layout, needed: needed), needed: needed)
   expect found[0].forecast.has_margin()
 }
 

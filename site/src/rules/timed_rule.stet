@@ -2,11 +2,9 @@
 import ./clock { Minute }
 import ./day { Day, Orders }
 import ./forecast { forecast_for }
-import ./machines { Machine, MachineSet, all_machines, no_machines }
+import ./machines { Machine, all_machines }
 import ./pauses { Pause }
 import ./plan { leaves_margin }
-import ./screens { Layout }
-import ./timed_search
 
 // A timed plan pauses machines for whole slots. The first slot begins now, and each ends when the
 // clock comes to a multiple of this many minutes.
@@ -53,18 +51,6 @@ spec fn adds_no_pause(before: Orders, after: Orders) -> Bool {
   }
 }
 
-// The cheapest timed orders that are found for any of these layouts.
-pub fn orders_for(day: Day, layouts: [Layout], needed: MachineSet = no_machines) -> Orders? {
-  claim if result is some(orders) { orders.spares(needed) }
-  claim if result is some(orders) {
-    has_margin(day, orders)
-      and is_in_whole_slots(orders, day.minute)
-      and needs_every_pause(day, orders)
-  }
-
-  trimmed(day, try timed_search.search(day, layouts, needed: needed))
-}
-
 // Whether orders that don't come from the search, such as a saved day's, would do as a timed plan.
 pub fn can_offer(day: Day, orders: Orders) -> Bool {
   claim result == is_timed_plan(day, orders)
@@ -80,7 +66,7 @@ fn fills_whole_slots(pause: Pause?, now: Minute) -> Bool {
 }
 
 // The search has rounded its sums, so the forecast itself has the last word.
-fn trimmed(day: Day, proposed: Orders) -> Orders? {
+pub fn trimmed(day: Day, proposed: Orders) -> Orders? {
   claim if result is some(orders) { adds_no_pause(proposed, orders) }
   claim if result is some(orders) {
     has_margin(day, orders)

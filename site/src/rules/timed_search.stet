@@ -1,12 +1,12 @@
 // Looks for cheap times to pause the machines. This only proposes orders, and may miss the best.
 // Whether they leave the margin is decided in timed_rule.stet.
-import ./advice { loss_of }
 import ./clock { Minute, period }
 import ./day { Day, Orders }
 import ./forecast { arriving, sources_left, unpaused_forecast }
 import ./ground { Neighbor, neighbor_count }
 import ./machines { Machine, MachineSet, PerMachine, machine_count, no_machines, per_machine }
 import ./pauses { Pause, Pauses, rest_of_day }
+import ./pricing { loss_of }
 import ./schedule
 import ./screens { Layout, walls_of }
 import ./timed_rule { is_in_whole_slots, slot_minutes }

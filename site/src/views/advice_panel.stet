@@ -1,7 +1,7 @@
 // Where the officer's plan stands, and the choices that would do better.
 import icons { Icon }
 import ../console
-import ../rules/advice { Choice }
+import ../rules/choice { Choice }
 import ../rules/clock { period, time_text }
 import ../rules/figures { dollars, in_words }
 import ../rules/ground { Neighbor, Point, point }

@@ -3,11 +3,11 @@ import ../rule_helpers { Seed, any_orders, only, set_of, untouched_day }
 import ./clock { at, period }
 import ./day { first_orders }
 import ./ground { Neighbor }
-import ./machines { no_machines }
-import ./pauses { no_pauses }
+import ./machines { Machine, no_machines }
+import ./pauses { Pause, no_pauses }
 import ./placing
 import ./screens { first_layout }
-import ./advice
+import ./whole_day_advice { choice_with, whole_day }
 
 fn spares_two_percent(day: Day, orders: Orders) -> Bool {
   Neighbor.all.all(it => running_totals(day, orders, it)[period] <= 0.98 * allowance(it))
@@ -59,12 +59,12 @@ test "by the slow sums, a timed plan leaves 2%, is in whole slots and needs ever
   layout = any_orders([none; 8], places).layout
   needed = each(no_machines, set_of(marked))
   found = orders_for(day, [layout], needed: needed)
-  expect (found is not none) == spares_two_percent(day, advice.whole_day(day, layout, needed))
+  expect (found is not none) == spares_two_percent(day, whole_day(day, layout, needed))
   orders = found else return
   expect Machine.all.all(it => not needed.has(it) or orders.pause_of(it) is none)
-  expect spares_two_percent(day, orders) and price(day, orders) == advice.loss_of(day, orders)
-  expect advice.choice_with(day, layout, needed: needed) is some(whole_day)
-    and price(day, orders) <= whole_day.loss
+  expect spares_two_percent(day, orders) and price(day, orders) == loss_of(day, orders)
+  expect choice_with(day, layout, needed: needed) is some(plain)
+    and price(day, orders) <= plain.loss
 
   edges = List.filled_by(period + 1, i => i).filter(it => it == now or (it > now and it % 10 == 0))
   for machine in Machine.all {
@@ -86,7 +86,7 @@ test "by the slow sums, a timed plan leaves 2%, is in whole slots and needs ever
 test "a proposal is trimmed if it's wasteful, and turned down if it's too loud" {
   day = untouched_day(at(9, minutes: 33))
   expect trimmed(day, first_orders) is none
-  silent = advice.whole_day(day, first_layout, no_machines)
+  silent = whole_day(day, first_layout, no_machines)
   orders = trimmed(day, silent) else panic("it was turned down")
   expect spares_two_percent(day, orders) and orders.pauses.any(it => it is none)
 }
