@@ -53,22 +53,21 @@ pub live forecast = @review.forecast
 pub live is_within = @review.is_within
 pub live loss = @review.loss
 pub live choices = @review.choices
-pub live no_margin = @review.no_margin
+pub live listed = @review.listed()
 pub live standing = @review.standing
 pub live act_by = @review.act_by
-
-live pauses_a_needed_machine = not @choices.all(it => it.orders.spares(@needed))
+pub live unspared = sparing.unspared(@listed, @needed)
 
 // The harm: however the page came to this moment, its choices pause no needed machine that a search
 // from here would spare.
-tested claim if @pauses_a_needed_machine {
+tested claim if not @unspared.is_empty() {
   searched = placing.search(@day, @orders.layout, @findings.proposed, @needed)
   spared = sparing.sparable(@day, searched + [@day.layout, @findings.timed_layout], @needed)
   @choices.all(it => it.orders.spares(spared))
 }
 
 task search_before_giving_way {
-  run while @pauses_a_needed_machine
+  run while not @unspared.is_empty()
   restart on @day.minute, @orders.layout, @needed
 
   @findings.before_giving_way(@day, @orders.layout, @needed)

@@ -52,6 +52,11 @@ pub type Review {
   claim (@act_by is not none) == (@standing == :over)
   claim if @act_by is not none { @choices.size > 0 }
 
+// The ordinary choices, and then any that has no margin.
+pub fn Review.listed(self) -> List<Choice> {
+  if @no_margin is some(last) { @choices + [last] } else { @choices }
+}
+
 // The choices have the screens where the orders put them, where they stand, or as they've been
 // proposed: `proposed` is for the whole-day choices, and `timed_layout` for the timed one. That may
 // also be one of the plans that were `shown` earlier in this minute.
@@ -81,7 +86,7 @@ pub fn review(
 
   claim every choice in result.choices {
     choice
-        == (if choice.is_timed {
+        == (if choice.kind == :timed {
           timed_plan
         } else {
           choice_with(day, choice.orders.layout, needed: spared)
@@ -99,7 +104,7 @@ pub fn review(
   }
 
   // The timed plan is listed exactly when it beats all the others, and then it comes first.
-  claim every i in 1..result.choices.size { not result.choices[i].is_timed }
+  claim every i in 1..result.choices.size { result.choices[i].kind != :timed }
   claim if timed_plan is some(plan) {
     (result.choices.first() == plan)
       == ((plan.loss < result.loss or not result.is_within) and every layout in layouts {
@@ -160,7 +165,7 @@ pub fn review(
   prove if not is_within { whole_days.is_empty() == not silence_would_do(day) }
 
   // While the officer's own plan keeps the limits, only a cheaper one is worth offering.
-  offered = listed(
+  offered = worth_offering(
     whole_days,
     timed_choice(day, [orders.layout, day.layout, timed_layout], needed: spared, shown: shown),
     if is_within { loss } else { none },
@@ -182,20 +187,20 @@ pub fn review(
   }
 }
 
-// The choices to list, if they have to cost less than `ceiling`.
-fn listed(whole_days: [Choice], found: Choice?, ceiling: Int?) -> List<Choice> {
-  proved require is_cheapest_first(whole_days) and every it in whole_days { not it.is_timed }
-  proved require if found is some(plan) { plan.is_timed }
+// The ordinary choices, if they have to cost less than `ceiling`.
+fn worth_offering(whole_days: [Choice], found: Choice?, ceiling: Int?) -> List<Choice> {
+  proved require is_cheapest_first(whole_days) and every it in whole_days { it.kind != :timed }
+  proved require if found is some(plan) { plan.kind == :timed }
   claim is_cheapest_first(result)
   claim every it in result {
-    is_under(it, ceiling) and if it.is_timed { found == it } else { whole_days.has(it) }
+    is_under(it, ceiling) and if it.kind == :timed { found == it } else { whole_days.has(it) }
   }
 
   claim every it in whole_days {
     if is_under(it, ceiling) { result.size > 0 and result[0].loss <= it.loss }
   }
 
-  claim every i in 1..result.size { not result[i].is_timed }
+  claim every i in 1..result.size { result[i].kind != :timed }
   claim if found is some(plan) {
     (result.first() == plan)
       == (is_under(plan, ceiling) and every it in whole_days { plan.loss < it.loss })

@@ -5,22 +5,24 @@ import ./machines { all_machines }
 import ./plan { Forecast, keeps_limits }
 import ./pricing { loss_of }
 
+// A `no_margin` choice is the whole-day one that gives up the margin to save money. It's listed
+// apart, and the other two kinds are the ordinary choices.
+pub type ChoiceKind = whole_day | timed | no_margin
+
 // Orders that can be recommended, and their forecast. `loss` is the production that they'd lose
 // from now on.
 pub type Choice {
   pub readonly orders: Orders,
   pub readonly forecast: Forecast,
   pub readonly loss: Int,
-  pub readonly is_timed: Bool = false,
+  pub readonly kind: ChoiceKind,
 }
   claim keeps_limits(@forecast, all_machines)
 
-pub fn Choice.new(day: Day, orders: Orders, is_timed: Bool = false) -> Choice {
-  proved require keeps_limits(forecast_for(day, orders), all_machines)
-  claim result.orders == orders and result.is_timed == is_timed
-  claim result.forecast == forecast_for(day, orders) and result.loss == loss_of(day, orders)
+pub fn Choice.new(day: Day, orders: Orders, take forecast: Forecast, kind: ChoiceKind) -> Choice {
+  proved require forecast == forecast_for(day, orders) and keeps_limits(forecast, all_machines)
 
-  Choice { orders, forecast: forecast_for(day, orders), loss: loss_of(day, orders), is_timed }
+  Choice { orders, forecast, loss: loss_of(day, orders), kind }
 }
 
 pub spec fn is_cheapest_first(listed: [Choice]) -> Bool {

@@ -1,4 +1,5 @@
 // Which of the needed machines the advice can leave without a pause.
+import ./choice { Choice }
 import ./day { Day }
 import ./forecast { unpaused_forecast }
 import ./machines { Machine, MachineSet, no_machines }
@@ -25,4 +26,11 @@ pub fn sparable(day: Day, layouts: [Layout], needed: MachineSet) -> MachineSet {
 
   if needed == no_machines { return needed }
   plan.fitting(layouts.map(it => unpaused_forecast(day, it)), needed)
+}
+
+// The needed machines that one of these choices pauses all the same.
+pub fn unspared(choices: [Choice], needed: MachineSet) -> List<Machine> {
+  Machine.all.filter(
+    it => needed.has(it) and choices.any(choice => choice.orders.pause_of(it) is not none)
+  )
 }

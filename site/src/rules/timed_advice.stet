@@ -19,7 +19,7 @@ pub fn timed_choice(
   shown: [Orders] = [],
 ) -> Choice? {
   claim if result is some(choice) {
-    choice.is_timed
+    choice.kind == :timed
       and choice.orders.spares(needed)
       and silence_would_do(day)
       and choice.forecast == forecast_for(day, choice.orders)
@@ -46,7 +46,8 @@ pub fn timed_choice(
     if plan.spares(needed) and can_offer(day, plan) { best = plan }
   }
 
-  Choice(day, try best, is_timed: true)
+  orders = try best
+  Choice(day, orders, forecast_for(day, orders), :timed)
 }
 
 // The cheapest timed orders that are found for any of these layouts.

@@ -36,7 +36,7 @@ pub fn choice_with(
     best is some(set)
       and silence_would_do(day)
       and choice.orders.spares(needed)
-      and not choice.is_timed
+      and choice.kind == (if wants_margin { :whole_day } else { :no_margin })
       and choice.orders == whole_day(day, layout, set)
       and choice.forecast == forecast_for(day, choice.orders)
       and choice.loss == loss_of(day, choice.orders)
@@ -51,7 +51,7 @@ pub fn choice_with(
   })
 
   orders = whole_day(day, layout, running)
-  spec forecast = forecast_for(day, orders)
+  forecast = forecast_for(day, orders)
 
   // Whole-day pauses are forecast and priced just as the set that they leave running is.
   prove every m: Machine {
@@ -82,10 +82,10 @@ pub fn choice_with(
   prove keeps_limits(forecast, no_machines)
   prove Machine.all.sum(m => pause_cost(m, day.minute, orders.pause_of(m)))
     == production_lost(unpaused, running)
-  prove loss_of(day, orders)
-    == production_lost(unpaused, running) + day.moves_to(layout) * move_cost
   prove orders.spares(needed)
-  Choice(day, orders)
+  offer = Choice(day, orders, forecast, if wants_margin { :whole_day } else { :no_margin })
+  prove offer.loss == production_lost(unpaused, running) + day.moves_to(layout) * move_cost
+  offer
 }
 
 // The whole-day choices, with the cheapest first. `layouts` should begin with the present one and
@@ -134,7 +134,8 @@ pub fn without_margin(
   needed: MachineSet = no_machines,
 ) -> Choice? {
   claim if result is some(choice) {
-    choice.orders.layout == layout
+    choice.kind == :no_margin
+      and choice.orders.layout == layout
       and choice.orders.spares(needed)
       and choice.forecast == forecast_for(day, choice.orders)
       and choice.loss == loss_of(day, choice.orders)

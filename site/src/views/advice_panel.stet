@@ -11,12 +11,6 @@ import ../rules/schedule
 import ./coming_up { ComingUp }
 import ./wording
 
-live listed = if console.no_margin is some(last) {
-  console.choices + [last]
-} else {
-  console.choices
-}
-
 // Applying a choice replaces every row, since Stet drops the rest of a double click only if another
 // control has taken the first one's place.
 var times_applied = 0
@@ -25,13 +19,13 @@ var times_applied = 0
 var pointed_at: Int? = none
 
 // Nothing stays pointed at once its row has gone, or the next choice there would be previewed.
-tested claim if @pointed_at is some(index) { index < @listed.size }
+tested claim if @pointed_at is some(index) { index < console.listed.size }
 
-pub live previewed: Orders? = @listed.get(try @pointed_at)?.orders
+pub live previewed: Orders? = console.listed.get(try @pointed_at)?.orders
 
 // A row that's removed hears neither the focus nor the pointer leave it.
 task forget_removed_row {
-  restart on @listed.size
+  restart on console.listed.size
 
   if @previewed is none { @pointed_at = none }
 }
@@ -67,15 +61,10 @@ fn headline() -> Text {
   }
 }
 
-// The needed machines that some choice pauses all the same.
-live unspared = Machine.all.filter(
-  it => console.is_needed(it) and @listed.any(choice => choice.orders.pause_of(it) is not none)
-)
-
 fn explanation() -> Text {
   match console.standing {
     :within | :could_save => "Your plan keeps every neighbor within their limit."
-    :over if not @unspared.is_empty() => "The console has found no way to keep the limits without pausing a needed machine, so these choices pause {in_words(wording.labels(@unspared))}."
+    :over if not console.unspared.is_empty() => "The console has found no way to keep the limits without pausing a needed machine, so these choices pause {in_words(wording.labels(console.unspared))}."
     :over => "Apply a choice below, or try your own on the map."
     :beyond_help =>
       "Even a silent site is projected to end over the limit, so nothing is recommended."
@@ -96,7 +85,7 @@ pub view AdvicePanel() {
       }
       <div>
         <h2>{headline()}</h2>
-        <p class={if @unspared.is_empty() { "faint" } else { "unspared" }}>
+        <p class={if console.unspared.is_empty() { "faint" } else { "unspared" }}>
           {explanation()}
         </p>
       </div>
@@ -121,11 +110,15 @@ pub view AdvicePanel() {
           <span class="mark bad">"Over"</span>
         }
       </li>
-      for i, choice in @listed key (i, @times_applied) { <ChoiceRow index={i} choice={choice}/> }
+      for i, choice in console.listed key (i, @times_applied) {
+        <ChoiceRow index={i} choice={choice}/>
+      }
     </ul>
     if console.choices.is_empty() { <NothingToOffer/> }
     if console.standing == :beyond_help { <PauseEverything/> }
-    if console.choices.count(it => not it.is_timed) <= 1 or coming_up.has_bookings { <ComingUp/> }
+    if console.choices.count(it => it.kind == :whole_day) <= 1 or coming_up.has_bookings {
+      <ComingUp/>
+    }
     if @covered is some(it) {
       <div class="cover" style.left="{it.x}px" style.top="{it.y}px"></div>
     }
@@ -135,9 +128,12 @@ pub view AdvicePanel() {
 const no_margin_warning = "It only just fits, so a loud minute could send it over again."
 
 view ChoiceRow(index: Int, choice: Choice) {
-  live steps =
-    wording.changes(console.orders, choice.orders, console.day.minute, is_timed: choice.is_timed)
-  live has_no_margin = index == console.choices.size
+  live steps = wording.changes(
+    console.orders,
+    choice.orders,
+    console.day.minute,
+    is_timed: choice.kind == :timed,
+  )
 
   <li
     class="choice"
@@ -146,10 +142,10 @@ view ChoiceRow(index: Int, choice: Choice) {
     on.pointerleave={@pointed_at = none}
   >
     <p class="steps">
-      if choice.is_timed { <strong class="timed">"Timed"</strong>" " }
+      if choice.kind == :timed { <strong class="timed">"Timed"</strong>" " }
       {@steps}
     </p>
-    if @has_no_margin {
+    if choice.kind == :no_margin {
       <p class="warning faint"><strong>"No margin"</strong>" {no_margin_warning}"</p>
     }
     <Fleet orders={choice.orders}/>
@@ -159,9 +155,9 @@ view ChoiceRow(index: Int, choice: Choice) {
       class.primary={index == 0}
       aria-label="Apply choice {index + 1}"
       aria-description={
-        if @has_no_margin {
+        if choice.kind == :no_margin {
           "{@steps} No margin. {no_margin_warning}"
-        } else if choice.is_timed {
+        } else if choice.kind == :timed {
           "Timed. {@steps}"
         } else {
           @steps
