@@ -30,4 +30,3 @@ li > button, .mark { grid-area: action }
 .mark { font-weight: 600; text-align: center }
 .nothing { margin: auto; padding: 16px 0; max-width: 22rem; text-align: center }
 .last-resort { margin-bottom: auto; text-align: center; outline: none }
-.cover { position: fixed; z-index: 1; width: 80px; height: 80px; translate: -50% -50% }

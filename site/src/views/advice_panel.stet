@@ -1,47 +1,17 @@
 // Where the officer's plan stands, and the choices that would do better.
 import icons { Icon }
 import ../console
+import ../previewing
 import ../rules/choice { Choice }
 import ../rules/clock { period, time_text }
 import ../rules/figures { dollars, in_words }
-import ../rules/ground { Neighbor, Point, point }
+import ../rules/ground { Neighbor }
 import ../rules/day { Orders }
 import ../rules/machines { Machine }
 import ../rules/schedule
 import ./coming_up { ComingUp }
+import ./double_clicks
 import ./wording
-
-// Applying a choice replaces every row, since Stet drops the rest of a double click only if another
-// control has taken the first one's place.
-var times_applied = 0
-
-// The position of the choice that has the pointer or the focus.
-var pointed_at: Int? = none
-
-// Nothing stays pointed at once its row has gone, or the next choice there would be previewed.
-tested claim if @pointed_at is some(index) { index < console.listed.size }
-
-pub live previewed: Orders? = console.listed.get(try @pointed_at)?.orders
-
-// A row that's removed hears neither the focus nor the pointer leave it.
-task forget_removed_row {
-  restart on console.listed.size
-
-  if @previewed is none { @pointed_at = none }
-}
-
-// Stet allows half a second for a double tap, and a slow phone may spend that on the search. So the
-// place that was tapped is also covered for a moment, from when the new list is drawn.
-var covered: Point? = none
-
-action cover(place: Point) {
-  restart if running
-
-  @covered = place
-  _ = await Window.next_frame()
-  await sleep(550ms)
-  @covered = none
-}
 
 fn names_over() -> List<Text> {
   Neighbor.all
@@ -75,7 +45,7 @@ pub view AdvicePanel() {
   <section
     class="panel advice {console.standing.name}"
     aria-label="Advice"
-    on.pointerleave={@pointed_at = none}
+    on.pointerleave={previewing.clear()}
   >
     <header role="status">
       if console.is_within {
@@ -110,7 +80,7 @@ pub view AdvicePanel() {
           <span class="mark bad">"Over"</span>
         }
       </li>
-      for i, choice in console.listed key (i, @times_applied) {
+      for i, choice in console.listed key (i, double_clicks.presses) {
         <ChoiceRow index={i} choice={choice}/>
       }
     </ul>
@@ -119,9 +89,7 @@ pub view AdvicePanel() {
     if console.choices.count(it => it.kind == :whole_day) <= 1 or coming_up.has_bookings {
       <ComingUp/>
     }
-    if @covered is some(it) {
-      <div class="cover" style.left="{it.x}px" style.top="{it.y}px"></div>
-    }
+    <double_clicks.Cover/>
   </section>
 }
 
@@ -138,8 +106,8 @@ view ChoiceRow(index: Int, choice: Choice) {
   <li
     class="choice"
     class.best={index == 0}
-    on.pointerenter={@pointed_at = index}
-    on.pointerleave={@pointed_at = none}
+    on.pointerenter={previewing.point_at(index)}
+    on.pointerleave={previewing.clear()}
   >
     <p class="steps">
       if choice.kind == :timed { <strong class="timed">"Timed"</strong>" " }
@@ -163,13 +131,12 @@ view ChoiceRow(index: Int, choice: Choice) {
           @steps
         }
       }
-      on.focus={@pointed_at = index}
-      on.blur={@pointed_at = none}
+      on.focus={previewing.point_at(index)}
+      on.blur={previewing.clear()}
       on.click={
-        @pointed_at = none
-        @times_applied += 1
+        previewing.clear()
         console.give(choice.orders)
-        if event.touch { cover(point(event.client_x, event.client_y)) }
+        double_clicks.ignore_second_press(event)
       }
     >
       "Apply"

@@ -1,10 +1,10 @@
 // The screens on the map, which can be dragged, turned and nudged with the keys.
 import ../console
 import ../dragging { knob_step, snapped }
+import ../previewing
 import ../rules/day { move_cost }
 import ../rules/ground { point }
 import ../rules/screens { Screen, screen_at, screen_length }
-import ./advice_panel
 
 const half = screen_length / 2.0
 
@@ -63,7 +63,7 @@ fn nudge(index: Int, event: KeyEvent) {
 
 // Where the screens would go, for the choice that the officer is looking at.
 pub view Preview() {
-  layout = advice_panel.previewed?.layout else return
+  layout = previewing.orders?.layout else return
 
   for index, screen in layout key index {
     if screen == console.orders.layout[index] { continue }

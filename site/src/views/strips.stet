@@ -1,12 +1,12 @@
 // Each machine's day from left to right, with its working hours and its pauses.
 import icons { Icon }
 import ../console
+import ../previewing
 import ../rules/clock { Minute, period, time_text }
 import ../rules/figures { in_words, percent }
 import ../rules/machines { Machine }
 import ../rules/pauses { Pause }
 import ../rules/schedule
-import ./advice_panel
 import ./booking
 
 fn across(minutes: Int) -> F64 { percent(minutes, period).round_to(2) }
@@ -23,10 +23,10 @@ pub view Strips() {
         <li class="key-needed"><Icon name={icons.star}/>"Needed"</li>
       </ul>
     </header>
-    <div class="rows" class.previewing={advice_panel.previewed is not none}>
+    <div class="rows" class.previewing={previewing.orders is not none}>
       for machine in Machine.all {
         <span class="tag-chip tone-{machine.name}" aria-hidden="true">{machine.tag}</span>
-        <Strip machine={machine} offered={advice_panel.previewed?.pause_of(machine)}/>
+        <Strip machine={machine} offered={previewing.orders?.pause_of(machine)}/>
         <BookButton machine={machine}/>
         <NeededButton machine={machine}/>
       }

@@ -1,7 +1,7 @@
 import test_tabs { BrowserTab, css, wait }
-import ./page_helpers { dollars_in, open_diary, open_phone, plan_of, reload_with }
-import ./rules/clock { at }
-import ./rules/diary { Diary }
+import ../page_helpers { dollars_in, open_diary, open_phone, plan_of, reload_with }
+import ../rules/clock { at }
+import ../rules/diary { Diary }
 
 with test_tabs
 
