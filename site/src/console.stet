@@ -35,12 +35,12 @@ pub live orders = diary.orders_at(@changes, @day.minute)
 pub live running = pauses.running_at(@orders.pauses, @day.minute)
 
 // The machines that the advice plans around. A mark isn't an order, so it's not among the changes.
-var needed = @saved.value.needed
+pub var needed = @saved.value.needed
 
 // What the searches have found. The code below tells it what has happened, and it does the rest.
 var findings = Findings(@saved.value, @day)
 
-live review = advice.review(
+pub live review = advice.review(
   @day,
   @orders,
   @needed,

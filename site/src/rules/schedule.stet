@@ -79,6 +79,15 @@ pub fn minutes_left(machine: Machine, now: Minute, pause: Pause? = none) -> Size
   parts.sum(it => it.until - it.from)
 }
 
+// How much of its remaining work a machine does.
+pub type Workload = full | part | off
+
+pub fn workload(machine: Machine, now: Minute, pause: Pause?) -> Workload {
+  minutes = minutes_left(machine, now, pause: pause)
+  if minutes == 0 { return :off }
+  if minutes < minutes_left(machine, now) { :part } else { :full }
+}
+
 spec fn length_from(part: Stint, start: Int) -> Int { max(part.until - max(part.from, start), 0) }
 
 // Parts that have each working minute once are as long as there are such minutes.

@@ -4,42 +4,12 @@ import ../console
 import ../previewing
 import ../rules/choice { Choice }
 import ../rules/clock { period, time_text }
-import ../rules/figures { dollars, in_words }
-import ../rules/ground { Neighbor }
+import ../rules/figures { dollars }
 import ../rules/day { Orders }
-import ../rules/machines { Machine }
 import ../rules/schedule
 import ./coming_up { ComingUp }
 import ./double_clicks
 import ./wording
-
-fn names_over() -> List<Text> {
-  Neighbor.all
-    .filter(it => not console.forecast.outlooks[Int(it)].is_within())
-    .map(it => "{it.label}")
-}
-
-fn headline() -> Text {
-  match console.standing {
-    :within => "On course for every limit"
-    :could_save => "You could lose {dollars(console.loss - console.choices[0].loss)} less"
-    :over => match names_over() {
-      [name] => "{name} is heading over its limit"
-      names => "{names.size} neighbors are heading over their limits"
-    }
-    :beyond_help => wording.dangers(console.forecast, "Too late for")
-  }
-}
-
-fn explanation() -> Text {
-  match console.standing {
-    :within | :could_save => "Your plan keeps every neighbor within their limit."
-    :over if not console.unspared.is_empty() => "The console has found no way to keep the limits without pausing a needed machine, so these choices pause {in_words(wording.labels(console.unspared))}."
-    :over => "Apply a choice below, or try your own on the map."
-    :beyond_help =>
-      "Even a silent site is projected to end over the limit, so nothing is recommended."
-  }
-}
 
 pub view AdvicePanel() {
   <section
@@ -54,9 +24,9 @@ pub view AdvicePanel() {
         <Icon name={icons.triangle_alert}/>
       }
       <div>
-        <h2>{headline()}</h2>
+        <h2>{wording.headline(console.review)}</h2>
         <p class={if console.unspared.is_empty() { "faint" } else { "unspared" }}>
-          {explanation()}
+          {wording.explanation(console.standing, console.unspared)}
         </p>
       </div>
     </header>
@@ -84,7 +54,9 @@ pub view AdvicePanel() {
         <ChoiceRow index={i} choice={choice}/>
       }
     </ul>
-    if console.choices.is_empty() { <NothingToOffer/> }
+    if console.choices.is_empty() {
+      <p class="nothing faint">{wording.why_no_choice(console.review, console.needed)}</p>
+    }
     if console.standing == :beyond_help { <PauseEverything/> }
     if console.choices.count(it => it.kind == :whole_day) <= 1 or coming_up.has_bookings {
       <ComingUp/>
@@ -92,8 +64,6 @@ pub view AdvicePanel() {
     <double_clicks.Cover/>
   </section>
 }
-
-const no_margin_warning = "It only just fits, so a loud minute could send it over again."
 
 view ChoiceRow(index: Int, choice: Choice) {
   live steps = wording.changes(
@@ -114,7 +84,7 @@ view ChoiceRow(index: Int, choice: Choice) {
       {@steps}
     </p>
     if choice.kind == :no_margin {
-      <p class="warning faint"><strong>"No margin"</strong>" {no_margin_warning}"</p>
+      <p class="warning faint"><strong>"No margin"</strong>" {wording.no_margin_warning}"</p>
     }
     <Fleet orders={choice.orders}/>
     <strong class="loss">{dollars(choice.loss)}</strong>
@@ -122,15 +92,7 @@ view ChoiceRow(index: Int, choice: Choice) {
       class="small"
       class.primary={index == 0}
       aria-label="Apply choice {index + 1}"
-      aria-description={
-        if choice.kind == :no_margin {
-          "{@steps} No margin. {no_margin_warning}"
-        } else if choice.kind == :timed {
-          "Timed. {@steps}"
-        } else {
-          @steps
-        }
-      }
+      aria-description={wording.spoken_choice(choice.kind, @steps)}
       on.focus={previewing.point_at(index)}
       on.blur={previewing.clear()}
       on.click={
@@ -144,45 +106,11 @@ view ChoiceRow(index: Int, choice: Choice) {
   </li>
 }
 
-// How much of its remaining work a machine does.
-type Workload = full | part | off
-
-fn workload(orders: Orders, machine: Machine) -> Workload {
-  minutes = schedule.minutes_left(machine, console.day.minute, pause: orders.pause_of(machine))
-  if minutes == 0 { return :off }
-  if minutes < schedule.minutes_left(machine, console.day.minute) { :part } else { :full }
-}
-
-fn fleet_label(orders: Orders) -> Text {
-  var parts = List<Text>()
-  for (load, lead) in [(Workload.full, "Running"), (Workload.part, "Running part of the time")] {
-    machines = Machine.all.filter(machine => workload(orders, machine) == load)
-    if not machines.is_empty() { parts.push("{lead}: {in_words(wording.labels(machines))}") }
-  }
-
-  if parts.is_empty() { "Nothing runs" } else { parts.join(". ") }
-}
-
 view Fleet(orders: Orders) {
-  <p class="fleet" role="img" aria-label={fleet_label(orders)}>
+  <p class="fleet" role="img" aria-label={wording.spoken_fleet(orders, console.day.minute)}>
     for machine in wording.machines_left(console.day.minute) {
-      <span class="tag-chip tone-{machine.name} {workload(orders, machine).name}">
-        {machine.tag}
-      </span>
-    }
-  </p>
-}
-
-view NothingToOffer() {
-  <p class="nothing faint">
-    if not console.is_within {
-      "The projection leans loud, so pausing now may yet keep a limit whose allowance isn't overspent, but that's no promise. It also keeps any excess small, and protects the other neighbors."
-    } else if console.loss == 0 {
-      "Every machine can work to the end of its shift."
-    } else if wording.machines_left(console.day.minute).any(it => console.is_needed(it)) {
-      "The console has found nothing cheaper that leaves everyone 2% to spare and pauses no needed machine."
-    } else {
-      "The console has found nothing cheaper that leaves everyone 2% to spare. As the day goes on, there's often room to restart a machine."
+      load = schedule.workload(machine, console.day.minute, orders.pause_of(machine))
+      <span class="tag-chip tone-{machine.name} {load.name}">{machine.tag}</span>
     }
   </p>
 }

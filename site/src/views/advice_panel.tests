@@ -5,7 +5,8 @@ import ../rule_helpers { only, untouched_day }
 import ../rules/clock { at }
 import ../rules/day { Orders, first_orders }
 import ../rules/diary { Diary }
-import ../rules/machines
+import ../rules/ground { Neighbor }
+import ../rules/machines { Machine }
 
 with test_tabs
 

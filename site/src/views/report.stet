@@ -9,14 +9,14 @@ import ../rules/schedule
 
 const full_production: Int = Machine.all.sum(it => it.earnings * schedule.minutes_left(it, 0))
 
-fn names_over(day: Day) -> List<Text> {
+fn names_overspent(day: Day) -> List<Text> {
   Neighbor.all
     .filter(it => day.ledger(it).used > day.ledger(it).allowance())
     .map(it => "{it.label}")
 }
 
 pub view Report() {
-  live over = names_over(console.day)
+  live over = names_overspent(console.day)
   live kept = percent(full_production - console.day.lost(), full_production).floor()
   live unknown_minutes = console.day.ledgers.sum(ledger => ledger.unknown_minutes())
 
