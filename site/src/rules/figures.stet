@@ -1,4 +1,5 @@
 // How amounts are written, so that rounding never flatters.
+import ./clock { period }
 import ./sound
 
 // An average level, to a tenth of a decibel. One that's over the limit by however little is shown
@@ -12,6 +13,9 @@ pub fn average_shown(total: Int, minutes: Int, limit: Int) -> F64 {
 pub fn percent(part: Int, whole: Int) -> F64 {
   if whole == 0 { 0.0 } else { F64(part) * 100.0 / F64(whole) }
 }
+
+// How far across a picture of the whole day a minute is, or how wide so many minutes are.
+pub fn percent_of_day(minutes: Int) -> F64 { percent(minutes, period).round_to(2) }
 
 // A share that's small but real isn't shown as nothing.
 pub fn share_text(part: Int, whole: Int) -> Text {
@@ -32,5 +36,6 @@ expect average_shown(600 * 10_000_000 + 1, 600, 10_000_000).to_fixed(1) == "70.1
 expect average_shown(600 * 20_000_000, 600, 10_000_000).to_fixed(1) == "73.0"
 expect share_text(1, 1000) == "<1%" and share_text(0, 1000) == "0%" and share_text(0, 0) == "0%"
 expect share_text(426, 1000) == "43%"
+expect percent_of_day(0) == 0.0 and percent_of_day(71) == 11.83 and percent_of_day(period) == 100.0
 expect dollars(4370) == "$4,370"
 expect in_words([]) == "" and in_words(["A"]) == "A" and in_words(["A", "B", "C"]) == "A, B and C"

@@ -1,6 +1,7 @@
 // What both charts share. The day runs from left to right.
 import ../console
 import ../rules/clock { period, time_text }
+import ../rules/figures { percent_of_day }
 import ../rules/ground { Point, point }
 import ../rules/ledger { Ledger }
 
@@ -16,8 +17,6 @@ pub fn Scale.at(self, minute: Int, value: F64) -> Point {
 }
 
 fn Scale.percent_down(self, value: F64) -> F64 { (@at(0, value).y * 100.0 / height).round_to(1) }
-
-fn percent_across(minute: Int) -> F64 { (F64(minute) * 100.0 / F64(period)).round_to(1) }
 
 pub view Plot(
   label: Str,
@@ -43,15 +42,15 @@ pub view Plot(
       </span>
     }
     for minute in 0..=period by 120 {
-      <span class="tick below" style.left="{percent_across(minute)}%">{time_text(minute)}</span>
+      <span class="tick below" style.left="{percent_of_day(minute)}%">{time_text(minute)}</span>
     }
     for (from, until) in ledger.gaps() key from {
       <span
         class="gap"
         role="img"
         aria-label="Unknown from {time_text(from)} to {time_text(until)}"
-        style.left="{percent_across(from)}%"
-        style.width="{percent_across(until - from)}%"
+        style.left="{percent_of_day(from)}%"
+        style.width="{percent_of_day(until - from)}%"
       ></span>
     }
   </div>

@@ -3,13 +3,11 @@ import icons { Icon }
 import ../console
 import ../previewing
 import ../rules/clock { Minute, period, time_text }
-import ../rules/figures { in_words, percent }
+import ../rules/figures { in_words, percent_of_day }
 import ../rules/machines { Machine }
 import ../rules/pauses { Pause }
 import ../rules/schedule
 import ./booking
-
-fn across(minutes: Int) -> F64 { percent(minutes, period).round_to(2) }
 
 pub view Strips() {
   <section class="panel strips" aria-label="Each machine's day">
@@ -38,7 +36,7 @@ pub view Strips() {
 pub view Hours() {
   <div class="hours faint" aria-hidden="true">
     for minute in 0..=period by 120 {
-      <span style.left="{across(minute)}%">{time_text(minute)}</span>
+      <span style.left="{percent_of_day(minute)}%">{time_text(minute)}</span>
     }
   </div>
 }
@@ -89,12 +87,16 @@ pub view Strip(machine: Machine, offered: Pause?) {
     for it in @past key it.from { <Span class="past" from={it.from} until={it.until}/> }
     if @booked is some(it) { <Span class="booked" from={it.from} until={it.until}/> }
     if offered is some(it) { <Span class="offered" from={it.from} until={it.until}/> }
-    <span class="present" style.left="{across(console.day.minute)}%"></span>
+    <span class="present" style.left="{percent_of_day(console.day.minute)}%"></span>
   </div>
 }
 
 view Span(from: Minute, until: Minute, ...span) {
-  <span style.left="{across(from)}%" style.width="{across(until - from)}%" ...></span>
+  <span
+    style.left="{percent_of_day(from)}%"
+    style.width="{percent_of_day(until - from)}%"
+    ...
+  ></span>
 }
 
 fn description(machine: Machine, past: [Pause], booked: Pause?) -> Text {

@@ -2,7 +2,7 @@
 import icons { Icon }
 import ../console { Speed }
 import ../rules/clock { period, time_text }
-import ../rules/figures { dollars }
+import ../rules/figures { dollars, percent_of_day }
 import ./help
 
 pub view TopBar() {
@@ -17,7 +17,7 @@ pub view TopBar() {
     <div class="period">
       <strong role="timer" aria-label="Site time">{time_text(console.day.minute)}</strong>
       <div class="track">
-        <div style.width="{F64(console.day.minute) * 100.0 / F64(period)}%"></div>
+        <div style.width="{percent_of_day(console.day.minute)}%"></div>
       </div>
       <span class="faint">"Day {console.day.world.seed} ends {time_text(period)}"</span>
     </div>
