@@ -62,7 +62,8 @@ button.primary { background: var(--hi-vis); border-color: var(--hi-vis); color: 
 /* There's no room beside the title, so they take its place, after the logo. */
 @media (max-width: 1180px) {
   .toasts { --toasts-inset: 0 8px auto 60px }
-  :root:has(.toast) .title > div { opacity: 0 }
+  /* The list follows the top bar, and moves into any dialog that's open. */
+  .console > header:has(~ * .toast) .title > div { opacity: 0 }
 }
 @media (max-width: 720px) {
   .toasts { --toasts-inset: 0 8px auto 46px }

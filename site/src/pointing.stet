@@ -1,5 +1,6 @@
-// Which screen, knob or machine a finger or the mouse is on. All presses on the map come here,
-// since a browser gives a touch to whichever control it thinks is likeliest.
+// Which screen, knob or machine a finger or the mouse is on. All presses on those pieces come here,
+// since a browser gives a touch to whichever control it thinks is likeliest. A building isn't one
+// of them, and takes its own click in buildings.stet.
 import browser
 import math { tau }
 import ./console
@@ -8,7 +9,7 @@ import ./rules/machines { Machine }
 
 type Piece = machine(Machine) | screen(Int, Grip)
 
-// Each piece is marked with one of these. Only the shapes that it draws may take pointer events.
+// Each piece has one of these attributes. Only the shapes that it draws may take pointer events.
 const marker = "[data-machine], [data-screen]"
 
 // A miss by up to this many pixels goes to the nearest piece.
@@ -67,11 +68,11 @@ fn target_of(event: PointerEvent) -> Element? {
 fn is_of_piece(shape: Element) -> Bool { shape.closest(marker) is not none }
 
 fn piece_of(shape: Element) -> Piece? {
-  marked = try shape.closest(marker)
-  if marked.get_attribute("data-machine") is some(name) {
+  piece = try shape.closest(marker)
+  if piece.get_attribute("data-machine") is some(name) {
     return :machine(try Machine.from_name(name))
   }
 
-  index = try (try marked.get_attribute("data-screen")).to_int()
+  index = try (try piece.get_attribute("data-screen")).to_int()
   :screen(index, if shape.closest(".turn-grip") is none { :middle } else { :end })
 }

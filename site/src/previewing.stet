@@ -1,4 +1,4 @@
-// The choice that the officer is pointing at, which the map and the strips show before it's applied.
+// The choice that the officer is pointing at, which the map and the strips preview.
 import ./console
 import ./rules/day { Orders }
 

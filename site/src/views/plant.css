@@ -1,11 +1,11 @@
 .machine { cursor: pointer; outline: none }
 .machine[aria-disabled="true"] { cursor: default }
 .machine.moving { transition: translate 170ms linear }
-.target { fill: transparent; stroke-width: 0.35; pointer-events: none }
-.machine:focus-visible .target { fill: #ffffff22; stroke: white }
+.highlight { fill: transparent; stroke-width: 0.35; pointer-events: none }
+.machine:focus-visible .highlight { fill: #ffffff22; stroke: white }
 
 /* After a tap, the browser may think that a neighbor is hovered over. */
-@media (hover: hover) { .machine[aria-disabled="false"]:hover .target { fill: #ffffff22; stroke: white } }
+@media (hover: hover) { .machine[aria-disabled="false"]:hover .highlight { fill: #ffffff22; stroke: white } }
 
 .body { fill: var(--tone); stroke: #0d1016; stroke-width: 0.3; opacity: 0.5 }
 .working .body { opacity: 1 }

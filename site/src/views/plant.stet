@@ -28,7 +28,7 @@ pub view MachineMarker(machine: Machine) {
     on.keydown.enter={if not event.repeat { console.toggle_machine(machine) }}
     on.keydown.space.prevent={if not event.repeat { console.toggle_machine(machine) }}
   >
-    <circle class="target" r="3.4"/>
+    <circle class="highlight" r="3.4"/>
     // Seen or not, this keeps the button's middle on the body, where a screen reader may press it.
     <circle class="pulse" r="7"/>
     <g class="body" transform="rotate({@heading.to_fixed(0)})"><Body kind={machine.kind}/></g>

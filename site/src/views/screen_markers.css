@@ -2,9 +2,9 @@
 .panel-grip { cursor: grab }
 .turn-grip { cursor: crosshair }
 .held .panel-grip { cursor: grabbing }
-.reach { fill: transparent; pointer-events: none }
-.screen:hover .reach, .held .reach { fill: #6ff0ff26 }
-.screen:focus-visible .panel-grip .reach { stroke: white; stroke-width: 0.3 }
+.highlight { fill: transparent; pointer-events: none }
+.screen:hover .highlight, .held .highlight { fill: #6ff0ff26 }
+.screen:focus-visible .panel-grip .highlight { stroke: white; stroke-width: 0.3 }
 .board { fill: var(--screen) }
 .knob { fill: #0d1016; stroke: var(--screen); stroke-width: 0.45 }
 .screen text { fill: #04262b; font-size: 2.1px; font-weight: 700; text-anchor: middle }

@@ -28,13 +28,13 @@ pub view ScreenMarker(index: Int) {
     on.keydown={nudge(index, event)}
   >
     <g class="panel-grip">
-      <rect class="reach" x={-half} y="-2" width={screen_length} height="4" rx="1"/>
+      <rect class="highlight" x={-half} y="-2" width={screen_length} height="4" rx="1"/>
       <rect class="board" x={-half} y="-0.6" width={screen_length} height="1.2" rx="0.3"/>
       <circle class="board" r="1.6"/>
       <text y="0.72" transform="rotate({-@screen.turn})">{screens.letter(index)}</text>
     </g>
     <g class="turn-grip">
-      <circle class="reach" cx={half} r="2.2"/>
+      <circle class="highlight" cx={half} r="2.2"/>
       <circle class="knob" cx={half} r="1"/>
     </g>
   </g>
