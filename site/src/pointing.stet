@@ -68,11 +68,11 @@ fn target_of(event: PointerEvent) -> Element? {
 fn is_of_piece(shape: Element) -> Bool { shape.closest(marker) is not none }
 
 fn piece_of(shape: Element) -> Piece? {
-  piece = try shape.closest(marker)
-  if piece.get_attribute("data-machine") is some(name) {
+  group = try shape.closest(marker)
+  if group.get_attribute("data-machine") is some(name) {
     return :machine(try Machine.from_name(name))
   }
 
-  index = try (try piece.get_attribute("data-screen")).to_int()
+  index = try (try group.get_attribute("data-screen")).to_int()
   :screen(index, if shape.closest(".turn-grip") is none { :middle } else { :end })
 }

@@ -45,8 +45,9 @@ pub fn Findings.new(saved: Diary, day: Day) -> Findings {
   findings
 }
 
-// What was found before is tried again by both searches, so that neither can lose it. Here and
-// below, `start` is where the officer's orders put the screens.
+// This runs when a choice is applied or the screens are put back, and for the events below. What
+// was found before is tried again by both searches, so that neither can lose it. `start` is always
+// where the officer's orders put the screens.
 pub fn Findings.search(edit self, day: Day, start: Layout, needed: MachineSet) {
   found = @proposed + @shown.map(it => it.layout)
   @proposed = placing.search(day, start, found, needed)
